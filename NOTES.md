@@ -1,0 +1,16 @@
+# Notes
+
+## Open questions
+- **What is the median of an even number of values?** Values needn't be numbers, so they can't be averaged. Both middle values are returned, as `low` and `high`.
+- **Which way are ties settled?** The spec says "by the values' order". The least of the most common values wins.
+- **Is "largest child" by nodes or by items?** By items, since those are what gets poured. So the logarithm is of the number of items.
+- **May there be several roots?** Yes, and no nodes at all. A value that occurs under two roots is exclusive to no branch.
+
+## Rules that must always hold
+1. A branch's answer is what I'd get by counting that branch afresh: no item is missed, counted twice or taken from another branch.
+2. Ties are settled by the values' order, and never by the order in which I listed the nodes or the items.
+3. However lopsided my tree is, a query adds none of its n items to a tally more than log2(n) + 1 times.
+4. However deep my tree is, the stack doesn't overflow.
+5. A value is called exclusive to a branch exactly when it occurs there and nowhere else.
+6. My own tally is never asked to remove an item that it doesn't hold.
+7. Input that isn't a tree is refused, and never answered wrongly or looped over forever.
