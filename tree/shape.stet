@@ -2,13 +2,17 @@
 // of the package can work in loops, with no recursion.
 
 // Why a tree was refused. Nodes and items are named by their positions in the caller's lists.
-pub type TreeError = unknown_parent(node: Size, parent: Int) | own_ancestor(node: Size)
+pub type TreeError =
+  | unknown_parent(node: Size, parent: Int)
+  | own_ancestor(node: Size)
+  | unknown_node(item: Size, node: Int)
 
 TreeError is Shown {
   fn text(self) -> LogLine {
     match self {
       :unknown_parent(node, parent) => "node {node} has the parent {parent}, which isn't a node"
       :own_ancestor(node) => "node {node} is its own ancestor"
+      :unknown_node(item, node) => "item {item} is held by {node}, which isn't a node"
     }
   }
 }

@@ -1,0 +1,49 @@
+// Trees for tests, and the slow, plain way to find what's in a branch. It uses none of the package.
+import random
+
+pub data Sample { parents: List<Int?>, items: List<(Int, Int)> }
+
+pub type Form = bushy | stringy | forest | chain | star | binary | comb
+
+fn parent_in(form: Form, node: Int, edit rng: random.Rng) -> Int? {
+  if node == 0 { return none }
+  match form {
+    :bushy => rng.below(node)
+    :stringy => node - 1 - rng.below(min(node, 3))
+    :forest => if rng.below(4) == 0 { none } else { rng.below(node) }
+    :chain => node - 1
+    :star => 0
+    :binary => (node - 1) / 2
+    :comb => (node - 1) / 2 * 2
+  }
+}
+
+// What a generated test draws. The sizes are small, since the plain answers take cubic time.
+pub data Recipe { form: Form, nodes: NodeCount, items: ItemCount, values: ValueCount, seed: u32 }
+pub type NodeCount = Int where 1 <= it <= 24
+pub type ItemCount = Int where 0 <= it <= 60
+pub type ValueCount = Int where 1 <= it <= 30
+
+// The nodes are numbered at random, so a parent is as likely to come after its child as before.
+pub fn Recipe.sample(self) -> Sample {
+  var rng = random.new(@seed), numbers = List.filled_by(@nodes, node => Int(node))
+  rng.shuffle(edit numbers)
+  var parents = List<Int?>.filled(@nodes, none)
+  for node, number in numbers {
+    parents[number] = parent_in(@form, node, edit rng).map(parent => numbers[parent])
+  }
+
+  items = List.filled_by(@items, _ => (Int(rng.below(@nodes)), 10 * rng.below(@values) - 50))
+  Sample { parents, items }
+}
+
+pub fn Sample.is_under(self, node: Int, top: Int) -> Bool {
+  var at = node
+  while at != top { at = @parents[at] else return false }
+  true
+}
+
+// The values in a branch, in order.
+pub fn Sample.values_under(self, top: Int) -> List<Int> {
+  @items.filter(((node, _)) => @is_under(node, top)).map(((_, value)) => value).sorted()
+}
