@@ -18,6 +18,12 @@ fn parent_in(form: Form, node: Int, edit rng: random.Rng) -> Int? {
   }
 }
 
+// Each parent comes before its children.
+pub fn Form.parents(self, nodes: Int, seed: u32 = 0) -> List<Int?> {
+  var rng = random.new(seed)
+  List.filled_by(nodes, node => parent_in(self, node, edit rng))
+}
+
 // What a generated test draws. The sizes are small, since the plain answers take cubic time.
 pub data Recipe { form: Form, nodes: NodeCount, items: ItemCount, values: ValueCount, seed: u32 }
 pub type NodeCount = Int where 1 <= it <= 24
@@ -29,8 +35,8 @@ pub fn Recipe.sample(self) -> Sample {
   var rng = random.new(@seed), numbers = List.filled_by(@nodes, node => Int(node))
   rng.shuffle(edit numbers)
   var parents = List<Int?>.filled(@nodes, none)
-  for node, number in numbers {
-    parents[number] = parent_in(@form, node, edit rng).map(parent => numbers[parent])
+  for node, link in @form.parents(@nodes, ~@seed) {
+    parents[numbers[node]] = link.map(parent => numbers[parent])
   }
 
   items = List.filled_by(@items, _ => (Int(rng.below(@nodes)), 10 * rng.below(@values) - 50))

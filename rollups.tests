@@ -1,0 +1,88 @@
+import ./tree/samples { Form, Recipe }
+
+// Keeps the items themselves, and checks that they're removed newest first.
+data Stack { items: List<Int> = [] }
+
+Stack is Tally {
+  fn add(edit self, item: Int) { @items.push(item) }
+
+  fn remove(edit self, item: Int) {
+    if @items.pop() != item { panic("{item} isn't the newest item") }
+  }
+}
+
+test "a tally holds just its branch's items" (recipe: Recipe) {
+  sample = recipe.sample()
+  tree = Tree.new(sample.parents, sample.items)
+  held = tree.roll_up(Stack {}, (node, stack) => (node, stack.items.sorted()))
+  expect held == List.filled_by(recipe.nodes, node => (Int(node), sample.values_under(node)))
+}
+
+test "a tree with no nodes has no answers" {
+  expect Tree<Int>.new([], []).roll_up(Stack {}, (_, stack) => stack.items.size) == []
+}
+
+test "an answer may be none" {
+  tree = Tree.new([none, 0], [(0, 7)])
+  expect tree.roll_up(Stack {}, (_, stack) => stack.items.max()) == [7, none]
+}
+
+data TooMany { node: Int }
+
+test "an answer's failure is passed on" {
+  tree = Tree.new([none, 0], [(0, 7), (1, 8)])
+  expect tree.roll_up(Stack {}, (node, stack) => if stack.items.size > 1 {
+    fail TooMany { node }
+  }) fails TooMany { node: 0 }
+}
+
+fn refusal(parents: [Int?], items: [(Int, Int)]) -> Text? {
+  _ = Tree.new(parents, items) catch e { return "{e}" }
+  none
+}
+
+expect refusal([none, 5], []) == "node 1 has the parent 5, which isn't a node"
+expect refusal([1, 0], []) == "node 0 is its own ancestor"
+expect refusal([], [(0, 7)]) == "item 0 is held by 0, which isn't a node"
+
+// Counts how often each of the items 0, 1, 2… has been added.
+data AddCounter { adds: List<Int>, most: Int = 0 }
+
+AddCounter is Tally {
+  fn add(edit self, item: Int) {
+    @adds[item] += 1
+    @most = max(@most, @adds[item])
+  }
+
+  fn remove(edit self, _item: Int) {}
+}
+
+fn most_adds(parents: [Int?], holders: [Int]) -> Int {
+  tree = Tree.new(parents, List.filled_by(holders.size, item => (holders[item], Int(item))))
+  counter = AddCounter { adds: List.filled(holders.size, 0) }
+  tree.roll_up(counter, (_, tally) => tally.most).max() else 0
+}
+
+test "no item is added more than log2(n) + 1 times" (recipe: Recipe) {
+  sample = recipe.sample()
+  most = most_adds(sample.parents, sample.items.map(item => item.0))
+  expect most == 0 or 1 << (most - 1) <= recipe.items
+}
+
+test "a chain adds an item once, a star or a comb twice, and a balanced tree once a level" {
+  (form, expected) = each((Form.chain, 1), (Form.star, 2), (Form.comb, 2), (Form.binary, 10))
+  expect most_adds(form.parents(1023), List.filled_by(1023, node => Int(node))) == expected
+}
+
+test "a very deep tree needs no stack, whichever end is listed first" {
+  depth = 200_000
+  toward_root = each(-1, 1)
+  parents = List<Int?>.filled_by(depth, node => {
+    if 0 <= node + toward_root < depth { node + toward_root } else { none }
+  })
+
+  tree = Tree.new(parents, List.filled_by(depth, node => (Int(node), 7)))
+  sizes = tree.roll_up(Stack {}, (_, stack) => stack.items.size)
+  expect sizes
+    == List.filled_by(depth, node => if toward_root < 0 { depth - node } else { node + 1 })
+}
