@@ -9,6 +9,9 @@ pub module
 import ./tree/layout { Layout }
 import ./tree/plan { Plan }
 import ./tree/shape { Shape }
+import ./values/counts { Counts }
+import ./values/ranking { Ranking }
+import ./values/summary { summarize }
 
 pub type TreeError = shape.TreeError
 
@@ -61,4 +64,33 @@ pub fn Tree.roll_up<T: Owned + Copy, S: Tally of T, A: Owned, E>(
   var in_order = List<A>()
   for found in take answers { in_order.push(found else panic("a plan visits every node")) }
   in_order
+}
+
+// A value for each of a tree's items, sorted once for any number of queries.
+pub type Values<V: Owned + Copy> { plan: Frozen<Plan>, ranking: Ranking<V> }
+
+// This item's value is or contains a NaN. That has no place in the order, so it would make the
+// answers arbitrary. The item is named by its position in the list that `Tree.new` was given.
+pub data Unordered { item: Int }
+
+Unordered is Shown {
+  fn text(self) -> LogLine { "the value of item {@item} can't be put in order" }
+}
+
+// Chooses the value that queries are about, such as a sale's customer. It takes O(n log n) time.
+pub fn Tree.values_by<T: Owned + Copy, V: Owned + Copy + Ordered>(
+  self,
+  value_of: fn(T) -> V,
+) -> Values<V> fails Unordered {
+  values = @items.map(value_of)
+  if values.find_where(value => value != value) is some(place) {
+    fail Unordered { item: @plan.layout.row[place] }
+  }
+
+  Values { plan: @plan, ranking: Ranking.new(values) }
+}
+
+// Returns how many different values each branch has. It takes O(nodes + n log n) time.
+pub fn Values.distinct_counts(self) -> List<Int> {
+  summarize(@plan, @ranking.ranks, Counts.new(@ranking.distinct.size))
 }

@@ -1,0 +1,29 @@
+// Compares each query, as a user calls it, with a fresh count of each branch.
+import rollups { Tree, Unordered, Values }
+import ../tree/samples { Recipe, Sample }
+
+fn values_of(sample: Sample) -> Values<Int> {
+  Tree.new(sample.parents, sample.items).values_by(value => value)
+}
+
+test "a value that two children share is counted once" {
+  tree = Tree<Text>.new([none, 0, 0, 0], [(1, "ann"), (1, "bo"), (2, "bo"), (2, "cy"), (2, "bo")])
+  expect tree.values_by(name => name).distinct_counts() == [3, 2, 2, 0]
+}
+
+test "distinct counts equal a fresh count" (recipe: Recipe) {
+  sample = recipe.sample()
+  expect values_of(sample).distinct_counts()
+    == List.filled_by(recipe.nodes, node => Int(Set.of(sample.values_under(node)).size))
+}
+
+test "floats can be values, and the two zeros are one value" {
+  tree = Tree.new([none], [(0, 0.0), (0, F64.infinity()), (0, -0.0), (0, -1.5), (0, 0.0)])
+  expect tree.values_by(number => number).distinct_counts() == [3]
+}
+
+test "a NaN is refused, even inside a value" {
+  tree = Tree.new([none, 0], [(0, 0.0 / 0.0), (1, 1.0)])
+  expect tree.values_by(number => number) fails Unordered { item: 0 }
+  expect tree.values_by(number => (1, number)) fails Unordered { item: 0 }
+}
