@@ -10,6 +10,7 @@ import ./tree/layout { Layout }
 import ./tree/plan { Plan }
 import ./tree/shape { Shape }
 import ./values/counts { Counts }
+import ./values/leader { Leader }
 import ./values/ranking { Ranking }
 import ./values/summary { summarize }
 
@@ -93,4 +94,17 @@ pub fn Tree.values_by<T: Owned + Copy, V: Owned + Copy + Ordered>(
 // Returns how many different values each branch has. It takes O(nodes + n log n) time.
 pub fn Values.distinct_counts(self) -> List<Int> {
   summarize(@plan, @ranking.ranks, Counts.new(@ranking.distinct.size))
+}
+
+// A branch's most common value, and how often it occurs there.
+pub data Mode<V> { value: V, count: Int }
+
+// Returns each branch's most common value, or none if it has no items. Of values that are equally
+// common, the least wins. It takes O(nodes + n log n) time.
+pub fn Values.modes(self) -> List<Mode<V>?> {
+  leads = summarize(@plan, @ranking.ranks, Leader.new(@ranking.distinct.size))
+  leads.map(found => {
+    lead = try found
+    Mode { value: @ranking.distinct[lead.rank], count: lead.count }
+  })
 }

@@ -1,5 +1,5 @@
 // Compares each query, as a user calls it, with a fresh count of each branch.
-import rollups { Tree, Unordered, Values }
+import rollups { Mode, Tree, Unordered, Values }
 import ../tree/samples { Recipe, Sample }
 
 fn values_of(sample: Sample) -> Values<Int> {
@@ -26,4 +26,29 @@ test "a NaN is refused, even inside a value" {
   tree = Tree.new([none, 0], [(0, 0.0 / 0.0), (1, 1.0)])
   expect tree.values_by(number => number) fails Unordered { item: 0 }
   expect tree.values_by(number => (1, number)) fails Unordered { item: 0 }
+}
+
+test "a branch's mode may be the mode of none of its children" {
+  items = [(1, 1), (1, 1), (1, 1), (1, 9), (1, 9), (2, 2), (2, 2), (2, 2), (2, 9), (2, 9)]
+  modes = values_of(Sample { parents: [none, 0, 0, 0], items }).modes()
+  expect modes.map(mode => mode?.value) == [9, 1, 2, none]
+  expect modes.map(mode => mode?.count) == [4, 3, 3, none]
+}
+
+test "a tie goes to the least value, wherever it is" {
+  (first, second) = each(("fig", "pear"), ("pear", "fig"))
+  tree = Tree<Text>.new([none, 0, 0], [(each(0..3), first), (each(0..3), second)])
+  expect tree.values_by(name => name).modes()[0] == Mode<Text> { value: "fig", count: 1 }
+}
+
+fn fresh_mode(values: [Int]) -> Mode<Int>? {
+  count = try values.map(value => values.count(other => other == value)).max()
+  value = try values.filter(candidate => values.count(other => other == candidate) == count).min()
+  Mode { value, count }
+}
+
+test "modes equal a fresh count" (recipe: Recipe) {
+  sample = recipe.sample()
+  expect values_of(sample).modes()
+    == List.filled_by(recipe.nodes, node => fresh_mode(sample.values_under(node)))
 }
