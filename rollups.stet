@@ -10,6 +10,7 @@ import ./tree/layout { Layout }
 import ./tree/plan { Plan }
 import ./tree/shape { Shape }
 import ./values/counts { Counts }
+import ./values/halves { Halves }
 import ./values/leader { Leader }
 import ./values/ranking { Ranking }
 import ./values/summary { summarize }
@@ -106,5 +107,18 @@ pub fn Values.modes(self) -> List<Mode<V>?> {
   leads.map(found => {
     lead = try found
     Mode { value: @ranking.distinct[lead.rank], count: lead.count }
+  })
+}
+
+// The two middle values of a branch, counting repeats. With an odd number of items, they're the
+// same. Values needn't be numbers, so taking their mean is left to you.
+pub data Median<V> { low: V, high: V }
+
+// Returns each branch's median, or none if it has no items. It takes O(nodes + n log² n) time.
+pub fn Values.medians(self) -> List<Median<V>?> {
+  middles = summarize(@plan, @ranking.ranks, Halves.new())
+  middles.map(found => {
+    middle = try found
+    Median { low: @ranking.distinct[middle.low], high: @ranking.distinct[middle.high] }
   })
 }

@@ -1,5 +1,5 @@
 // Compares each query, as a user calls it, with a fresh count of each branch.
-import rollups { Mode, Tree, Unordered, Values }
+import rollups { Median, Mode, Tree, Unordered, Values }
 import ../tree/samples { Recipe, Sample }
 
 fn values_of(sample: Sample) -> Values<Int> {
@@ -51,4 +51,22 @@ test "modes equal a fresh count" (recipe: Recipe) {
   sample = recipe.sample()
   expect values_of(sample).modes()
     == List.filled_by(recipe.nodes, node => fresh_mode(sample.values_under(node)))
+}
+
+test "a median counts repeats, and has two values if the count is even" {
+  items = [(1, 9), (1, 1), (1, 1), (2, 8), (2, 4), (0, 7)]
+  medians = values_of(Sample { parents: [none, 0, 0, 0], items }).medians()
+  expect medians.map(median => median?.low) == [4, 1, 4, none]
+  expect medians.map(median => median?.high) == [7, 1, 8, none]
+}
+
+fn fresh_median(sorted: [Int]) -> Median<Int>? {
+  if sorted.is_empty() { return none }
+  Median { low: sorted[(sorted.size - 1) / 2], high: sorted[sorted.size / 2] }
+}
+
+test "medians equal a fresh count" (recipe: Recipe) {
+  sample = recipe.sample()
+  expect values_of(sample).medians()
+    == List.filled_by(recipe.nodes, node => fresh_median(sample.values_under(node)))
 }
