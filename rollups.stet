@@ -6,11 +6,12 @@
 
 pub module
 
-import ./tree/layout { Layout }
+import ./tree/layout { Layout, Span }
 import ./tree/plan { Plan }
 import ./tree/shape { Shape }
 import ./values/counts { Counts }
 import ./values/halves { Halves }
+import ./values/homes { find_homes }
 import ./values/leader { Leader }
 import ./values/ranking { Ranking }
 import ./values/summary { summarize }
@@ -121,4 +122,33 @@ pub fn Values.medians(self) -> List<Median<V>?> {
     middle = try found
     Median { low: @ranking.distinct[middle.low], high: @ranking.distinct[middle.high] }
   })
+}
+
+// For each branch, the values that occur in it and nowhere else. A list for each node could take
+// quadratic memory in a deep tree, so each value is stored once, and a branch is a span of them.
+pub type Exclusives<V: Owned + Copy + Ordered> { values: List<V>, spans: List<Span> }
+
+// Finds the values that occur only inside each branch. It takes O(nodes + n log n) time.
+pub fn Values.exclusives<V: Owned + Copy + Ordered>(self) -> Exclusives<V> {
+  var housed = List<Int>(), homes = List<Int>()
+  for rank, found in find_homes(@plan, @ranking.ranks, @ranking.distinct.size) {
+    homes.push(found else continue)
+    housed.push(rank)
+  }
+
+  // The values are laid out as if each were an item that its home holds.
+  layout = Layout.new(@plan.layout.shape, homes) catch _ { panic("a home is a node") }
+  Exclusives { values: layout.row.map(at => @ranking.distinct[housed[at]]), spans: layout.spans }
+}
+
+// Returns how many values occur only inside each branch.
+pub fn Exclusives.counts(self) -> List<Int> { @spans.map(span => span.size()) }
+
+// Returns the values that occur only inside this node's branch, least first. It takes O(k log k)
+// time for k of them.
+pub fn Exclusives.in_branch(self, node: Int) -> List<V> {
+  require 0 <= node < @spans.size
+
+  span = @spans[node]
+  @values[span.start..span.end].sorted()
 }

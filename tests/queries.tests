@@ -70,3 +70,30 @@ test "medians equal a fresh count" (recipe: Recipe) {
   expect values_of(sample).medians()
     == List.filled_by(recipe.nodes, node => fresh_median(sample.values_under(node)))
 }
+
+test "a value is exclusive to the branches that have all of its occurrences" {
+  items = [(1, 30), (1, 20), (2, 20), (2, 10), (0, 10), (2, 40), (3, 40)]
+  exclusives = values_of(Sample { parents: [none, 0, 0, none], items }).exclusives()
+  expect exclusives.in_branch(0) == [10, 20, 30]
+  expect exclusives.in_branch(1) == [30]
+  expect exclusives.counts() == [3, 1, 0, 0]
+}
+
+fn fresh_exclusives(sample: Sample, top: Int) -> List<Int> {
+  outside = sample.items.filter(((node, _)) => not sample.is_under(node, top)).map(item => item.1)
+  Set.of(sample.values_under(top)).difference(Set.of(outside)).keys().sorted()
+}
+
+test "exclusive values equal a fresh search" (recipe: Recipe) {
+  sample = recipe.sample()
+  exclusives = values_of(sample).exclusives()
+  fresh = List.filled_by(recipe.nodes, node => fresh_exclusives(sample, node))
+  expect List.filled_by(recipe.nodes, node => exclusives.in_branch(node)) == fresh
+  expect exclusives.counts() == fresh.map(values => Int(values.size))
+}
+
+test "a tree with no nodes has no answers" {
+  values = values_of(Sample { parents: [], items: [] })
+  expect values.distinct_counts() == [] and values.exclusives().counts() == []
+  expect values.modes() == [] and values.medians() == []
+}

@@ -8,6 +8,8 @@ import ./shape { Shape, TreeError }
 // The places `start..end` in the row.
 pub data Span { start: Int, end: Int }
 
+pub fn Span.size(self) -> Int { @end - @start }
+
 pub type Layout {
   pub readonly shape: Shape,
   // For each item, the node that holds it.
