@@ -1,0 +1,107 @@
+// Runs every query on large trees of extreme shapes, prints how long each takes, and compares some
+// branches with a fresh count. An argument sets the number of nodes, which each hold one item.
+import random
+import rollups { Median, Mode, Tally, Tree }
+
+type Form = chain | comb | star | binary | bushy
+
+data WrongAnswer { form: Form, query: Text, node: Int }
+
+// A parent's number is always less than its child's.
+fn Form.parent_of(self, node: Int, edit rng: random.Rng) -> Int? {
+  if node == 0 { return none }
+  match self {
+    :chain => node - 1
+    :comb => (node - 1) / 2 * 2
+    :star => 0
+    :binary => (node - 1) / 2
+    :bushy => rng.below(node)
+  }
+}
+
+data Total { sum: Int = 0, adds: Int = 0 }
+
+Total is Tally {
+  fn add(edit self, item: Int) {
+    @sum += item
+    @adds += 1
+  }
+
+  fn remove(edit self, item: Int) { @sum -= item }
+}
+
+fn sorted_values_under(top: Int, parents: [Int?], items: [(Int, Int)]) -> List<Int> {
+  var is_inside = List<Bool>()
+  for node, link in parents {
+    is_inside.push(node == top or (link is some(parent) and is_inside[parent]))
+  }
+
+  items.filter(item => is_inside[item.0]).map(item => item.1).sorted()
+}
+
+fn occurrences(values: [Int]) -> Map<Int, Int> {
+  var counts = Map<Int, Int>()
+  for value in values { counts.increment(value) }
+  counts
+}
+
+fn timed<R: Owned, E>(label: Str, work: fn() -> R fails E) -> R fails E {
+  start = Clock.monotonic()
+  answer = work()
+  Console.print("  {label}: {(Clock.monotonic() - start).ms()} ms")
+  answer
+}
+
+fn try_form(form: Form, nodes: Int) {
+  var rng = random.new(1)
+  parents = List.filled_by(nodes, node => form.parent_of(node, edit rng))
+  items = List.filled_by(nodes, node => (Int(node), Int(rng.below(nodes))))
+
+  Console.print("{form.name} of {nodes.with_commas()} nodes")
+  tree = timed("tree", () => Tree.new(parents, items))
+  values = timed("values", () => tree.values_by(value => value))
+  distinct = timed("distinct counts", () => values.distinct_counts())
+  modes = timed("modes", () => values.modes())
+  medians = timed("medians", () => values.medians())
+  exclusives = timed("exclusives", () => values.exclusives())
+  totals = timed("own tally", () => tree.roll_up(Total {}, (_, total) => total))
+
+  everywhere = occurrences(items.map(item => item.1))
+  for node in [0, min(2, nodes - 1), nodes / 1000, nodes - 1] {
+    inside = sorted_values_under(node, parents, items)
+    counts = occurrences(inside).entry_list()
+    commonest = counts.min_by(entry => (-entry.value, entry.key)) else panic("a node has an item")
+    median = Median { low: inside[(inside.size - 1) / 2], high: inside[inside.size / 2] }
+    only_here = counts.filter(entry => everywhere[entry.key] == entry.value).map(entry => entry.key)
+    checks = [
+      ("distinct counts", distinct[node] == counts.size),
+      ("modes", modes[node] == Mode { value: commonest.key, count: commonest.value }),
+      ("medians", medians[node] == median),
+      ("exclusives", exclusives.in_branch(node) == only_here),
+      ("own tally", totals[node].sum == inside.sum()),
+    ]
+
+    for (query, is_right) in checks {
+      if not is_right { fail WrongAnswer { form, query, node } }
+    }
+  }
+
+  most_adds = F64(nodes) * (F64(nodes).log2() + 1.0)
+  if totals.find_where(total => F64(total.adds) > most_adds) is some(node) {
+    fail WrongAnswer { form, query: "number of adds", node }
+  }
+}
+
+fn main() -> u8 {
+  nodes = match Env.args() {
+    [] => 1_000_000
+    [arg] if arg.to_int() is some(count) and count > 0 => count
+    else => {
+      Log.line("usage: large [NODES]")
+      return 2
+    }
+  }
+
+  for form in Form.all { try_form(form, nodes) }
+  0
+}
