@@ -5,10 +5,14 @@
 // branch just by reading on.
 import ./shape { Shape, TreeError }
 
+part proofs/layout
+
 // The places `start..end` in the row.
-pub data Span { start: Int, end: Int }
+pub data Span { start: Size, end: Size }
 
 pub fn Span.size(self) -> Int { @end - @start }
+
+pub spec fn Span.has(self, place: Int) -> Bool { @start <= place < @end }
 
 pub type Layout {
   pub readonly shape: Shape,
@@ -21,33 +25,98 @@ pub type Layout {
   // For each place, the item that's there.
   pub readonly row: List<Int>,
 }
+  claim @spans.size == @shape.parents.size and @largest.size == @spans.size
+  claim every span in @spans { 0 <= span.start <= span.end <= @row.size }
+  claim every node in @holders { @shape.has(node) }
+  // The row has each item once.
+  claim @row.size == @holders.size and @row.all_distinct(item => item)
+  claim every item in @row { 0 <= item < @holders.size }
+  claim every item in 0..@holders.size { @row.has(item) }
+  // A span has all of its branch's items, and no others.
+  claim every node, span in @spans {
+    every place, item in @row { span.has(place) == @shape.is_under(@holders[item], node) }
+  }
+  // A branch begins with its largest child, and no other child has more than half of it.
+  claim every node, link in @largest {
+    if link is some(child) {
+      @shape.has(child)
+        and @shape.parents[child] == node
+        and @spans[child].start == @spans[node].start
+    }
+  }
+  claim every node, link in @shape.parents {
+    if link is some(parent) {
+      @spans[parent].start <= @spans[node].start
+        and @spans[node].end <= @spans[parent].end
+        and (@largest[parent] == node or 2 * @spans[node].size() <= @spans[parent].size())
+    }
+  }
 
 pub fn Layout.new(take shape: Shape, take holders: List<Int>) -> Layout fails TreeError {
+  claim succeeds == every node in old holders { (old shape).has(node) }
+  claim if succeeds {
+    identical(result.shape, old shape) and result.holders == old holders
+  }
+
   for item, node in holders {
     if not 0 <= node < shape.parents.size { fail :unknown_node(item, node) }
   }
 
   sizes = branch_sizes(shape, holders)
   largest = largest_children(shape, sizes)
-  (spans, free) = place_branches(shape, sizes, largest)
-  row = place_items(holders, free)
+  (spans, free) = place_branches(shape, sizes, largest, proof_only(holders))
+  proof own_places_are_in_just_the_branches_above(shape, spans, free)
+  row = place_items(holders, free, proof_only(spans))
   Layout { shape, holders, largest, spans, row }
 }
 
 // Returns the number of items in each node's branch.
 fn branch_sizes(shape: Shape, holders: [Int]) -> List<Int> {
+  proved require every node in holders { shape.has(node) }
+  claim sizes_add_up(shape, holders, result)
+
   var sizes = List.filled(shape.parents.size, 0)
-  for node in holders { sizes[node] += 1 }
-  for node in reverse shape.top_down {
-    if shape.parents[node] is some(parent) { sizes[parent] += sizes[node] }
+  for item, node in holders {
+    invariant sizes.sum() == item
+    invariant every other, size in sizes { size == holders[..item].count_of(other) }
+
+    sizes[node] += 1
+  }
+
+  // The items that each node has yet to pass on to its parent.
+  spec var pending = sizes
+  for turn, node in reverse shape.top_down {
+    invariant pending.size == sizes.size
+    invariant pending.sum() + children_size(shape, sizes, none, turn) == holders.size
+    invariant every other, size in sizes {
+      size >= 0 and pending[other] == if shape.turns[other] < turn { size } else { 0 }
+    }
+
+    invariant every other, size in sizes {
+      size == holders.count_of(other) + children_size(shape, sizes, other, turn)
+    }
+
+    spec before = sizes
+    spec pending[node] = 0
+    if shape.parents[node] is some(parent) {
+      spec pending[parent] += sizes[node]
+      sizes[parent] += sizes[node]
+    }
+
+    proof earlier_sizes_are_ignored(shape, before, sizes, turn)
   }
 
   sizes
 }
 
 fn largest_children(shape: Shape, sizes: [Int]) -> List<Int?> {
+  proved require sizes.size == shape.parents.size
+  claim are_largest(shape, sizes, result, sizes.size)
+
   var largest = List<Int?>.filled(shape.parents.size, none)
   for node, link in shape.parents {
+    invariant are_largest(shape, sizes, largest, node)
+
     parent = link else continue
     if largest[parent] is some(rival) and sizes[rival] >= sizes[node] { continue }
     largest[parent] = node
@@ -57,10 +126,38 @@ fn largest_children(shape: Shape, sizes: [Int]) -> List<Int?> {
 }
 
 // Returns each node's span, and the first place in it that its children leave free.
-fn place_branches(shape: Shape, sizes: [Int], largest: [Int?]) -> (List<Span>, List<Int>) {
+fn place_branches(
+  shape: Shape,
+  sizes: [Int],
+  largest: [Int?],
+  holders: ProofOnly<List<Int>>,
+) -> (List<Span>, List<Int>) {
+  proved require sizes_add_up(shape, holders, sizes), are_largest(shape, sizes, largest, sizes.size)
+  claim are_nested(shape, result.0, result.1, sizes.size)
+  claim every node, span in result.0 {
+    span.end == span.start + sizes[node]
+      and span.end <= holders.size
+      and span.end == result.1[node] + holders.count_of(node)
+      and if largest[node] is some(child) { result.0[child].start == span.start }
+  }
+
   var spans = List.filled(sizes.size, Span { start: 0, end: 0 })
   var free = List.filled(sizes.size, 0), free_for_roots = 0
-  for node in shape.top_down {
+  for turn, node in shape.top_down {
+    invariant are_nested(shape, spans, free, turn)
+    invariant 0 <= free_for_roots
+      and free_for_roots + children_size(shape, sizes, none, turn) == holders.size
+    invariant every other, span in spans {
+      if shape.turns[other] < turn {
+        span.end == span.start + sizes[other]
+          and span.end <= free_for_roots
+          and span.end - free[other]
+            == holders.count_of(other) + room_owed(shape, sizes, largest, other, turn)
+      }
+    }
+
+    invariant largest_go_first(shape, sizes, largest, spans, free, turn)
+
     start = match shape.parents[node] {
       none => reserve(edit free_for_roots, sizes[node])
       some(parent) if largest[parent] == node => spans[parent].start
@@ -74,9 +171,41 @@ fn place_branches(shape: Shape, sizes: [Int], largest: [Int?]) -> (List<Span>, L
   (spans, free)
 }
 
-fn place_items(holders: [Int], take free: List<Int>) -> List<Int> {
+fn place_items(holders: [Int], take free: List<Int>, spans: ProofOnly<List<Span>>) -> List<Int> {
+  spec first_free = old free
+  proved require free.size == spans.size, every node in holders { 0 <= node < free.size }
+  proved require every node, span in spans {
+    0 <= free[node] and span.end == free[node] + holders.count_of(node) and span.end <= holders.size
+  }
+
+  proved require own_places_are_apart(spans, free)
+  claim result.size == holders.size and result.all_distinct(item => item)
+  claim every item in 0..holders.size { result.has(item) }
+  claim every place, item in result {
+    0 <= item < holders.size and first_free[holders[item]] <= place < spans[holders[item]].end
+  }
+
   var row = List.filled(holders.size, 0), next = take free
-  for item, node in holders { row[reserve(edit next[node], 1)] = item }
+  spec var places = List<Int>()
+  for item, node in holders {
+    invariant places.size == item
+    invariant every other, place in next {
+      place == first_free[other] + holders[..item].count_of(other)
+    }
+
+    invariant every placed, place in places {
+      first_free[holders[placed]] <= place < next[holders[placed]]
+        and place < spans[holders[placed]].end
+        and row[place] == placed
+    }
+
+    prove holders[..item].count_of(node) < holders.count_of(node)
+    spec places = places + [next[node]]
+    row[reserve(edit next[node], 1)] = item
+  }
+
+  // The items have different places, and there are as many places as items, so none is left empty.
+  proof pigeonhole_in_range(places, place => place, 0, holders.size)
   row
 }
 

@@ -24,7 +24,7 @@ pub type Shape {
   // Where each node is in `top_down`.
   pub readonly turns: ProofOnly<List<Int>>,
 }
-  claim is_forest(@parents, @turns)
+  claim is_forest(@parents, @turns) and @top_down.size == @parents.size
   claim every node, turn in @turns { 0 <= turn < @top_down.size and @top_down[turn] == node }
   claim every turn, node in @top_down { 0 <= node < @turns.size and @turns[node] == turn }
 
@@ -102,6 +102,8 @@ pub fn Shape.new(parents: [Int?]) -> Shape fails TreeError {
     }
   }
 
+  proof pigeonhole_in_range(top_down, node => node, 0, parents.size)
+  proof pigeonhole_in_range(turns, turn => turn, 0, top_down.size)
   Shape { parents, top_down, turns: proof_only(turns) }
 }
 
