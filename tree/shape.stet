@@ -47,6 +47,15 @@ pub spec fn Shape.is_under(self, node: Int, top: Int) -> Bool {
   @has(node) and (node == top or (@parents[node] is some(parent) and @is_under(parent, top)))
 }
 
+// Of two branches that share a node, one is inside the other.
+pub proof fn Shape.ancestors_are_in_line(self, node: Int, a: Int, b: Int) {
+  require @has(node)
+  decreases @turns[node]
+  claim if @is_under(node, a) and @is_under(node, b) { @is_under(a, b) or @is_under(b, a) }
+
+  if @parents[node] is some(parent) { @ancestors_are_in_line(parent, a, b) }
+}
+
 type Mark = unseen | climbed | listed
 
 pub fn Shape.new(parents: [Int?]) -> Shape fails TreeError {
