@@ -35,6 +35,7 @@ pub type Tree<T: Owned + Copy> {
   // The items, in the order of the layout's row.
   items: List<T>,
 }
+  claim @items.size == @plan.layout.row.size
 
 // `parents` has each node's parent, or none for a root, and `items` pairs a node with an item that
 // it holds. Both may be in any order. It takes linear time.
@@ -70,7 +71,8 @@ pub fn Tree.roll_up<T: Owned + Copy, S: Tally of T, A: Owned, E>(
 }
 
 // A value for each of a tree's items, sorted once for any number of queries.
-pub type Values<V: Owned + Copy> { plan: Frozen<Plan>, ranking: Ranking<V> }
+pub type Values<V: Owned + Copy + Ordered> { plan: Frozen<Plan>, ranking: Ranking<V> }
+  claim @ranking.ranks.size == @plan.layout.row.size
 
 // This item's value is or contains a NaN. That has no place in the order, so it would make the
 // answers arbitrary. The item is named by its position in the list that `Tree.new` was given.
@@ -129,7 +131,7 @@ pub fn Values.medians(self) -> List<Median<V>?> {
 pub type Exclusives<V: Owned + Copy + Ordered> { values: List<V>, spans: List<Span> }
 
 // Finds the values that occur only inside each branch. It takes O(nodes + n log n) time.
-pub fn Values.exclusives<V: Owned + Copy + Ordered>(self) -> Exclusives<V> {
+pub fn Values.exclusives(self) -> Exclusives<V> {
   var housed = List<Int>(), homes = List<Int>()
   for rank, found in find_homes(@plan, @ranking.ranks, @ranking.distinct.size) {
     homes.push(found else continue)

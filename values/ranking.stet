@@ -1,20 +1,44 @@
 // Numbers values by their order, so that queries count and compare small integers, whatever the
 // values' type is.
 
-pub type Ranking<V: Owned> {
+pub type Ranking<V: Owned + Copy + Ordered> {
   // Each value once, least first. A value's position here is its rank.
   pub readonly distinct: List<V>,
   // The rank of each value that was given.
   pub readonly ranks: List<Int>,
 }
+  claim every rank in @ranks { 0 <= rank < @distinct.size }
+  claim is_rising(@distinct)
+
+pub spec fn is_rising<V: Exact + Ordered>(values: [V]) -> Bool {
+  every later in 0..values.size {
+    every earlier in 0..later { values[earlier] < values[later] }
+  }
+}
 
 // No value may be a NaN, or contain one.
-pub fn Ranking.new<V: Owned + Copy + Ordered>(values: [V]) -> Ranking<V> {
+pub fn Ranking.new(values: [V]) -> Ranking<V> {
+  proved require every value in values { value == value }
+  claim result.ranks.size == values.size
+  claim every at, rank in result.ranks { result.distinct[rank] == values[at] }
+
   var by_value = List.filled_by(values.size, at => Int(at))
+  spec unsorted = by_value
   by_value.sort_with((a, b) => values[a] < values[b])
 
   var distinct = List<V>(), ranks = List.filled(values.size, 0)
-  for at in by_value {
+  prove every at in by_value { 0 <= at < values.size }
+  prove every at in 0..values.size { by_value.has(at) } by { prove unsorted[at] == at }
+  for done, at in by_value {
+    invariant is_rising(distinct)
+    invariant every value in distinct {
+      every later in by_value[done..] { value <= values[later] }
+    }
+
+    invariant every earlier in by_value[..done] {
+      0 <= ranks[earlier] < distinct.size and distinct[ranks[earlier]] == values[earlier]
+    }
+
     if distinct.last() != values[at] { distinct.push(values[at]) }
     ranks[at] = distinct.size - 1
   }

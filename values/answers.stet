@@ -1,0 +1,28 @@
+// What the right answer is for a list of values, counted afresh. The claims are written in these
+// terms, both for the values themselves and for their ranks.
+
+pub spec fn distinct_count<V: Exact + Equal>(values: [V]) -> Int {
+  if values.is_empty() { return 0 }
+  earlier = values[..values.size - 1]
+  distinct_count(earlier) + Int(not earlier.has(values[values.size - 1]))
+}
+
+pub spec fn occurrences<V: Exact + Equal>(values: [V], value: V) -> Int {
+  values.count(other => other == value)
+}
+
+// `mode` occurs `count` times, and every other value is rarer, or as common and greater.
+pub spec fn is_mode<V: Exact + Ordered>(values: [V], mode: V, count: Int) -> Bool {
+  count > 0 and count == occurrences(values, mode) and every other in values {
+    occurrences(values, other) < count or (occurrences(values, other) == count and mode <= other)
+  }
+}
+
+// `value` would be at this position if the values were sorted.
+pub spec fn sorts_to<V: Exact + Ordered>(values: [V], value: V, position: Int) -> Bool {
+  values.count(other => other < value) <= position < values.count(other => other <= value)
+}
+
+pub spec fn is_median<V: Exact + Ordered>(values: [V], low: V, high: V) -> Bool {
+  sorts_to(values, low, (values.size - 1) / 2) and sorts_to(values, high, values.size / 2)
+}
