@@ -9,11 +9,12 @@ pub module
 import ./tree/layout { Layout, Span }
 import ./tree/plan { Plan }
 import ./tree/shape { Shape }
+import ./values/answers { distinct_count, is_median, is_mode }
 import ./values/counts { Counts }
 import ./values/halves { Halves }
 import ./values/homes { find_homes }
 import ./values/leader { Leader }
-import ./values/ranking { Ranking }
+import ./values/ranking { Ranking, distinct_counts_agree, medians_agree, modes_agree }
 import ./values/summary { summarize }
 
 pub type TreeError = shape.TreeError
@@ -36,6 +37,16 @@ pub type Tree<T: Owned + Copy> {
   items: List<T>,
 }
   claim @items.size == @plan.layout.row.size
+
+pub spec fn Tree.node_count(self) -> Int { @plan.layout.spans.size }
+
+// The items in a node's branch.
+pub spec fn Tree.branch(self, node: Int) -> [T] {
+  require 0 <= node < @node_count()
+
+  span = @plan.layout.spans[node]
+  @items[span.start..span.end]
+}
 
 // `parents` has each node's parent, or none for a root, and `items` pairs a node with an item that
 // it holds. Both may be in any order. It takes linear time.
@@ -74,6 +85,22 @@ pub fn Tree.roll_up<T: Owned + Copy, S: Tally of T, A: Owned, E>(
 pub type Values<V: Owned + Copy + Ordered> { plan: Frozen<Plan>, ranking: Ranking<V> }
   claim @ranking.ranks.size == @plan.layout.row.size
 
+pub spec fn Values.node_count(self) -> Int { @plan.layout.spans.size }
+
+// The values in a node's branch.
+pub spec fn Values.branch(self, node: Int) -> [V] {
+  require 0 <= node < @node_count()
+
+  @branch_ranks(node).map(rank => @ranking.distinct[rank])
+}
+
+spec fn Values.branch_ranks(self, node: Int) -> [Int] {
+  require 0 <= node < @node_count()
+
+  span = @plan.layout.spans[node]
+  @ranking.ranks[span.start..span.end]
+}
+
 // This item's value is or contains a NaN. That has no place in the order, so it would make the
 // answers arbitrary. The item is named by its position in the list that `Tree.new` was given.
 pub data Unordered { item: Int }
@@ -87,6 +114,12 @@ pub fn Tree.values_by<T: Owned + Copy, V: Owned + Copy + Ordered>(
   self,
   value_of: fn(T) -> V,
 ) -> Values<V> fails Unordered {
+  claim fails == any item in @items { value_of(item) != value_of(item) }
+  claim if succeeds {
+    result.node_count() == @node_count()
+      and every node in 0..@node_count() { result.branch(node) == @branch(node).map(value_of) }
+  }
+
   values = @items.map(value_of)
   if values.find_where(value => value != value) is some(place) {
     fail Unordered { item: @plan.layout.row[place] }
@@ -97,6 +130,11 @@ pub fn Tree.values_by<T: Owned + Copy, V: Owned + Copy + Ordered>(
 
 // Returns how many different values each branch has. It takes O(nodes + n log n) time.
 pub fn Values.distinct_counts(self) -> List<Int> {
+  claim result.size == @node_count()
+  claim every node, count in result { count == distinct_count(@branch(node)) } by {
+    distinct_counts_agree(@branch_ranks(node), @ranking.distinct, @branch(node))
+  }
+
   summarize(@plan, @ranking.ranks, Counts.new(@ranking.distinct.size))
 }
 
@@ -106,7 +144,27 @@ pub data Mode<V> { value: V, count: Int }
 // Returns each branch's most common value, or none if it has no items. Of values that are equally
 // common, the least wins. It takes O(nodes + n log n) time.
 pub fn Values.modes(self) -> List<Mode<V>?> {
+  claim result.size == @node_count()
+  claim every node, found in result {
+    if found is some(mode) {
+      is_mode(@branch(node), mode.value, mode.count)
+    } else {
+      @branch(node).is_empty()
+    }
+  }
+
   leads = summarize(@plan, @ranking.ranks, Leader.new(@ranking.distinct.size))
+  prove every node, found in leads {
+    if found is some(lead) {
+      0 <= lead.rank < @ranking.distinct.size
+        and is_mode(@branch(node), @ranking.distinct[lead.rank], lead.count)
+    }
+  } by {
+    if found is some(winner) {
+      modes_agree(@branch_ranks(node), @ranking.distinct, @branch(node), winner.rank, winner.count)
+    }
+  }
+
   leads.map(found => {
     lead = try found
     Mode { value: @ranking.distinct[lead.rank], count: lead.count }
@@ -119,7 +177,28 @@ pub data Median<V> { low: V, high: V }
 
 // Returns each branch's median, or none if it has no items. It takes O(nodes + n log² n) time.
 pub fn Values.medians(self) -> List<Median<V>?> {
+  claim result.size == @node_count()
+  claim every node, found in result {
+    if found is some(median) {
+      is_median(@branch(node), median.low, median.high)
+    } else {
+      @branch(node).is_empty()
+    }
+  }
+
   middles = summarize(@plan, @ranking.ranks, Halves.new())
+  prove every node, found in middles {
+    if found is some(middle) {
+      0 <= middle.low < @ranking.distinct.size
+        and 0 <= middle.high < @ranking.distinct.size
+        and is_median(@branch(node), @ranking.distinct[middle.low], @ranking.distinct[middle.high])
+    }
+  } by {
+    if found is some(pair) {
+      medians_agree(@branch_ranks(node), @ranking.distinct, @branch(node), pair.low, pair.high)
+    }
+  }
+
   middles.map(found => {
     middle = try found
     Median { low: @ranking.distinct[middle.low], high: @ranking.distinct[middle.high] }

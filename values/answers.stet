@@ -20,7 +20,15 @@ pub spec fn is_mode<V: Exact + Ordered>(values: [V], mode: V, count: Int) -> Boo
 
 // `value` would be at this position if the values were sorted.
 pub spec fn sorts_to<V: Exact + Ordered>(values: [V], value: V, position: Int) -> Bool {
-  values.count(other => other < value) <= position < values.count(other => other <= value)
+  count_below(values, value) <= position < count_up_to(values, value)
+}
+
+pub spec fn count_below<V: Exact + Ordered>(values: [V], value: V) -> Int {
+  values.count(other => other < value)
+}
+
+pub spec fn count_up_to<V: Exact + Ordered>(values: [V], value: V) -> Int {
+  values.count(other => other <= value)
 }
 
 pub spec fn is_median<V: Exact + Ordered>(values: [V], low: V, high: V) -> Bool {

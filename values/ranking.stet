@@ -1,5 +1,10 @@
 // Numbers values by their order, so that queries count and compare small integers, whatever the
 // values' type is.
+import ./answers {
+  count_below, count_up_to, distinct_count, is_median, is_mode, occurrences, sorts_to,
+}
+
+part proofs/ranking
 
 pub type Ranking<V: Owned + Copy + Ordered> {
   // Each value once, least first. A value's position here is its rank.
