@@ -8,7 +8,7 @@ pub module
 
 import ./tree/layout { Layout, Span }
 import ./tree/plan { Plan }
-import ./tree/shape { Shape }
+import ./tree/shape { Shape, is_forest }
 import ./values/answers { distinct_count, is_median, is_mode }
 import ./values/counts { Counts }
 import ./values/halves { Halves }
@@ -16,6 +16,8 @@ import ./values/homes { find_homes }
 import ./values/leader { Leader }
 import ./values/ranking { Ranking, distinct_counts_agree, medians_agree, modes_agree }
 import ./values/summary { summarize }
+
+part proofs/rollups
 
 pub type TreeError = shape.TreeError
 
@@ -51,8 +53,33 @@ pub spec fn Tree.branch(self, node: Int) -> [T] {
 // `parents` has each node's parent, or none for a root, and `items` pairs a node with an item that
 // it holds. Both may be in any order. It takes linear time.
 pub fn Tree.new(parents: [Int?], items: [(Int, T)]) -> Tree<T> fails TreeError {
+  // It's refused only if the parents aren't a forest, or an item's node doesn't exist.
+  claim if fails {
+    (every numbers: List<Int> { not is_forest(parents, numbers) })
+      or any item in items { not 0 <= item.0 < parents.size }
+  }
+
+  // A branch has each item that's held at or below its node, once, and no others.
+  claim if succeeds {
+    result.plan.layout.shape.parents == parents
+      and every item in items { 0 <= item.0 < parents.size }
+  }
+
+  claim if succeeds {
+    every top in 0..parents.size {
+      is_permutation(result.branch(top), result.plan.layout.shape.items_under(top, items))
+    }
+  }
+
   layout = Layout.new(Shape.new(parents), items.map(((node, _)) => node))
-  Tree { items: layout.row.map(item => items[item].1), plan: Frozen.of(Plan.new(layout)) }
+  placed = layout.row.map(at => items[at].1)
+  prove every top, span in layout.spans {
+    is_permutation(placed[span.start..span.end], layout.shape.items_under(top, items))
+  } by {
+    span_has_branch(layout, items, placed, top)
+  }
+
+  Tree { items: placed, plan: Frozen.of(Plan.new(layout)) }
 }
 
 // Returns `answer(node, tally)` for each node, where the tally holds just that branch's items.

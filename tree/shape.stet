@@ -47,6 +47,11 @@ pub spec fn Shape.is_under(self, node: Int, top: Int) -> Bool {
   @has(node) and (node == top or (@parents[node] is some(parent) and @is_under(parent, top)))
 }
 
+// The items in `top`'s branch, given pairs of a node and an item that it holds.
+pub spec fn Shape.items_under<T: Exact>(self, top: Int, items: [(Int, T)]) -> [T] {
+  items.filter(item => @is_under(item.0, top)).map(item => item.1)
+}
+
 // Of two branches that share a node, one is inside the other.
 pub proof fn Shape.ancestors_are_in_line(self, node: Int, a: Int, b: Int) {
   require @has(node)
