@@ -91,21 +91,55 @@ pub fn Tree.roll_up<T: Owned + Copy, S: Tally of T, A: Owned, E>(
   take empty: S,
   answer: fn(Int, S) -> A fails E,
 ) -> List<A> fails E {
-  var tally = take empty, held = @items[..0]
-  var answers = List<A?>.filled_by(@plan.steps.size, _ => none)
-  for step in @plan.steps {
+  var tally = Tracked<T, S> { tally: take empty }, held = Span { start: 0, end: 0 }
+  var answers = List<A?>.filled_by(@plan.layout.spans.size, _ => none)
+  for at, step in @plan.steps {
+    invariant held == if at == 0 { Span { start: 0, end: 0 } } else { @plan.steps[at - 1].span }
+    invariant identical(tally.held, @items[held.start..held.end])
+
     if step.starts_afresh() {
-      for item in reverse held { tally.remove(item) }
+      for place in reverse held.start..held.end {
+        invariant identical(tally.held, @items[held.start..place])
+
+        tally.remove(@items[place])
+      }
     }
 
-    for item in @items[step.first_new..step.span.end] { tally.add(item) }
-    held = @items[step.span.start..step.span.end]
-    answers[step.node] = some(answer(step.node, tally))
+    held = step.span
+    for place in step.first_new..held.end {
+      invariant identical(tally.held, @items[held.start..place])
+
+      tally.add(@items[place])
+    }
+
+    answers[step.node] = some(answer(step.node, tally.holding(proof_only(@branch(step.node)))))
   }
 
   var in_order = List<A>()
   for found in take answers { in_order.push(found else panic("a plan visits every node")) }
   in_order
+}
+
+// A user's tally, with a record for proofs of what it holds. `roll_up` reaches the tally only
+// through these methods, so it has to prove that it uses it as promised.
+type Tracked<T: Owned, S: Tally of T> { tally: S, held: ProofOnly<List<T>> = proof_only([]) }
+
+fn Tracked.add(edit self, item: T) {
+  @tally.add(item)
+  @held = proof_only(@held + [item])
+}
+
+fn Tracked.remove(edit self, item: T) {
+  proved require @held.size > 0 and identical(@held[@held.size - 1], item)
+
+  @tally.remove(item)
+  @held = proof_only(@held[..@held.size - 1])
+}
+
+fn Tracked.holding(self, items: ProofOnly<List<T>>) -> read S {
+  proved require identical(@held, items)
+
+  @tally
 }
 
 // A value for each of a tree's items, sorted once for any number of queries.
