@@ -61,6 +61,14 @@ pub proof fn Shape.ancestors_are_in_line(self, node: Int, a: Int, b: Int) {
   if @parents[node] is some(parent) { @ancestors_are_in_line(parent, a, b) }
 }
 
+pub proof fn Shape.is_under_parent_too(self, node: Int, child: Int, parent: Int) {
+  require @is_under(node, child), @parents[child] == parent
+  decreases @turns[node]
+  claim @is_under(node, parent)
+
+  if node != child and @parents[node] is some(next) { @is_under_parent_too(next, child, parent) }
+}
+
 type Mark = unseen | climbed | listed
 
 pub fn Shape.new(parents: [Int?]) -> Shape fails TreeError {

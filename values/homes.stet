@@ -1,16 +1,41 @@
 // Finds each value's home, which is the lowest node whose branch has all of its occurrences. A
 // value is exclusive to a branch exactly when its home is in that branch.
 import ../tree/layout { Span }
-import ../tree/plan { Plan }
+import ../tree/plan { Plan, Step, smaller_adder_is_lower }
+
+part proofs/homes
+
+// Whether a rank occurs in this span, and nowhere else.
+pub spec fn is_confined(ranks: [Int], rank: Int, span: Span) -> Bool {
+  ranks.has(rank) and every place, other in ranks { other != rank or span.has(place) }
+}
 
 // Returns each rank's home, or none if it occurs under more than one root. `ranks` has the rank at
 // each place of the plan's row.
 pub fn find_homes(plan: Plan, ranks: [Int], rank_count: Size) -> List<Int?> {
-  firsts = first_places(ranks, rank_count)
+  proved require ranks.size == plan.layout.row.size, every rank in ranks { 0 <= rank < rank_count }
+  claim result.size == rank_count
+  claim every home in result {
+    if home is some(node) { plan.layout.shape.has(node) }
+  }
+
+  claim every rank, home in result {
+    every top, span in plan.layout.spans {
+      is_confined(ranks, rank, span)
+        == (home is some(node) and plan.layout.shape.is_under(node, top))
+    }
+  }
+
+  extents = find_extents(ranks, rank_count)
+  firsts = first_places(ranks, extents)
   var homes = List<Int?>.filled(rank_count, none)
-  for step in plan.steps {
+  for at, step in plan.steps {
+    invariant are_homes_so_far(plan, extents, homes, at, 0)
+
     // A tally reads the row forward, so it only completes a rank by adding its last occurrence.
     for place in step.first_new..step.span.end {
+      invariant are_homes_so_far(plan, extents, homes, at, place)
+
       first = firsts[place] else continue
       if first < step.span.start { continue }
 
@@ -21,20 +46,39 @@ pub fn find_homes(plan: Plan, ranks: [Int], rank_count: Size) -> List<Int?> {
     }
   }
 
+  prove every rank, home in homes {
+    every top, span in plan.layout.spans {
+      is_confined(ranks, rank, span)
+        == (home is some(node) and plan.layout.shape.is_under(node, top))
+    }
+  } by {
+    home_is_right(plan, ranks, extents, homes, rank, top)
+  }
+
   homes
 }
 
-// At each rank's last place, this has its first place. Everywhere else it has none.
-fn first_places(ranks: [Int], rank_count: Size) -> List<Int?> {
+fn find_extents(ranks: [Int], rank_count: Size) -> List<Span?> {
+  claim result.size == rank_count and are_extents(ranks, result)
+
   var extents = List<Span?>.filled(rank_count, none)
   for place, rank in ranks {
+    invariant are_extents(ranks[..place], extents)
+
     extents[rank] = Span { start: extents[rank]?.start else place, end: place + 1 }
   }
 
-  var firsts = List<Int?>.filled(ranks.size, none)
-  for found in extents {
-    if found is some(extent) { firsts[extent.end - 1] = extent.start }
-  }
+  extents
+}
 
-  firsts
+// At each rank's last place, this has its first place. Everywhere else it has none. A place is read
+// many times, and this saves a jump in memory to its rank's extent each time.
+fn first_places(ranks: [Int], extents: [Span?]) -> List<Int?> {
+  List<Int?>.filled_by(ranks.size, place => {
+    if extents[ranks[place]] is some(extent) and extent.end == place + 1 {
+      extent.start
+    } else {
+      none
+    }
+  })
 }

@@ -190,3 +190,13 @@ proof fn climb_meets(shape: Shape, spans: [Span], free: [Int], node: Int, top: I
 
   if shape.parents[node] is some(parent) { climb_meets(shape, spans, free, parent, top, place) }
 }
+
+pub proof fn Layout.spans_nest(self, node: Int, top: Int) {
+  require @shape.has(node)
+  decreases @shape.turns[node]
+  claim if @shape.is_under(node, top) {
+    @spans[top].start <= @spans[node].start and @spans[node].end <= @spans[top].end
+  }
+
+  if @shape.parents[node] is some(parent) { @spans_nest(parent, top) }
+}

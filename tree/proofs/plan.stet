@@ -74,6 +74,16 @@ proof fn sizes_double(layout: Layout, a: Step, b: Step, place: Int) {
   }
 }
 
+// Of two steps that add the same place, the one with fewer items is in the other's branch.
+pub proof fn smaller_adder_is_lower(layout: Layout, low: Step, high: Step, place: Int) {
+  require is_step(layout, low), is_step(layout, high), low.adds(place), high.adds(place)
+  require low.span.size() <= high.span.size()
+  claim layout.shape.is_under(low.node, high.node)
+
+  layout.shape.ancestors_are_in_line(layout.holders[layout.row[place]], low.node, high.node)
+  new_places_come_from_half(layout, low, high.node, place)
+}
+
 // The number of steps that add a place, of those whose branches have at most `limit` items.
 spec fn adds_up_to(steps: [Step], place: Int, limit: Int) -> Int {
   steps.count(step => step.adds(place) and step.span.size() <= limit)
