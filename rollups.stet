@@ -12,7 +12,7 @@ import ./tree/shape { Shape, is_forest }
 import ./values/answers { distinct_count, is_median, is_mode }
 import ./values/counts { Counts }
 import ./values/halves { Halves }
-import ./values/homes { find_homes }
+import ./values/homes { is_confined, lay_out_by_home }
 import ./values/leader { Leader }
 import ./values/ranking { Ranking, distinct_counts_agree, medians_agree, modes_agree }
 import ./values/summary { summarize }
@@ -177,7 +177,7 @@ pub fn Tree.values_by<T: Owned + Copy, V: Owned + Copy + Ordered>(
 ) -> Values<V> fails Unordered {
   claim fails == any item in @items { value_of(item) != value_of(item) }
   claim if succeeds {
-    result.node_count() == @node_count()
+    identical(result.plan, @plan)
       and every node in 0..@node_count() { result.branch(node) == @branch(node).map(value_of) }
   }
 
@@ -269,27 +269,45 @@ pub fn Values.medians(self) -> List<Median<V>?> {
 // For each branch, the values that occur in it and nowhere else. A list for each node could take
 // quadratic memory in a deep tree, so each value is stored once, and a branch is a span of them.
 pub type Exclusives<V: Owned + Copy + Ordered> { values: List<V>, spans: List<Span> }
+  claim every span in @spans { span.start <= span.end <= @values.size }
+  // No value is there twice.
+  claim @values.all_distinct(value => value)
+
+pub spec fn Exclusives.node_count(self) -> Int { @spans.size }
+
+// The values that occur only inside a node's branch, in no particular order.
+pub spec fn Exclusives.branch(self, node: Int) -> [V] {
+  require 0 <= node < @node_count()
+
+  @values[@spans[node].start..@spans[node].end]
+}
 
 // Finds the values that occur only inside each branch. It takes O(nodes + n log n) time.
 pub fn Values.exclusives(self) -> Exclusives<V> {
-  var housed = List<Int>(), homes = List<Int>()
-  for rank, found in find_homes(@plan, @ranking.ranks, @ranking.distinct.size) {
-    homes.push(found else continue)
-    housed.push(rank)
+  claim result.node_count() == @node_count()
+  claim every value in result.values { @ranking.distinct.has(value) }
+  claim every node, span in @plan.layout.spans {
+    every rank, value in @ranking.distinct {
+      result.branch(node).has(value) == is_confined(@ranking.ranks, rank, span)
+    }
   }
 
-  // The values are laid out as if each were an item that its home holds.
-  layout = Layout.new(@plan.layout.shape, homes) catch _ { panic("a home is a node") }
-  Exclusives { values: layout.row.map(at => @ranking.distinct[housed[at]]), spans: layout.spans }
+  (row, spans) = lay_out_by_home(@plan, @ranking.ranks, @ranking.distinct.size)
+  Exclusives { values: row.map(rank => @ranking.distinct[rank]), spans }
 }
 
 // Returns how many values occur only inside each branch.
-pub fn Exclusives.counts(self) -> List<Int> { @spans.map(span => span.size()) }
+pub fn Exclusives.counts(self) -> List<Int> {
+  claim result.size == @node_count() and every node, count in result { count == @branch(node).size }
+
+  @spans.map(span => span.size())
+}
 
 // Returns the values that occur only inside this node's branch, least first. It takes O(k log k)
 // time for k of them.
 pub fn Exclusives.in_branch(self, node: Int) -> List<V> {
   require 0 <= node < @spans.size
+  claim result.is_sorted() and is_permutation(result, @branch(node))
 
   span = @spans[node]
   @values[span.start..span.end].sorted()

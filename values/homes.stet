@@ -1,6 +1,6 @@
 // Finds each value's home, which is the lowest node whose branch has all of its occurrences. A
 // value is exclusive to a branch exactly when its home is in that branch.
-import ../tree/layout { Span }
+import ../tree/layout { Layout, Span }
 import ../tree/plan { Plan, Step, smaller_adder_is_lower }
 
 part proofs/homes
@@ -10,9 +10,45 @@ pub spec fn is_confined(ranks: [Int], rank: Int, span: Span) -> Bool {
   ranks.has(rank) and every place, other in ranks { other != rank or span.has(place) }
 }
 
+// Returns a row of ranks, and for each node the span of it that has those confined to its branch.
+pub fn lay_out_by_home(plan: Plan, ranks: [Int], rank_count: Size) -> (List<Int>, List<Span>) {
+  proved require ranks.size == plan.layout.row.size, every rank in ranks { 0 <= rank < rank_count }
+  claim result.0.all_distinct(rank => rank) and every rank in result.0 { 0 <= rank < rank_count }
+  claim result.1.size == plan.layout.spans.size
+  claim every span in result.1 { span.start <= span.end <= result.0.size }
+  claim every node, span in result.1 {
+    every rank in 0..rank_count {
+      result.0[span.start..span.end].has(rank) == is_confined(ranks, rank, plan.layout.spans[node])
+    }
+  }
+
+  homes = find_homes(plan, ranks, rank_count)
+  var housed = List<Int>(), holders = List<Int>()
+  for rank, home in homes {
+    invariant holders.size == housed.size and housed.all_distinct(other => other)
+    invariant every at, other in housed { 0 <= other < rank and homes[other] == holders[at] }
+    invariant every other in 0..rank { homes[other] is none or housed.has(other) }
+
+    holders.push(home else continue)
+    housed.push(rank)
+  }
+
+  // The ranks are laid out as if each were an item that its home holds.
+  layout = Layout.new(plan.layout.shape, holders) catch _ { panic("a home is a node") }
+  row = layout.row.map(at => housed[at])
+  prove every rank, home in homes { home is none or row.has(rank) }
+  prove every node, span in layout.spans {
+    every place, rank in row {
+      span.has(place) == is_confined(ranks, rank, plan.layout.spans[node])
+    }
+  }
+
+  (row, layout.spans)
+}
+
 // Returns each rank's home, or none if it occurs under more than one root. `ranks` has the rank at
 // each place of the plan's row.
-pub fn find_homes(plan: Plan, ranks: [Int], rank_count: Size) -> List<Int?> {
+fn find_homes(plan: Plan, ranks: [Int], rank_count: Size) -> List<Int?> {
   proved require ranks.size == plan.layout.row.size, every rank in ranks { 0 <= rank < rank_count }
   claim result.size == rank_count
   claim every home in result {
