@@ -53,6 +53,9 @@ pub spec fn Tree.branch(self, node: Int) -> [T] {
 // `parents` has each node's parent, or none for a root, and `items` pairs a node with an item that
 // it holds. Both may be in any order. It takes linear time.
 pub fn Tree.new(parents: [Int?], items: [(Int, T)]) -> Tree<T> fails TreeError {
+  claim terminates
+  claim never panics
+
   // It's refused only if the parents aren't a forest, or an item's node doesn't exist.
   claim if fails {
     (every numbers: List<Int> { not is_forest(parents, numbers) })
@@ -72,7 +75,7 @@ pub fn Tree.new(parents: [Int?], items: [(Int, T)]) -> Tree<T> fails TreeError {
   }
 
   layout = Layout.new(Shape.new(parents), items.map(((node, _)) => node))
-  placed = layout.row.map(at => items[at].1)
+  placed = List.filled_by(items.size, place => items[layout.row[place]].1)
   prove every top, span in layout.spans {
     is_permutation(placed[span.start..span.end], layout.shape.items_under(top, items))
   } by {
@@ -191,6 +194,8 @@ pub fn Tree.values_by<T: Owned + Copy, V: Owned + Copy + Ordered>(
 
 // Returns how many different values each branch has. It takes O(nodes + n log n) time.
 pub fn Values.distinct_counts(self) -> List<Int> {
+  claim terminates
+  claim never panics
   claim result.size == @node_count()
   claim every node, count in result { count == distinct_count(@branch(node)) } by {
     distinct_counts_agree(@branch_ranks(node), @ranking.distinct, @branch(node))
@@ -205,6 +210,8 @@ pub data Mode<V> { value: V, count: Int }
 // Returns each branch's most common value, or none if it has no items. Of values that are equally
 // common, the least wins. It takes O(nodes + n log n) time.
 pub fn Values.modes(self) -> List<Mode<V>?> {
+  claim terminates
+  claim never panics
   claim result.size == @node_count()
   claim every node, found in result {
     if found is some(mode) {
@@ -238,6 +245,8 @@ pub data Median<V> { low: V, high: V }
 
 // Returns each branch's median, or none if it has no items. It takes O(nodes + n log² n) time.
 pub fn Values.medians(self) -> List<Median<V>?> {
+  claim terminates
+  claim never panics
   claim result.size == @node_count()
   claim every node, found in result {
     if found is some(median) {
@@ -284,6 +293,8 @@ pub spec fn Exclusives.branch(self, node: Int) -> [V] {
 
 // Finds the values that occur only inside each branch. It takes O(nodes + n log n) time.
 pub fn Values.exclusives(self) -> Exclusives<V> {
+  claim terminates
+  claim never panics
   claim result.node_count() == @node_count()
   claim every value in result.values { @ranking.distinct.has(value) }
   claim every node, span in @plan.layout.spans {
@@ -293,7 +304,7 @@ pub fn Values.exclusives(self) -> Exclusives<V> {
   }
 
   (row, spans) = lay_out_by_home(@plan, @ranking.ranks, @ranking.distinct.size)
-  Exclusives { values: row.map(rank => @ranking.distinct[rank]), spans }
+  Exclusives { values: List.filled_by(row.size, place => @ranking.distinct[row[place]]), spans }
 }
 
 // Returns how many values occur only inside each branch.

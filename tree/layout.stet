@@ -133,6 +133,7 @@ fn place_branches(
   holders: ProofOnly<List<Int>>,
 ) -> (List<Span>, List<Int>) {
   proved require sizes_add_up(shape, holders, sizes), are_largest(shape, sizes, largest, sizes.size)
+  proved require holders.size <= Size.max_items()
   claim are_nested(shape, result.0, result.1, sizes.size)
   claim every node, span in result.0 {
     span.end == span.start + sizes[node]
@@ -158,6 +159,13 @@ fn place_branches(
 
     invariant largest_go_first(shape, sizes, largest, spans, free, turn)
 
+    prove if shape.parents[node] is some(parent) {
+      free[parent] <= holders.size and sizes[node] <= holders.size
+    }
+
+    prove 0 <= sizes[node] <= holders.size and free_for_roots <= holders.size
+    prove room_owed(shape, sizes, largest, node, 0) >= 0
+    prove if largest[node] is some(child) { 0 <= sizes[child] <= sizes[node] }
     start = match shape.parents[node] {
       none => reserve(edit free_for_roots, sizes[node])
       some(parent) if largest[parent] == node => spans[parent].start
@@ -210,4 +218,4 @@ fn place_items(holders: [Int], take free: List<Int>, spans: ProofOnly<List<Span>
 }
 
 // Takes `size` places from `free` on, and returns the first of them.
-fn reserve(edit free: Int, size: Int) -> Int { replace(edit free, free + size) }
+inline fn reserve(edit free: Int, size: Int) -> Int { replace(edit free, free + size) }

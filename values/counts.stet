@@ -11,6 +11,7 @@ pub type Counts {
 }
   claim every rank, count in @of_rank { count == occurrences(@added, rank) }
   claim every rank in @added { 0 <= rank < @of_rank.size and @seen.has(rank) }
+  claim every rank in @seen { 0 <= rank < @of_rank.size }
   claim @seen.size == distinct_count(@added)
 
 pub fn Counts.new(rank_count: Size) -> Counts { Counts { of_rank: List.filled(rank_count, 0) } }

@@ -35,7 +35,7 @@ pub fn lay_out_by_home(plan: Plan, ranks: [Int], rank_count: Size) -> (List<Int>
 
   // The ranks are laid out as if each were an item that its home holds.
   layout = Layout.new(plan.layout.shape, holders) catch _ { panic("a home is a node") }
-  row = layout.row.map(at => housed[at])
+  row = List.filled_by(housed.size, place => housed[layout.row[place]])
   prove every rank, home in homes { home is none or row.has(rank) }
   prove every node, span in layout.spans {
     every place, rank in row {
