@@ -14,3 +14,8 @@
 5. A value is called exclusive to a branch exactly when it occurs there and nowhere else.
 6. My own tally is never asked to remove an item that it doesn't hold.
 7. Input that isn't a tree is refused, and never answered wrongly or looped over forever.
+
+## Other rules
+- 0.0 and -0.0 are one value, and an answer may spell it either way.
+- A cycle is reported at a node that's on it. Other errors name a node or an item by its position in the caller's list.
+- If the function that reads a user's tally fails, `roll_up` stops and passes that failure on.
