@@ -5,7 +5,6 @@ proof fn filter_is_slice<X: Exact>(all: [X], start: Int, end: Int, is_kept: fn(X
   require 0 <= start <= end <= all.size, every at, x in all { is_kept(x) == (start <= at < end) }
   claim identical(all.filter(is_kept), all[start..end])
 
-  prove identical(all, all[..start] + all[start..end] + all[end..])
   prove all[..start].filter(is_kept).is_empty() and all[end..].filter(is_kept).is_empty()
   prove identical(all[start..end].filter(is_kept), all[start..end])
 }
@@ -16,16 +15,7 @@ proof fn row_is_a_permutation(layout: Layout) {
   numbers = range_list(0, layout.row.size)
   prove every item in 0..layout.row.size {
     layout.row.count_of(item) == 1 and numbers.count_of(item) == 1
-  } by {
-    prove numbers[item] == item
-    occurs_once(layout.row, item)
-    occurs_once(numbers, item)
   }
-}
-
-proof fn occurs_once(numbers: [Int], number: Int) {
-  require numbers.all_distinct(each => each)
-  claim numbers.count_of(number) == Int(numbers.has(number))
 }
 
 proof fn span_has_branch<X: Exact>(layout: Layout, items: [(Int, X)], placed: [X], top: Int) {
@@ -41,13 +31,6 @@ proof fn span_has_branch<X: Exact>(layout: Layout, items: [(Int, X)], placed: [X
   pairs = layout.row.map(at => items[at])
   row_is_a_permutation(layout)
   prove identical(range_list(0, items.size).map(at => items[at]), items)
-  prove is_permutation(pairs, items)
   filter_is_slice(pairs, span.start, span.end, item => layout.shape.is_under(item.0, top))
-  permutation_filter(pairs, items, item => layout.shape.is_under(item.0, top))
-  permutation_map(
-    pairs[span.start..span.end],
-    items.filter(item => layout.shape.is_under(item.0, top)),
-    item => item.1,
-  )
   prove identical(placed[span.start..span.end], pairs[span.start..span.end].map(item => item.1))
 }

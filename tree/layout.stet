@@ -92,18 +92,16 @@ fn branch_sizes(shape: Shape, holders: [Int]) -> List<Int> {
       size >= 0 and pending[other] == if shape.turns[other] < turn { size } else { 0 }
     }
 
+    // A node's size so far is its own items, and those of the children that are done.
     invariant every other, size in sizes {
       size == holders.count_of(other) + children_size(shape, sizes, other, turn)
     }
 
-    spec before = sizes
     spec pending[node] = 0
     if shape.parents[node] is some(parent) {
       spec pending[parent] += sizes[node]
       sizes[parent] += sizes[node]
     }
-
-    proof earlier_sizes_are_ignored(shape, before, sizes, turn)
   }
 
   sizes
@@ -111,12 +109,10 @@ fn branch_sizes(shape: Shape, holders: [Int]) -> List<Int> {
 
 fn largest_children(shape: Shape, sizes: [Int]) -> List<Int?> {
   proved require sizes.size == shape.parents.size
-  claim are_largest(shape, sizes, result, sizes.size)
+  claim are_largest(shape, sizes, result)
 
   var largest = List<Int?>.filled(shape.parents.size, none)
   for node, link in shape.parents {
-    invariant are_largest(shape, sizes, largest, node)
-
     parent = link else continue
     if largest[parent] is some(rival) and sizes[rival] >= sizes[node] { continue }
     largest[parent] = node
@@ -132,7 +128,7 @@ fn place_branches(
   largest: [Int?],
   holders: ProofOnly<List<Int>>,
 ) -> (List<Span>, List<Int>) {
-  proved require sizes_add_up(shape, holders, sizes), are_largest(shape, sizes, largest, sizes.size)
+  proved require sizes_add_up(shape, holders, sizes), are_largest(shape, sizes, largest)
   proved require holders.size <= Size.max_items()
   claim are_nested(shape, result.0, result.1, sizes.size)
   claim every node, span in result.0 {
@@ -207,7 +203,6 @@ fn place_items(holders: [Int], take free: List<Int>, spans: ProofOnly<List<Span>
         and row[place] == placed
     }
 
-    prove holders[..item].count_of(node) < holders.count_of(node)
     spec places = places + [next[node]]
     row[reserve(edit next[node], 1)] = item
   }

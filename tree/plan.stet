@@ -54,8 +54,6 @@ pub fn Plan.new(take layout: Layout) -> Plan {
 
   var steps = List<Step>()
   for node, child in layout.largest {
-    invariant are_climbs(layout, steps, node) and ends_at_a_top(layout, steps)
-
     if child is none { climb(layout, node, edit steps) }
   }
 

@@ -89,7 +89,6 @@ pub fn Shape.new(parents: [Int?]) -> Shape fails TreeError {
   spec var turns = range_list(0, parents.size)
   for first in 0..parents.size {
     invariant is_listed_so_far(parents, marks, top_down, turns) and path.is_empty()
-    invariant every node, mark in marks { mark is :listed or (mark is :unseen and node >= first) }
 
     // Climb to a root or to a node that's listed already, and list the path on the way back down.
     var next: Int? = first
@@ -112,7 +111,6 @@ pub fn Shape.new(parents: [Int?]) -> Shape fails TreeError {
     }
 
     while path.pop() is some(node) {
-      invariant is_listed_so_far(parents, marks, top_down, turns)
       invariant is_climb(parents, marks, path, first) and marks[first] is not :unseen
       invariant if path.last() is some(last) and parents[last] is some(parent) {
         marks[parent] is :listed

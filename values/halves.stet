@@ -56,8 +56,6 @@ pub Halves is Summary {
   }
 
   fn answer(self) -> Middle? {
-    proof heap_root_is_minimum(@lower.items(), greatest_first)
-    proof heap_root_is_minimum(@upper.items(), least_first)
     low = try @lower.peek()
     high = if @lower.size == @upper.size { try @upper.peek() } else { low }
     proof halves_meet_at_the_median(@lower.items(), @upper.items(), @added, low, high)

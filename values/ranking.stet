@@ -28,14 +28,10 @@ pub fn Ranking.new(values: [V]) -> Ranking<V> {
   claim every at, rank in result.ranks { result.distinct[rank] == values[at] }
 
   var by_value = List.filled_by(values.size, at => Int(at))
-  spec unsorted = by_value
   by_value.sort_with((a, b) => values[a] < values[b])
 
   var distinct = List<V>(), ranks = List.filled(values.size, 0)
-  prove every at in by_value { 0 <= at < values.size }
-  prove every at in 0..values.size { by_value.has(at) } by { prove unsorted[at] == at }
   for done, at in by_value {
-    invariant is_rising(distinct)
     invariant every value in distinct {
       every later in by_value[done..] { value <= values[later] }
     }

@@ -12,17 +12,6 @@ spec fn children_size(shape: Shape, sizes: [Int], parent: Int?, turn: Int) -> In
     + if shape.parents[node] == parent { sizes[node] } else { 0 }
 }
 
-proof fn earlier_sizes_are_ignored(shape: Shape, a: [Int], b: [Int], turn: Int) {
-  require a.size == shape.parents.size, b.size == a.size, turn >= 0
-  require every node in 0..a.size { shape.turns[node] < turn or a[node] == b[node] }
-  decreases shape.top_down.size - turn
-  claim every parent: Int? {
-    children_size(shape, a, parent, turn) == children_size(shape, b, parent, turn)
-  }
-
-  if turn < shape.top_down.size { earlier_sizes_are_ignored(shape, a, b, turn + 1) }
-}
-
 // A branch has its own items and its children's, and the roots' branches have them all.
 spec fn sizes_add_up(shape: Shape, holders: [Int], sizes: [Int]) -> Bool {
   sizes.size == shape.parents.size
@@ -32,15 +21,15 @@ spec fn sizes_add_up(shape: Shape, holders: [Int], sizes: [Int]) -> Bool {
     }
 }
 
-// Each node's largest child is a child of it, and none of the first `count` nodes is a larger one.
-spec fn are_largest(shape: Shape, sizes: [Int], largest: [Int?], count: Int) -> Bool {
+// Each node's largest child is a child of it, and no other child has more items.
+spec fn are_largest(shape: Shape, sizes: [Int], largest: [Int?]) -> Bool {
   sizes.size == shape.parents.size
     and largest.size == sizes.size
     and (every node, link in largest {
       if link is some(child) { shape.has(child) and shape.parents[child] == node }
     })
     and every node, link in shape.parents {
-      if node < count and link is some(parent) {
+      if link is some(parent) {
         largest[parent] is some(child) and sizes[node] <= sizes[child]
       }
     }
@@ -48,7 +37,7 @@ spec fn are_largest(shape: Shape, sizes: [Int], largest: [Int?], count: Int) -> 
 
 // The places that a node's smaller children have yet to reserve.
 spec fn room_owed(shape: Shape, sizes: [Int], largest: [Int?], node: Int, turn: Int) -> Int {
-  require are_largest(shape, sizes, largest, sizes.size), shape.has(node), turn >= 0
+  require are_largest(shape, sizes, largest), shape.has(node), turn >= 0
   decreases shape.top_down.size - turn
   claim if every size in sizes { size >= 0 } { result >= 0 }
   claim result
@@ -69,9 +58,7 @@ spec fn largest_go_first(
   free: [Int],
   turn: Int,
 ) -> Bool {
-  require are_largest(shape, sizes, largest, sizes.size),
-    spans.size == sizes.size,
-    free.size == sizes.size
+  require are_largest(shape, sizes, largest), spans.size == sizes.size, free.size == sizes.size
 
   every node, link in shape.parents {
     if link is some(parent) and shape.turns[parent] < turn and largest[parent] is some(first) {

@@ -36,12 +36,7 @@ proof fn a_climb_reaches(layout: Layout, steps: [Step], node: Int) {
   decreases layout.spans.size - layout.shape.turns[node]
   claim any step in steps { step.node == node }
 
-  if layout.largest[node] is some(child) {
-    a_climb_reaches(layout, steps, child)
-    if steps.find_where(step => step.node == child) is some(at) {
-      prove at + 1 < steps.size and steps[at + 1].node == node
-    }
-  }
+  if layout.largest[node] is some(child) { a_climb_reaches(layout, steps, child) }
 }
 
 // A place that's new to a step is in a smaller child, or isn't in any child.
@@ -97,10 +92,7 @@ proof fn adds_are_few_up_to(layout: Layout, steps: [Step], place: Int, limit: In
   decreases limit
   claim 1 << adds_up_to(steps, place, limit) <= max(2 * limit, 1)
 
-  if limit == 0 {
-    prove adds_up_to(steps, place, limit) == 0
-    return
-  }
+  if limit == 0 { return }
 
   adds_are_few_up_to(layout, steps, place, limit / 2)
   if steps.find_where(step => step.adds(place) and limit / 2 < step.span.size() <= limit)
@@ -110,16 +102,6 @@ proof fn adds_are_few_up_to(layout: Layout, steps: [Step], place: Int, limit: In
     } by {
       sizes_double(layout, step, steps[at], place)
     }
-
-    count_differs_at(
-      steps,
-      at,
-      step => step.adds(place) and step.span.size() <= limit,
-      step => step.adds(place) and step.span.size() <= limit / 2,
-    )
-    prove adds_up_to(steps, place, limit) == adds_up_to(steps, place, limit / 2) + 1
-  } else {
-    prove adds_up_to(steps, place, limit) == adds_up_to(steps, place, limit / 2)
   }
 }
 
@@ -128,5 +110,4 @@ proof fn adds_are_few(layout: Layout, steps: [Step], place: Int) {
   claim 1 << steps.count(step => step.adds(place)) <= max(2 * layout.row.size, 1)
 
   adds_are_few_up_to(layout, steps, place, layout.row.size)
-  prove steps.count(step => step.adds(place)) == adds_up_to(steps, place, layout.row.size)
 }

@@ -62,7 +62,6 @@ proof fn home_is_lowest(plan: Plan, extent: Span, home: Int?, top: Int) {
     home_is_lowest(plan, extent, home, child)
     if home is some(node) { layout.shape.is_under_parent_too(node, child, top) }
   } else if plan.steps.find_where(step => step.node == top) is some(high) {
-    prove completes(plan.steps[high], extent)
     if home is some(node)
         and plan.steps.find_where(step => step.node == node and completes(step, extent))
           is some(low) {

@@ -16,8 +16,6 @@ pub proof fn distinct_counts_agree<V: Exact + Ordered>(ranks: [Int], distinct: [
   if ranks.is_empty() { return }
   last = ranks.size - 1
   distinct_counts_agree(ranks[..last], distinct, values[..last])
-  prove every at in 0..last { (ranks[at] == ranks[last]) == (values[at] == values[last]) }
-  prove ranks[..last].has(ranks[last]) == values[..last].has(values[last])
 }
 
 proof fn counts_agree<V: Exact + Ordered>(ranks: [Int], distinct: [V], values: [V], rank: Int) {
@@ -30,9 +28,6 @@ proof fn counts_agree<V: Exact + Ordered>(ranks: [Int], distinct: [V], values: [
   if ranks.is_empty() { return }
   last = ranks.size - 1
   counts_agree(ranks[..last], distinct, values[..last], rank)
-  prove (ranks[last] == rank) == (values[last] == distinct[rank])
-  prove (ranks[last] < rank) == (values[last] < distinct[rank])
-  prove (ranks[last] <= rank) == (values[last] <= distinct[rank])
 }
 
 pub proof fn modes_agree<V: Exact + Ordered>(
@@ -45,9 +40,6 @@ pub proof fn modes_agree<V: Exact + Ordered>(
   require stand_for(ranks, distinct, values), is_mode(ranks, mode, count)
   claim 0 <= mode < distinct.size and is_mode(values, distinct[mode], count)
 
-  prove ranks.has(mode)
-
-  counts_agree(ranks, distinct, values, mode)
   prove every at, value in values {
     occurrences(values, value) == occurrences(ranks, ranks[at])
   } by {
@@ -65,6 +57,7 @@ proof fn positions_agree<V: Exact + Ordered>(
   require stand_for(ranks, distinct, values), sorts_to(ranks, rank, position)
   claim 0 <= rank < distinct.size and sorts_to(values, distinct[rank], position)
 
+  // The rank occurs, so it has a value, and just as many come before each of them.
   prove ranks.has(rank)
 
   counts_agree(ranks, distinct, values, rank)
@@ -82,6 +75,7 @@ pub proof fn medians_agree<V: Exact + Ordered>(
     and 0 <= high < distinct.size
     and is_median(values, distinct[low], distinct[high])
 
+  // Each of the two middle ranks sorts to the same position as its value.
   positions_agree(ranks, distinct, values, low, (ranks.size - 1) / 2)
   positions_agree(ranks, distinct, values, high, ranks.size / 2)
 }
