@@ -34,7 +34,7 @@ Memory is linear. With a million nodes and items, each call takes about 0.01 to 
 
 ## A tally of your own
 
-Say how to add and remove one item. Items are removed newest first, so a tally that can't subtract, such as a maximum, can pop a stack. They're added in no particular order.
+Say how to add and remove one item. One tally serves every branch, so `remove` has to undo `add` exactly. Items are removed newest first, so a tally that can't do that by subtracting, such as a maximum or a sum of floats, can pop a stack. They're added in no particular order.
 
 ```stet
 import acme/rollups { Tally, Tree }

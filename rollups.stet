@@ -27,8 +27,9 @@ pub trait Tally {
 
   add(edit self, item: Self.Item)
 
-  // The item is always the newest one that the tally still holds. So a tally that can't subtract,
-  // such as a maximum, can keep a stack and pop it.
+  // Undoes `add`. The item is always the newest one that the tally still holds, so a tally that
+  // can't subtract, such as a maximum, can keep a stack and pop it. So should a sum of floats, or
+  // one branch's rounding errors would be left in the next.
   remove(edit self, item: Self.Item)
 }
 
