@@ -179,18 +179,17 @@ pub fn Tree.values_by<T: Owned + Copy, V: Owned + Copy + Ordered>(
   self,
   value_of: fn(T) -> V,
 ) -> Values<V> fails Unordered {
-  claim fails == any item in @items { value_of(item) != value_of(item) }
-  claim if succeeds {
+  tested claim fails == any item in @items { value_of(item) != value_of(item) }
+  tested claim if succeeds {
     identical(result.plan, @plan)
       and every node in 0..@node_count() { result.branch(node) == @branch(node).map(value_of) }
   }
 
-  values = @items.map(value_of)
-  if values.find_where(value => value != value) is some(place) {
-    fail Unordered { item: @plan.layout.row[place] }
+  ranking = Ranking<V>.new(@items, value_of) catch e {
+    fail Unordered { item: @plan.layout.row[e.at] }
   }
 
-  Values { plan: @plan, ranking: Ranking.new(values) }
+  Values { plan: @plan, ranking }
 }
 
 // Returns how many different values each branch has. It takes O(nodes + n log n) time.
