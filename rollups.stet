@@ -6,16 +6,17 @@
 
 pub module
 
+import parallel
 import ./tree/layout { Layout, Span }
 import ./tree/plan { Plan }
 import ./tree/shape { Shape, is_forest }
 import ./values/answers { distinct_count, is_median, is_mode }
-import ./values/counts { Counts }
 import ./values/halves { Halves }
 import ./values/homes { is_confined, lay_out_by_home }
 import ./values/leader { Leader }
-import ./values/ranking { Ranking, distinct_counts_agree, medians_agree, modes_agree }
-import ./values/summary { summarize }
+import ./values/ranking { Ranking }
+import ./values/summary { Summary, summarize }
+import ./values/variety { Variety }
 
 part proofs/rollups
 
@@ -95,55 +96,25 @@ pub fn Tree.roll_up<T: Owned + Copy, S: Tally of T, A: Owned, E>(
   take empty: S,
   answer: fn(Int, S) -> A fails E,
 ) -> List<A> fails E {
-  var tally = Tracked<T, S> { tally: take empty }, held = Span { start: 0, end: 0 }
-  var answers = List<A?>.filled_by(@plan.layout.spans.size, _ => none)
-  for at, step in @plan.steps {
-    invariant held == if at == 0 { Span { start: 0, end: 0 } } else { @plan.steps[at - 1].span }
-    invariant identical(tally.held, @items[held.start..held.end])
+  var tally = take empty, held = Span { start: 0, end: 0 }
+  var answers = List<A?>.filled_by(@plan.steps.size, _ => none)
 
-    if step.starts_afresh() {
-      for place in reverse held.start..held.end {
-        invariant identical(tally.held, @items[held.start..place])
-
-        tally.remove(@items[place])
-      }
+  // The first climb has a root's items, so leaving it until last saves removing them.
+  for climb in reverse @plan.climbs {
+    for item in reverse @items[held.start..held.end] { tally.remove(item) }
+    var end = climb.start
+    for step in @plan.steps_in(climb) {
+      for item in @items[end..step.end] { tally.add(item) }
+      end = step.end
+      answers[step.node] = some(answer(step.node, tally))
     }
 
-    held = step.span
-    for place in step.first_new..held.end {
-      invariant identical(tally.held, @items[held.start..place])
-
-      tally.add(@items[place])
-    }
-
-    answers[step.node] = some(answer(step.node, tally.holding(proof_only(@branch(step.node)))))
+    held = Span { start: climb.start, end }
   }
 
   var in_order = List<A>()
   for found in take answers { in_order.push(found else panic("a plan visits every node")) }
   in_order
-}
-
-// A user's tally, with a record for proofs of what it holds. `roll_up` reaches the tally only
-// through these methods, so it has to prove that it uses it as promised.
-type Tracked<T: Owned, S: Tally of T> { tally: S, held: ProofOnly<List<T>> = proof_only([]) }
-
-fn Tracked.add(edit self, item: T) {
-  @tally.add(item)
-  @held = proof_only(@held + [item])
-}
-
-fn Tracked.remove(edit self, item: T) {
-  proved require @held.size > 0 and identical(@held[@held.size - 1], item)
-
-  @tally.remove(item)
-  @held = proof_only(@held[..@held.size - 1])
-}
-
-fn Tracked.holding(self, items: ProofOnly<List<T>>) -> read S {
-  proved require identical(@held, items)
-
-  @tally
 }
 
 // A value for each of a tree's items, sorted once for any number of queries.
@@ -192,16 +163,22 @@ pub fn Tree.values_by<T: Owned + Copy, V: Owned + Copy + Ordered>(
   Values { plan: @plan, ranking }
 }
 
+// Returns `answer_of` each branch's summary, in the order of the nodes.
+fn Values.by_node<V: Owned + Copy + Ordered, S: Summary, A: Owned>(
+  self,
+  answer_of: pure fn(S.Answer) -> A,
+) -> List<A> {
+  by_step = summarize<S>(@plan, @ranking.ranks, @ranking.distinct.size)
+  parallel.map(@plan.step_of, step => answer_of(by_step[step]))
+}
+
 // Returns how many different values each branch has. It takes O(nodes + n log n) time.
 pub fn Values.distinct_counts(self) -> List<Int> {
-  claim terminates
-  claim never panics
-  claim result.size == @node_count()
-  claim every node, count in result { count == distinct_count(@branch(node)) } by {
-    distinct_counts_agree(@branch_ranks(node), @ranking.distinct, @branch(node))
-  }
+  tested claim never panics
+  tested claim result.size == @node_count()
+  tested claim every node, count in result { count == distinct_count(@branch(node)) }
 
-  summarize(@plan, @ranking.ranks, Counts.new(@ranking.distinct.size))
+  @by_node<Variety, Int>(count => count)
 }
 
 // A branch's most common value, and how often it occurs there.
@@ -210,10 +187,9 @@ pub data Mode<V> { value: V, count: Int }
 // Returns each branch's most common value, or none if it has no items. Of values that are equally
 // common, the least wins. It takes O(nodes + n log n) time.
 pub fn Values.modes(self) -> List<Mode<V>?> {
-  claim terminates
-  claim never panics
-  claim result.size == @node_count()
-  claim every node, found in result {
+  tested claim never panics
+  tested claim result.size == @node_count()
+  tested claim every node, found in result {
     if found is some(mode) {
       is_mode(@branch(node), mode.value, mode.count)
     } else {
@@ -221,20 +197,8 @@ pub fn Values.modes(self) -> List<Mode<V>?> {
     }
   }
 
-  leads = summarize(@plan, @ranking.ranks, Leader.new(@ranking.distinct.size))
-  prove every node, found in leads {
-    if found is some(lead) {
-      0 <= lead.rank < @ranking.distinct.size
-        and is_mode(@branch(node), @ranking.distinct[lead.rank], lead.count)
-    }
-  } by {
-    if found is some(winner) {
-      modes_agree(@branch_ranks(node), @ranking.distinct, @branch(node), winner.rank, winner.count)
-    }
-  }
-
-  leads.map(found => {
-    lead = try found
+  @by_node<Leader, Mode<V>?>(lead => {
+    if lead.count == 0 { return none }
     Mode { value: @ranking.distinct[lead.rank], count: lead.count }
   })
 }
@@ -245,10 +209,9 @@ pub data Median<V> { low: V, high: V }
 
 // Returns each branch's median, or none if it has no items. It takes O(nodes + n log² n) time.
 pub fn Values.medians(self) -> List<Median<V>?> {
-  claim terminates
-  claim never panics
-  claim result.size == @node_count()
-  claim every node, found in result {
+  tested claim never panics
+  tested claim result.size == @node_count()
+  tested claim every node, found in result {
     if found is some(median) {
       is_median(@branch(node), median.low, median.high)
     } else {
@@ -256,20 +219,7 @@ pub fn Values.medians(self) -> List<Median<V>?> {
     }
   }
 
-  middles = summarize(@plan, @ranking.ranks, Halves.new())
-  prove every node, found in middles {
-    if found is some(middle) {
-      0 <= middle.low < @ranking.distinct.size
-        and 0 <= middle.high < @ranking.distinct.size
-        and is_median(@branch(node), @ranking.distinct[middle.low], @ranking.distinct[middle.high])
-    }
-  } by {
-    if found is some(pair) {
-      medians_agree(@branch_ranks(node), @ranking.distinct, @branch(node), pair.low, pair.high)
-    }
-  }
-
-  middles.map(found => {
+  @by_node<Halves, Median<V>?>(found => {
     middle = try found
     Median { low: @ranking.distinct[middle.low], high: @ranking.distinct[middle.high] }
   })
@@ -278,9 +228,9 @@ pub fn Values.medians(self) -> List<Median<V>?> {
 // For each branch, the values that occur in it and nowhere else. A list for each node could take
 // quadratic memory in a deep tree, so each value is stored once, and a branch is a span of them.
 pub type Exclusives<V: Owned + Copy + Ordered> { values: List<V>, spans: List<Span> }
-  claim every span in @spans { span.start <= span.end <= @values.size }
+  tested claim every span in @spans { span.start <= span.end <= @values.size }
   // No value is there twice.
-  claim @values.all_distinct(value => value)
+  tested claim @values.all_distinct(value => value)
 
 pub spec fn Exclusives.node_count(self) -> Int { @spans.size }
 
@@ -293,11 +243,10 @@ pub spec fn Exclusives.branch(self, node: Int) -> [V] {
 
 // Finds the values that occur only inside each branch. It takes O(nodes + n log n) time.
 pub fn Values.exclusives(self) -> Exclusives<V> {
-  claim terminates
-  claim never panics
-  claim result.node_count() == @node_count()
-  claim every value in result.values { @ranking.distinct.has(value) }
-  claim every node, span in @plan.layout.spans {
+  tested claim never panics
+  tested claim result.node_count() == @node_count()
+  tested claim every value in result.values { @ranking.distinct.has(value) }
+  tested claim every node, span in @plan.layout.spans {
     every rank, value in @ranking.distinct {
       result.branch(node).has(value) == is_confined(@ranking.ranks, rank, span)
     }

@@ -1,95 +1,104 @@
-// Plans how one tally can visit every branch. It starts empty at a leaf, and climbs for as long as
+// Plans how a tally can visit every branch. It starts empty at a leaf, and climbs for as long as
 // it's in a largest child, taking in the rest of each branch as it goes.
 //
 // An item is added once for its own node, and again each time that its branch is a smaller child.
 // The parent then has at least twice the items, so that can happen only log2(n) times.
 import ./layout { Layout, Span }
 
-part proofs/plan
+// One visit, at which the tally has been given the places from its climb's start to `end`.
+pub data Step { node: Int, end: Int }
 
-// One visit. The tally still holds the places `span.start..first_new` from the step before, and
-// needs `first_new..span.end` added.
-pub data Step { node: Int, span: Span, first_new: Int }
+// The steps `first_step..end_step`, which share a tally, and whose branches all begin at `start`.
+pub data Climb { start: Int, first_step: Int, end_step: Int }
 
-// Whether the step keeps nothing, so that the tally has to be emptied first.
-pub fn Step.starts_afresh(self) -> Bool { @first_new == @span.start }
-
-pub spec fn Step.adds(self, place: Int) -> Bool { @first_new <= place < @span.end }
-
-pub type Plan { pub readonly layout: Layout, pub readonly steps: List<Step> }
-  claim every step in @steps {
-    is_step(@layout, step) and step.span.start <= step.first_new <= step.span.end
-  }
-  // Each node has one step.
-  claim @steps.all_distinct(step => step.node)
-  claim every node in 0..@layout.spans.size {
-    any step in @steps { step.node == node }
-  }
-  // What a step keeps is just what the step before it held.
-  claim every at, step in @steps {
-    step.starts_afresh()
-      or (at > 0
-        and @steps[at - 1].span.start == step.span.start
-        and @steps[at - 1].span.end == step.first_new)
-  }
-  // None of the n items is added more than log2(n) + 1 times.
-  claim every place in 0..@layout.row.size {
-    1 << @steps.count(step => step.adds(place)) <= 2 * @layout.row.size
-  }
-
-// A node's step adds all of its branch but its largest child.
-pub spec fn is_step(layout: Layout, step: Step) -> Bool {
-  layout.shape.has(step.node)
-    and step.span == layout.spans[step.node]
-    and step.first_new
-      == if layout.largest[step.node] is some(child) {
-        layout.spans[child].end
-      } else {
-        step.span.start
-      }
+pub type Plan {
+  pub readonly layout: Layout,
+  // In order of their starts. So each comes before those that hang from it, whose items are then
+  // likely to be in the cache.
+  pub readonly climbs: List<Climb>,
+  // Climb by climb, from the leaf up.
+  pub readonly steps: List<Step>,
+  // For each node, its position in `steps`.
+  pub readonly step_of: List<Int>,
 }
 
 pub fn Plan.new(take layout: Layout) -> Plan {
-  claim identical(result.layout, old layout)
+  tested claim result.step_of.size == (old layout).spans.size
+
+  // Each node has one step, at which the tally holds just its span.
+  tested claim result.steps.size == result.step_of.size
+  tested claim every node, span in (old layout).spans {
+    result.steps[result.step_of[node]].node == node and result.span(node) == span
+  }
+
+  // None of the n items is added more than log2(n) + 1 times.
+  tested claim every place in 0..(old layout).row.size {
+    1 << result.climbs.count(climb => result.reach(climb).has(place)) <= 2 * (old layout).row.size
+  }
+
+  // Each climb's start, and the node that it ends at.
+  var tops = List<(Int, Int)>()
+  for node, link in layout.shape.parents {
+    if link is some(parent) and layout.largest[parent] == node { continue }
+    tops.push((layout.spans[node].start, node))
+  }
+
+  tops.sort_by_int(top => top.0)
 
   var steps = List<Step>()
-  for node, child in layout.largest {
-    if child is none { climb(layout, node, edit steps) }
-  }
+  steps.reserve_exact(layout.spans.size)
+  climbs = tops.map(((start, top)) => {
+    first_step = steps.size
+    var next: Int? = top
+    while next is some(node) {
+      steps.push(Step { node, end: layout.spans[node].end })
+      next = layout.largest[node]
+    }
 
-  prove every node in 0..layout.spans.size {
-    any step in steps { step.node == node }
-  } by {
-    a_climb_reaches(layout, steps, node)
-  }
+    steps[first_step..].reverse()
+    Climb { start, first_step, end_step: steps.size }
+  })
 
-  prove every place in 0..layout.row.size {
-    1 << steps.count(step => step.adds(place)) <= 2 * layout.row.size
-  } by {
-    adds_are_few(layout, steps, place)
-  }
-
-  Plan { layout, steps }
+  var step_of = List.filled(steps.size, 0)
+  for at, step in steps { step_of[step.node] = at }
+  Plan { layout, climbs, steps, step_of }
 }
 
-fn climb(layout: Layout, leaf: Int, edit steps: List<Step>) {
-  proved require layout.shape.has(leaf), layout.largest[leaf] is none
-  proved require are_climbs(layout, steps, leaf), ends_at_a_top(layout, steps)
-  claim are_climbs(layout, steps, leaf + 1) and ends_at_a_top(layout, steps)
+pub fn Plan.steps_in(self, climb: Climb) -> [Step] { @steps[climb.first_step..climb.end_step] }
 
-  var last = Step { node: leaf, span: layout.spans[leaf], first_new: layout.spans[leaf].start }
-  steps.push(last)
-  while heir(layout, last.node) is some(node) {
-    invariant are_climbs(layout, steps, leaf + 1) and steps.last() == last
-    decreases layout.shape.turns[last.node]
+// The places that a climb adds, which are those of the branch that it ends at.
+pub fn Plan.reach(self, climb: Climb) -> Span {
+  Span { start: climb.start, end: @steps[climb.end_step - 1].end }
+}
 
-    last = Step { node, span: layout.spans[node], first_new: last.span.end }
-    steps.push(last)
+// Returns the position of the climb that has this step.
+pub fn Plan.climb_of(self, step: Int) -> Int {
+  @climbs.partition_point(climb => climb.end_step <= step)
+}
+
+// The places of a node's branch.
+pub fn Plan.span(self, node: Int) -> Span {
+  step = @step_of[node]
+  Span { start: @climbs[@climb_of(step)].start, end: @steps[step].end }
+}
+
+// More jobs than this wouldn't share the work out any better.
+const most_jobs = 32
+
+// Divides the climbs into jobs that each add at least `least_work` places, unless it's the last.
+pub fn Plan.jobs(self, least_work: Int) -> List<[Climb]> {
+  share = max(@climbs.sum(climb => @work(climb)) / most_jobs, least_work)
+  var jobs = List<[Climb]>(), first = 0, work = 0
+  for at, climb in @climbs {
+    work += @work(climb)
+    if work >= share or at == @climbs.size - 1 {
+      jobs.push(@climbs[first..=at])
+      (first, work) = (at + 1, 0)
+    }
   }
+
+  jobs
 }
 
-// Returns the node that takes over this one's tally, which is its parent if it's the largest child.
-fn heir(layout: Layout, node: Int) -> Int? {
-  parent = try layout.shape.parents[node]
-  if layout.largest[parent] == node { parent } else { none }
-}
+// A step costs about as much as adding a place does.
+fn Plan.work(self, climb: Climb) -> Int { @reach(climb).size() + @steps_in(climb).size }

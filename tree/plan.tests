@@ -1,18 +1,30 @@
 import ./samples { Recipe }
 import ./shape { Shape }
 
+fn plan_of(recipe: Recipe) -> Plan {
+  sample = recipe.sample()
+  Plan.new(Layout.new(Shape.new(sample.parents), sample.items.map(item => item.0)))
+}
+
 test "a parent keeps its largest child's tally, and the other child starts afresh" {
   plan = Plan.new(Layout.new(Shape.new([none, 0, 0]), [0, 1, 2, 2]))
-  added = plan.steps.map(step => (step.node, step.first_new, step.span.end))
-  expect added == [(1, 2, 3), (2, 0, 2), (0, 2, 4)]
+  expect plan.steps.map(step => (step.node, step.end)) == [(2, 2), (0, 4), (1, 3)]
+  expect plan.climbs.map(climb => (climb.start, climb.first_step, climb.end_step))
+    == [(0, 0, 2), (2, 2, 3)]
 }
 
 test "each node has one step, which keeps all of the last tally or none" (recipe: Recipe) {
-  sample = recipe.sample()
-  steps = Plan.new(Layout.new(Shape.new(sample.parents), sample.items.map(item => item.0))).steps
-  expect steps.map(step => step.node).sorted() == List.filled_by(recipe.nodes, node => Int(node))
-  for at, step in steps {
-    kept = Span { start: step.span.start, end: step.first_new }
-    expect step.starts_afresh() or steps[at - 1].span == kept
+  plan = plan_of(recipe)
+  nodes = plan.climbs.flat_map(climb => plan.steps_in(climb).map(step => step.node))
+  expect nodes.sorted() == List.filled_by(recipe.nodes, node => Int(node))
+  expect plan.climbs.is_sorted_by(climb => climb.start)
+  for climb in plan.climbs {
+    expect ([climb.start].list() + plan.steps_in(climb).map(step => step.end)).is_sorted()
   }
+}
+
+test "the jobs have each climb once, in order" (recipe: Recipe, least_work: u8) {
+  plan = plan_of(recipe)
+  jobs = plan.jobs(least_work)
+  expect jobs.flat_map(job => job.list()) == plan.climbs and jobs.all(job => not job.is_empty())
 }

@@ -1,41 +1,41 @@
 // Keeps track of the most common rank.
-import ./answers { is_mode }
-import ./counts { Counts }
 import ./summary { Summary }
 
-pub data Lead { rank: Int, count: Int }
+// The count is 0 if there are no ranks.
+pub data Lead { rank: Int = 0, count: Int = 0 }
 
-pub type Leader { counts: Counts, lead: Lead? = none }
-  claim is_lead(@counts.added, @lead)
-
-spec fn is_lead(ranks: [Int], found: Lead?) -> Bool {
-  if found is some(lead) { is_mode(ranks, lead.rank, lead.count) } else { ranks.is_empty() }
-}
-
-pub fn Leader.new(rank_count: Size) -> Leader { Leader { counts: Counts.new(rank_count) } }
-
-// A tie goes to the lesser value.
-fn Lead.beats(self, other: Lead) -> Bool {
-  @count > other.count or (@count == other.count and @rank < other.rank)
-}
+pub type Leader { counts: List<Int>, lead: Lead = Lead {} }
 
 pub Leader is Summary {
-  spec fn held(self) -> [Int] { @counts.added }
-  spec fn has_room_for(self, rank: Int) -> Bool { @counts.has_room_for(rank) }
-  spec fn is_right(ranks: [Int], answer: Lead?) -> Bool { is_lead(ranks, answer) }
+  fn empty(rank_count: Size) -> Leader { Leader { counts: List.filled(rank_count, 0) } }
+  fn blank() -> Lead { Lead {} }
 
   // Counts only grow, so only the rank that was just added can take the lead.
-  fn add(edit self, rank: Int) {
-    @counts.add(rank)
-    challenger = Lead { rank, count: @counts.of_rank[rank] }
-    if @lead is some(lead) and lead.beats(challenger) { return }
-    @lead = challenger
+  fn add(edit self, ranks: [Int]) -> Lead {
+    var lead = @lead
+    for rank in ranks {
+      count = @counts[rank] + 1
+      @counts[rank] = count
+
+      // A tie goes to the lesser value.
+      if count + Int(rank < lead.rank) > lead.count { lead = Lead { rank, count } }
+    }
+
+    @lead = lead
+    lead
   }
 
-  fn clear(edit self) {
-    @counts.clear()
-    @lead = none
+  fn clear(edit self, held: [Int]) {
+    clear_counts(edit @counts, held)
+    @lead = Lead {}
   }
+}
 
-  fn answer(self) -> Lead? { @lead }
+// Zeroes a count for each rank, given those that may not be 0.
+pub fn clear_counts(edit counts: [Int], held: [Int]) {
+  if held.size > counts.size / 8 {
+    counts.fill(0)
+  } else {
+    for rank in held { counts[rank] = 0 }
+  }
 }

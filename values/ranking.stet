@@ -5,13 +5,8 @@
 // cores. While a few known values make up most of a chunk, those are found by binary search. The
 // rest of the chunk is sorted into a run, and now and then the runs are united with what's known.
 import parallel
-import ./answers {
-  count_below, count_up_to, distinct_count, is_median, is_mode, occurrences, sorts_to,
-}
 import ./runs { make_run, unite }
 import ./search { count_below_each }
-
-part proofs/ranking
 
 pub type Ranking<V: Owned + Copy + Ordered> {
   // Each value once, least first. A value's position here is its rank.

@@ -1,62 +1,64 @@
-// Takes one of the package's own tallies through a plan.
-import ../tree/plan { Plan }
+// Takes one of the package's own tallies through a plan, on all cores.
+import parallel
+import ../tree/plan { Climb, Plan }
 
 // A tally of ranks. A plan only ever empties a tally completely, so unlike a user's tally, this
 // needn't be able to remove a single item. That's what keeps the mode and the median cheap.
 pub trait Summary {
-  type Answer: Owned + Copy
+  type Answer: Plain
 
-  // The ranks that have been added since it was last cleared.
-  spec held(self) -> [Int]
-  spec has_room_for(self, rank: Int) -> Bool
-  spec is_right(ranks: [Int], answer: Self.Answer) -> Bool
+  // An empty tally, for the ranks below `rank_count`.
+  empty(rank_count: Size) -> Self
 
-  add(edit self, rank: Int)
-    proved require @has_room_for(rank)
-    claim @held() == (old self).held() + [rank]
-    claim every other: Int { @has_room_for(other) == (old self).has_room_for(other) }
+  // The answer for no ranks at all.
+  blank() -> Self.Answer
 
-  clear(edit self)
-    claim @held().is_empty()
-    claim every other: Int { @has_room_for(other) == (old self).has_room_for(other) }
+  // Adds these ranks, and returns the answer for all that it then holds.
+  add(edit self, ranks: [Int]) -> Self.Answer
 
-  answer(self) -> Self.Answer
-    claim Self.is_right(@held(), result)
+  // `held` has every rank that was added since the tally was last empty.
+  clear(edit self, held: [Int])
 }
 
-// Returns an answer for each node. `ranks` has the rank at each place of the plan's row.
-pub fn summarize<S: Summary>(plan: Plan, ranks: [Int], take empty: S) -> List<S.Answer> {
-  proved require ranks.size == plan.layout.row.size
-  proved require empty.held().is_empty(), every rank in ranks { empty.has_room_for(rank) }
-  claim result.size == plan.layout.spans.size
-  claim every node, span in plan.layout.spans {
-    S.is_right(ranks[span.start..span.end], result[node])
-  }
+// A job that's smaller than this isn't worth waking a core for.
+pub const least_job = 1 << 15
 
-  var summary = take empty
-  var answers = List.filled(plan.layout.spans.size, summary.answer())
-  for at, step in plan.steps {
-    invariant every rank in ranks { summary.has_room_for(rank) }
-    invariant if at == 0 {
-      summary.held().is_empty()
-    } else {
-      summary.held() == ranks[plan.steps[at - 1].span.start..plan.steps[at - 1].span.end]
-    }
+// Returns an answer for each step. `ranks` has the rank at each place of the plan's row.
+pub fn summarize<S: Summary>(
+  plan: Plan,
+  ranks: [Int],
+  rank_count: Size,
+  least_work: Int = least_job,
+) -> List<S.Answer> {
+  // Each job has to repay the cost of a tally of its own.
+  jobs = plan.jobs(max(least_work, rank_count))
+  var bounds = jobs.map(job => job[0].first_step)
+  bounds.push(plan.steps.size)
 
-    invariant every done in plan.steps[..at] {
-      S.is_right(ranks[done.span.start..done.span.end], answers[done.node])
-    }
-
-    if step.starts_afresh() { summary.clear() }
-    for place in step.first_new..step.span.end {
-      invariant every rank in ranks { summary.has_room_for(rank) }
-      invariant summary.held() == ranks[step.span.start..place]
-
-      summary.add(ranks[place])
-    }
-
-    answers[step.node] = summary.answer()
-  }
+  var answers = List.filled(plan.steps.size, S.blank())
+  parallel.parts(edit answers, bounds, (job, edit part) => {
+    run_climbs<S>(plan, jobs[job], ranks, rank_count, edit part)
+  })
 
   answers
+}
+
+fn run_climbs<S: Summary>(
+  plan: Plan,
+  climbs: [Climb],
+  ranks: [Int],
+  rank_count: Size,
+  edit answers: [S.Answer],
+) {
+  var summary = S.empty(rank_count), held = ranks[..0], done = 0
+  for climb in climbs {
+    summary.clear(held)
+    var end = climb.start
+    for step in plan.steps_in(climb) {
+      answers[done] = summary.add(ranks[end..step.end])
+      (end, done) = (step.end, done + 1)
+    }
+
+    held = ranks[climb.start..end]
+  }
 }

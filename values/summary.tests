@@ -1,0 +1,28 @@
+import ../tree/layout { Layout }
+import ../tree/samples { Recipe }
+import ../tree/shape { Shape }
+import ./halves { Halves }
+import ./leader { Leader }
+import ./variety { Variety }
+
+// What a new tally answers for each step's branch.
+fn afresh<S: Summary>(plan: Plan, ranks: [Int], rank_count: Size) -> List<S.Answer> {
+  plan.steps.map(step => {
+    span = plan.span(step.node)
+    var summary = S.empty(rank_count)
+    summary.add(ranks[span.start..span.end])
+  })
+}
+
+test "a reused tally answers as a new one would, however the jobs are divided" (
+  recipe: Recipe,
+  least_work: u8,
+) {
+  sample = recipe.sample()
+  plan = Plan.new(Layout.new(Shape.new(sample.parents), sample.items.map(item => item.0)))
+  ranks = sample.items.map(item => (item.1 + 50) / 10)
+  count = recipe.values
+  expect summarize<Variety>(plan, ranks, count, least_work) == afresh<Variety>(plan, ranks, count)
+  expect summarize<Leader>(plan, ranks, count, least_work) == afresh<Leader>(plan, ranks, count)
+  expect summarize<Halves>(plan, ranks, count, least_work) == afresh<Halves>(plan, ranks, count)
+}
