@@ -1,43 +1,58 @@
-// Keeps track of the middle ranks, with a heap for each half of them.
+// Keeps track of the middle ranks, by counting each rank and moving a cursor among them.
+import ./leader { clear_counts }
+import ./rank_set { RankSet }
 import ./summary { Summary }
 
 pub data Middle { low: Int, high: Int }
 
-// No rank in `lower` is above one in `upper`. With an odd number of ranks, `lower` has the extra.
-pub type Halves { lower: Heap<Int>, upper: Heap<Int> }
-
-fn greatest_first(a: Int, b: Int) -> Bool { a > b }
-fn least_first(a: Int, b: Int) -> Bool { a < b }
-
-// Pushes a rank and then pops the first, with one pass through the heap at most.
-fn push_pop(edit heap: Heap<Int>, rank: Int, before: fn(Int, Int) -> Bool) -> Int {
-  if heap.peek() is some(first) and before(first, rank) {
-    heap.replace_first(rank, before)
-  } else {
-    rank
-  }
+pub type Halves {
+  counts: List<Int>,
+  present: RankSet,
+  size: Int = 0,
+  // Any rank, which rests on the last middle. Clearing leaves it, as the next is likely to be near.
+  cursor: Int = 0,
+  // How many of the ranks that are held are less than the cursor.
+  below: Int = 0,
 }
 
 pub Halves is Summary {
-  fn empty(_rank_count: Size) -> Halves { Halves { lower: Heap(), upper: Heap() } }
-  fn blank() -> Middle? { none }
-
-  fn add(edit self, ranks: [Int]) -> Middle? {
-    for rank in ranks {
-      if @lower.size == @upper.size {
-        @lower.push(push_pop(edit @upper, rank, least_first), greatest_first)
-      } else {
-        @upper.push(push_pop(edit @lower, rank, greatest_first), least_first)
-      }
-    }
-
-    low = try @lower.peek()
-    high = if @lower.size == @upper.size { try @upper.peek() } else { low }
-    Middle { low, high }
+  fn empty(rank_count: Size) -> Halves {
+    Halves { counts: List.filled(rank_count, 0), present: RankSet.new(rank_count) }
   }
 
-  fn clear(edit self, _held: [Int]) {
-    @lower.clear()
-    @upper.clear()
+  fn blank() -> Middle? { none }
+
+  // The cursor passes one more rank at most for each that's added.
+  fn add(edit self, ranks: [Int]) -> Middle? {
+    var cursor = @cursor, below = @below
+    for rank in ranks {
+      @counts[rank] += 1
+      below += Int(rank < cursor)
+    }
+
+    @present.add_all(ranks)
+    @size += ranks.size
+    if @size == 0 { return none }
+
+    middle = (@size - 1) / 2
+    while below > middle {
+      cursor = @present.previous(cursor)
+      below -= @counts[cursor]
+    }
+
+    while below + @counts[cursor] <= middle {
+      below += @counts[cursor]
+      cursor = @present.next(cursor)
+    }
+
+    (@cursor, @below) = (cursor, below)
+    high = if @size / 2 < below + @counts[cursor] { cursor } else { @present.next(cursor) }
+    Middle { low: cursor, high }
+  }
+
+  fn clear(edit self, held: [Int]) {
+    clear_counts(edit @counts, held)
+    @present.clear(held)
+    (@size, @below) = (0, 0)
   }
 }
