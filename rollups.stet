@@ -12,7 +12,7 @@ import ./tree/plan { Plan }
 import ./tree/shape { Shape, is_forest }
 import ./values/answers { distinct_count, is_median, is_mode }
 import ./values/halves { Halves }
-import ./values/homes { is_confined, lay_out_by_home }
+import ./values/homes { Homes, is_confined }
 import ./values/leader { Leader }
 import ./values/ranking { Ranking }
 import ./values/summary { Summary, summarize }
@@ -226,49 +226,52 @@ pub fn Values.medians(self) -> List<Median<V>?> {
 }
 
 // For each branch, the values that occur in it and nowhere else. A list for each node could take
-// quadratic memory in a deep tree, so each value is stored once, and a branch is a span of them.
-pub type Exclusives<V: Owned + Copy + Ordered> { values: List<V>, spans: List<Span> }
-  tested claim every span in @spans { span.start <= span.end <= @values.size }
-  // No value is there twice.
-  tested claim @values.all_distinct(value => value)
+// quadratic memory in a deep tree, so each value's rank is stored once, at the lowest such branch.
+pub type Exclusives<V: Owned + Copy + Ordered> {
+  plan: Frozen<Plan>,
+  distinct: Frozen<List<V>>,
+  homes: Homes,
+}
 
-pub spec fn Exclusives.node_count(self) -> Int { @spans.size }
+pub spec fn Exclusives.node_count(self) -> Int { @plan.step_of.size }
 
 // The values that occur only inside a node's branch, in no particular order.
 pub spec fn Exclusives.branch(self, node: Int) -> [V] {
   require 0 <= node < @node_count()
 
-  @values[@spans[node].start..@spans[node].end]
+  @homes.confined_to(@plan, node).map(rank => @distinct[rank])
 }
 
 // Finds the values that occur only inside each branch. It takes O(nodes + n log n) time.
 pub fn Values.exclusives(self) -> Exclusives<V> {
   tested claim never panics
   tested claim result.node_count() == @node_count()
-  tested claim every value in result.values { @ranking.distinct.has(value) }
-  tested claim every node, span in @plan.layout.spans {
-    every rank, value in @ranking.distinct {
-      result.branch(node).has(value) == is_confined(@ranking.ranks, rank, span)
+
+  // No value is there twice.
+  tested claim every node in 0..@node_count() { result.branch(node).all_distinct(value => value) }
+  tested claim every node in 0..@node_count() {
+    every rank, value in @ranking.distinct.value {
+      result.branch(node).has(value) == is_confined(@ranking.ranks, rank, @plan.span(node))
     }
   }
 
-  (row, spans) = lay_out_by_home(@plan, @ranking.ranks, @ranking.distinct.size)
-  Exclusives { values: List.filled_by(row.size, place => @ranking.distinct[row[place]]), spans }
+  homes = Homes.new(@plan, @ranking.ranks, @ranking.distinct.size)
+  Exclusives { plan: @plan, distinct: @ranking.distinct, homes }
 }
 
 // Returns how many values occur only inside each branch.
 pub fn Exclusives.counts(self) -> List<Int> {
-  claim result.size == @node_count() and every node, count in result { count == @branch(node).size }
+  tested claim result.size == @node_count()
+    and every node, count in result { count == @branch(node).size }
 
-  @spans.map(span => span.size())
+  parallel.map(@plan.step_of, step => @homes.counts[step])
 }
 
-// Returns the values that occur only inside this node's branch, least first. It takes O(k log k)
-// time for k of them.
+// Returns the values that occur only inside this node's branch, least first. It takes
+// O(log nodes + k log k) time for k of them.
 pub fn Exclusives.in_branch(self, node: Int) -> List<V> {
-  require 0 <= node < @spans.size
-  claim result.is_sorted() and is_permutation(result, @branch(node))
+  require 0 <= node < @plan.step_of.size
+  tested claim result.is_sorted() and is_permutation(result, @branch(node))
 
-  span = @spans[node]
-  @values[span.start..span.end].sorted()
+  parallel.map(@homes.confined_to(@plan, node).sorted(), rank => @distinct[rank])
 }

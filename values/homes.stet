@@ -1,6 +1,7 @@
 // Finds each value's home, which is the lowest node whose branch has all of its occurrences. A
 // value is exclusive to a branch exactly when its home is in that branch.
-import ../tree/layout { Layout, Span }
+import parallel
+import ../tree/layout { Span }
 import ../tree/plan { Plan }
 
 // Whether a rank occurs in this span, and nowhere else.
@@ -8,61 +9,97 @@ pub spec fn is_confined(ranks: [Int], rank: Int, span: Span) -> Bool {
   ranks.has(rank) and every place, other in ranks { other != rank or span.has(place) }
 }
 
-// Returns a row of ranks, and for each node the span of it that has those confined to its branch.
-pub fn lay_out_by_home(plan: Plan, ranks: [Int], rank_count: Size) -> (List<Int>, List<Span>) {
-  homes = find_homes(plan, ranks, rank_count)
-  var housed = List<Int>(), holders = List<Int>()
-  for rank, home in homes {
-    holders.push(home else continue)
-    housed.push(rank)
-  }
-
-  // The ranks are laid out as if each were an item that its home holds.
-  layout = Layout.new(plan.layout.shape, holders) catch _ { panic("a home is a node") }
-  row = List.filled_by(housed.size, place => housed[layout.row[place]])
-
-  (row, layout.spans)
+pub type Homes {
+  // The ranks that have a home, in the order of their homes' steps.
+  ranks: List<Int>,
+  // Where each step's ranks start, and then where the last one's end.
+  bounds: List<Int>,
+  // For each step, how many ranks are confined to its branch.
+  pub readonly counts: List<Int>,
 }
 
-// Returns each rank's home, or none if it occurs under more than one root. `ranks` has the rank at
-// each place of the plan's row.
-fn find_homes(plan: Plan, ranks: [Int], rank_count: Size) -> List<Int?> {
+// A rank, and the first and last places that it's at.
+data Extent { rank: Int, first: Int, last: Int }
+
+// `ranks` has the rank at each place of the plan's row.
+pub fn Homes.new(plan: Plan, ranks: [Int], rank_count: Size) -> Homes {
   extents = find_extents(ranks, rank_count)
-  firsts = first_places(ranks, extents)
-  var homes = List<Int?>.filled(rank_count, none)
+
+  // A rank that occurs under two roots has no home, and keeps the step after the last.
+  var homes = List.filled(extents.size, Int(plan.steps.size)), counts = List<Int>(), passed = 0
+  counts.reserve_exact(plan.steps.size)
   for climb in plan.climbs {
-    var end = climb.start
-    for step in plan.steps_in(climb) {
-      // A tally reads the row forward, so it only completes a rank by adding its last occurrence.
-      for place in end..step.end {
+    while passed < extents.size and extents[passed].last < climb.start { passed += 1 }
+
+    // A tally reads the row forward, so it only completes a rank by adding its last occurrence.
+    var next = passed, count = 0
+    for step in climb.first_step..climb.end_step {
+      while next < extents.size and extents[next].last < plan.steps[step].end {
         // Climbs that hang from this one come later, so the lowest to complete a rank is the last.
-        if firsts[place] is some(first) and first >= climb.start { homes[ranks[place]] = step.node }
+        is_inside = Int(extents[next].first >= climb.start)
+        homes[next] += is_inside * (step - homes[next])
+        count += is_inside
+        next += 1
       }
 
-      end = step.end
+      counts.push(count)
     }
   }
 
-  homes
-}
+  var bounds = List.filled(plan.steps.size + 1, 0)
+  for home in homes { bounds[home] += 1 }
+  for step in 0..plan.steps.size { bounds[step + 1] += bounds[step] }
 
-fn find_extents(ranks: [Int], rank_count: Size) -> List<Span?> {
-  var extents = List<Span?>.filled(rank_count, none)
-  for place, rank in ranks {
-    extents[rank] = Span { start: extents[rank]?.start else place, end: place + 1 }
+  // Each step's part is filled from its end, which leaves its bound at its start.
+  var by_home = List.filled(extents.size, 0)
+  for at, home in homes {
+    bounds[home] -= 1
+    by_home[bounds[home]] = extents[at].rank
   }
 
-  extents
+  by_home.truncate(bounds[plan.steps.size])
+  Homes { ranks: by_home, bounds, counts }
 }
 
-// At each rank's last place, this has its first place. Everywhere else it has none. A place is read
-// many times, and this saves a jump in memory to its rank's extent each time.
-fn first_places(ranks: [Int], extents: [Span?]) -> List<Int?> {
-  List<Int?>.filled_by(ranks.size, place => {
-    if extents[ranks[place]] is some(extent) and extent.end == place + 1 {
-      extent.start
-    } else {
-      none
-    }
-  })
+// Returns the extent of each rank that occurs, in order of their last places.
+fn find_extents(ranks: [Int], rank_count: Size) -> List<Extent> {
+  (firsts, lasts) = parallel.both_complete(
+    () => first_places(ranks, rank_count),
+    () => last_places(ranks, rank_count),
+  )
+
+  parallel.map(lasts, last => Extent { rank: ranks[last], first: firsts[ranks[last]], last })
+}
+
+// Returns the first place of each rank.
+fn first_places(ranks: [Int], rank_count: Size) -> List<Int> {
+  var firsts = List.filled(rank_count, 0)
+  for place, rank in reverse ranks { firsts[rank] = place }
+  firsts
+}
+
+// Returns the places that are some rank's last, in order.
+fn last_places(ranks: [Int], rank_count: Size) -> List<Int> {
+  // Every place is written, and kept only if its rank is new, since a branch would be mispredicted.
+  var is_seen = List.filled(rank_count, false), lasts = List.filled(rank_count + 1, 0), found = 0
+  for place, rank in reverse ranks {
+    lasts[found] = place
+    found += Int(not replace(edit is_seen[rank], true))
+  }
+
+  lasts.truncate(found)
+  lasts.reverse()
+  lasts
+}
+
+// Returns the ranks that are confined to a node's branch, in no particular order.
+pub fn Homes.confined_to(self, plan: Plan, node: Int) -> List<Int> {
+  step = plan.step_of[node]
+  if @counts[step] == 0 { return [] }
+
+  // The branch's steps are its own climb's up to the node, and all those of the climbs that hang
+  // from that part. These come straight after its own climb, and have the rest of the count.
+  climb = plan.climbs[plan.climb_of(step)]
+  on_climb = @ranks[@bounds[climb.first_step]..@bounds[step + 1]]
+  on_climb + @ranks[@bounds[climb.end_step]..][..@counts[step] - on_climb.size]
 }

@@ -10,7 +10,7 @@ import ./search { count_below_each }
 
 pub type Ranking<V: Owned + Copy + Ordered> {
   // Each value once, least first. A value's position here is its rank.
-  pub readonly distinct: List<V>,
+  pub readonly distinct: Frozen<List<V>>,
   // The rank of each value that was given.
   pub readonly ranks: List<Int>,
 }
@@ -60,7 +60,7 @@ pub fn Ranking.new<V: Owned + Copy + Ordered, T>(
   }
 
   ranker.update_earlier_rounds(edit ranks)
-  Ranking { distinct: take ranker.known, ranks }
+  Ranking { distinct: Frozen.of(take ranker.known), ranks }
 }
 
 // The old values are replaced one by one, so that each new one can reuse memory that's in the
