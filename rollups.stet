@@ -15,7 +15,7 @@ import ./values/halves { Halves }
 import ./values/homes { Homes, is_confined }
 import ./values/leader { Leader }
 import ./values/ranking { Ranking }
-import ./values/summary { Summary, summarize }
+import ./values/summary { summarize }
 import ./values/variety { Variety }
 
 part proofs/rollups
@@ -119,7 +119,7 @@ pub fn Tree.roll_up<T: Owned + Copy, S: Tally of T, A: Owned, E>(
 
 // A value for each of a tree's items, sorted once for any number of queries.
 pub type Values<V: Owned + Copy + Ordered> { plan: Frozen<Plan>, ranking: Ranking<V> }
-  claim @ranking.ranks.size == @plan.layout.row.size
+  tested claim @ranking.ranks.list().size == @plan.layout.row.size
 
 pub spec fn Values.node_count(self) -> Int { @plan.layout.spans.size }
 
@@ -134,7 +134,7 @@ spec fn Values.branch_ranks(self, node: Int) -> [Int] {
   require 0 <= node < @node_count()
 
   span = @plan.layout.spans[node]
-  @ranking.ranks[span.start..span.end]
+  @ranking.ranks.list()[span.start..span.end]
 }
 
 // This item's value is or contains a NaN. That has no place in the order, so it would make the
@@ -163,22 +163,18 @@ pub fn Tree.values_by<T: Owned + Copy, V: Owned + Copy + Ordered>(
   Values { plan: @plan, ranking }
 }
 
-// Returns `answer_of` each branch's summary, in the order of the nodes.
-fn Values.by_node<V: Owned + Copy + Ordered, S: Summary, A: Owned>(
-  self,
-  answer_of: pure fn(S.Answer) -> A,
-) -> List<A> {
-  by_step = summarize<S>(@plan, @ranking.ranks, @ranking.distinct.size)
-  parallel.map(@plan.step_of, step => answer_of(by_step[step]))
-}
-
 // Returns how many different values each branch has. It takes O(nodes + n log n) time.
 pub fn Values.distinct_counts(self) -> List<Int> {
   tested claim never panics
   tested claim result.size == @node_count()
   tested claim every node, count in result { count == distinct_count(@branch(node)) }
 
-  @by_node<Variety, Int>(count => count)
+  counts = match @ranking.ranks {
+    :narrow(ranks) => summarize<Variety<u32>>(@plan, ranks, @ranking.distinct.size)
+    :wide(ranks) => summarize<Variety<Int>>(@plan, ranks, @ranking.distinct.size)
+  }
+
+  parallel.map(@plan.step_of, step => counts[step])
 }
 
 // A branch's most common value, and how often it occurs there.
@@ -197,7 +193,13 @@ pub fn Values.modes(self) -> List<Mode<V>?> {
     }
   }
 
-  @by_node<Leader, Mode<V>?>(lead => {
+  leads = match @ranking.ranks {
+    :narrow(ranks) => summarize<Leader<u32>>(@plan, ranks, @ranking.distinct.size)
+    :wide(ranks) => summarize<Leader<Int>>(@plan, ranks, @ranking.distinct.size)
+  }
+
+  parallel.map(@plan.step_of, step => {
+    lead = leads[step]
     if lead.count == 0 { return none }
     Mode { value: @ranking.distinct[lead.rank], count: lead.count }
   })
@@ -219,8 +221,13 @@ pub fn Values.medians(self) -> List<Median<V>?> {
     }
   }
 
-  @by_node<Halves, Median<V>?>(found => {
-    middle = try found
+  middles = match @ranking.ranks {
+    :narrow(ranks) => summarize<Halves<u32>>(@plan, ranks, @ranking.distinct.size)
+    :wide(ranks) => summarize<Halves<Int>>(@plan, ranks, @ranking.distinct.size)
+  }
+
+  parallel.map(@plan.step_of, step => {
+    middle = try middles[step]
     Median { low: @ranking.distinct[middle.low], high: @ranking.distinct[middle.high] }
   })
 }
@@ -251,11 +258,15 @@ pub fn Values.exclusives(self) -> Exclusives<V> {
   tested claim every node in 0..@node_count() { result.branch(node).all_distinct(value => value) }
   tested claim every node in 0..@node_count() {
     every rank, value in @ranking.distinct.value {
-      result.branch(node).has(value) == is_confined(@ranking.ranks, rank, @plan.span(node))
+      result.branch(node).has(value) == is_confined(@ranking.ranks.list(), rank, @plan.span(node))
     }
   }
 
-  homes = Homes.new(@plan, @ranking.ranks, @ranking.distinct.size)
+  homes = match @ranking.ranks {
+    :narrow(ranks) => Homes.new(@plan, ranks, @ranking.distinct.size)
+    :wide(ranks) => Homes.new(@plan, ranks, @ranking.distinct.size)
+  }
+
   Exclusives { plan: @plan, distinct: @ranking.distinct, homes }
 }
 

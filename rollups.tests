@@ -1,4 +1,5 @@
 import ./tree/samples { Form, Recipe }
+import ./values/ranking { Tuning }
 
 // Keeps the items themselves, and checks that they're removed newest first.
 data Stack { items: List<Int> = [] }
@@ -85,4 +86,17 @@ test "a very deep tree needs no stack, whichever end is listed first" {
   sizes = tree.roll_up(Stack {}, (_, stack) => stack.items.size)
   expect sizes
     == List.filled_by(depth, node => if toward_root < 0 { depth - node } else { node + 1 })
+}
+
+test "the 64-bit ranks of a tree with billions of items give the same answers" (recipe: Recipe) {
+  sample = recipe.sample()
+  tree = Tree.new(sample.parents, sample.items)
+  narrow = tree.values_by(value => value)
+  ranking = Ranking<Int>.new(tree.items, value => value, Tuning { least_wide: 0 })
+  wide = Values { plan: tree.plan, ranking }
+  expect narrow.ranking.ranks is :narrow(_) and wide.ranking.ranks is :wide(_)
+  expect wide.distinct_counts() == narrow.distinct_counts()
+  expect wide.modes() == narrow.modes() and wide.medians() == narrow.medians()
+  node = recipe.seed % recipe.nodes
+  expect wide.exclusives().in_branch(node) == narrow.exclusives().in_branch(node)
 }

@@ -1,12 +1,13 @@
 // Keeps track of the middle ranks, by counting each rank and moving a cursor among them.
+import ../numbers { Width, zeros }
 import ./leader { clear_counts }
 import ./rank_set { RankSet }
 import ./summary { Summary }
 
 pub data Middle { low: Int, high: Int }
 
-pub type Halves {
-  counts: List<Int>,
+pub type Halves<N: Width> {
+  counts: List<N>,
   present: RankSet,
   size: Int = 0,
   // Any rank, which rests on the last middle. Clearing leaves it, as the next is likely to be near.
@@ -15,19 +16,20 @@ pub type Halves {
   below: Int = 0,
 }
 
-pub Halves is Summary {
-  fn empty(rank_count: Size) -> Halves {
-    Halves { counts: List.filled(rank_count, 0), present: RankSet.new(rank_count) }
+pub Halves<N> is Summary {
+  fn empty(rank_count: Size) -> Halves<N> {
+    Halves { counts: zeros(rank_count), present: RankSet.new(rank_count) }
   }
 
   fn blank() -> Middle? { none }
 
   // The cursor passes one more rank at most for each that's added.
-  fn add(edit self, ranks: [Int]) -> Middle? {
+  fn add(edit self, ranks: [N]) -> Middle? {
     var cursor = @cursor, below = @below
     for rank in ranks {
-      @counts[rank] += 1
-      below += Int(rank < cursor)
+      edit count = @counts[rank.int()]
+      count = N.of_int(count.int() + 1)
+      below += Int(rank.int() < cursor)
     }
 
     @present.add_all(ranks)
@@ -37,20 +39,20 @@ pub Halves is Summary {
     middle = (@size - 1) / 2
     while below > middle {
       cursor = @present.previous(cursor)
-      below -= @counts[cursor]
+      below -= @counts[cursor].int()
     }
 
-    while below + @counts[cursor] <= middle {
-      below += @counts[cursor]
+    while below + @counts[cursor].int() <= middle {
+      below += @counts[cursor].int()
       cursor = @present.next(cursor)
     }
 
     (@cursor, @below) = (cursor, below)
-    high = if @size / 2 < below + @counts[cursor] { cursor } else { @present.next(cursor) }
+    high = if @size / 2 < below + @counts[cursor].int() { cursor } else { @present.next(cursor) }
     Middle { low: cursor, high }
   }
 
-  fn clear(edit self, held: [Int]) {
+  fn clear(edit self, held: [N]) {
     clear_counts(edit @counts, held)
     @present.clear(held)
     (@size, @below) = (0, 0)

@@ -1,6 +1,7 @@
 // Finds each value's home, which is the lowest node whose branch has all of its occurrences. A
 // value is exclusive to a branch exactly when its home is in that branch.
 import parallel
+import ../numbers { Width, zeros }
 import ../tree/layout { Span }
 import ../tree/plan { Plan }
 
@@ -22,7 +23,7 @@ pub type Homes {
 data Extent { rank: Int, first: Int, last: Int }
 
 // `ranks` has the rank at each place of the plan's row.
-pub fn Homes.new(plan: Plan, ranks: [Int], rank_count: Size) -> Homes {
+pub fn Homes.new(plan: Plan, ranks: [any Width], rank_count: Size) -> Homes {
   extents = find_extents(ranks, rank_count)
 
   // A rank that occurs under two roots has no home, and keeps the step after the last.
@@ -62,29 +63,32 @@ pub fn Homes.new(plan: Plan, ranks: [Int], rank_count: Size) -> Homes {
 }
 
 // Returns the extent of each rank that occurs, in order of their last places.
-fn find_extents(ranks: [Int], rank_count: Size) -> List<Extent> {
+fn find_extents(ranks: [any Width], rank_count: Size) -> List<Extent> {
   (firsts, lasts) = parallel.both_complete(
     () => first_places(ranks, rank_count),
     () => last_places(ranks, rank_count),
   )
 
-  parallel.map(lasts, last => Extent { rank: ranks[last], first: firsts[ranks[last]], last })
+  parallel.map(lasts, last => {
+    rank = ranks[last].int()
+    Extent { rank, first: firsts[rank].int(), last }
+  })
 }
 
 // Returns the first place of each rank.
-fn first_places(ranks: [Int], rank_count: Size) -> List<Int> {
-  var firsts = List.filled(rank_count, 0)
-  for place, rank in reverse ranks { firsts[rank] = place }
+fn first_places<N: Width>(ranks: [N], rank_count: Size) -> List<N> {
+  var firsts = zeros<N>(rank_count)
+  for place, rank in reverse ranks { firsts[rank.int()] = N.of_int(place) }
   firsts
 }
 
 // Returns the places that are some rank's last, in order.
-fn last_places(ranks: [Int], rank_count: Size) -> List<Int> {
+fn last_places(ranks: [any Width], rank_count: Size) -> List<Int> {
   // Every place is written, and kept only if its rank is new, since a branch would be mispredicted.
   var is_seen = List.filled(rank_count, false), lasts = List.filled(rank_count + 1, 0), found = 0
   for place, rank in reverse ranks {
     lasts[found] = place
-    found += Int(not replace(edit is_seen[rank], true))
+    found += Int(not replace(edit is_seen[rank.int()], true))
   }
 
   lasts.truncate(found)

@@ -1,4 +1,5 @@
 // A set of ranks that finds a member's neighbors in a few steps, however sparse it is.
+import ../numbers { Width }
 
 // The first level has a bit for each rank, and each level after it has a bit for each word of the
 // one before, which is set if that word isn't 0. The last level is one word.
@@ -15,25 +16,25 @@ pub fn RankSet.new(rank_count: Size) -> RankSet {
   RankSet { words: List.filled(total, u64(0)), level_starts }
 }
 
-pub fn RankSet.add_all(edit self, ranks: [Int]) {
+pub fn RankSet.add_all(edit self, ranks: [any Width]) {
   for level, start in @level_starts {
     edit words = @words[start..]
     for rank in ranks {
-      bit = rank >> (6 * level)
+      bit = rank.int() >> (6 * level)
       words[bit >> 6] |= u64(1) << (bit & 63)
     }
   }
 }
 
 // Empties the set, given all of its members.
-pub fn RankSet.clear(edit self, members: [Int]) {
+pub fn RankSet.clear(edit self, members: [any Width]) {
   if members.size > @words.size / 16 {
     @words.fill(0)
     return
   }
 
   for level, start in @level_starts {
-    for rank in members { @words[start + (rank >> (6 * level) >> 6)] = 0 }
+    for rank in members { @words[start + (rank.int() >> (6 * level) >> 6)] = 0 }
   }
 }
 

@@ -5,6 +5,7 @@
 // cores. While a few known values make up most of a chunk, those are found by binary search. The
 // rest of the chunk is sorted into a run, and now and then the runs are united with what's known.
 import parallel
+import ../numbers { Numbers, Width, narrow_limit, zeros }
 import ./runs { make_run, unite }
 import ./search { count_below_each }
 
@@ -12,9 +13,9 @@ pub type Ranking<V: Owned + Copy + Ordered> {
   // Each value once, least first. A value's position here is its rank.
   pub readonly distinct: Frozen<List<V>>,
   // The rank of each value that was given.
-  pub readonly ranks: List<Int>,
+  pub readonly ranks: Numbers,
 }
-  tested claim every rank in @ranks { 0 <= rank < @distinct.size }
+  tested claim every rank in @ranks.list() { 0 <= rank < @distinct.size }
   tested claim is_rising(@distinct)
 
 pub spec fn is_rising<V: Exact + Ordered>(values: [V]) -> Bool {
@@ -33,6 +34,8 @@ pub data Tuning {
   chunks_per_batch: Int where 1 <= it <= 64 = 16,
   // With more known values than this, searching them costs more than sorting.
   most_searched: Int = 1 << 17,
+  // With this many items, ranks take 64 bits.
+  least_wide: Int where it <= narrow_limit = narrow_limit,
 }
 
 // The value of the item at this position is or contains a NaN.
@@ -46,11 +49,25 @@ pub fn Ranking.new<V: Owned + Copy + Ordered, T>(
 ) -> Ranking<V> fails Unranked {
   tested claim fails == any item in items { value_of(item) != value_of(item) }
   tested claim if succeeds {
-    result.ranks.size == items.size
-      and every at, rank in result.ranks { result.distinct[rank] == value_of(items[at]) }
+    result.ranks.list().size == items.size
+      and every at, rank in result.ranks.list() { result.distinct[rank] == value_of(items[at]) }
   }
 
-  var ranker = Ranker<V> { tuning }, ranks = List.filled(items.size, 0), batch = List<V>()
+  if items.size < tuning.least_wide {
+    (distinct, ranks) = rank_all<T, V, u32>(items, value_of, tuning)
+    Ranking { distinct: Frozen.of(distinct), ranks: :narrow(ranks) }
+  } else {
+    (distinct, ranks) = rank_all<T, V, Int>(items, value_of, tuning)
+    Ranking { distinct: Frozen.of(distinct), ranks: :wide(ranks) }
+  }
+}
+
+fn rank_all<T, V: Owned + Copy + Ordered, N: Width>(
+  items: [T],
+  value_of: fn(T) -> V,
+  tuning: Tuning,
+) -> (List<V>, List<N>) fails Unranked {
+  var ranker = Ranker<V, N> { tuning }, ranks = zeros<N>(items.size), batch = List<V>()
   batch_size = tuning.chunk * tuning.chunks_per_batch
   for start in 0..items.size by batch_size {
     end = min(start + batch_size, items.size)
@@ -60,7 +77,7 @@ pub fn Ranking.new<V: Owned + Copy + Ordered, T>(
   }
 
   ranker.update_earlier_rounds(edit ranks)
-  Ranking { distinct: Frozen.of(take ranker.known), ranks }
+  (take ranker.known, ranks)
 }
 
 // The old values are replaced one by one, so that each new one can reuse memory that's in the
@@ -75,19 +92,19 @@ fn refill<T, V: Owned>(edit batch: List<V>, items: [T], value_of: fn(T) -> V) {
 // A round is the chunks whose runs are united at once. Until it ends, an item has an id in place of
 // a rank. That's its value's position in `known`, or else in what `known` and its chunk's run would
 // be if they were joined end to end.
-type Ranker<V: Owned + Copy + Ordered> {
+type Ranker<V: Owned + Copy + Ordered, N: Width> {
   tuning: Tuning,
   known: List<V> = [],
   // One for each chunk of this round, and their total size.
   runs: List<List<V>> = [],
   waiting: Int = 0,
-  rounds: List<Round> = [],
+  rounds: List<Round<N>> = [],
 }
 
 // The items of a round that has ended, and where it moved the values that were known before it.
-data Round { start: Int, end: Int, moves: List<Int> }
+data Round<N: Width> { start: Int, end: Int, moves: List<N> }
 
-fn Ranker.add(edit self, batch: [V], start: Int, edit ids: [Int]) fails Unranked {
+fn Ranker.add(edit self, batch: [V], start: Int, edit ids: [N]) fails Unranked {
   chunk = @tuning.chunk
   var runs = List.filled(batch.size.ceil_div(chunk), List<V>())
   parallel.each_index(runs.size, number => {
@@ -128,10 +145,10 @@ fn is_at<V: Owned + Ordered>(known: [V], at: Int, value: V) -> Bool {
 }
 
 // Writes the ids of the values that are known, and returns the positions of the others.
-fn search<V: Owned + Ordered>(known: [V], values: [V], edit ids: [Int]) -> List<u32> {
+fn search<V: Owned + Ordered, N: Width>(known: [V], values: [V], edit ids: [N]) -> List<u32> {
   var unknown = List<u32>()
   count_below_each(known, values, (at, below) => {
-    if is_at(known, below, values[at]) { ids[at] = below } else { unknown.push(u32(at)) }
+    if is_at(known, below, values[at]) { ids[at] = N.of_int(below) } else { unknown.push(u32(at)) }
   })
 
   unknown
@@ -144,17 +161,21 @@ fn Ranker.has_enough_runs(self) -> Bool {
 }
 
 // Unites the runs, and turns this round's ids, which are at the end of `ranks`, into ranks.
-fn Ranker.end_round(edit self, edit ranks: [Int]) {
+fn Ranker.end_round(edit self, edit ranks: [N]) {
   start = @rounds.last()?.end else 0
   known_count = @known.size
   @runs.push(@known.take())
-  var (united, moves) = unite(@runs.take(), @tuning.pile)
+  var (united, moves) = unite<V, N>(@runs.take(), @tuning.pile)
   known_moves = moves.pop() else panic("the known values were a run")
   chunk = @tuning.chunk
   ranks[start..].parallel_chunks(chunk, (first, edit ids) => {
     run_moves = moves[first / chunk]
     for edit id in ids {
-      id = if id < known_count { known_moves[id] } else { run_moves[id - known_count] }
+      id = if id.int() < known_count {
+        known_moves[id.int()]
+      } else {
+        run_moves[id.int() - known_count]
+      }
     }
   })
 
@@ -163,13 +184,13 @@ fn Ranker.end_round(edit self, edit ranks: [Int]) {
 }
 
 // Takes each round's ranks through the moves of all the rounds after it.
-fn Ranker.update_earlier_rounds(edit self, edit ranks: [Int]) {
+fn Ranker.update_earlier_rounds(edit self, edit ranks: [N]) {
   var moves = @rounds.pop()?.moves else return
   while @rounds.pop() is some(round) {
     ranks[round.start..round.end].parallel_chunks(@tuning.chunk, (_, edit part) => {
-      for edit rank in part { rank = moves[rank] }
+      for edit rank in part { rank = moves[rank.int()] }
     })
 
-    moves = round.moves.map(rank => moves[rank])
+    moves = round.moves.map(rank => moves[rank.int()])
   }
 }

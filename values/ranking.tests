@@ -16,7 +16,7 @@ fn plain_ranking<V: Owned + Copy + Ordered>(values: [V]) -> (List<V>, List<Int>)
 
 fn fast_ranking<V: Owned + Copy + Ordered>(values: [V], tuning: Tuning) -> (List<V>, List<Int>) {
   ranking = Ranking<V>.new(values, value => value, tuning)
-  (ranking.distinct, ranking.ranks)
+  (ranking.distinct, ranking.ranks.list())
 }
 
 test "a rank is a value's position among the distinct values" (values: List<i8>) {
@@ -47,6 +47,7 @@ fn tiny_tuning(seed: u32) -> Tuning {
     pile: rng.between(1, 30),
     chunks_per_batch: rng.between(1, 4),
     most_searched: rng.below(100),
+    least_wide: rng.below(2) * narrow_limit,
   }
 }
 

@@ -1,10 +1,12 @@
 // Takes one of the package's own tallies through a plan, on all cores.
 import parallel
+import ../numbers { Width }
 import ../tree/plan { Climb, Plan }
 
 // A tally of ranks. A plan only ever empties a tally completely, so unlike a user's tally, this
 // needn't be able to remove a single item. That's what keeps the mode and the median cheap.
 pub trait Summary {
+  type Rank: Width
   type Answer: Plain
 
   // An empty tally, for the ranks below `rank_count`.
@@ -14,10 +16,10 @@ pub trait Summary {
   blank() -> Self.Answer
 
   // Adds these ranks, and returns the answer for all that it then holds.
-  add(edit self, ranks: [Int]) -> Self.Answer
+  add(edit self, ranks: [Self.Rank]) -> Self.Answer
 
   // `held` has every rank that was added since the tally was last empty.
-  clear(edit self, held: [Int])
+  clear(edit self, held: [Self.Rank])
 }
 
 // A job that's smaller than this isn't worth waking a core for.
@@ -26,7 +28,7 @@ pub const least_job = 1 << 15
 // Returns an answer for each step. `ranks` has the rank at each place of the plan's row.
 pub fn summarize<S: Summary>(
   plan: Plan,
-  ranks: [Int],
+  ranks: [S.Rank],
   rank_count: Size,
   least_work: Int = least_job,
 ) -> List<S.Answer> {
@@ -46,7 +48,7 @@ pub fn summarize<S: Summary>(
 fn run_climbs<S: Summary>(
   plan: Plan,
   climbs: [Climb],
-  ranks: [Int],
+  ranks: [S.Rank],
   rank_count: Size,
   edit answers: [S.Answer],
 ) {

@@ -6,7 +6,7 @@ import ./leader { Leader }
 import ./variety { Variety }
 
 // What a new tally answers for each step's branch.
-fn afresh<S: Summary>(plan: Plan, ranks: [Int], rank_count: Size) -> List<S.Answer> {
+fn afresh<S: Summary>(plan: Plan, ranks: [S.Rank], rank_count: Size) -> List<S.Answer> {
   plan.steps.map(step => {
     span = plan.span(step.node)
     var summary = S.empty(rank_count)
@@ -20,9 +20,12 @@ test "a reused tally answers as a new one would, however the jobs are divided" (
 ) {
   sample = recipe.sample()
   plan = Plan.new(Layout.new(Shape.new(sample.parents), sample.items.map(item => item.0)))
-  ranks = sample.items.map(item => (item.1 + 50) / 10)
+  ranks = sample.items.map(item => u32((item.1 + 50) / 10))
   count = recipe.values
-  expect summarize<Variety>(plan, ranks, count, least_work) == afresh<Variety>(plan, ranks, count)
-  expect summarize<Leader>(plan, ranks, count, least_work) == afresh<Leader>(plan, ranks, count)
-  expect summarize<Halves>(plan, ranks, count, least_work) == afresh<Halves>(plan, ranks, count)
+  expect summarize<Variety<u32>>(plan, ranks, count, least_work)
+    == afresh<Variety<u32>>(plan, ranks, count)
+  expect summarize<Leader<u32>>(plan, ranks, count, least_work)
+    == afresh<Leader<u32>>(plan, ranks, count)
+  expect summarize<Halves<u32>>(plan, ranks, count, least_work)
+    == afresh<Halves<u32>>(plan, ranks, count)
 }

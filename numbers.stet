@@ -1,0 +1,39 @@
+// Lists that have a number for each item. These are most of what the package reads and keeps, so
+// they use 32 bits unless there are too many items for that.
+
+pub trait Width: Plain {
+  of_int(number: Int) -> Self
+  int(self) -> Int
+}
+
+u32 is Width {
+  fn of_int(number: Int) -> u32 { u32(number) }
+  fn int(self) -> Int { self }
+}
+
+Int is Width {
+  fn of_int(number: Int) -> Int { number }
+  fn int(self) -> Int { self }
+}
+
+// With fewer things than this, each one's position and their count fit a u32, with one to spare.
+pub const narrow_limit = (1 << 32) - 1
+
+pub type Numbers = narrow(List<u32>) | wide(List<Int>)
+
+pub fn Numbers.get(self, at: Int) -> Int {
+  match self {
+    :narrow(numbers) => numbers[at]
+    :wide(numbers) => numbers[at]
+  }
+}
+
+// For claims and tests.
+pub fn Numbers.list(self) -> List<Int> {
+  match self {
+    :narrow(numbers) => numbers.map(Int)
+    :wide(numbers) => numbers
+  }
+}
+
+pub fn zeros<N: Width>(count: Size) -> List<N> { List.filled(count, N.of_int(0)) }
