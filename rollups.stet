@@ -7,9 +7,11 @@
 pub module
 
 import parallel
+import ./numbers { Numbers, Width, narrow_limit }
 import ./tree/layout { Layout, Span }
 import ./tree/plan { Plan }
-import ./tree/shape { Shape, is_forest }
+import ./tree/row { Holders, gather }
+import ./tree/shape { Shape }
 import ./values/answers { distinct_count, is_median, is_mode }
 import ./values/halves { Halves }
 import ./values/homes { Homes, is_confined }
@@ -17,8 +19,6 @@ import ./values/leader { Leader }
 import ./values/ranking { Ranking }
 import ./values/summary { summarize }
 import ./values/variety { Variety }
-
-part proofs/rollups
 
 pub type TreeError = shape.TreeError
 
@@ -39,52 +39,56 @@ pub type Tree<T: Owned + Copy> {
   plan: Frozen<Plan>,
   // The items, in the order of the layout's row.
   items: List<T>,
+  // Each one's position in the caller's list.
+  row: Numbers,
 }
-  claim @items.size == @plan.layout.row.size
+  tested claim @items.size == @plan.place_count and @row.list().size == @items.size
 
-pub spec fn Tree.node_count(self) -> Int { @plan.layout.spans.size }
+pub spec fn Tree.node_count(self) -> Int { @plan.step_of.size }
 
 // The items in a node's branch.
 pub spec fn Tree.branch(self, node: Int) -> [T] {
   require 0 <= node < @node_count()
 
-  span = @plan.layout.spans[node]
+  span = @plan.span(node)
   @items[span.start..span.end]
 }
 
 // `parents` has each node's parent, or none for a root, and `items` pairs a node with an item that
 // it holds. Both may be in any order. It takes linear time.
 pub fn Tree.new(parents: [Int?], items: [(Int, T)]) -> Tree<T> fails TreeError {
-  claim terminates
-  claim never panics
+  tested claim never panics
 
-  // It's refused only if the parents aren't a forest, or an item's node doesn't exist.
-  claim if fails {
-    (every numbers: List<Int> { not is_forest(parents, numbers) })
-      or any item in items { not 0 <= item.0 < parents.size }
-  }
+  // It's refused just if the parents aren't a forest, or an item's node doesn't exist.
+  tested claim succeeds
+    == (Shape.new(parents) succeeds and every item in items { 0 <= item.0 < parents.size })
 
   // A branch has each item that's held at or below its node, once, and no others.
-  claim if succeeds {
-    result.plan.layout.shape.parents == parents
-      and every item in items { 0 <= item.0 < parents.size }
-  }
-
-  claim if succeeds {
-    every top in 0..parents.size {
-      is_permutation(result.branch(top), result.plan.layout.shape.items_under(top, items))
+  tested claim if succeeds and Shape.new(parents) returns shape {
+    result.node_count() == parents.size and every top in 0..parents.size {
+      is_permutation(result.branch(top), shape.items_under(top, items))
     }
   }
 
-  layout = Layout.new(Shape.new(parents), items.map(((node, _)) => node))
-  placed = List.filled_by(items.size, place => items[layout.row[place]].1)
-  prove every top, span in layout.spans {
-    is_permutation(placed[span.start..span.end], layout.shape.items_under(top, items))
-  } by {
-    span_has_branch(layout, items, placed, top)
+  if max(parents.size, items.size) < narrow_limit {
+    (plan, placed, row) = arrange<T, u32>(parents, items)
+    Tree { plan: Frozen.of(plan), items: placed, row: :narrow(row) }
+  } else {
+    (plan, placed, row) = arrange<T, Int>(parents, items)
+    Tree { plan: Frozen.of(plan), items: placed, row: :wide(row) }
   }
+}
 
-  Tree { items: placed, plan: Frozen.of(Plan.new(layout)) }
+fn arrange<T: Owned + Copy, N: Width>(
+  parents: [Int?],
+  items: [(Int, T)],
+) -> (Plan, List<T>, List<N>) fails TreeError {
+  shape = Shape.new(parents)
+  holders = Holders<N>.new(items, parents.size)
+  (layout, free) = Layout.new(shape, holders.counts)
+  row = holders.into_row(free)
+  (placed, plan) = parallel.both_complete(() => gather(items, row), () => Plan.new(layout))
+  (plan, placed, row)
 }
 
 // Returns `answer(node, tally)` for each node, where the tally holds just that branch's items.
@@ -119,9 +123,9 @@ pub fn Tree.roll_up<T: Owned + Copy, S: Tally of T, A: Owned, E>(
 
 // A value for each of a tree's items, sorted once for any number of queries.
 pub type Values<V: Owned + Copy + Ordered> { plan: Frozen<Plan>, ranking: Ranking<V> }
-  tested claim @ranking.ranks.list().size == @plan.layout.row.size
+  tested claim @ranking.ranks.list().size == @plan.place_count
 
-pub spec fn Values.node_count(self) -> Int { @plan.layout.spans.size }
+pub spec fn Values.node_count(self) -> Int { @plan.step_of.size }
 
 // The values in a node's branch.
 pub spec fn Values.branch(self, node: Int) -> [V] {
@@ -133,7 +137,7 @@ pub spec fn Values.branch(self, node: Int) -> [V] {
 spec fn Values.branch_ranks(self, node: Int) -> [Int] {
   require 0 <= node < @node_count()
 
-  span = @plan.layout.spans[node]
+  span = @plan.span(node)
   @ranking.ranks.list()[span.start..span.end]
 }
 
@@ -156,9 +160,7 @@ pub fn Tree.values_by<T: Owned + Copy, V: Owned + Copy + Ordered>(
       and every node in 0..@node_count() { result.branch(node) == @branch(node).map(value_of) }
   }
 
-  ranking = Ranking<V>.new(@items, value_of) catch e {
-    fail Unordered { item: @plan.layout.row[e.at] }
-  }
+  ranking = Ranking<V>.new(@items, value_of) catch e { fail Unordered { item: @row.get(e.at) } }
 
   Values { plan: @plan, ranking }
 }

@@ -44,6 +44,7 @@ fn refusal(parents: [Int?], items: [(Int, Int)]) -> Text? {
 
 expect refusal([none, 5], []) == "node 1 has the parent 5, which isn't a node"
 expect refusal([1, 0], []) == "node 0 is its own ancestor"
+expect refusal([1, 0], [(9, 7)]) == "node 0 is its own ancestor"
 expect refusal([], [(0, 7)]) == "item 0 is held by 0, which isn't a node"
 
 // Counts how often each of the items 0, 1, 2… has been added.

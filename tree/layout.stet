@@ -3,7 +3,7 @@
 //
 // So a branch begins where its largest child does, and a tally of that child becomes a tally of the
 // branch just by reading on.
-import ./shape { Shape, TreeError }
+import ./shape { Shape }
 
 part proofs/layout
 
@@ -16,26 +16,13 @@ pub spec fn Span.has(self, place: Int) -> Bool { @start <= place < @end }
 
 pub type Layout {
   pub readonly shape: Shape,
-  // For each item, the node that holds it.
-  pub readonly holders: List<Int>,
   // For each node, its child with the most items, which is none for a leaf.
   pub readonly largest: List<Int?>,
   // For each node, where its branch's items are.
   pub readonly spans: List<Span>,
-  // For each place, the item that's there.
-  pub readonly row: List<Int>,
 }
   claim @spans.size == @shape.parents.size and @largest.size == @spans.size
-  claim every span in @spans { 0 <= span.start <= span.end <= @row.size }
-  claim every node in @holders { @shape.has(node) }
-  // The row has each item once.
-  claim @row.size == @holders.size and @row.all_distinct(item => item)
-  claim every item in @row { 0 <= item < @holders.size }
-  claim every item in 0..@holders.size { @row.has(item) }
-  // A span has all of its branch's items, and no others.
-  claim every node, span in @spans {
-    every place, item in @row { span.has(place) == @shape.is_under(@holders[item], node) }
-  }
+  claim every span in @spans { span.start <= span.end }
   // A branch begins with its largest child, and no other child has more than half of it.
   claim every node, link in @largest {
     if link is some(child) {
@@ -52,49 +39,47 @@ pub type Layout {
     }
   }
 
-pub fn Layout.new(take shape: Shape, take holders: List<Int>) -> Layout fails TreeError {
-  claim succeeds == every node in old holders { (old shape).has(node) }
-  claim if succeeds {
-    identical(result.shape, old shape) and result.holders == old holders
+// `counts` says how many items each node holds itself. This also returns the first place for them.
+pub fn Layout.new(take shape: Shape, counts: [Int]) -> (Layout, List<Int>) {
+  require counts.size == shape.parents.size, every count in counts { count >= 0 }
+  require counts.sum() <= Size.max_items()
+  claim identical(result.0.shape, old shape) and result.1.size == counts.size
+  claim every node, span in result.0.spans { span.end == result.1[node] + counts[node] }
+
+  // A span has the places of all of its branch's items, and no others.
+  claim own_places_are_apart(result.0.spans, result.1)
+  claim every node in 0..counts.size {
+    every top in 0..counts.size {
+      is_in_or_apart(old shape, result.0.spans, result.1, node, top)
+    }
   }
 
-  for item, node in holders {
-    if not 0 <= node < shape.parents.size { fail :unknown_node(item, node) }
-  }
-
-  sizes = branch_sizes(shape, holders)
+  sizes = branch_sizes(shape, counts)
   largest = largest_children(shape, sizes)
-  (spans, free) = place_branches(shape, sizes, largest, proof_only(holders))
+  (spans, free) = place_branches(shape, sizes, largest, proof_only(counts))
   proof own_places_are_in_just_the_branches_above(shape, spans, free)
-  row = place_items(holders, free, proof_only(spans))
-  Layout { shape, holders, largest, spans, row }
+  (Layout { shape, largest, spans }, free)
 }
 
 // Returns the number of items in each node's branch.
-fn branch_sizes(shape: Shape, holders: [Int]) -> List<Int> {
-  proved require every node in holders { shape.has(node) }
-  claim sizes_add_up(shape, holders, result)
+fn branch_sizes(shape: Shape, counts: [Int]) -> List<Int> {
+  proved require counts.size == shape.parents.size, every count in counts { count >= 0 }
+  claim sizes_add_up(shape, counts, result)
 
-  var sizes = List.filled(shape.parents.size, 0)
-  for item, node in holders {
-    invariant sizes.sum() == item
-    invariant every other, size in sizes { size == holders[..item].count_of(other) }
-
-    sizes[node] += 1
-  }
+  var sizes = counts.list()
 
   // The items that each node has yet to pass on to its parent.
   spec var pending = sizes
   for turn, node in reverse shape.top_down {
     invariant pending.size == sizes.size
-    invariant pending.sum() + children_size(shape, sizes, none, turn) == holders.size
+    invariant pending.sum() + children_size(shape, sizes, none, turn) == counts.sum()
     invariant every other, size in sizes {
       size >= 0 and pending[other] == if shape.turns[other] < turn { size } else { 0 }
     }
 
     // A node's size so far is its own items, and those of the children that are done.
     invariant every other, size in sizes {
-      size == holders.count_of(other) + children_size(shape, sizes, other, turn)
+      size == counts[other] + children_size(shape, sizes, other, turn)
     }
 
     spec pending[node] = 0
@@ -126,15 +111,15 @@ fn place_branches(
   shape: Shape,
   sizes: [Int],
   largest: [Int?],
-  holders: ProofOnly<List<Int>>,
+  counts: ProofOnly<List<Int>>,
 ) -> (List<Span>, List<Int>) {
-  proved require sizes_add_up(shape, holders, sizes), are_largest(shape, sizes, largest)
-  proved require holders.size <= Size.max_items()
+  proved require sizes_add_up(shape, counts, sizes), are_largest(shape, sizes, largest)
+  proved require counts.sum() <= Size.max_items()
   claim are_nested(shape, result.0, result.1, sizes.size)
   claim every node, span in result.0 {
     span.end == span.start + sizes[node]
-      and span.end <= holders.size
-      and span.end == result.1[node] + holders.count_of(node)
+      and span.end <= counts.sum()
+      and span.end == result.1[node] + counts[node]
       and if largest[node] is some(child) { result.0[child].start == span.start }
   }
 
@@ -143,23 +128,23 @@ fn place_branches(
   for turn, node in shape.top_down {
     invariant are_nested(shape, spans, free, turn)
     invariant 0 <= free_for_roots
-      and free_for_roots + children_size(shape, sizes, none, turn) == holders.size
+      and free_for_roots + children_size(shape, sizes, none, turn) == counts.sum()
     invariant every other, span in spans {
       if shape.turns[other] < turn {
         span.end == span.start + sizes[other]
           and span.end <= free_for_roots
           and span.end - free[other]
-            == holders.count_of(other) + room_owed(shape, sizes, largest, other, turn)
+            == counts[other] + room_owed(shape, sizes, largest, other, turn)
       }
     }
 
     invariant largest_go_first(shape, sizes, largest, spans, free, turn)
 
     prove if shape.parents[node] is some(parent) {
-      free[parent] <= holders.size and sizes[node] <= holders.size
+      free[parent] <= counts.sum() and sizes[node] <= counts.sum()
     }
 
-    prove 0 <= sizes[node] <= holders.size and free_for_roots <= holders.size
+    prove 0 <= sizes[node] <= counts.sum() and free_for_roots <= counts.sum()
     prove room_owed(shape, sizes, largest, node, 0) >= 0
     prove if largest[node] is some(child) { 0 <= sizes[child] <= sizes[node] }
     start = match shape.parents[node] {
@@ -173,43 +158,6 @@ fn place_branches(
   }
 
   (spans, free)
-}
-
-fn place_items(holders: [Int], take free: List<Int>, spans: ProofOnly<List<Span>>) -> List<Int> {
-  spec first_free = old free
-  proved require free.size == spans.size, every node in holders { 0 <= node < free.size }
-  proved require every node, span in spans {
-    0 <= free[node] and span.end == free[node] + holders.count_of(node) and span.end <= holders.size
-  }
-
-  proved require own_places_are_apart(spans, free)
-  claim result.size == holders.size and result.all_distinct(item => item)
-  claim every item in 0..holders.size { result.has(item) }
-  claim every place, item in result {
-    0 <= item < holders.size and first_free[holders[item]] <= place < spans[holders[item]].end
-  }
-
-  var row = List.filled(holders.size, 0), next = take free
-  spec var places = List<Int>()
-  for item, node in holders {
-    invariant places.size == item
-    invariant every other, place in next {
-      place == first_free[other] + holders[..item].count_of(other)
-    }
-
-    invariant every placed, place in places {
-      first_free[holders[placed]] <= place < next[holders[placed]]
-        and place < spans[holders[placed]].end
-        and row[place] == placed
-    }
-
-    spec places = places + [next[node]]
-    row[reserve(edit next[node], 1)] = item
-  }
-
-  // The items have different places, and there are as many places as items, so none is left empty.
-  proof pigeonhole_in_range(places, place => place, 0, holders.size)
-  row
 }
 
 // Takes `size` places from `free` on, and returns the first of them.

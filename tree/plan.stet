@@ -12,7 +12,6 @@ pub data Step { node: Int, end: Int }
 pub data Climb { start: Int, first_step: Int, end_step: Int }
 
 pub type Plan {
-  pub readonly layout: Layout,
   // In order of their starts. So each comes before those that hang from it, whose items are then
   // likely to be in the cache.
   pub readonly climbs: List<Climb>,
@@ -20,20 +19,38 @@ pub type Plan {
   pub readonly steps: List<Step>,
   // For each node, its position in `steps`.
   pub readonly step_of: List<Int>,
+  // The number of items.
+  pub readonly place_count: Size,
 }
-
-pub fn Plan.new(take layout: Layout) -> Plan {
-  tested claim result.step_of.size == (old layout).spans.size
-
-  // Each node has one step, at which the tally holds just its span.
-  tested claim result.steps.size == result.step_of.size
-  tested claim every node, span in (old layout).spans {
-    result.steps[result.step_of[node]].node == node and result.span(node) == span
+  // Each node has one step.
+  tested claim @step_of.size == @steps.size
+    and every node, at in @step_of { 0 <= at < @steps.size and @steps[at].node == node }
+  // Each step is in one climb, and adds to what the step before it held.
+  tested claim (@climbs.last()?.end_step else 0) == @steps.size and every at, climb in @climbs {
+    climb.first_step == (if at == 0 { 0 } else { @climbs[at - 1].end_step })
+      and 0 <= climb.first_step < climb.end_step <= @steps.size
+      and 0 <= climb.start <= @steps[climb.first_step].end
+      and @steps[climb.first_step..climb.end_step].is_sorted_by(step => step.end)
   }
+  tested claim @climbs.is_sorted_by(climb => climb.start)
+  // A later climb that starts inside a branch stays inside it.
+  tested claim every at, climb in @climbs {
+    every step in @steps[climb.first_step..climb.end_step] {
+      every later in @climbs[at + 1..] {
+        later.start >= step.end or @steps[later.end_step - 1].end <= step.end
+      }
+    }
+  }
+  tested claim (@steps.map(step => step.end).max() else 0) == @place_count
+
+pub fn Plan.new(layout: Layout) -> Plan {
+  // At a node's step, the tally holds just its span.
+  tested claim result.step_of.size == layout.spans.size
+  tested claim every node, span in layout.spans { result.span(node) == span }
 
   // None of the n items is added more than log2(n) + 1 times.
-  tested claim every place in 0..(old layout).row.size {
-    1 << result.climbs.count(climb => result.reach(climb).has(place)) <= 2 * (old layout).row.size
+  tested claim every place in 0..result.place_count {
+    1 << result.climbs.count(climb => result.reach(climb).has(place)) <= 2 * result.place_count
   }
 
   // Each climb's start, and the node that it ends at.
@@ -59,9 +76,13 @@ pub fn Plan.new(take layout: Layout) -> Plan {
     Climb { start, first_step, end_step: steps.size }
   })
 
-  var step_of = List.filled(steps.size, 0)
-  for at, step in steps { step_of[step.node] = at }
-  Plan { layout, climbs, steps, step_of }
+  var step_of = List.filled(steps.size, 0), place_count = 0
+  for at, step in steps {
+    step_of[step.node] = at
+    place_count = max(place_count, step.end)
+  }
+
+  Plan { climbs, steps, step_of, place_count }
 }
 
 pub fn Plan.steps_in(self, climb: Climb) -> [Step] { @steps[climb.first_step..climb.end_step] }

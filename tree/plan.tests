@@ -3,11 +3,11 @@ import ./shape { Shape }
 
 fn plan_of(recipe: Recipe) -> Plan {
   sample = recipe.sample()
-  Plan.new(Layout.new(Shape.new(sample.parents), sample.items.map(item => item.0)))
+  Plan.new(Layout.new(Shape.new(sample.parents), sample.own_counts()).0)
 }
 
 test "a parent keeps its largest child's tally, and the other child starts afresh" {
-  plan = Plan.new(Layout.new(Shape.new([none, 0, 0]), [0, 1, 2, 2]))
+  plan = Plan.new(Layout.new(Shape.new([none, 0, 0]), [1, 1, 2]).0)
   expect plan.steps.map(step => (step.node, step.end)) == [(2, 2), (0, 4), (1, 3)]
   expect plan.climbs.map(climb => (climb.start, climb.first_step, climb.end_step))
     == [(0, 0, 2), (2, 2, 3)]

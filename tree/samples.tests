@@ -53,3 +53,8 @@ pub fn Sample.is_under(self, node: Int, top: Int) -> Bool {
 pub fn Sample.values_under(self, top: Int) -> List<Int> {
   @items.filter(((node, _)) => @is_under(node, top)).map(((_, value)) => value).sorted()
 }
+
+// How many items each node holds itself.
+pub fn Sample.own_counts(self) -> List<Int> {
+  List.filled_by(@parents.size, node => Int(@items.count(item => item.0 == node)))
+}

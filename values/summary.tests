@@ -19,7 +19,7 @@ test "a reused tally answers as a new one would, however the jobs are divided" (
   least_work: u8,
 ) {
   sample = recipe.sample()
-  plan = Plan.new(Layout.new(Shape.new(sample.parents), sample.items.map(item => item.0)))
+  plan = Plan.new(Layout.new(Shape.new(sample.parents), sample.own_counts()).0)
   ranks = sample.items.map(item => u32((item.1 + 50) / 10))
   count = recipe.values
   expect summarize<Variety<u32>>(plan, ranks, count, least_work)

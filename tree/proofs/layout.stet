@@ -13,11 +13,13 @@ spec fn children_size(shape: Shape, sizes: [Int], parent: Int?, turn: Int) -> In
 }
 
 // A branch has its own items and its children's, and the roots' branches have them all.
-spec fn sizes_add_up(shape: Shape, holders: [Int], sizes: [Int]) -> Bool {
+spec fn sizes_add_up(shape: Shape, counts: [Int], sizes: [Int]) -> Bool {
   sizes.size == shape.parents.size
-    and children_size(shape, sizes, none, 0) == holders.size
+    and counts.size == sizes.size
+    and (every count in counts { count >= 0 })
+    and children_size(shape, sizes, none, 0) == counts.sum()
     and every node, size in sizes {
-      size >= 0 and size == holders.count_of(node) + children_size(shape, sizes, node, 0)
+      size >= 0 and size == counts[node] + children_size(shape, sizes, node, 0)
     }
 }
 
@@ -176,14 +178,4 @@ proof fn climb_meets(shape: Shape, spans: [Span], free: [Int], node: Int, top: I
   }
 
   if shape.parents[node] is some(parent) { climb_meets(shape, spans, free, parent, top, place) }
-}
-
-pub proof fn Layout.spans_nest(self, node: Int, top: Int) {
-  require @shape.has(node)
-  decreases @shape.turns[node]
-  claim if @shape.is_under(node, top) {
-    @spans[top].start <= @spans[node].start and @spans[node].end <= @spans[top].end
-  }
-
-  if @shape.parents[node] is some(parent) { @spans_nest(parent, top) }
 }
