@@ -6,7 +6,7 @@
 
 pub module
 
-import parallel
+import ./if_large
 import ./numbers { Numbers, Width, narrow_limit }
 import ./tree/layout { Layout, Span }
 import ./tree/plan { Plan }
@@ -87,7 +87,7 @@ fn arrange<T: Owned + Copy, N: Width>(
   holders = Holders<N>.new(items, parents.size)
   (layout, free) = Layout.new(shape, holders.counts)
   row = holders.into_row(free)
-  (placed, plan) = parallel.both_complete(() => gather(items, row), () => Plan.new(layout))
+  (placed, plan) = if_large.both(parents.size, () => gather(items, row), () => Plan.new(layout))
   (plan, placed, row)
 }
 
@@ -176,7 +176,7 @@ pub fn Values.distinct_counts(self) -> List<Int> {
     :wide(ranks) => summarize<Variety<Int>>(@plan, ranks, @ranking.distinct.size)
   }
 
-  parallel.map(@plan.step_of, step => counts[step])
+  if_large.map(@plan.step_of, step => counts[step])
 }
 
 // A branch's most common value, and how often it occurs there.
@@ -200,7 +200,7 @@ pub fn Values.modes(self) -> List<Mode<V>?> {
     :wide(ranks) => summarize<Leader<Int>>(@plan, ranks, @ranking.distinct.size)
   }
 
-  parallel.map(@plan.step_of, step => {
+  if_large.map(@plan.step_of, step => {
     lead = leads[step]
     if lead.count == 0 { return none }
     Mode { value: @ranking.distinct[lead.rank], count: lead.count }
@@ -228,7 +228,7 @@ pub fn Values.medians(self) -> List<Median<V>?> {
     :wide(ranks) => summarize<Halves<Int>>(@plan, ranks, @ranking.distinct.size)
   }
 
-  parallel.map(@plan.step_of, step => {
+  if_large.map(@plan.step_of, step => {
     middle = try middles[step]
     Median { low: @ranking.distinct[middle.low], high: @ranking.distinct[middle.high] }
   })
@@ -277,14 +277,14 @@ pub fn Exclusives.counts(self) -> List<Int> {
   tested claim result.size == @node_count()
     and every node, count in result { count == @branch(node).size }
 
-  parallel.map(@plan.step_of, step => @homes.counts[step])
+  if_large.map(@plan.step_of, step => @homes.counts[step])
 }
 
-// Returns the values that occur only inside this node's branch, least first. It takes
-// O(log nodes + k log k) time for k of them.
+// Returns the values that occur only inside this node's branch, least first. It takes O(k log k)
+// time for k of them.
 pub fn Exclusives.in_branch(self, node: Int) -> List<V> {
   require 0 <= node < @plan.step_of.size
   tested claim result.is_sorted() and is_permutation(result, @branch(node))
 
-  parallel.map(@homes.confined_to(@plan, node).sorted(), rank => @distinct[rank])
+  if_large.map(@homes.confined_to(@plan, node).sorted(), rank => @distinct[rank])
 }

@@ -6,7 +6,7 @@
 import ./layout { Layout, Span }
 
 // One visit, at which the tally has been given the places from its climb's start to `end`.
-pub data Step { node: Int, end: Int }
+pub data Step { node: Int, climb: Int, end: Int }
 
 // The steps `first_step..end_step`, which share a tally, and whose branches all begin at `start`.
 pub data Climb { start: Int, first_step: Int, end_step: Int }
@@ -29,6 +29,7 @@ pub type Plan {
   tested claim (@climbs.last()?.end_step else 0) == @steps.size and every at, climb in @climbs {
     climb.first_step == (if at == 0 { 0 } else { @climbs[at - 1].end_step })
       and 0 <= climb.first_step < climb.end_step <= @steps.size
+      and @steps[climb.first_step..climb.end_step].all(step => step.climb == at)
       and 0 <= climb.start <= @steps[climb.first_step].end
       and @steps[climb.first_step..climb.end_step].is_sorted_by(step => step.end)
   }
@@ -42,6 +43,9 @@ pub type Plan {
     }
   }
   tested claim (@steps.map(step => step.end).max() else 0) == @place_count
+
+// How many turns ahead a jump in memory is prefetched.
+const lead = 8
 
 pub fn Plan.new(layout: Layout) -> Plan {
   // At a node's step, the tally holds just its span.
@@ -64,11 +68,17 @@ pub fn Plan.new(layout: Layout) -> Plan {
 
   var steps = List<Step>()
   steps.reserve_exact(layout.spans.size)
-  climbs = tops.map(((start, top)) => {
+  climbs = List.filled_by(tops.size, climb => {
+    if tops.get(climb + lead) is some((_, soon)) {
+      layout.spans.prefetch(soon)
+      layout.largest.prefetch(soon)
+    }
+
+    (start, top) = tops[climb]
     first_step = steps.size
     var next: Int? = top
     while next is some(node) {
-      steps.push(Step { node, end: layout.spans[node].end })
+      steps.push(Step { node, climb, end: layout.spans[node].end })
       next = layout.largest[node]
     }
 
@@ -92,15 +102,10 @@ pub fn Plan.reach(self, climb: Climb) -> Span {
   Span { start: climb.start, end: @steps[climb.end_step - 1].end }
 }
 
-// Returns the position of the climb that has this step.
-pub fn Plan.climb_of(self, step: Int) -> Int {
-  @climbs.partition_point(climb => climb.end_step <= step)
-}
-
 // The places of a node's branch.
 pub fn Plan.span(self, node: Int) -> Span {
-  step = @step_of[node]
-  Span { start: @climbs[@climb_of(step)].start, end: @steps[step].end }
+  step = @steps[@step_of[node]]
+  Span { start: @climbs[step.climb].start, end: step.end }
 }
 
 // More jobs than this wouldn't share the work out any better.

@@ -37,12 +37,17 @@ pub fn Holders.into_row(take self, take free: List<Int>) -> List<N> {
 // A core can only write to its own part of a list, so each reads all the places, and picks out its
 // own. More parts would repeat that reading more than they'd save.
 const parts = 4
-const least_part = 1 << 16
+const least_divided = 1 << 17
 
 // Returns the item at each place, given each item's place.
 fn invert<N: Width>(places: [N]) -> List<N> {
   var row = zeros<N>(places.size)
-  row.parallel_chunks(max(places.size.ceil_div(parts), least_part), (start, edit part) => {
+  if places.size < least_divided {
+    for item, place in places { row[place.int()] = N.of_int(item) }
+    return row
+  }
+
+  row.parallel_chunks(places.size.ceil_div(parts), (start, edit part) => {
     // Every item is written here, and kept only if it's in the part, which saves a wrong guess.
     var picked = [0; 256]
     for first in 0..places.size by picked.size {

@@ -33,7 +33,7 @@ test "a span has each of its branch's items once, and no others" (recipe: Recipe
 }
 
 test "places are inverted, in one part or in several" {
-  count = each(0, 256, 257, least_part + 1, parts * least_part + 3)
+  count = each(0, 257, least_divided - 1, least_divided, least_divided + 3)
   var places = List.filled_by(count, place => u32(place)), rng = random.new(1)
   rng.shuffle(edit places)
   row = invert(places)

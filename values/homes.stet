@@ -1,6 +1,6 @@
 // Finds each value's home, which is the lowest node whose branch has all of its occurrences. A
 // value is exclusive to a branch exactly when its home is in that branch.
-import parallel
+import ../if_large
 import ../numbers { Width, zeros }
 import ../tree/layout { Span }
 import ../tree/plan { Plan }
@@ -64,12 +64,13 @@ pub fn Homes.new(plan: Plan, ranks: [any Width], rank_count: Size) -> Homes {
 
 // Returns the extent of each rank that occurs, in order of their last places.
 fn find_extents(ranks: [any Width], rank_count: Size) -> List<Extent> {
-  (firsts, lasts) = parallel.both_complete(
+  (firsts, lasts) = if_large.both(
+    ranks.size,
     () => first_places(ranks, rank_count),
     () => last_places(ranks, rank_count),
   )
 
-  parallel.map(lasts, last => {
+  if_large.map(lasts, last => {
     rank = ranks[last].int()
     Extent { rank, first: firsts[rank].int(), last }
   })
@@ -103,7 +104,7 @@ pub fn Homes.confined_to(self, plan: Plan, node: Int) -> List<Int> {
 
   // The branch's steps are its own climb's up to the node, and all those of the climbs that hang
   // from that part. These come straight after its own climb, and have the rest of the count.
-  climb = plan.climbs[plan.climb_of(step)]
+  climb = plan.climbs[plan.steps[step].climb]
   on_climb = @ranks[@bounds[climb.first_step]..@bounds[step + 1]]
   on_climb + @ranks[@bounds[climb.end_step]..][..@counts[step] - on_climb.size]
 }

@@ -67,7 +67,15 @@ fn rank_all<T, V: Owned + Copy + Ordered, N: Width>(
   value_of: fn(T) -> V,
   tuning: Tuning,
 ) -> (List<V>, List<N>) fails Unranked {
-  var ranker = Ranker<V, N> { tuning }, ranks = zeros<N>(items.size), batch = List<V>()
+  var ranks = zeros<N>(items.size)
+  if items.size <= tuning.chunk {
+    values = items.map(value_of)
+    refuse_nan(values, 0)
+    distinct = make_run(values, every_position(values), 0, edit ranks)
+    return (distinct, ranks)
+  }
+
+  var ranker = Ranker<V, N> { tuning }, batch = List<V>()
   batch_size = tuning.chunk * tuning.chunks_per_batch
   for start in 0..items.size by batch_size {
     end = min(start + batch_size, items.size)
@@ -79,6 +87,13 @@ fn rank_all<T, V: Owned + Copy + Ordered, N: Width>(
   ranker.update_earlier_rounds(edit ranks)
   (take ranker.known, ranks)
 }
+
+// The first of these values belongs to the item at `start`.
+fn refuse_nan<V: Owned + Ordered>(values: [V], start: Int) fails Unranked {
+  if values.find_where(value => value != value) is some(at) { fail Unranked { at: start + at } }
+}
+
+fn every_position<V: Owned>(chunk: [V]) -> List<u32> { List.filled_by(chunk.size, at => u32(at)) }
 
 // The old values are replaced one by one, so that each new one can reuse memory that's in the
 // cache.
@@ -109,15 +124,12 @@ fn Ranker.add(edit self, batch: [V], start: Int, edit ids: [N]) fails Unranked {
   var runs = List.filled(batch.size.ceil_div(chunk), List<V>())
   parallel.each_index(runs.size, number => {
     values = batch.chunk_up_to(number, chunk)
-    if values.find_where(value => value != value) is some(at) {
-      fail Unranked { at: start + number * chunk + at }
-    }
-
+    refuse_nan(values, start + number * chunk)
     edit chunk_ids = ids.chunk_up_to(number, chunk)
     unknown = if @is_searchable() and has_most_of(@known, values) {
       search(@known, values, edit chunk_ids)
     } else {
-      List.filled_by(values.size, at => u32(at))
+      every_position(values)
     }
 
     runs[number] = make_run(values, unknown, @known.size, edit chunk_ids)

@@ -34,10 +34,14 @@ pub fn summarize<S: Summary>(
 ) -> List<S.Answer> {
   // Each job has to repay the cost of a tally of its own.
   jobs = plan.jobs(max(least_work, rank_count))
+  var answers = List.filled(plan.steps.size, S.blank())
+  if jobs.size <= 1 {
+    run_climbs<S>(plan, plan.climbs, ranks, rank_count, edit answers)
+    return answers
+  }
+
   var bounds = jobs.map(job => job[0].first_step)
   bounds.push(plan.steps.size)
-
-  var answers = List.filled(plan.steps.size, S.blank())
   parallel.parts(edit answers, bounds, (job, edit part) => {
     run_climbs<S>(plan, jobs[job], ranks, rank_count, edit part)
   })
