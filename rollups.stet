@@ -16,7 +16,7 @@ import ./values/answers { distinct_count, is_median, is_mode }
 import ./values/halves { Halves }
 import ./values/homes { Homes, is_confined }
 import ./values/leader { Leader }
-import ./values/ranking { Ranking }
+import ./values/ranking { Ranking, is_rising }
 import ./values/summary { summarize }
 import ./values/variety { Variety }
 
@@ -79,6 +79,7 @@ pub fn Tree.new(parents: [Int?], items: [(Int, T)]) -> Tree<T> fails TreeError {
   }
 }
 
+// Returns the plan, the items in the order of its row, and that row.
 fn arrange<T: Owned + Copy, N: Width>(
   parents: [Int?],
   items: [(Int, T)],
@@ -87,7 +88,11 @@ fn arrange<T: Owned + Copy, N: Width>(
   holders = Holders<N>.new(items, parents.size)
   (layout, free) = Layout.new(shape, holders.counts)
   row = holders.into_row(free)
-  (placed, plan) = if_large.both(parents.size, () => gather(items, row), () => Plan.new(layout))
+
+  // The items aren't the first job's result, or their type would have to be able to change threads.
+  var placed = List<T>()
+  (_, plan) =
+    if_large.both(parents.size, () => { placed = gather(items, row) }, () => Plan.new(layout))
   (plan, placed, row)
 }
 
@@ -161,14 +166,13 @@ pub fn Tree.values_by<T: Owned + Copy, V: Owned + Copy + Ordered>(
   }
 
   ranking = Ranking<V>.new(@items, value_of) catch e { fail Unordered { item: @row.get(e.at) } }
-
   Values { plan: @plan, ranking }
 }
 
 // Returns how many different values each branch has. It takes O(nodes + n log n) time.
 pub fn Values.distinct_counts(self) -> List<Int> {
   tested claim never panics
-  tested claim result.size == @node_count()
+  claim result.size == @node_count()
   tested claim every node, count in result { count == distinct_count(@branch(node)) }
 
   counts = match @ranking.ranks {
@@ -186,7 +190,7 @@ pub data Mode<V> { value: V, count: Int }
 // common, the least wins. It takes O(nodes + n log n) time.
 pub fn Values.modes(self) -> List<Mode<V>?> {
   tested claim never panics
-  tested claim result.size == @node_count()
+  claim result.size == @node_count()
   tested claim every node, found in result {
     if found is some(mode) {
       is_mode(@branch(node), mode.value, mode.count)
@@ -214,7 +218,7 @@ pub data Median<V> { low: V, high: V }
 // Returns each branch's median, or none if it has no items. It takes O(nodes + n log² n) time.
 pub fn Values.medians(self) -> List<Median<V>?> {
   tested claim never panics
-  tested claim result.size == @node_count()
+  claim result.size == @node_count()
   tested claim every node, found in result {
     if found is some(median) {
       is_median(@branch(node), median.low, median.high)
@@ -241,6 +245,7 @@ pub type Exclusives<V: Owned + Copy + Ordered> {
   distinct: Frozen<List<V>>,
   homes: Homes,
 }
+  tested claim is_rising(@distinct) and @homes.fit(@plan, @distinct.size)
 
 pub spec fn Exclusives.node_count(self) -> Int { @plan.step_of.size }
 
@@ -254,7 +259,7 @@ pub spec fn Exclusives.branch(self, node: Int) -> [V] {
 // Finds the values that occur only inside each branch. It takes O(nodes + n log n) time.
 pub fn Values.exclusives(self) -> Exclusives<V> {
   tested claim never panics
-  tested claim result.node_count() == @node_count()
+  claim result.node_count() == @node_count()
 
   // No value is there twice.
   tested claim every node in 0..@node_count() { result.branch(node).all_distinct(value => value) }
@@ -274,8 +279,8 @@ pub fn Values.exclusives(self) -> Exclusives<V> {
 
 // Returns how many values occur only inside each branch.
 pub fn Exclusives.counts(self) -> List<Int> {
-  tested claim result.size == @node_count()
-    and every node, count in result { count == @branch(node).size }
+  claim result.size == @node_count()
+  tested claim every node, count in result { count == @branch(node).size }
 
   if_large.map(@plan.step_of, step => @homes.counts[step])
 }

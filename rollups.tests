@@ -89,6 +89,13 @@ test "a very deep tree needs no stack, whichever end is listed first" {
     == List.filled_by(depth, node => if toward_root < 0 { depth - node } else { node + 1 })
 }
 
+test "the 64-bit positions of a tree with billions of items give the same row" (recipe: Recipe) {
+  sample = recipe.sample()
+  tree = Tree.new(sample.parents, sample.items)
+  (plan, items, row) = arrange<Int, Int>(sample.parents, sample.items)
+  expect plan.steps == tree.plan.steps and items == tree.items and row == tree.row.list()
+}
+
 test "the 64-bit ranks of a tree with billions of items give the same answers" (recipe: Recipe) {
   sample = recipe.sample()
   tree = Tree.new(sample.parents, sample.items)

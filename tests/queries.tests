@@ -97,3 +97,23 @@ test "a tree with no nodes has no answers" {
   expect values.distinct_counts() == [] and values.exclusives().counts() == []
   expect values.modes() == [] and values.medians() == []
 }
+
+shared type Counter { count: Int }
+
+fn modes_by<T: Owned + Copy, V: Owned + Copy + Ordered>(
+  tree: Tree<T>,
+  value_of: fn(T) -> V,
+) -> List<Mode<V>?> {
+  tree.values_by(value_of).modes()
+}
+
+test "an item may be tied to its thread, a closure may have effects, and a caller may be generic" {
+  tree = Tree.new([none], [(0, Counter { count: 7 }), (0, Counter { count: 7 })])
+  var calls = 0
+  modes = modes_by(tree, counter => {
+    calls += 1
+    counter.count
+  })
+
+  expect modes == [Mode { value: 7, count: 2 }] and calls == 2
+}

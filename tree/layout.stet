@@ -23,6 +23,14 @@ pub type Layout {
 }
   claim @spans.size == @shape.parents.size and @largest.size == @spans.size
   claim every span in @spans { span.start <= span.end }
+  // Siblings share no place, and nor do roots.
+  claim every a, first in @spans {
+    every b, second in @spans {
+      if a != b and @shape.parents[a] == @shape.parents[b] {
+        first.end <= second.start or second.end <= first.start
+      }
+    }
+  }
   // A branch begins with its largest child, and no other child has more than half of it.
   claim every node, link in @largest {
     if link is some(child) {

@@ -13,6 +13,8 @@ pub type Holders<N: Width> {
 }
 
 pub fn Holders.new<N: Width, T>(items: [(Int, T)], node_count: Size) -> Holders<N> fails TreeError {
+  claim succeeds == every item in items { 0 <= item.0 < node_count }
+
   var nodes = zeros<N>(items.size), counts = List.filled(node_count, 0)
   for item, (node, _) in items {
     if not 0 <= node < node_count { fail :unknown_node(item, node) }

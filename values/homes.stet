@@ -19,6 +19,21 @@ pub type Homes {
   pub readonly counts: List<Int>,
 }
 
+// Whether these can be read with this plan, and have only the ranks below `rank_count`.
+pub spec fn Homes.fit(self, plan: Plan, rank_count: Int) -> Bool {
+  @counts.size == plan.steps.size
+    and @bounds.size == plan.steps.size + 1
+    and @bounds.is_sorted()
+    and @bounds[0] == 0
+    and @bounds[plan.steps.size] == @ranks.size
+    and (every rank in @ranks { 0 <= rank < rank_count })
+    and every at, step in plan.steps {
+      climb = plan.climbs[step.climb]
+      below_climb = @counts[at] - (@bounds[at + 1] - @bounds[climb.first_step])
+      0 <= below_climb <= @ranks.size - @bounds[climb.end_step]
+    }
+}
+
 // A rank, and the first and last places that it's at.
 data Extent { rank: Int, first: Int, last: Int }
 
