@@ -169,7 +169,7 @@ fn search<V: Owned + Ordered, N: Width>(known: [V], values: [V], edit ids: [N]) 
 // Ending a round sorts the known values again, so it waits until the runs outnumber them. It's
 // sooner while they can be searched, since each that's added saves sorting it in later chunks.
 fn Ranker.has_enough_runs(self) -> Bool {
-  @waiting >= if @is_searchable() { @known.size } else { 4 * @known.size }
+  @waiting >= if @is_searchable() { @known.size } else { 3 * @known.size }
 }
 
 // Unites the runs, and turns this round's ids, which are at the end of `ranks`, into ranks.
