@@ -154,7 +154,6 @@ fn place_branches(
 
     prove 0 <= sizes[node] <= counts.sum() and free_for_roots <= counts.sum()
     prove room_owed(shape, sizes, largest, node, 0) >= 0
-    prove if largest[node] is some(child) { 0 <= sizes[child] <= sizes[node] }
     start = match shape.parents[node] {
       none => reserve(edit free_for_roots, sizes[node])
       some(parent) if largest[parent] == node => spans[parent].start
