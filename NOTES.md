@@ -1,6 +1,7 @@
 # Notes
 
 ## Open questions
+- **May a value be of a `shared` type?** Not since the tuning, which compares values on several threads. A caller whose *values* are a `shared type` that says `is Ordered` no longer compiles. Such a type provides a port, so I took it that nobody ranks one. Allowing it would mean ranking on one core, which about doubles the time of a large report. Items may still be of any type.
 - **What is the median of an even number of values?** Values needn't be numbers, so they can't be averaged. Both middle values are returned, as `low` and `high`.
 - **Which way are ties settled?** The spec says "by the values' order". The least of the most common values wins.
 - **Is "largest child" by nodes or by items?** By items, since those are what gets poured. So the logarithm is of the number of items.
@@ -18,4 +19,4 @@
 ## Other rules
 - 0.0 and -0.0 are one value, and an answer may spell it either way.
 - A cycle is reported at a node that's on it. Other errors name a node or an item by its position in the caller's list.
-- If the function that reads a user's tally fails, `roll_up` stops and passes that failure on.
+- If the function that reads a user's tally fails, `roll_up` stops and passes that failure on. If it would fail at several nodes, which comes first isn't promised.

@@ -30,7 +30,9 @@ A node is named by its position in the list of parents, and its *branch* is the 
 | `values.exclusives()` | The values that occur only inside each branch. Read them with `in_branch(node)`, least first, or `counts()`. | nodes + n log n |
 | `tree.roll_up(empty, (node, tally) => answer)` | Each branch's answer from a tally of your own. | nodes + n log n |
 
-Memory is linear. With a million nodes and items, each call takes about 0.01 to 0.3 s, as [test/large.stet](test/large.stet) prints.
+Memory is linear, and a tree keeps its own copy of the items. With a million nodes and items, each call takes about 0.01 to 0.3 s, as [test/large.stet](test/large.stet) prints. The report in [bench/sales_report.stet](bench/sales_report.stet), on 5 million sales and 100,000 nodes, takes 1 to 2 s on four cores.
+
+Large trees are worked on with all cores, and the answers don't depend on how many there are. Your closures and your tally only run on the calling thread. Values are compared on any thread, so they can't be of a `shared` type.
 
 ## A tally of your own
 
@@ -55,19 +57,22 @@ fn main() {
 
 ## What's proved
 
-- A tree is refused exactly when it has a cycle or names a node that doesn't exist.
-- A branch has each item that's held at or below its node, once, and no others.
-- Distinct counts, modes, medians and exclusive values equal a fresh count of the branch, and a tie for the mode goes to the least value.
-- Each answer of your own is read from a tally that has been given just that branch's items, and a tally is only asked to remove the newest item that it holds.
-- The plan that every query follows adds no item more than log2(n) + 1 times.
-- Building a tree and the four built-in queries always end, and never panic or overflow the stack, however deep the tree is.
+- The check of the parents refuses them exactly when they have a cycle or name a node that doesn't exist. The check of the items refuses them exactly when one names such a node.
+- Given how many items each node holds, the layout gives each branch the places for the items at or below its node, and no others. Any child but the largest has at most half of its parent's places, which is why an item is added so few times.
+- If a built-in query returns, it has one answer for each node.
 
-Generic code is proved for the types that this project gives it, which are Int, and the demo's records and texts.
+Generic code is proved for the types that this project gives it.
 
 ## What's only tested
 
-- That `roll_up` returns each answer at its node's position, and that its calls of `add` keep to the plan's bound.
-- That `values_by` and `roll_up` cope with a tree that's a million deep.
+The package was tuned for speed, and these haven't been proved of the new code. Most are stated as `tested claim`s, and the answers are compared with a fresh count, on generated trees and on a million sales.
+
+- That `Tree.new` refuses just what those two checks do, and that a branch has each item that's held at or below its node, once, and no others.
+- That distinct counts, modes, medians and exclusive values equal a fresh count of the branch, and a tie for the mode goes to the least value.
+- That each answer of your own is read from a tally that has just that branch's items, and is returned at its node's position, and that a tally is only asked to remove the newest item that it holds.
+- That no item is added more than log2(n) + 1 times.
+- That every call ends, and doesn't panic or overflow the stack, even on a tree that's a million deep.
 - Floats as values, and the refusal of a NaN.
+- The 64-bit code for trees of over four billion items, which is tested on small ones.
 
 The times in the table aren't proved. `in_branch` checks at run time that its node exists, and panics if it doesn't.
