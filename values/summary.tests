@@ -1,5 +1,5 @@
 import ../tree/layout { Layout }
-import ../tree/samples { Recipe }
+import ../tree/samples { Form, Recipe }
 import ../tree/shape { Shape }
 import ./halves { Halves }
 import ./leader { Leader }
@@ -28,4 +28,53 @@ test "a reused tally answers as a new one would, however the jobs are divided" (
     == afresh<Leader<u32>>(plan, ranks, count)
   expect summarize<Halves<u32>>(plan, ranks, count, least_work)
     == afresh<Halves<u32>>(plan, ranks, count)
+}
+
+// A tally that counts how often it's given each rank. Clearing doesn't reset that.
+data Meter { adds: List<Int>, most: Int = 0 }
+
+// The ranks `first..first + size` were just added, and none has been added over `most` times.
+data Reading { first: Int = 0, size: Int = 0, most: Int = 0 }
+
+Meter is Summary {
+  fn empty(rank_count: Size) -> Meter { Meter { adds: List.filled(rank_count, 0) } }
+  fn blank() -> Reading { Reading {} }
+
+  fn add(edit self, ranks: [Int]) -> Reading {
+    for rank in ranks {
+      @adds[rank] += 1
+      @most = max(@most, @adds[rank])
+    }
+
+    Reading { first: ranks.first() else 0, size: ranks.size, most: @most }
+  }
+
+  fn clear(edit self, _held: [Int]) {}
+}
+
+// Each item's rank is its place. Each job has a tally of its own, so their readings are added up.
+fn most_adds(parents: [Int?], counts: [Int], least_work: Int) -> Int {
+  plan = Plan.new(Layout.new(Shape.new(parents), counts).0)
+  places = List.filled_by(plan.place_count, place => Int(place))
+  var adds = List.filled(places.size, 0), most = 0
+  for reading in summarize<Meter>(plan, places, places.size, least_work) {
+    for edit count in adds[reading.first..][..reading.size] { count += 1 }
+    most = max(most, reading.most)
+  }
+
+  max(most, adds.max() else 0)
+}
+
+test "a built-in tally is given no item more than log2(n) + 1 times" (
+  recipe: Recipe,
+  least_work: u8,
+) {
+  sample = recipe.sample()
+  most = most_adds(sample.parents, sample.own_counts(), least_work)
+  expect if recipe.items == 0 { most == 0 } else { 1 << (most - 1) <= recipe.items }
+}
+
+test "a built-in tally is given an item once in a chain, and once a level in a balanced tree" {
+  (form, expected) = each((Form.chain, 1), (Form.star, 2), (Form.comb, 2), (Form.binary, 10))
+  expect most_adds(form.parents(1023), List.filled(1023, 1), each(0, least_job)) == expected
 }
