@@ -14,15 +14,29 @@ pub fn Span.size(self) -> Int { @end - @start }
 
 pub spec fn Span.has(self, place: Int) -> Bool { @start <= place < @end }
 
+// Whether this is at most half of `whole`, and doesn't have its first place.
+pub spec fn Span.is_minor_part_of(self, whole: Span) -> Bool {
+  whole.start <= @start
+    and @end <= whole.end
+    and not @has(whole.start)
+    and 2 * (@end - @start) <= whole.end - whole.start
+}
+
+pub spec fn Span.is_apart_from(self, other: Span) -> Bool {
+  @end <= other.start or other.end <= @start
+}
+
 pub type Layout {
   pub readonly shape: Shape,
   // For each node, its child with the most items, which is none for a leaf.
   pub readonly largest: List<Int?>,
   // For each node, where its branch's items are.
   pub readonly spans: List<Span>,
+  // The number of items.
+  pub readonly place_count: Size,
 }
   claim @spans.size == @shape.parents.size and @largest.size == @spans.size
-  claim every span in @spans { span.start <= span.end }
+  claim every span in @spans { span.start <= span.end <= @place_count }
   // Siblings share no place, and nor do roots.
   claim every a, first in @spans {
     every b, second in @spans {
@@ -43,16 +57,24 @@ pub type Layout {
     if link is some(parent) {
       @spans[parent].start <= @spans[node].start
         and @spans[node].end <= @spans[parent].end
-        and (@largest[parent] == node or 2 * @spans[node].size() <= @spans[parent].size())
+        and (@largest[parent] == node or @spans[node].is_minor_part_of(@spans[parent]))
     }
   }
+
+// Whether a tally that has reached this node is dropped, and not handed on to its parent.
+pub spec fn Layout.is_top(self, node: Int) -> Bool {
+  @shape.has(node) and not (@shape.parents[node] is some(parent) and @largest[parent] == node)
+}
 
 // `counts` says how many items each node holds itself. This also returns the first place for them.
 pub fn Layout.new(take shape: Shape, counts: [Int]) -> (Layout, List<Int>) {
   require counts.size == shape.parents.size, every count in counts { count >= 0 }
   require counts.sum() <= Size.max_items()
   claim identical(result.0.shape, old shape) and result.1.size == counts.size
-  claim every node, span in result.0.spans { span.end == result.1[node] + counts[node] }
+  claim result.0.place_count == counts.sum()
+  claim every node, span in result.0.spans {
+    span.start <= result.1[node] and span.end == result.1[node] + counts[node]
+  }
 
   // A span has the places of all of its branch's items, and no others.
   claim own_places_are_apart(result.0.spans, result.1)
@@ -66,7 +88,7 @@ pub fn Layout.new(take shape: Shape, counts: [Int]) -> (Layout, List<Int>) {
   largest = largest_children(shape, sizes)
   (spans, free) = place_branches(shape, sizes, largest, proof_only(counts))
   proof own_places_are_in_just_the_branches_above(shape, spans, free)
-  (Layout { shape, largest, spans }, free)
+  (Layout { shape, largest, spans, place_count: counts.sum() }, free)
 }
 
 // Returns the number of items in each node's branch.

@@ -5,6 +5,8 @@
 // The parent then has at least twice the items, so that can happen only log2(n) times.
 import ./layout { Layout, Span }
 
+part proofs/plan
+
 // One visit, at which the tally has been given the places from its climb's start to `end`.
 pub data Step { node: Int, climb: Int, end: Int }
 
@@ -23,76 +25,172 @@ pub type Plan {
   pub readonly place_count: Size,
 }
   // Each node has one step.
-  tested claim @step_of.size == @steps.size
-    and every node, at in @step_of { 0 <= at < @steps.size and @steps[at].node == node }
-  // Each step is in one climb, and adds to what the step before it held.
-  tested claim (@climbs.last()?.end_step else 0) == @steps.size and every at, climb in @climbs {
-    climb.first_step == (if at == 0 { 0 } else { @climbs[at - 1].end_step })
-      and 0 <= climb.first_step < climb.end_step <= @steps.size
-      and @steps[climb.first_step..climb.end_step].all(step => step.climb == at)
-      and 0 <= climb.start <= @steps[climb.first_step].end
-      and @steps[climb.first_step..climb.end_step].is_sorted_by(step => step.end)
+  claim @step_of.size == @steps.size
+  claim every node, at in @step_of { 0 <= at < @steps.size and @steps[at].node == node }
+  claim every at, step in @steps { 0 <= step.node < @steps.size and @step_of[step.node] == at }
+  claim are_climbs(@climbs, @steps, @place_count)
+  claim are_nested(@climbs, @steps)
+  // None of the n items is in more than log2(n) + 1 climbs.
+  claim every place in 0..@place_count {
+    1 << climbs_with(place, @climbs, @steps) <= 2 * @place_count
   }
-  tested claim @climbs.is_sorted_by(climb => climb.start)
-  // A later climb that starts inside a branch stays inside it.
-  tested claim every at, climb in @climbs {
-    every step in @steps[climb.first_step..climb.end_step] {
-      every later in @climbs[at + 1..] {
-        later.start >= step.end or @steps[later.end_step - 1].end <= step.end
+
+// The number of steps in the first `count` climbs.
+pub spec fn steps_before(climbs: [Climb], count: Int) -> Int {
+  if 0 < count <= climbs.size { climbs[count - 1].end_step } else { 0 }
+}
+
+// Each step is in one climb, and adds to what the step before it held.
+pub spec fn are_climbs(climbs: [Climb], steps: [Step], place_count: Int) -> Bool {
+  steps_before(climbs, climbs.size) == steps.size
+    and (every at, climb in climbs {
+      climb.first_step == steps_before(climbs, at)
+        and 0 <= climb.first_step < climb.end_step <= steps.size
+        and every step in climb.first_step..climb.end_step { steps[step].climb == at }
+    })
+    and (every at, step in steps {
+      0 <= step.climb < climbs.size
+        and climbs[step.climb].first_step <= at < climbs[step.climb].end_step
+        and 0 <= climbs[step.climb].start <= step.end <= place_count
+    })
+    and every later in 0..steps.size {
+      every at in 0..later {
+        steps[at].climb < steps[later].climb
+          or (steps[at].climb == steps[later].climb and steps[at].end <= steps[later].end)
+      }
+    }
+}
+
+// A later climb starts no sooner, and if it starts inside a branch then it stays inside it.
+pub spec fn are_nested(climbs: [Climb], steps: [Step]) -> Bool {
+  require every step in steps { 0 <= step.climb < climbs.size }
+
+  every step in steps {
+    every later in steps {
+      if step.climb < later.climb {
+        climbs[step.climb].start <= climbs[later.climb].start
+          and (climbs[later.climb].start >= step.end or later.end <= step.end)
       }
     }
   }
-  tested claim (@steps.map(step => step.end).max() else 0) == @place_count
+}
+
+// Whether this is one of the places that a climb adds.
+pub spec fn Climb.has(self, place: Int, steps: [Step]) -> Bool {
+  steps.get(@end_step - 1) is some(last) and @start <= place < last.end
+}
+
+pub spec fn climbs_with(place: Int, climbs: [Climb], steps: [Step]) -> Int {
+  climbs.count(climb => climb.has(place, steps))
+}
 
 // How many turns ahead a jump in memory is prefetched.
 const lead = 8
 
 pub fn Plan.new(layout: Layout) -> Plan {
+  claim terminates
+  claim never panics
+
   // At a node's step, the tally holds just its span.
-  tested claim result.step_of.size == layout.spans.size
-  tested claim every node, span in layout.spans { result.span(node) == span }
+  claim result.step_of.size == layout.spans.size and result.place_count == layout.place_count
+  claim every node, span in layout.spans { result.span(node) == span }
 
-  // None of the n items is added more than log2(n) + 1 times.
-  tested claim every place in 0..result.place_count {
-    1 << result.climbs.count(climb => result.reach(climb).has(place)) <= 2 * result.place_count
-  }
-
-  // Each climb's start, and the node that it ends at.
-  var tops = List<(Int, Int)>()
-  for node, link in layout.shape.parents {
-    if link is some(parent) and layout.largest[parent] == node { continue }
-    tops.push((layout.spans[node].start, node))
-  }
-
-  tops.sort_by_int(top => top.0)
-
-  var steps = List<Step>()
+  tops = find_tops(layout)
+  var steps = List<Step>(), climbs = List<Climb>()
   steps.reserve_exact(layout.spans.size)
-  climbs = List.filled_by(tops.size, climb => {
+  climbs.reserve_exact(tops.size)
+  for climb, (start, top) in tops {
+    invariant climbs.size == climb and climb_to(layout, tops, climbs, steps)
+
     if tops.get(climb + lead) is some((_, soon)) {
       layout.spans.prefetch(soon)
       layout.largest.prefetch(soon)
     }
 
-    (start, top) = tops[climb]
     first_step = steps.size
-    var next: Int? = top
-    while next is some(node) {
-      steps.push(Step { node, climb, end: layout.spans[node].end })
-      next = layout.largest[node]
-    }
-
-    steps[first_step..].reverse()
-    Climb { start, first_step, end_step: steps.size }
-  })
-
-  var step_of = List.filled(steps.size, 0), place_count = 0
-  for at, step in steps {
-    step_of[step.node] = at
-    place_count = max(place_count, step.end)
+    add_steps(layout, top, climb, edit steps)
+    climbs.push(Climb { start, first_step, end_step: steps.size })
   }
 
-  Plan { climbs, steps, step_of, place_count }
+  proof each_node_has_one_step(layout, tops, climbs, steps)
+  proof climbs_are_in_order(layout, tops, climbs, steps)
+  proof climbs_nest(layout, tops, climbs, steps)
+  prove every place in 0..layout.place_count {
+    1 << climbs_with(place, climbs, steps) <= 2 * layout.place_count
+  } by {
+    climbs_are_few(layout, tops, climbs, steps, place, 0, layout.place_count)
+  }
+
+  var step_of = List.filled(steps.size, 0)
+  for at, step in steps {
+    invariant every done in 0..at { step_of[steps[done].node] == done }
+
+    step_of[step.node] = at
+  }
+
+  Plan { climbs, steps, step_of, place_count: layout.place_count }
+}
+
+// Returns each climb's start and the node that it ends at, in order of their starts.
+fn find_tops(layout: Layout) -> List<(Int, Int)> {
+  claim are_tops(layout, result)
+
+  var tops = List<(Int, Int)>()
+  for node, link in layout.shape.parents {
+    invariant tops.all_distinct(top => top.1)
+    invariant every top in tops {
+      top.1 < node and layout.is_top(top.1) and top.0 == layout.spans[top.1].start
+    }
+
+    invariant every done in 0..node {
+      if layout.is_top(done) {
+        any top in tops { top.1 == done }
+      }
+    }
+
+    if link is some(parent) and layout.largest[parent] == node { continue }
+    tops.push((layout.spans[node].start, node))
+  }
+
+  tops.sort_by_int(top => top.0)
+  tops
+}
+
+// Adds the steps of the climb that ends at `top`.
+inline fn add_steps(layout: Layout, top: Int, climb: Int, edit steps: List<Step>) {
+  spec before = old steps
+
+  proved require layout.is_top(top)
+  claim before.size < steps.size and every at, step in before { steps[at] == step }
+  claim is_chain(layout, top, climb, steps, before.size, steps.size)
+
+  first = steps.size
+  var next: Int? = top
+  while next is some(node) {
+    invariant first <= steps.size and every at, step in before { steps[at] == step }
+    invariant every at in first..steps.size { is_step(layout, top, climb, steps[at]) }
+    invariant next
+      == if steps.size == first { some(top) } else { layout.largest[steps[steps.size - 1].node] }
+    invariant if next is some(below) { is_on_climb(layout, top, below) }
+    invariant steps.size == first or steps[first].node == top
+    invariant every at in first..steps.size {
+      (at + 1 == steps.size or layout.largest[steps[at].node] == steps[at + 1].node)
+        and if next is some(below) { is_below(layout, below, steps[at].node) }
+    }
+
+    invariant every low in first..steps.size {
+      every high in first..low { is_below(layout, steps[low].node, steps[high].node) }
+    }
+
+    decreases if next is some(below) { layout.spans.size - layout.shape.turns[below] } else { 0 }
+
+    steps.push(Step { node, climb, end: layout.spans[node].end })
+    next = layout.largest[node]
+  }
+
+  spec downward = steps
+  steps[first..].reverse()
+  prove every at in first..steps.size { steps[at] == downward[first + steps.size - 1 - at] }
 }
 
 pub fn Plan.steps_in(self, climb: Climb) -> [Step] { @steps[climb.first_step..climb.end_step] }

@@ -179,3 +179,37 @@ proof fn climb_meets(shape: Shape, spans: [Span], free: [Int], node: Int, top: I
 
   if shape.parents[node] is some(parent) { climb_meets(shape, spans, free, parent, top, place) }
 }
+
+// A span is inside its ancestors', and a minor part of them if its node is a top.
+proof fn Layout.spans_nest(self, node: Int, above: Int) {
+  require @shape.is_under(node, above)
+  decreases @shape.turns[node]
+  claim @spans[above].start <= @spans[node].start and @spans[node].end <= @spans[above].end
+  claim if node != above and @is_top(node) { @spans[node].is_minor_part_of(@spans[above]) }
+
+  if node != above and @shape.parents[node] is some(parent) { @spans_nest(parent, above) }
+}
+
+// Of two branches that share a place, one is inside the other.
+proof fn Layout.overlaps_are_in_line(self, a: Int, b: Int) {
+  require @shape.has(a), @shape.has(b)
+  decreases @shape.turns[a] + @shape.turns[b]
+  claim @spans[a].is_apart_from(@spans[b]) or @shape.is_under(a, b) or @shape.is_under(b, a)
+
+  if @shape.parents[a] is some(parent) { @overlaps_are_in_line(parent, b) }
+  if @shape.parents[b] is some(parent) { @overlaps_are_in_line(a, parent) }
+}
+
+// How a top's span can lie against another node's.
+pub proof fn Layout.top_is_nested(self, top: Int, node: Int) {
+  require @is_top(top), @shape.has(node), node != top
+  claim @spans[top].is_apart_from(@spans[node])
+    or @spans[top].is_minor_part_of(@spans[node])
+    or (@spans[top].start <= @spans[node].start
+      and @spans[node].end <= @spans[top].end
+      and (not @is_top(node) or @spans[node].is_minor_part_of(@spans[top])))
+
+  @overlaps_are_in_line(top, node)
+  if @shape.is_under(top, node) { @spans_nest(top, node) }
+  if @shape.is_under(node, top) { @spans_nest(node, top) }
+}
