@@ -2,16 +2,26 @@
 // they use 32 bits unless there are too many items for that.
 
 pub trait Width: Plain {
+  // The greatest number that fits.
+  most() -> Int
+    claim result > 0
+
   of_int(number: Int) -> Self
+    require 0 <= number <= Self.most()
+    claim result.int() == number
+
   int(self) -> Int
+    claim result <= Self.most()
 }
 
 u32 is Width {
+  fn most() -> Int { u32.max_value() }
   fn of_int(number: Int) -> u32 { u32(number) }
   fn int(self) -> Int { self }
 }
 
 Int is Width {
+  fn most() -> Int { Int.max_value() }
   fn of_int(number: Int) -> Int { number }
   fn int(self) -> Int { self }
 }
@@ -36,4 +46,10 @@ pub fn Numbers.list(self) -> List<Int> {
   }
 }
 
-pub fn zeros<N: Width>(count: Size) -> List<N> { List.filled(count, N.of_int(0)) }
+pub spec fn ints<N: Width>(numbers: [N]) -> [Int] { numbers.map(number => number.int()) }
+
+pub fn zeros<N: Width>(count: Size) -> List<N> {
+  claim result.size == count and every number in result { number.int() == 0 }
+
+  List.filled(count, N.of_int(0))
+}

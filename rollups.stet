@@ -7,11 +7,11 @@
 pub module
 
 import ./if_large
-import ./numbers { Numbers, Width, narrow_limit }
+import ./numbers { Numbers, Width, ints, narrow_limit }
 import ./tree/layout { Layout, Span }
 import ./tree/plan { Plan }
 import ./tree/row { Holders, gather }
-import ./tree/shape { Shape }
+import ./tree/shape { Shape, is_forest }
 import ./values/answers { distinct_count, is_median, is_mode }
 import ./values/halves { Halves }
 import ./values/homes { Homes, is_confined }
@@ -19,6 +19,8 @@ import ./values/leader { Leader }
 import ./values/ranking { Ranking, is_rising }
 import ./values/summary { summarize }
 import ./values/variety { Variety }
+
+part proofs/rollups
 
 pub type TreeError = shape.TreeError
 
@@ -42,7 +44,7 @@ pub type Tree<T: Owned + Copy> {
   // Each one's position in the caller's list.
   row: Numbers,
 }
-  tested claim @items.size == @plan.place_count and @row.list().size == @items.size
+  claim @items.size == @plan.place_count and @row.list().size == @items.size
 
 pub spec fn Tree.node_count(self) -> Int { @plan.step_of.size }
 
@@ -54,19 +56,29 @@ pub spec fn Tree.branch(self, node: Int) -> [T] {
   @items[span.start..span.end]
 }
 
+// The items that aren't in a node's branch.
+pub spec fn Tree.outside(self, node: Int) -> [T] {
+  require 0 <= node < @node_count()
+
+  span = @plan.span(node)
+  @items[..span.start] + @items[span.end..]
+}
+
 // `parents` has each node's parent, or none for a root, and `items` pairs a node with an item that
 // it holds. Both may be in any order. It takes linear time.
 pub fn Tree.new(parents: [Int?], items: [(Int, T)]) -> Tree<T> fails TreeError {
-  tested claim never panics
+  claim terminates
+  claim never panics
 
   // It's refused just if the parents aren't a forest, or an item's node doesn't exist.
-  tested claim succeeds
+  claim succeeds
     == (Shape.new(parents) succeeds and every item in items { 0 <= item.0 < parents.size })
 
-  // A branch has each item that's held at or below its node, once, and no others.
-  tested claim if succeeds and Shape.new(parents) returns shape {
+  // A branch has each item that's held at or below its node, once, and the rest are outside it.
+  claim if succeeds and Shape.new(parents) returns shape {
     result.node_count() == parents.size and every top in 0..parents.size {
       is_permutation(result.branch(top), shape.items_under(top, items))
+        and is_permutation(result.outside(top), shape.items_outside(top, items))
     }
   }
 
@@ -84,6 +96,20 @@ fn arrange<T: Owned + Copy, N: Width>(
   parents: [Int?],
   items: [(Int, T)],
 ) -> (Plan, List<T>, List<N>) fails TreeError {
+  proved require max(parents.size, items.size) <= N.most()
+  claim succeeds
+    == (Shape.new(parents) succeeds and every item in items { 0 <= item.0 < parents.size })
+  claim if succeeds and Shape.new(parents) returns checked {
+    (planned, in_row, numbers) = result
+    planned.step_of.size == parents.size
+      and planned.place_count == items.size
+      and in_row.size == items.size
+      and numbers.size == items.size
+      and every top in 0..parents.size {
+        has_branch(checked, top, items, in_row, planned.span(top))
+      }
+  }
+
   shape = Shape.new(parents)
   holders = Holders<N>.new(items, parents.size)
   (layout, free) = Layout.new(shape, holders.counts)
@@ -93,6 +119,10 @@ fn arrange<T: Owned + Copy, N: Width>(
   var placed = List<T>()
   (_, plan) =
     if_large.both(parents.size, () => { placed = gather(items, row) }, () => Plan.new(layout))
+  prove every top, span in layout.spans { has_branch(layout.shape, top, items, placed, span) } by {
+    span_has_branch(layout.shape, top, items, ints(row), placed, span)
+  }
+
   (plan, placed, row)
 }
 

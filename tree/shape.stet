@@ -52,6 +52,11 @@ pub spec fn Shape.items_under<T: Exact>(self, top: Int, items: [(Int, T)]) -> [T
   items.filter(item => @is_under(item.0, top)).map(item => item.1)
 }
 
+// The items that aren't in `top`'s branch.
+pub spec fn Shape.items_outside<T: Exact>(self, top: Int, items: [(Int, T)]) -> [T] {
+  items.filter(item => not @is_under(item.0, top)).map(item => item.1)
+}
+
 // Of two branches that share a node, one is inside the other.
 pub proof fn Shape.ancestors_are_in_line(self, node: Int, a: Int, b: Int) {
   require @has(node)
