@@ -10,5 +10,8 @@ Stack is Tally {
 }
 
 pub fn branch_items(tree: Tree<Int>) -> List<List<Int>> {
+  claim terminates
+  claim never panics
+
   tree.roll_up(Stack {}, (_, stack) => stack.items)
 }

@@ -8,8 +8,9 @@ pub module
 
 import ./if_large
 import ./numbers { Numbers, Width, ints, narrow_limit }
+import ./tracked { Tracked }
 import ./tree/layout { Layout, Span }
-import ./tree/plan { Plan }
+import ./tree/plan { Plan, climbs_with }
 import ./tree/row { Holders, gather }
 import ./tree/shape { Shape, is_forest }
 import ./values/answers { distinct_count, is_median, is_mode }
@@ -135,26 +136,107 @@ pub fn Tree.roll_up<T: Owned + Copy, S: Tally of T, A: Owned, E>(
   take empty: S,
   answer: fn(Int, S) -> A fails E,
 ) -> List<A> fails E {
-  var tally = take empty, held = Span { start: 0, end: 0 }
+  // Each answer is read from a tally that holds just its node's branch, and is at that position.
+  claim before Tracked<T, S>.ask(tally, node) {
+    0 <= node < @node_count() and identical(tally.held, @branch(node))
+  }
+
+  claim if succeeds {
+    result.size == @node_count() and every node, found in result { was_given<T, S, A>(node, found) }
+  }
+
+  // A tally is only asked to remove the newest item that it holds.
+  claim before Tracked<T, S>.remove(tally, item) { identical(tally.held.last(), some(item)) }
+
+  // None of the n items is added more than log2(n) + 1 times.
+  claim before Tracked<T, S>.add(_, items) { identical(items, @items) }
+  claim every place in 0..@items.size { 1 << times_added(place) <= 2 * @items.size }
+
+  var tally = Tracked<T, S>.new(empty), held = Span { start: 0, end: 0 }
   var answers = List<A?>.filled_by(@plan.steps.size, _ => none)
 
   // The first climb has a root's items, so leaving it until last saves removing them.
-  for climb in reverse @plan.climbs {
-    for item in reverse @items[held.start..held.end] { tally.remove(item) }
+  for turn, climb in reverse @plan.climbs {
+    invariant held.start <= held.end <= @items.size
+      and identical(tally.held, @items[held.start..held.end])
+    invariant every node, found in answers {
+      if found is some(given) { was_given<T, S, A>(node, given) }
+    }
+
+    invariant every step in @plan.steps { step.climb < turn or answers[step.node] is not none }
+    invariant every place in 0..@items.size {
+      times_added(place) == climbs_with(place, @plan.climbs[turn..], @plan.steps)
+    }
+
+    for place in reverse held.start..held.end {
+      invariant identical(tally.held, @items[held.start..place])
+
+      tally.remove(@items[place])
+    }
+
+    prove every place in 0..@items.size {
+      times_added(place) + Int(climb.has(place, @plan.steps))
+        <= climbs_with(place, @plan.climbs, @plan.steps)
+    }
+
     var end = climb.start
-    for step in @plan.steps_in(climb) {
-      for item in @items[end..step.end] { tally.add(item) }
+    for at in climb.first_step..climb.end_step {
+      invariant end == if at == climb.first_step { climb.start } else { @plan.steps[at - 1].end }
+      invariant identical(tally.held, @items[climb.start..end])
+      invariant every node, found in answers {
+        if found is some(given) { was_given<T, S, A>(node, given) }
+      }
+
+      invariant every other, step in @plan.steps {
+        answers[step.node] is not none or step.climb < turn or at <= other < climb.end_step
+      }
+
+      invariant every place in 0..@items.size {
+        times_added(place)
+          == climbs_with(place, @plan.climbs[turn + 1..], @plan.steps)
+            + Int(climb.start <= place < end)
+      }
+
+      step = @plan.steps[at]
+      for next in end..step.end {
+        invariant identical(tally.held, @items[climb.start..next])
+        invariant every place in 0..@items.size {
+          times_added(place)
+            == climbs_with(place, @plan.climbs[turn + 1..], @plan.steps)
+              + Int(climb.start <= place < next)
+        }
+
+        tally.add(@items, next)
+      }
+
       end = step.end
-      answers[step.node] = some(answer(step.node, tally))
+      answers[step.node] = some(tally.ask(step.node, answer))
     }
 
     held = Span { start: climb.start, end }
   }
 
-  var in_order = List<A>()
-  for found in take answers { in_order.push(found else panic("a plan visits every node")) }
-  in_order
+  prove every at in @plan.step_of { answers[@plan.steps[at].node] is not none }
+  all_present(answers)
 }
+
+fn all_present<A: Owned>(take answers: List<A?>) -> List<A> {
+  proved require every found in answers { found is not none }
+  claim never panics
+  claim result.size == answers.size
+    and every node, found in answers { identical(found, some(result[node])) }
+
+  var present = List<A>()
+  for found in take answers { present.push(found else panic("a plan visits every node")) }
+  present
+}
+
+// Whether `answer` has returned this for the node.
+spec fn was_given<T: Owned, S: Tally of T, A: Owned>(node: Int, found: A) -> Bool {
+  any Tracked<T, S>.ask<A>(_, asked) returned given { asked == node and identical(given, found) }
+}
+
+spec fn times_added(place: Int) -> Int { Tracked.add(place: place).calls.size }
 
 // A value for each of a tree's items, sorted once for any number of queries.
 pub type Values<V: Owned + Copy + Ordered> { plan: Frozen<Plan>, ranking: Ranking<V> }
