@@ -2,6 +2,8 @@
 // terms, both for the values themselves and for their ranks.
 
 pub spec fn distinct_count<V: Exact + Equal>(values: [V]) -> Int {
+  claim 0 <= result <= values.size
+
   if values.is_empty() { return 0 }
   earlier = values[..values.size - 1]
   distinct_count(earlier) + Int(not earlier.has(values[values.size - 1]))

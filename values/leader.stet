@@ -1,23 +1,46 @@
 // Keeps track of the most common rank.
-import ../numbers { Width, zeros }
+import ../numbers { Width, ints, zeros }
+import ./answers { is_mode, occurrences }
 import ./summary { Summary }
 
 // The count is 0 if there are no ranks.
 pub data Lead { rank: Int = 0, count: Int = 0 }
 
-pub type Leader<N: Width> { counts: List<N>, lead: Lead = Lead {} }
+pub type Leader<N: Width> {
+  counts: List<N>,
+  lead: Lead = Lead {},
+  added: ProofOnly<List<Int>> = proof_only([]),
+}
+  claim are_counts(@counts, @added) and is_lead(@added, @lead)
+
+pub spec fn are_counts<N: Width>(counts: [N], ranks: [Int]) -> Bool {
+  (every rank in ranks { 0 <= rank < counts.size })
+    and every rank, count in counts { count.int() == occurrences(ranks, rank) }
+}
+
+pub spec fn is_lead(ranks: [Int], lead: Lead) -> Bool {
+  if ranks.is_empty() { lead.count == 0 } else { is_mode(ranks, lead.rank, lead.count) }
+}
 
 pub Leader<N> is Summary {
+  spec fn held(self) -> [Int] { @added }
+  spec fn rank_count(self) -> Int { @counts.size }
+  spec fn is_right(ranks: [Int], answer: Lead) -> Bool { is_lead(ranks, answer) }
+
   fn empty(rank_count: Size) -> Leader<N> { Leader { counts: zeros(rank_count) } }
   fn blank() -> Lead { Lead {} }
 
   // Counts only grow, so only the rank that was just added can take the lead.
   fn add(edit self, ranks: [N]) -> Lead {
     var lead = @lead
-    for next in ranks {
+    for done, next in ranks {
+      invariant @added == old @added + ints(ranks[..done]) and @counts.size == old @counts.size
+      invariant are_counts(@counts, @added) and is_lead(@added, lead)
+
       rank = next.int()
       count = @counts[rank].int() + 1
       @counts[rank] = N.of_int(count)
+      @added = proof_only(@added + [rank])
 
       // A tie goes to the lesser value.
       if count + Int(rank < lead.rank) > lead.count { lead = Lead { rank, count } }
@@ -29,15 +52,23 @@ pub Leader<N> is Summary {
 
   fn clear(edit self, held: [N]) {
     clear_counts(edit @counts, held)
-    @lead = Lead {}
+    (@lead, @added) = (Lead {}, proof_only([]))
   }
 }
 
 // Zeroes a count for each rank, given those that may not be 0.
 pub fn clear_counts<N: Width>(edit counts: [N], held: [N]) {
+  proved require are_counts(counts, ints(held))
+  claim counts.size == old counts.size and every count in counts { count.int() == 0 }
+
   if held.size > counts.size / 8 {
     counts.fill(N.of_int(0))
   } else {
-    for rank in held { counts[rank.int()] = N.of_int(0) }
+    for done, rank in held {
+      invariant every other, count in counts { count.int() == 0 or ints(held)[done..].has(other) }
+
+      prove rank.int() == ints(held)[done]
+      counts[rank.int()] = N.of_int(0)
+    }
   }
 }

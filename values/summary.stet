@@ -1,6 +1,6 @@
 // Takes one of the package's own tallies through a plan, on all cores.
 import parallel
-import ../numbers { Width }
+import ../numbers { Width, ints }
 import ../tree/plan { Climb, Plan }
 
 // A tally of ranks. A plan only ever empties a tally completely, so unlike a user's tally, this
@@ -9,17 +9,34 @@ pub trait Summary {
   type Rank: Width
   type Answer: Plain
 
+  // The ranks that have been added since it was last empty.
+  spec held(self) -> [Int]
+  spec rank_count(self) -> Int
+  spec is_right(ranks: [Int], answer: Self.Answer) -> Bool
+
   // An empty tally, for the ranks below `rank_count`.
   empty(rank_count: Size) -> Self
+    claim result.held().is_empty() and result.rank_count() == rank_count
 
   // The answer for no ranks at all.
   blank() -> Self.Answer
 
   // Adds these ranks, and returns the answer for all that it then holds.
   add(edit self, ranks: [Self.Rank]) -> Self.Answer
+    proved require can_count(ranks, @rank_count(), @held().size)
+    claim @held() == (old self).held() + ints(ranks) and @rank_count() == (old self).rank_count()
+    claim Self.is_right(@held(), result)
 
   // `held` has every rank that was added since the tally was last empty.
   clear(edit self, held: [Self.Rank])
+    proved require ints(held) == @held()
+    claim @held().is_empty() and @rank_count() == (old self).rank_count()
+}
+
+// Whether these are ranks, and a count of them fits an N, on top of those that are held already.
+pub spec fn can_count<N: Width>(ranks: [N], rank_count: Int, held_count: Int) -> Bool {
+  held_count + ranks.size <= min(N.most(), Size.max_items())
+    and every rank in ranks { 0 <= rank.int() < rank_count }
 }
 
 // A job that's smaller than this isn't worth waking a core for.

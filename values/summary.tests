@@ -37,6 +37,10 @@ data Meter { adds: List<Int>, most: Int = 0 }
 data Reading { first: Int = 0, size: Int = 0, most: Int = 0 }
 
 Meter is Summary {
+  spec fn held(self) -> [Int] { [] }
+  spec fn rank_count(self) -> Int { @adds.size }
+  spec fn is_right(_ranks: [Int], _answer: Reading) -> Bool { true }
+
   fn empty(rank_count: Size) -> Meter { Meter { adds: List.filled(rank_count, 0) } }
   fn blank() -> Reading { Reading {} }
 

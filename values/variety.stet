@@ -1,25 +1,49 @@
 // Counts how many different ranks there are.
-import ../numbers { Width, zeros }
+import ../numbers { Width, ints, zeros }
+import ./answers { distinct_count }
 import ./summary { Summary }
 
 // A rank is in the tally if its mark is the current one, so a new mark empties it at once.
-pub type Variety<N: Width> { marks: List<N>, current: Int = 1, count: Int = 0 }
+pub type Variety<N: Width> {
+  marks: List<N>,
+  current: Int = 1,
+  count: Int = 0,
+  added: ProofOnly<List<Int>> = proof_only([]),
+}
+  claim 0 < @current <= N.most() and are_marks(@marks, @current, @added)
+  claim @count == distinct_count(@added)
+
+spec fn are_marks<N: Width>(marks: [N], current: Int, ranks: [Int]) -> Bool {
+  every rank, mark in marks {
+    mark.int() <= current and (mark.int() == current) == ranks.has(rank)
+  }
+}
 
 pub Variety<N> is Summary {
+  spec fn held(self) -> [Int] { @added }
+  spec fn rank_count(self) -> Int { @marks.size }
+  spec fn is_right(ranks: [Int], answer: Int) -> Bool { answer == distinct_count(ranks) }
+
   fn empty(rank_count: Size) -> Variety<N> { Variety { marks: zeros(rank_count) } }
   fn blank() -> Int { 0 }
 
   fn add(edit self, ranks: [N]) -> Int {
     mark = N.of_int(@current)
-    for rank in ranks {
+    for done, rank in ranks {
+      invariant @added == old @added + ints(ranks[..done]) and @marks.size == old @marks.size
+      invariant are_marks(@marks, @current, @added) and @count == distinct_count(@added)
+
       @count += Int(replace(edit @marks[rank.int()], mark).int() != @current)
+      @added = proof_only(@added + [rank.int()])
     }
 
     @count
   }
 
-  // Only a climb that has items uses up a mark, so the marks fit in N as their count does.
+  // Only a climb that has items uses up a mark, so a plan never runs out of them.
   fn clear(edit self, held: [N]) {
-    (@current, @count) = (@current + Int(not held.is_empty()), 0)
+    if held.is_empty() { return }
+    if @current == N.most() { (@marks, @current) = (zeros(@marks.size), 0) }
+    (@current, @count, @added) = (@current + 1, 0, proof_only([]))
   }
 }
