@@ -200,6 +200,13 @@ pub fn Plan.reach(self, climb: Climb) -> Span {
   Span { start: climb.start, end: @steps[climb.end_step - 1].end }
 }
 
+// The part of a row that a tally holds at this step.
+pub spec fn Plan.held_at<X: Exact>(self, at: Int, row: [X]) -> [X] {
+  require 0 <= at < @steps.size, row.size == @place_count
+
+  row[@climbs[@steps[at].climb].start..@steps[at].end]
+}
+
 // The places of a node's branch.
 pub fn Plan.span(self, node: Int) -> Span {
   step = @steps[@step_of[node]]
@@ -210,19 +217,35 @@ pub fn Plan.span(self, node: Int) -> Span {
 const most_jobs = 32
 
 // Divides the climbs into jobs that each add at least `least_work` places, unless it's the last.
-pub fn Plan.jobs(self, least_work: Int) -> List<[Climb]> {
-  share = max(@climbs.sum(climb => @work(climb)) / most_jobs, least_work)
-  var jobs = List<[Climb]>(), first = 0, work = 0
+// Returns each job's first climb, and then the number of climbs.
+pub fn Plan.jobs(self, least_work: Int) -> List<Int> {
+  claim never panics
+  claim result.first() == 0 and result.last() == @climbs.size
+  claim result.strictly_sorted((a, b) => a < b)
+
+  var total: i128 = 0
   for at, climb in @climbs {
+    invariant 0 <= total <= at << 57
+
+    total += @work(climb)
+  }
+
+  share = max(total / most_jobs, least_work)
+  var firsts: List<Int> = [0], work: i128 = 0
+  for at, climb in @climbs {
+    invariant 0 <= work <= at << 57
+    invariant firsts.first() == 0 and firsts.strictly_sorted((a, b) => a < b)
+    invariant (every first in firsts { first <= at }) and (at < @climbs.size or firsts.last() == at)
+
     work += @work(climb)
     if work >= share or at == @climbs.size - 1 {
-      jobs.push(@climbs[first..=at])
-      (first, work) = (at + 1, 0)
+      firsts.push(at + 1)
+      work = 0
     }
   }
 
-  jobs
+  firsts
 }
 
 // A step costs about as much as adding a place does.
-fn Plan.work(self, climb: Climb) -> Int { @reach(climb).size() + @steps_in(climb).size }
+inline fn Plan.work(self, climb: Climb) -> Int { @reach(climb).size() + @steps_in(climb).size }

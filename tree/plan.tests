@@ -26,5 +26,6 @@ test "each node has one step, which keeps all of the last tally or none" (recipe
 test "the jobs have each climb once, in order" (recipe: Recipe, least_work: u8) {
   plan = plan_of(recipe)
   jobs = plan.jobs(least_work)
-  expect jobs.flat_map(job => job.list()) == plan.climbs and jobs.all(job => not job.is_empty())
+  expect jobs.first() == 0 and jobs.last() == plan.climbs.size
+  for job in 1..jobs.size { expect jobs[job - 1] < jobs[job] }
 }

@@ -1,7 +1,8 @@
 // Takes one of the package's own tallies through a plan, on all cores.
 import parallel
 import ../numbers { Width, ints }
-import ../tree/plan { Climb, Plan }
+import ../tree/layout { Span }
+import ../tree/plan { Plan, climbs_with, steps_before }
 
 // A tally of ranks. A plan only ever empties a tally completely, so unlike a user's tally, this
 // needn't be able to remove a single item. That's what keeps the mode and the median cheap.
@@ -49,39 +50,172 @@ pub fn summarize<S: Summary>(
   rank_count: Size,
   least_work: Int = least_job,
 ) -> List<S.Answer> {
+  proved require ranks.size == plan.place_count, can_count(ranks, rank_count, 0)
+  claim result.size == plan.steps.size and are_right<S>(plan, ranks, 0, result, result.size)
+
   // Each job has to repay the cost of a tally of its own.
   jobs = plan.jobs(max(least_work, rank_count))
   var answers = List.filled(plan.steps.size, S.blank())
-  if jobs.size <= 1 {
-    run_climbs<S>(plan, plan.climbs, ranks, rank_count, edit answers)
+  if jobs.size <= 2 {
+    poured = run_climbs<S>(plan, 0, plan.climbs.size, ranks, rank_count, edit answers)
+    must_be_few(poured, plan.place_count)
     return answers
   }
 
-  var bounds = jobs.map(job => job[0].first_step)
-  bounds.push(plan.steps.size)
-  parallel.parts(edit answers, bounds, (job, edit part) => {
-    run_climbs<S>(plan, jobs[job], ranks, rank_count, edit part)
+  bounds = jobs.map(first => plan.climbs.get(first)?.first_step else plan.steps.size)
+  prove every job, first in jobs {
+    0 <= first <= plan.climbs.size and bounds[job] == steps_before(plan.climbs, first)
+  }
+
+  prove every job in 1..jobs.size { bounds[job - 1] <= bounds[job] } by {
+    plan.steps_are_in_order(jobs[job - 1], jobs[job])
+  }
+
+  by_job = parallel.map_parts(edit answers, bounds, (job, edit part) => {
+    invariant answers.size == plan.steps.size and are_right<S>(plan, ranks, 0, answers, bounds[job])
+
+    run_climbs<S>(plan, jobs[job], jobs[job + 1], ranks, rank_count, edit part)
   })
 
+  prove by_job.size == jobs.size - 1
+    and every job, poured in by_job { is_as_planned(poured, plan, jobs[job], jobs[job + 1]) }
+  prove every job in 0..jobs.size {
+    is_as_planned(by_job[..job].flat_map(poured => poured), plan, 0, jobs[job])
+  }
+
+  must_be_few(proof_only(by_job.flat_map(poured => poured)), plan.place_count)
   answers
 }
 
+// The places that each call of a tally's `add` was given.
+type Poured = ProofOnly<List<Span>>
+
+// Over all the jobs, none of the n items is added more than log2(n) + 1 times.
+inline fn must_be_few(poured: Poured, place_count: Int) {
+  proved require every place in 0..place_count {
+    1 << times_poured(place, poured) <= 2 * place_count
+  }
+}
+
+spec fn times_poured(place: Int, poured: [Span]) -> Int { poured.count(span => span.has(place)) }
+
+// Whether each place was added once for each of the climbs `first..end` that has it.
+spec fn is_as_planned(poured: [Span], plan: Plan, first: Int, end: Int) -> Bool {
+  0 <= first <= end <= plan.climbs.size and every place in 0..plan.place_count {
+    times_poured(place, poured)
+      == climbs_with(place, plan.climbs[..end], plan.steps)
+        - climbs_with(place, plan.climbs[..first], plan.steps)
+  }
+}
+
+// Whether `answers` begins with the right ones for `count` steps, from the step `first` on.
+pub spec fn are_right<S: Summary>(
+  plan: Plan,
+  ranks: [S.Rank],
+  first: Int,
+  answers: [S.Answer],
+  count: Int,
+) -> Bool {
+  ranks.size == plan.place_count
+    and 0 <= first
+    and first + count <= plan.steps.size
+    and count <= answers.size
+    and every at in first..first + count {
+      S.is_right(plan.held_at(at, ints(ranks)), answers[at - first])
+    }
+}
+
+// Runs the climbs `first..end`. `answers` is for just their steps.
 fn run_climbs<S: Summary>(
   plan: Plan,
-  climbs: [Climb],
+  first: Int,
+  end: Int,
   ranks: [S.Rank],
   rank_count: Size,
   edit answers: [S.Answer],
-) {
+) -> Poured {
+  spec first_step = steps_before(plan.climbs, first)
+
+  proved require ranks.size == plan.place_count, can_count(ranks, rank_count, 0)
+  proved require 0 <= first <= end <= plan.climbs.size
+  proved require answers.size == steps_before(plan.climbs, end) - first_step
+  claim answers.size == old answers.size
+    and are_right<S>(plan, ranks, first_step, answers, answers.size)
+  claim is_as_planned(result, plan, first, end)
+
   var summary = S.empty(rank_count), held = ranks[..0], done = 0
-  for climb in climbs {
+  var poured: Poured = proof_only([])
+  for climb in first..end {
+    invariant summary.held() == ints(held) and summary.rank_count() == rank_count
+    invariant done == steps_before(plan.climbs, climb) - first_step and done >= 0
+    invariant are_right<S>(plan, ranks, first_step, answers, done)
+    invariant is_as_planned(poured, plan, first, climb)
+
+    proof plan.steps_are_in_order(climb + 1, end)
     summary.clear(held)
-    var end = climb.start
-    for step in plan.steps_in(climb) {
-      answers[done] = summary.add(ranks[end..step.end])
-      (end, done) = (step.end, done + 1)
+    size = plan.steps_in(plan.climbs[climb]).size
+    run_climb(plan, climb, ranks, edit summary, edit answers[done..done + size], edit poured)
+    done += size
+    reach = plan.reach(plan.climbs[climb])
+    held = ranks[reach.start..reach.end]
+  }
+
+  poured
+}
+
+inline fn run_climb<S: Summary>(
+  plan: Plan,
+  climb: Int,
+  ranks: [S.Rank],
+  edit summary: S,
+  edit answers: [S.Answer],
+  edit poured: Poured,
+) {
+  spec its = plan.climbs[climb]
+  spec top_end = plan.steps[its.end_step - 1].end
+
+  proved require 0 <= climb < plan.climbs.size, answers.size == its.end_step - its.first_step
+  proved require ranks.size == plan.place_count, can_count(ranks, summary.rank_count(), 0)
+  proved require summary.held().is_empty()
+  claim answers.size == old answers.size
+    and are_right<S>(plan, ranks, its.first_step, answers, answers.size)
+  claim summary.held() == ints(ranks[its.start..top_end])
+    and summary.rank_count() == (old summary).rank_count()
+  claim every place in 0..ranks.size {
+    times_poured(place, poured) == times_poured(place, old poured) + Int(its.has(place, plan.steps))
+  }
+
+  var end = plan.climbs[climb].start
+  for done, step in plan.steps_in(plan.climbs[climb]) {
+    invariant end == if done == 0 { its.start } else { plan.steps[its.first_step + done - 1].end }
+    invariant summary.held() == ints(ranks)[its.start..end]
+      and summary.rank_count() == (old summary).rank_count()
+    invariant are_right<S>(plan, ranks, its.first_step, answers, done)
+    invariant every place in 0..ranks.size {
+      times_poured(place, poured) == times_poured(place, old poured) + Int(its.start <= place < end)
     }
 
-    held = ranks[climb.start..end]
+    prove step == plan.steps[its.first_step + done] and step.climb == climb
+    answers[done] = pour(ranks, end, step.end, edit summary, edit poured)
+    prove summary.held() == plan.held_at(its.first_step + done, ints(ranks))
+    end = step.end
   }
+}
+
+// Every add goes through here, so that it's recorded.
+inline fn pour<S: Summary>(
+  ranks: [S.Rank],
+  start: Int,
+  end: Int,
+  edit summary: S,
+  edit poured: Poured,
+) -> S.Answer {
+  proved require 0 <= start <= end <= ranks.size, summary.held().size <= start
+  proved require can_count(ranks, summary.rank_count(), 0)
+  claim summary.held() == (old summary).held() + ints(ranks)[start..end]
+  claim summary.rank_count() == (old summary).rank_count() and S.is_right(summary.held(), result)
+  claim poured == old poured + [Span { start, end }]
+
+  poured = proof_only(poured + [Span { start, end }])
+  summary.add(ranks[start..end])
 }

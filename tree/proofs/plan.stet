@@ -199,3 +199,11 @@ proof fn climbs_are_few(
     climbs_are_few(layout, tops, climbs, steps, place, first + 1, limit)
   }
 }
+
+pub proof fn Plan.steps_are_in_order(self, low: Int, high: Int) {
+  require 0 <= low <= high <= @climbs.size
+  decreases high - low
+  claim 0 <= steps_before(@climbs, low) <= steps_before(@climbs, high) <= @steps.size
+
+  if low < high { @steps_are_in_order(low + 1, high) }
+}
