@@ -17,7 +17,8 @@ import ./values/answers { distinct_count, is_median, is_mode }
 import ./values/halves { Halves }
 import ./values/homes { Homes, is_confined }
 import ./values/leader { Leader }
-import ./values/ranking { Ranking, is_rising }
+import ./values/ranking { Ranking }
+import ./values/runs { is_rising }
 import ./values/summary { summarize }
 import ./values/variety { Variety }
 

@@ -6,7 +6,7 @@
 // rest of the chunk is sorted into a run, and now and then the runs are united with what's known.
 import parallel
 import ../numbers { Numbers, Width, narrow_limit, zeros }
-import ./runs { make_run, unite }
+import ./runs { is_rising, make_run, unite }
 import ./search { count_below_each }
 
 pub type Ranking<V: Owned + Copy + Ordered> {
@@ -17,12 +17,6 @@ pub type Ranking<V: Owned + Copy + Ordered> {
 }
   tested claim every rank in @ranks.list() { 0 <= rank < @distinct.size }
   tested claim is_rising(@distinct)
-
-pub spec fn is_rising<V: Exact + Ordered>(values: [V]) -> Bool {
-  every later in 0..values.size {
-    every earlier in 0..later { values[earlier] < values[later] }
-  }
-}
 
 pub type Positive = Int where 1 <= it <= 1 << 24
 

@@ -2,7 +2,30 @@
 // core's cache, since comparing two texts from elsewhere in memory takes several times as long.
 import parallel
 import ../numbers { Width, zeros }
-import ./search { count_below_each }
+import ./search { count_below_each, is_ascending, is_split }
+
+part proofs/runs
+
+pub spec fn has_no_nan<V: Exact + Equal>(values: [V]) -> Bool {
+  every value in values { value == value }
+}
+
+pub spec fn is_rising<V: Exact + Ordered>(values: [V]) -> Bool {
+  has_no_nan(values) and every later in 0..values.size {
+    every earlier in 0..later { values[earlier] < values[later] }
+  }
+}
+
+// Whether the run has `value` at this position.
+pub spec fn has_at<V: Exact + Equal>(run: [V], at: Int, value: V) -> Bool {
+  0 <= at < run.size and run[at] == value
+}
+
+// Whether the run has each of the values where `positions` says.
+pub spec fn has_each<V: Exact + Equal, N: Width>(run: [V], positions: [N], values: [V]) -> Bool {
+  positions.size == values.size
+    and every at, position in positions { has_at(run, position.int(), values[at]) }
+}
 
 // Returns a run of the values at these positions. Each gets an id, which is `first_id` plus its
 // position in the run. The values are copied, so that a run's texts lie side by side in memory.
@@ -12,10 +35,31 @@ pub fn make_run<V: Owned + Copy + Ordered, N: Width>(
   first_id: Int,
   edit ids: [N],
 ) -> List<V> {
+  spec chosen = old positions
+
+  proved require has_no_nan(values),
+    ids.size == values.size,
+    every at in positions { at < values.size }
+  claim is_rising(result) and result.size <= chosen.size and ids.size == values.size
+  claim every at in chosen { has_at(result, ids[at].int() - first_id, values[at]) }
+  claim every at, id in ids {
+    id.int() == (old ids)[at].int() or any other in chosen { other == at }
+  }
+
   positions.sort_by(at => values[at])
   var run = List<V>()
   run.reserve_exact(positions.size)
   for turn, at in positions {
+    invariant is_rising(run) and run.size <= turn
+    invariant turn == 0 or has_at(run, run.size - 1, values[positions[turn - 1]])
+    invariant every done in 0..turn {
+      has_at(run, ids[positions[done]].int() - first_id, values[positions[done]])
+    }
+
+    invariant every changed, id in ids {
+      id.int() == (old ids)[changed].int() or any other in chosen { other == changed }
+    }
+
     if turn == 0 or values[at] != values[positions[turn - 1]] { run.push(values[at]) }
     ids[at] = N.of_int(first_id + run.size - 1)
   }
@@ -33,37 +77,141 @@ pub fn unite<V: Owned + Copy + Ordered, N: Width>(
   take runs: List<List<V>>,
   pile_size: Int,
 ) -> (List<V>, List<List<N>>) {
+  spec given = old runs
+
   require pile_size > 0
+  proved require every run in runs { is_rising(run) }
+  claim is_rising(result.0) and result.1.size == given.size
+  claim every number, run in given { has_each(result.0, result.1[number], run) }
 
   dividers = choose_dividers(runs, pile_size)
   cuts = parallel.map(runs, run => cut(run, dividers))
-  var piles = parallel.filled_by(dividers.size + 1, pile => Pile<V, N>.new(runs, cuts, pile))
+  prove are_cuts(runs, dividers, cuts)
+  limits: ProofOnly<List<V>> = proof_only(dividers)
+  var piles =
+    parallel.filled_by(dividers.size + 1, pile => Pile<V, N>.new(runs, cuts, pile, limits))
   runs.parallel_each((_, edit run) => { run = [] })
+
+  spec made = piles
+  (united, firsts) = join(edit piles, limits)
+  prove every number, pile in piles {
+    every run in 0..given.size {
+      has_piece(
+        pile.positions,
+        pile.bounds,
+        run,
+        piece(given, cuts, run, number),
+        united,
+        firsts[number],
+      )
+    }
+  } by {
+    piece_is_joined(
+      made[number].positions,
+      pile.positions,
+      pile.bounds,
+      run,
+      piece(given, cuts, run, number),
+      made[number].run,
+      united,
+      firsts[number],
+    )
+  }
+
+  sources: ProofOnly<List<List<V>>> = proof_only(given)
+  moves =
+    parallel.filled_by(runs.size, run => moves_of(run, piles, firsts, cuts[run], sources, united))
+  (united, moves)
+}
+
+// Takes the piles' runs, and returns them end to end, and where each one starts.
+fn join<V: Owned + Copy + Ordered, N: Width>(
+  edit piles: [Pile<V, N>],
+  dividers: ProofOnly<List<V>>,
+) -> (List<V>, List<Int>) {
+  spec given = old piles
+
+  proved require piles.size == dividers.size + 1, is_ascending(dividers)
+  proved require every number, pile in piles {
+    is_rising(pile.run) and are_between(pile.run, dividers, number)
+  }
+
+  claim is_rising(result.0) and piles.size == given.size and result.1.size == given.size
+  claim every number, pile in given {
+    is_part(pile.run, result.0, result.1[number]) and pile.has_positions_of(piles[number])
+  }
 
   var united = List<V>(), firsts = List<Int>()
   united.reserve_exact(piles.sum(pile => pile.run.size))
-  for edit pile in piles {
+  for number, edit pile in piles {
+    invariant firsts.size == number and is_rising(united)
+    invariant if 0 < number < given.size {
+      every value in united { value < dividers[number - 1] }
+    }
+
+    invariant number > 0 or united.is_empty()
+    invariant every other in 0..number {
+      is_part(given[other].run, united, firsts[other])
+        and given[other].has_positions_of(piles[other])
+    }
+
+    invariant every other in number..given.size { identical(piles[other], given[other]) }
+
     firsts.push(united.size)
     united.append(pile.run.take())
   }
 
-  moves = parallel.filled_by(runs.size, run => {
-    var positions = List<N>()
-    positions.reserve_exact(cuts[run][piles.size])
-    for number, pile in piles {
-      for at in pile.positions[pile.bounds[run]..pile.bounds[run + 1]] {
-        positions.push(N.of_int(firsts[number] + at.int()))
-      }
+  (united, firsts)
+}
+
+// Returns where in the united run each of one run's values went.
+inline fn moves_of<V: Owned + Copy + Ordered, N: Width>(
+  run: Int,
+  piles: [Pile<V, N>],
+  firsts: [Int],
+  cuts: [Int],
+  runs: ProofOnly<List<List<V>>>,
+  united: [V],
+) -> List<N> {
+  spec values = runs[run]
+
+  proved require 0 <= run < runs.size
+  proved require firsts.size == piles.size, is_cut_into(piles.size, values.size, cuts)
+  proved require every number, pile in piles {
+    has_piece(
+      pile.positions,
+      pile.bounds,
+      run,
+      values[cuts[number]..cuts[number + 1]],
+      united,
+      firsts[number],
+    )
+  }
+
+  claim has_each(united, result, values)
+
+  var positions = List<N>()
+  positions.reserve_exact(cuts[piles.size])
+  for number, pile in piles {
+    invariant positions.size == cuts[number]
+      and has_each(united, positions, values[..positions.size])
+
+    for done, at in pile.positions[pile.bounds[run]..pile.bounds[run + 1]] {
+      invariant positions.size == cuts[number] + done
+        and has_each(united, positions, values[..positions.size])
+
+      positions.push(N.of_int(firsts[number] + at.int()))
     }
+  }
 
-    positions
-  })
-
-  (united, moves)
+  positions
 }
 
 // Returns values that divide the runs into piles of about the same size, least first.
 fn choose_dividers<V: Owned + Copy + Ordered>(runs: [List<V>], pile_size: Int) -> List<V> {
+  proved require every run in runs { has_no_nan(run) }
+  claim has_no_nan(result) and is_ascending(result)
+
   total = runs.sum(run => run.size)
   piles = min(total / pile_size, most_piles)
   if piles < 2 { return [] }
@@ -72,18 +220,41 @@ fn choose_dividers<V: Owned + Copy + Ordered>(runs: [List<V>], pile_size: Int) -
   gap = max(total / (8 * piles), 1)
   var sample = List<V>()
   for number, run in runs {
-    for at in number * 7919 % gap..run.size by gap { sample.push(run[at]) }
+    invariant has_no_nan(sample)
+
+    for at in number * 7919 % gap..run.size by gap {
+      invariant has_no_nan(sample)
+
+      sample.push(run[at])
+    }
   }
 
   sample.sort()
+  prove has_no_nan(sample) and is_ascending(sample)
+  prove every later in 0..piles {
+    every earlier in 0..later {
+      (earlier + 1) * sample.size / piles <= (later + 1) * sample.size / piles
+    }
+  }
+
   List.filled_by(min(piles - 1, sample.size), pile => sample[(pile + 1) * sample.size / piles])
 }
 
 // Returns where each pile's piece of the run starts, and then where the last one ends.
 fn cut<V: Owned + Ordered>(run: [V], dividers: [V]) -> List<Int> {
+  proved require is_rising(run), is_ascending(dividers)
+  claim is_cut_at(dividers, run, result)
+
   var cuts: List<Int> = [0]
-  count_below_each(run, dividers, (_, below) => cuts.push(below))
+  count_below_each(run, dividers, (at, below) => {
+    invariant cuts.size == at + 1 and cuts[0] == 0
+    invariant every done in 0..at { is_split(run, dividers[done], cuts[done + 1]) }
+
+    cuts.push(below)
+  })
+
   cuts.push(run.size)
+  proof cuts_are_in_order(dividers, run, cuts)
   cuts
 }
 
@@ -96,11 +267,36 @@ type Pile<V: Owned + Copy + Ordered, N: Width> {
   bounds: List<Int>,
 }
 
-fn Pile.new(runs: [List<V>], cuts: [List<Int>], pile: Int) -> Pile<V, N> {
+fn Pile.new(
+  runs: [List<V>],
+  cuts: [List<Int>],
+  pile: Int,
+  dividers: ProofOnly<List<V>>,
+) -> Pile<V, N> {
+  proved require are_cuts(runs, dividers, cuts), 0 <= pile <= dividers.size
+  claim is_rising(result.run) and are_between(result.run, dividers, pile)
+  claim every run in 0..runs.size {
+    has_piece(result.positions, result.bounds, run, piece(runs, cuts, run, pile), result.run, 0)
+  }
+
   var values = List<read V>(), bounds: List<Int> = [0]
   values.reserve_exact(cuts.sum(run_cuts => run_cuts[pile + 1] - run_cuts[pile]))
   for number, source in runs {
-    for value in source[cuts[number][pile]..cuts[number][pile + 1]] { values.push(value) }
+    invariant bounds.size == number + 1 and bounds[number] == values.size
+    invariant has_no_nan(values) and are_between(values, dividers, pile)
+    invariant every run in 0..number {
+      is_part(piece(runs, cuts, run, pile), values, bounds[run])
+        and bounds[run + 1] == bounds[run] + piece(runs, cuts, run, pile).size
+    }
+
+    spec before = values
+    proof piece_is_between(runs, dividers, cuts, number, pile)
+    for done, value in source[cuts[number][pile]..cuts[number][pile + 1]] {
+      invariant identical(values, before + piece(runs, cuts, number, pile)[..done])
+
+      values.push(value)
+    }
+
     bounds.push(values.size)
   }
 
@@ -109,11 +305,23 @@ fn Pile.new(runs: [List<V>], cuts: [List<Int>], pile: Int) -> Pile<V, N> {
   turns.sort_by<V>(turn => values[turn])
 
   var run = List<V>(), positions = zeros<N>(values.size)
-  for turn in turns {
+  for done, turn in turns {
+    invariant is_rising(run) and are_between(run, dividers, pile)
+    invariant if done == 0 {
+      run.is_empty()
+    } else {
+      has_at(run, run.size - 1, values[turns[done - 1]])
+    }
+
+    invariant every earlier in turns[..done] {
+      has_at(run, positions[earlier].int(), values[earlier])
+    }
+
     value = values[turn]
     if run.is_empty() or run[run.size - 1] != value { run.push(value) }
     positions[turn] = N.of_int(run.size - 1)
   }
 
+  prove has_each(run, positions, values)
   Pile { run, positions, bounds }
 }
