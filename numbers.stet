@@ -38,7 +38,19 @@ pub fn Numbers.get(self, at: Int) -> Int {
   }
 }
 
-// For claims and tests.
+pub spec fn Numbers.ints(self) -> [Int] {
+  match self {
+    :narrow(numbers) => ints(numbers)
+    :wide(numbers) => numbers
+  }
+}
+
+// Whether a count or a position of these fits their own width.
+pub spec fn Numbers.can_be_counted(self) -> Bool {
+  if self is :narrow(numbers) { numbers.size <= narrow_limit }
+}
+
+// For tests.
 pub fn Numbers.list(self) -> List<Int> {
   match self {
     :narrow(numbers) => numbers.map(Int)

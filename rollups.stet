@@ -46,7 +46,7 @@ pub type Tree<T: Owned + Copy> {
   // Each one's position in the caller's list.
   row: Numbers,
 }
-  claim @items.size == @plan.place_count and @row.list().size == @items.size
+  claim @items.size == @plan.place_count and @row.ints().size == @items.size
 
 pub spec fn Tree.node_count(self) -> Int { @plan.step_of.size }
 

@@ -6,8 +6,10 @@
 // rest of the chunk is sorted into a run, and now and then the runs are united with what's known.
 import parallel
 import ../numbers { Numbers, Width, narrow_limit, zeros }
-import ./runs { is_rising, make_run, unite }
+import ./runs { has_at, has_each, has_no_nan, is_rising, make_run, unite }
 import ./search { count_below_each }
+
+part proofs/ranking
 
 pub type Ranking<V: Owned + Copy + Ordered> {
   // Each value once, least first. A value's position here is its rank.
@@ -15,8 +17,8 @@ pub type Ranking<V: Owned + Copy + Ordered> {
   // The rank of each value that was given.
   pub readonly ranks: Numbers,
 }
-  tested claim every rank in @ranks.list() { 0 <= rank < @distinct.size }
-  tested claim is_rising(@distinct)
+  claim every rank in @ranks.ints() { 0 <= rank < @distinct.size }
+  claim is_rising(@distinct) and @ranks.can_be_counted()
 
 pub type Positive = Int where 1 <= it <= 1 << 24
 
@@ -41,10 +43,10 @@ pub fn Ranking.new<V: Owned + Copy + Ordered, T>(
   value_of: fn(T) -> V,
   tuning: Tuning = Tuning {},
 ) -> Ranking<V> fails Unranked {
-  tested claim fails == any item in items { value_of(item) != value_of(item) }
-  tested claim if succeeds {
-    result.ranks.list().size == items.size
-      and every at, rank in result.ranks.list() { result.distinct[rank] == value_of(items[at]) }
+  claim fails == any item in items { value_of(item) != value_of(item) }
+  claim if succeeds {
+    result.ranks.ints().size == items.size
+      and every at, rank in result.ranks.ints() { result.distinct[rank] == value_of(items[at]) }
   }
 
   if items.size < tuning.least_wide {
@@ -61,21 +63,46 @@ fn rank_all<T, V: Owned + Copy + Ordered, N: Width>(
   value_of: fn(T) -> V,
   tuning: Tuning,
 ) -> (List<V>, List<N>) fails Unranked {
+  claim fails == any item in items { value_of(item) != value_of(item) }
+  claim if succeeds {
+    is_rising(result.0)
+      and result.1.size == items.size
+      and every rank in result.1 { 0 <= rank.int() < result.0.size }
+  }
+
+  claim if succeeds {
+    every at, rank in result.1 { has_at(result.0, rank.int(), value_of(items[at])) }
+  }
+
   var ranks = zeros<N>(items.size)
   if items.size <= tuning.chunk {
     values = items.map(value_of)
     refuse_nan(values, 0)
-    distinct = make_run(values, every_position(values), 0, edit ranks)
+    distinct = identify([], false, values, edit ranks)
     return (distinct, ranks)
   }
 
   var ranker = Ranker<V, N> { tuning }, batch = List<V>()
   batch_size = tuning.chunk * tuning.chunks_per_batch
-  for start in 0..items.size by batch_size {
+  var start = 0
+  while start < items.size {
+    invariant ranker.tuning == tuning
+      and ranker.seen.size == start <= items.size
+      and ranks.size == items.size
+    invariant ranker.explains(ranks) and has_no_nan(ranker.seen)
+    invariant if start == items.size {
+      ranker.settled() == start
+    } else {
+      ranker.has_whole_chunks()
+    }
+
+    invariant every at, value in ranker.seen { identical(value, value_of(items[at])) }
+
     end = min(start + batch_size, items.size)
     refill(edit batch, items[start..end], value_of)
-    ranker.add(batch, start, edit ranks[start..end])
-    if end == items.size or ranker.has_enough_runs() { ranker.end_round(edit ranks[..end]) }
+    ranker.add(batch, start, edit ranks)
+    if end == items.size or ranker.has_enough_runs() { ranker.end_round(edit ranks, end) }
+    start = end
   }
 
   ranker.update_earlier_rounds(edit ranks)
@@ -84,6 +111,8 @@ fn rank_all<T, V: Owned + Copy + Ordered, N: Width>(
 
 // The first of these values belongs to the item at `start`.
 fn refuse_nan<V: Owned + Ordered>(values: [V], start: Int) fails Unranked {
+  claim succeeds == has_no_nan(values)
+
   if values.find_where(value => value != value) is some(at) { fail Unranked { at: start + at } }
 }
 
@@ -92,6 +121,9 @@ fn every_position<V: Owned>(chunk: [V]) -> List<u32> { List.filled_by(chunk.size
 // The old values are replaced one by one, so that each new one can reuse memory that's in the
 // cache.
 fn refill<T, V: Owned>(edit batch: List<V>, items: [T], value_of: fn(T) -> V) {
+  claim batch.size == items.size
+  claim every at, value in batch { identical(value, value_of(items[at])) }
+
   batch.truncate(items.size)
   for at, edit value in batch { value = value_of(items[at]) }
   batch.reserve_exact(items.size - batch.size)
@@ -107,30 +139,129 @@ type Ranker<V: Owned + Copy + Ordered, N: Width> {
   // One for each chunk of this round, and their total size.
   runs: List<List<V>> = [],
   waiting: Int = 0,
-  rounds: List<Round<N>> = [],
+  rounds: List<Round<V, N>> = [],
+  // Each item's value so far.
+  seen: ProofOnly<List<V>> = proof_only([]),
 }
 
 // The items of a round that has ended, and where it moved the values that were known before it.
-data Round<N: Width> { start: Int, end: Int, moves: List<N> }
+data Round<V: Owned, N: Width> {
+  start: Int,
+  end: Int,
+  moves: List<N>,
+  // What was known after it, which is what its ranks are positions in.
+  known: ProofOnly<List<V>>,
+}
 
-fn Ranker.add(edit self, batch: [V], start: Int, edit ids: [N]) fails Unranked {
-  chunk = @tuning.chunk
-  var runs = List.filled(batch.size.ceil_div(chunk), List<V>())
-  parallel.each_index(runs.size, number => {
-    values = batch.chunk_up_to(number, chunk)
-    refuse_nan(values, start + number * chunk)
-    edit chunk_ids = ids.chunk_up_to(number, chunk)
-    unknown = if @is_searchable() and has_most_of(@known, values) {
-      search(@known, values, edit chunk_ids)
-    } else {
-      every_position(values)
-    }
+// Gives ids to a batch of values, whose first item is at `start`.
+fn Ranker.add(edit self, batch: [V], start: Int, edit ranks: [N]) fails Unranked {
+  spec was = old self
 
-    runs[number] = make_run(values, unknown, @known.size, edit chunk_ids)
-  })
+  proved require @explains(ranks),
+    @has_whole_chunks(),
+    start == @seen.size,
+    start + batch.size <= ranks.size
+  claim succeeds == has_no_nan(batch)
+  claim ranks.size == old ranks.size and @tuning == was.tuning
+  claim if succeeds { @explains(ranks) and identical(@seen, was.seen + batch) }
+  claim if succeeds and batch.size == @tuning.chunk * @tuning.chunks_per_batch {
+    @has_whole_chunks()
+  }
 
+  spec before = ranks
+  runs = identify_chunks(
+    @known,
+    @is_searchable(),
+    @tuning.chunk,
+    batch,
+    edit ranks[start..start + batch.size],
+  ) else {
+    refuse_nan(batch, start)
+    panic("a chunk had a NaN")
+  }
+
+  proof ids_are_appended(
+    @known,
+    @runs,
+    runs,
+    @tuning.chunk,
+    before[@settled()..start],
+    @seen[@settled()..],
+    ranks[start..start + batch.size],
+    batch,
+  )
+  prove identical(
+    ranks[@settled()..start + batch.size],
+    before[@settled()..start] + ranks[start..start + batch.size],
+  )
+  prove identical((@seen + batch)[@settled()..], @seen[@settled()..] + batch)
   @waiting += runs.sum(run => run.size)
   @runs.append(runs)
+  @seen = proof_only(@seen + batch)
+}
+
+// Returns a run for each chunk, or none if there's a NaN.
+fn identify_chunks<V: Owned + Copy + Ordered, N: Width>(
+  known: [V],
+  may_search: Bool,
+  chunk: Positive,
+  batch: [V],
+  edit ids: [N],
+) -> List<List<V>>? {
+  proved require is_rising(known), ids.size == batch.size
+  claim ids.size == batch.size and (result is not none) == has_no_nan(batch)
+  claim if result is some(made) {
+    made.size == batch.size.ceil_div(chunk)
+      and (every run in made { is_rising(run) })
+      and are_ids(known, made, chunk, ids, batch)
+  }
+
+  var runs = List.filled(batch.size.ceil_div(chunk), List<V>())
+  var has_nan = List.filled(runs.size, false)
+  parallel.each_index(runs.size, number => {
+    invariant every run in runs { is_rising(run) }
+    invariant every done, is_bad in has_nan {
+      not is_bad or (done < number and not has_no_nan(batch))
+    }
+
+    invariant every at in 0..min(number * chunk, batch.size) {
+      has_nan[at / chunk]
+        or (batch[at] == batch[at] and is_id(known, runs[at / chunk], ids[at].int(), batch[at]))
+    }
+
+    values = batch.chunk_up_to(number, chunk)
+    if values.any(value => value != value) {
+      has_nan[number] = true
+    } else {
+      runs[number] = identify(known, may_search, values, edit ids.chunk_up_to(number, chunk))
+    }
+  })
+
+  if has_nan.has(true) { none } else { runs }
+}
+
+// Gives one chunk its ids, and returns a run of the values that weren't found to be known.
+fn identify<V: Owned + Copy + Ordered, N: Width>(
+  known: [V],
+  may_search: Bool,
+  values: [V],
+  edit ids: [N],
+) -> List<V> {
+  proved require is_rising(known), has_no_nan(values), ids.size == values.size
+  claim is_rising(result) and ids.size == values.size
+  claim every at, value in values { is_id(known, result, ids[at].int(), value) }
+
+  unknown = if may_search and has_most_of(known, values) {
+    search(known, values, edit ids)
+  } else {
+    every_position(values)
+  }
+
+  prove every at, value in values {
+    has_at(known, ids[at].int(), value) or any other in unknown { other == at }
+  }
+
+  make_run(values, unknown, known.size, edit ids)
 }
 
 fn Ranker.is_searchable(self) -> Bool { @known.size <= @tuning.most_searched }
@@ -152,8 +283,19 @@ fn is_at<V: Owned + Ordered>(known: [V], at: Int, value: V) -> Bool {
 
 // Writes the ids of the values that are known, and returns the positions of the others.
 fn search<V: Owned + Ordered, N: Width>(known: [V], values: [V], edit ids: [N]) -> List<u32> {
+  proved require is_rising(known), ids.size == values.size
+  claim ids.size == values.size and every at in result { at < values.size }
+  claim every at, value in values {
+    has_at(known, ids[at].int(), value) or any other in result { other == at }
+  }
+
   var unknown = List<u32>()
   count_below_each(known, values, (at, below) => {
+    invariant every other in unknown { other < values.size }
+    invariant every done in 0..at {
+      has_at(known, ids[done].int(), values[done]) or any other in unknown { other == done }
+    }
+
     if is_at(known, below, values[at]) { ids[at] = N.of_int(below) } else { unknown.push(u32(at)) }
   })
 
@@ -166,37 +308,110 @@ fn Ranker.has_enough_runs(self) -> Bool {
   @waiting >= if @is_searchable() { @known.size } else { 3 * @known.size }
 }
 
-// Unites the runs, and turns this round's ids, which are at the end of `ranks`, into ranks.
-fn Ranker.end_round(edit self, edit ranks: [N]) {
+// Unites the runs, and turns this round's ids, which end at `end`, into ranks.
+fn Ranker.end_round(edit self, edit ranks: [N], end: Int) {
+  spec was = old self
+
+  proved require @explains(ranks), end == @seen.size
+  claim ranks.size == old ranks.size and @tuning == was.tuning and identical(@seen, was.seen)
+  claim @explains(ranks) and @settled() == end and @runs.is_empty()
+
   start = @rounds.last()?.end else 0
-  known_count = @known.size
   @runs.push(@known.take())
   var (united, moves) = unite<V, N>(@runs.take(), @tuning.pile)
   known_moves = moves.pop() else panic("the known values were a run")
-  chunk = @tuning.chunk
-  ranks[start..].parallel_chunks(chunk, (first, edit ids) => {
+  prove has_each(united, known_moves, was.known)
+    and every number, run in was.runs { has_each(united, moves[number], run) }
+  move_ids(edit ranks[start..end], @tuning.chunk, known_moves, moves)
+  prove every at in start..end { has_at(united, ranks[at].int(), @seen[at]) } by {
+    id_is_moved(
+      was.known,
+      was.runs,
+      @tuning.chunk,
+      (old ranks)[start..end],
+      @seen[start..],
+      united,
+      known_moves,
+      moves,
+      at - start,
+    )
+  }
+
+  @rounds.push(Round { start, end, moves: known_moves, known: proof_only(united) })
+  (@known, @waiting) = (united, 0)
+}
+
+// Turns each id into a rank, given where the known values and each chunk's run were moved.
+fn move_ids<N: Width>(edit ids: [N], chunk: Positive, known_moves: [N], moves: [List<N>]) {
+  spec given = old ids
+
+  claim ids.size == given.size
+  claim every at, id in given {
+    moved(id.int(), at / chunk, known_moves, moves) == ids[at].int()
+  }
+
+  ids.parallel_chunks(chunk, (first, edit part) => {
+    invariant every at, id in given {
+      if at < first {
+        moved(id.int(), at / chunk, known_moves, moves) == ids[at].int()
+      } else {
+        ids[at].int() == id.int()
+      }
+    }
+
     run_moves = moves[first / chunk]
-    for edit id in ids {
-      id = if id.int() < known_count {
+    spec before = part
+    for done, edit id in part {
+      invariant every at, was in before {
+        if at < done {
+          moved(was.int(), first / chunk, known_moves, moves) == part[at].int()
+        } else {
+          part[at].int() == was.int()
+        }
+      }
+
+      id = if id.int() < known_moves.size {
         known_moves[id.int()]
       } else {
-        run_moves[id.int() - known_count]
+        run_moves[id.int() - known_moves.size]
       }
     }
   })
-
-  (@known, @waiting) = (united, 0)
-  @rounds.push(Round { start, end: ranks.size, moves: known_moves })
 }
 
 // Takes each round's ranks through the moves of all the rounds after it.
-fn Ranker.update_earlier_rounds(edit self, edit ranks: [N]) {
-  var moves = @rounds.pop()?.moves else return
-  while @rounds.pop() is some(round) {
-    ranks[round.start..round.end].parallel_chunks(@tuning.chunk, (_, edit part) => {
-      for edit rank in part { rank = moves[rank.int()] }
-    })
+fn Ranker.update_earlier_rounds(self, edit ranks: [N]) {
+  proved require @explains(ranks), @settled() == @seen.size == ranks.size
+  claim has_each(@known, ranks, @seen)
 
+  var moves = @rounds.last()?.moves else return
+  for number, round in reverse @rounds[..@rounds.size - 1] {
+    invariant has_each(@known, moves, known_before(@rounds, number))
+    invariant every at, rank in ranks {
+      if at < @rounds[number].start {
+        rank.int() == (old ranks)[at].int()
+      } else {
+        has_at(@known, rank.int(), @seen[at])
+      }
+    }
+
+    move_ranks(edit ranks[round.start..round.end], @tuning.chunk, moves)
     moves = round.moves.map(rank => moves[rank.int()])
   }
+}
+
+fn move_ranks<N: Width>(edit ranks: [N], chunk: Positive, moves: [N]) {
+  spec given = old ranks
+
+  proved require every rank in ranks { 0 <= rank.int() < moves.size }
+  claim ranks.size == given.size
+    and every at, rank in given { ranks[at].int() == moves[rank.int()].int() }
+
+  ranks.parallel_chunks(chunk, (first, edit part) => {
+    invariant every at, rank in given {
+      ranks[at].int() == (if at < first { moves[rank.int()] } else { rank }).int()
+    }
+
+    for edit rank in part { rank = moves[rank.int()] }
+  })
 }

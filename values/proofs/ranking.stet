@@ -1,0 +1,97 @@
+// What a Ranker's ids and ranks stand for, from one round to the next.
+part of ranking
+
+// Whether `value` is at this position of what `known` and `run` would be if they were joined.
+spec fn is_id<V: Exact + Equal>(known: [V], run: [V], id: Int, value: V) -> Bool {
+  has_at(known, id, value) or has_at(run, id - known.size, value)
+}
+
+spec fn are_ids<V: Exact + Equal, N: Width>(
+  known: [V],
+  runs: [List<V>],
+  chunk: Int,
+  ids: [N],
+  values: [V],
+) -> Bool {
+  chunk > 0 and ids.size == values.size and every at, value in values {
+    at / chunk < runs.size and is_id(known, runs[at / chunk], ids[at].int(), value)
+  }
+}
+
+// The rank for an id in this chunk, if there is one.
+spec fn moved<N: Width>(id: Int, number: Int, known_moves: [N], moves: [List<N>]) -> Int? {
+  if 0 <= id < known_moves.size { return known_moves[id].int() }
+  at = id - known_moves.size
+  if 0 <= number < moves.size and 0 <= at < moves[number].size {
+    moves[number][at].int()
+  } else {
+    none
+  }
+}
+
+// How many items the first `count` rounds have, and what was known after them.
+spec fn items_before<V: Owned, N: Width>(rounds: [Round<V, N>], count: Int) -> Int {
+  if 0 < count <= rounds.size { rounds[count - 1].end } else { 0 }
+}
+
+spec fn known_before<V: Owned, N: Width>(rounds: [Round<V, N>], count: Int) -> [V] {
+  if 0 < count <= rounds.size { rounds[count - 1].known } else { [] }
+}
+
+spec fn Ranker.settled(self) -> Int { items_before(@rounds, @rounds.size) }
+
+spec fn Ranker.has_whole_chunks(self) -> Bool {
+  @seen.size - @settled() == @runs.size * @tuning.chunk
+}
+
+// Each value so far can be found from its item's rank or id.
+spec fn Ranker.explains(self, ranks: [N]) -> Bool {
+  0 <= @settled() <= @seen.size <= ranks.size
+    and is_rising(@known)
+    and identical(@known, known_before(@rounds, @rounds.size))
+    and (every run in @runs { is_rising(run) })
+    and (every number, round in @rounds {
+      round.start == items_before(@rounds, number)
+        and 0 <= round.start <= round.end <= @settled()
+        and has_each(round.known, round.moves, known_before(@rounds, number))
+        and every at in round.start..round.end { has_at(round.known, ranks[at].int(), @seen[at]) }
+    })
+    and are_ids(@known, @runs, @tuning.chunk, ranks[@settled()..@seen.size], @seen[@settled()..])
+}
+
+proof fn ids_are_appended<V: Exact + Equal, N: Width>(
+  known: [V],
+  runs: [List<V>],
+  more_runs: [List<V>],
+  chunk: Int,
+  ids: [N],
+  values: [V],
+  more_ids: [N],
+  more_values: [V],
+) {
+  require are_ids(known, runs, chunk, ids, values), values.size == runs.size * chunk
+  require are_ids(known, more_runs, chunk, more_ids, more_values)
+  claim are_ids(known, runs + more_runs, chunk, ids + more_ids, values + more_values)
+
+  prove every at in values.size..values.size + more_values.size {
+    at / chunk == runs.size + (at - values.size) / chunk
+  }
+}
+
+proof fn id_is_moved<V: Exact + Equal, N: Width>(
+  known: [V],
+  runs: [List<V>],
+  chunk: Int,
+  ids: [N],
+  values: [V],
+  united: [V],
+  known_moves: [N],
+  moves: [List<N>],
+  at: Int,
+) {
+  require are_ids(known, runs, chunk, ids, values), 0 <= at < values.size, moves.size == runs.size
+  require has_each(united, known_moves, known),
+    every number, run in runs { has_each(united, moves[number], run) }
+  claim moved(ids[at].int(), at / chunk, known_moves, moves) is some(rank)
+    and has_at(united, rank, values[at])
+}
