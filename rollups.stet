@@ -13,10 +13,12 @@ import ./tree/layout { Layout, Span }
 import ./tree/plan { Plan, climbs_with }
 import ./tree/row { Holders, gather }
 import ./tree/shape { Shape, is_forest }
-import ./values/answers { distinct_count, is_median, is_mode }
-import ./values/halves { Halves }
+import ./values/answers {
+  distinct_count, distinct_counts_agree, is_median, is_mode, medians_agree, modes_agree,
+}
+import ./values/halves { Halves, is_middle }
 import ./values/homes { Homes, is_confined }
-import ./values/leader { Leader }
+import ./values/leader { Leader, is_lead }
 import ./values/ranking { Ranking }
 import ./values/runs { is_rising }
 import ./values/summary { summarize }
@@ -54,16 +56,14 @@ pub spec fn Tree.node_count(self) -> Int { @plan.step_of.size }
 pub spec fn Tree.branch(self, node: Int) -> [T] {
   require 0 <= node < @node_count()
 
-  span = @plan.span(node)
-  @items[span.start..span.end]
+  @plan.held_at(@plan.step_of[node], @items)
 }
 
 // The items that aren't in a node's branch.
 pub spec fn Tree.outside(self, node: Int) -> [T] {
   require 0 <= node < @node_count()
 
-  span = @plan.span(node)
-  @items[..span.start] + @items[span.end..]
+  @plan.left_at(@plan.step_of[node], @items)
 }
 
 // `parents` has each node's parent, or none for a root, and `items` pairs a node with an item that
@@ -241,7 +241,7 @@ spec fn times_added(place: Int) -> Int { Tracked.add(place: place).calls.size }
 
 // A value for each of a tree's items, sorted once for any number of queries.
 pub type Values<V: Owned + Copy + Ordered> { plan: Frozen<Plan>, ranking: Ranking<V> }
-  tested claim @ranking.ranks.list().size == @plan.place_count
+  claim @ranking.ranks.ints().size == @plan.place_count
 
 pub spec fn Values.node_count(self) -> Int { @plan.step_of.size }
 
@@ -252,11 +252,23 @@ pub spec fn Values.branch(self, node: Int) -> [V] {
   @branch_ranks(node).map(rank => @ranking.distinct[rank])
 }
 
+// The values of the items that aren't in a node's branch.
+pub spec fn Values.outside(self, node: Int) -> [V] {
+  require 0 <= node < @node_count()
+
+  @outside_ranks(node).map(rank => @ranking.distinct[rank])
+}
+
+spec fn Values.outside_ranks(self, node: Int) -> [Int] {
+  require 0 <= node < @node_count()
+
+  @plan.left_at(@plan.step_of[node], @ranking.ranks.ints())
+}
+
 spec fn Values.branch_ranks(self, node: Int) -> [Int] {
   require 0 <= node < @node_count()
 
-  span = @plan.span(node)
-  @ranking.ranks.list()[span.start..span.end]
+  @plan.held_at(@plan.step_of[node], @ranking.ranks.ints())
 }
 
 // This item's value is or contains a NaN. That has no place in the order, so it would make the
@@ -272,10 +284,12 @@ pub fn Tree.values_by<T: Owned + Copy, V: Owned + Copy + Ordered>(
   self,
   value_of: fn(T) -> V,
 ) -> Values<V> fails Unordered {
-  tested claim fails == any item in @items { value_of(item) != value_of(item) }
-  tested claim if succeeds {
-    identical(result.plan, @plan)
-      and every node in 0..@node_count() { result.branch(node) == @branch(node).map(value_of) }
+  claim fails == any item in @items { value_of(item) != value_of(item) }
+  claim if succeeds {
+    result.node_count() == @node_count() and every node in 0..@node_count() {
+      result.branch(node) == @branch(node).map(value_of)
+        and result.outside(node) == @outside(node).map(value_of)
+    }
   }
 
   ranking = Ranking<V>.new(@items, value_of) catch e { fail Unordered { item: @row.get(e.at) } }
@@ -284,9 +298,12 @@ pub fn Tree.values_by<T: Owned + Copy, V: Owned + Copy + Ordered>(
 
 // Returns how many different values each branch has. It takes O(nodes + n log n) time.
 pub fn Values.distinct_counts(self) -> List<Int> {
-  tested claim never panics
+  claim terminates
+  claim never panics
   claim result.size == @node_count()
-  tested claim every node, count in result { count == distinct_count(@branch(node)) }
+  claim every node, count in result { count == distinct_count(@branch(node)) } by {
+    distinct_counts_agree(@branch_ranks(node), @ranking.distinct, @branch(node))
+  }
 
   counts = match @ranking.ranks {
     :narrow(ranks) => summarize<Variety<u32>>(@plan, ranks, @ranking.distinct.size)
@@ -302,9 +319,10 @@ pub data Mode<V> { value: V, count: Int }
 // Returns each branch's most common value, or none if it has no items. Of values that are equally
 // common, the least wins. It takes O(nodes + n log n) time.
 pub fn Values.modes(self) -> List<Mode<V>?> {
-  tested claim never panics
+  claim terminates
+  claim never panics
   claim result.size == @node_count()
-  tested claim every node, found in result {
+  claim every node, found in result {
     if found is some(mode) {
       is_mode(@branch(node), mode.value, mode.count)
     } else {
@@ -315,6 +333,24 @@ pub fn Values.modes(self) -> List<Mode<V>?> {
   leads = match @ranking.ranks {
     :narrow(ranks) => summarize<Leader<u32>>(@plan, ranks, @ranking.distinct.size)
     :wide(ranks) => summarize<Leader<Int>>(@plan, ranks, @ranking.distinct.size)
+  }
+
+  prove every node, step in @plan.step_of { is_lead(@branch_ranks(node), leads[step]) }
+  prove every node, step in @plan.step_of {
+    if leads[step].count != 0 {
+      0 <= leads[step].rank < @ranking.distinct.size
+        and is_mode(@branch(node), @ranking.distinct[leads[step].rank], leads[step].count)
+    }
+  } by {
+    if leads[step].count != 0 {
+      modes_agree(
+        @branch_ranks(node),
+        @ranking.distinct,
+        @branch(node),
+        leads[step].rank,
+        leads[step].count,
+      )
+    }
   }
 
   if_large.map(@plan.step_of, step => {
@@ -330,9 +366,10 @@ pub data Median<V> { low: V, high: V }
 
 // Returns each branch's median, or none if it has no items. It takes O(nodes + n log² n) time.
 pub fn Values.medians(self) -> List<Median<V>?> {
-  tested claim never panics
+  claim terminates
+  claim never panics
   claim result.size == @node_count()
-  tested claim every node, found in result {
+  claim every node, found in result {
     if found is some(median) {
       is_median(@branch(node), median.low, median.high)
     } else {
@@ -343,6 +380,19 @@ pub fn Values.medians(self) -> List<Median<V>?> {
   middles = match @ranking.ranks {
     :narrow(ranks) => summarize<Halves<u32>>(@plan, ranks, @ranking.distinct.size)
     :wide(ranks) => summarize<Halves<Int>>(@plan, ranks, @ranking.distinct.size)
+  }
+
+  prove every node, step in @plan.step_of { is_middle(@branch_ranks(node), middles[step]) }
+  prove every node, step in @plan.step_of {
+    if middles[step] is some(middle) {
+      0 <= middle.low < @ranking.distinct.size
+        and 0 <= middle.high < @ranking.distinct.size
+        and is_median(@branch(node), @ranking.distinct[middle.low], @ranking.distinct[middle.high])
+    }
+  } by {
+    if middles[step] is some(pair) {
+      medians_agree(@branch_ranks(node), @ranking.distinct, @branch(node), pair.low, pair.high)
+    }
   }
 
   if_large.map(@plan.step_of, step => {
@@ -378,7 +428,7 @@ pub fn Values.exclusives(self) -> Exclusives<V> {
   tested claim every node in 0..@node_count() { result.branch(node).all_distinct(value => value) }
   tested claim every node in 0..@node_count() {
     every rank, value in @ranking.distinct.value {
-      result.branch(node).has(value) == is_confined(@ranking.ranks.list(), rank, @plan.span(node))
+      result.branch(node).has(value) == is_confined(@ranking.ranks.ints(), rank, @plan.span(node))
     }
   }
 

@@ -207,6 +207,13 @@ pub spec fn Plan.held_at<X: Exact>(self, at: Int, row: [X]) -> [X] {
   row[@climbs[@steps[at].climb].start..@steps[at].end]
 }
 
+// The rest of the row.
+pub spec fn Plan.left_at<X: Exact>(self, at: Int, row: [X]) -> [X] {
+  require 0 <= at < @steps.size, row.size == @place_count
+
+  row[..@climbs[@steps[at].climb].start] + row[@steps[at].end..]
+}
+
 // The places of a node's branch.
 pub fn Plan.span(self, node: Int) -> Span {
   step = @steps[@step_of[node]]

@@ -1,5 +1,8 @@
 // What the right answer is for a list of values, counted afresh. The claims are written in these
 // terms, both for the values themselves and for their ranks.
+import ./runs { is_rising }
+
+part proofs/answers
 
 pub spec fn distinct_count<V: Exact + Equal>(values: [V]) -> Int {
   claim 0 <= result <= values.size

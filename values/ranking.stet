@@ -87,16 +87,16 @@ fn rank_all<T, V: Owned + Copy + Ordered, N: Width>(
   var start = 0
   while start < items.size {
     invariant ranker.tuning == tuning
-      and ranker.seen.size == start <= items.size
+      and ranker.seen.values.size == start <= items.size
       and ranks.size == items.size
-    invariant ranker.explains(ranks) and has_no_nan(ranker.seen)
+    invariant ranker.explains(ranks) and has_no_nan(ranker.seen.values)
     invariant if start == items.size {
       ranker.settled() == start
     } else {
       ranker.has_whole_chunks()
     }
 
-    invariant every at, value in ranker.seen { identical(value, value_of(items[at])) }
+    invariant every at, value in ranker.seen.values { identical(value, value_of(items[at])) }
 
     end = min(start + batch_size, items.size)
     refill(edit batch, items[start..end], value_of)
@@ -141,7 +141,7 @@ type Ranker<V: Owned + Copy + Ordered, N: Width> {
   waiting: Int = 0,
   rounds: List<Round<V, N>> = [],
   // Each item's value so far.
-  seen: ProofOnly<List<V>> = proof_only([]),
+  seen: ProofOnly<Kept<V>> = proof_only(Kept { values: [] }),
 }
 
 // The items of a round that has ended, and where it moved the values that were known before it.
@@ -150,7 +150,7 @@ data Round<V: Owned, N: Width> {
   end: Int,
   moves: List<N>,
   // What was known after it, which is what its ranks are positions in.
-  known: ProofOnly<List<V>>,
+  known: ProofOnly<Kept<V>>,
 }
 
 // Gives ids to a batch of values, whose first item is at `start`.
@@ -159,11 +159,14 @@ fn Ranker.add(edit self, batch: [V], start: Int, edit ranks: [N]) fails Unranked
 
   proved require @explains(ranks),
     @has_whole_chunks(),
-    start == @seen.size,
+    start == @seen.values.size,
     start + batch.size <= ranks.size
   claim succeeds == has_no_nan(batch)
   claim ranks.size == old ranks.size and @tuning == was.tuning
-  claim if succeeds { @explains(ranks) and identical(@seen, was.seen + batch) }
+  claim if succeeds {
+    @explains(ranks) and identical(@seen.values, was.seen.values + batch)
+  }
+
   claim if succeeds and batch.size == @tuning.chunk * @tuning.chunks_per_batch {
     @has_whole_chunks()
   }
@@ -186,7 +189,7 @@ fn Ranker.add(edit self, batch: [V], start: Int, edit ranks: [N]) fails Unranked
     runs,
     @tuning.chunk,
     before[@settled()..start],
-    @seen[@settled()..],
+    @seen.values[@settled()..],
     ranks[start..start + batch.size],
     batch,
   )
@@ -194,10 +197,10 @@ fn Ranker.add(edit self, batch: [V], start: Int, edit ranks: [N]) fails Unranked
     ranks[@settled()..start + batch.size],
     before[@settled()..start] + ranks[start..start + batch.size],
   )
-  prove identical((@seen + batch)[@settled()..], @seen[@settled()..] + batch)
+  prove identical((@seen.values + batch)[@settled()..], @seen.values[@settled()..] + batch)
   @waiting += runs.sum(run => run.size)
   @runs.append(runs)
-  @seen = proof_only(@seen + batch)
+  @seen = proof_only(Kept { values: @seen.values + batch })
 }
 
 // Returns a run for each chunk, or none if there's a NaN.
@@ -312,8 +315,10 @@ fn Ranker.has_enough_runs(self) -> Bool {
 fn Ranker.end_round(edit self, edit ranks: [N], end: Int) {
   spec was = old self
 
-  proved require @explains(ranks), end == @seen.size
-  claim ranks.size == old ranks.size and @tuning == was.tuning and identical(@seen, was.seen)
+  proved require @explains(ranks), end == @seen.values.size
+  claim ranks.size == old ranks.size
+    and @tuning == was.tuning
+    and identical(@seen.values, was.seen.values)
   claim @explains(ranks) and @settled() == end and @runs.is_empty()
 
   start = @rounds.last()?.end else 0
@@ -323,13 +328,13 @@ fn Ranker.end_round(edit self, edit ranks: [N], end: Int) {
   prove has_each(united, known_moves, was.known)
     and every number, run in was.runs { has_each(united, moves[number], run) }
   move_ids(edit ranks[start..end], @tuning.chunk, known_moves, moves)
-  prove every at in start..end { has_at(united, ranks[at].int(), @seen[at]) } by {
+  prove every at in start..end { has_at(united, ranks[at].int(), @seen.values[at]) } by {
     id_is_moved(
       was.known,
       was.runs,
       @tuning.chunk,
       (old ranks)[start..end],
-      @seen[start..],
+      @seen.values[start..],
       united,
       known_moves,
       moves,
@@ -337,7 +342,7 @@ fn Ranker.end_round(edit self, edit ranks: [N], end: Int) {
     )
   }
 
-  @rounds.push(Round { start, end, moves: known_moves, known: proof_only(united) })
+  @rounds.push(Round { start, end, moves: known_moves, known: proof_only(Kept { values: united }) })
   (@known, @waiting) = (united, 0)
 }
 
@@ -381,20 +386,21 @@ fn move_ids<N: Width>(edit ids: [N], chunk: Positive, known_moves: [N], moves: [
 
 // Takes each round's ranks through the moves of all the rounds after it.
 fn Ranker.update_earlier_rounds(self, edit ranks: [N]) {
-  proved require @explains(ranks), @settled() == @seen.size == ranks.size
-  claim has_each(@known, ranks, @seen)
+  proved require @explains(ranks), @settled() == @seen.values.size == ranks.size
+  claim has_each(@known, ranks, @seen.values)
 
   var moves = @rounds.last()?.moves else return
-  for number, round in reverse @rounds[..@rounds.size - 1] {
+  for number in reverse 0..@rounds.size - 1 {
     invariant has_each(@known, moves, known_before(@rounds, number))
     invariant every at, rank in ranks {
       if at < @rounds[number].start {
         rank.int() == (old ranks)[at].int()
       } else {
-        has_at(@known, rank.int(), @seen[at])
+        has_at(@known, rank.int(), @seen.values[at])
       }
     }
 
+    round = @rounds[number]
     move_ranks(edit ranks[round.start..round.end], @tuning.chunk, moves)
     moves = round.moves.map(rank => moves[rank.int()])
   }

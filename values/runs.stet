@@ -60,6 +60,7 @@ pub fn make_run<V: Owned + Copy + Ordered, N: Width>(
       id.int() == (old ids)[changed].int() or any other in chosen { other == changed }
     }
 
+    proof greater_value_goes_last(run, values[at])
     if turn == 0 or values[at] != values[positions[turn - 1]] { run.push(values[at]) }
     ids[at] = N.of_int(first_id + run.size - 1)
   }
@@ -87,13 +88,12 @@ pub fn unite<V: Owned + Copy + Ordered, N: Width>(
   dividers = choose_dividers(runs, pile_size)
   cuts = parallel.map(runs, run => cut(run, dividers))
   prove are_cuts(runs, dividers, cuts)
-  limits: ProofOnly<List<V>> = proof_only(dividers)
   var piles =
-    parallel.filled_by(dividers.size + 1, pile => Pile<V, N>.new(runs, cuts, pile, limits))
+    parallel.filled_by(dividers.size + 1, pile => Pile<V, N>.new(runs, cuts, pile, dividers))
   runs.parallel_each((_, edit run) => { run = [] })
 
   spec made = piles
-  (united, firsts) = join(edit piles, limits)
+  (united, firsts) = join(edit piles, dividers)
   prove every number, pile in piles {
     every run in 0..given.size {
       has_piece(
@@ -127,8 +127,9 @@ pub fn unite<V: Owned + Copy + Ordered, N: Width>(
 // Takes the piles' runs, and returns them end to end, and where each one starts.
 fn join<V: Owned + Copy + Ordered, N: Width>(
   edit piles: [Pile<V, N>],
-  dividers: ProofOnly<List<V>>,
+  _dividers: [V],
 ) -> (List<V>, List<Int>) {
+  spec dividers = _dividers
   spec given = old piles
 
   proved require piles.size == dividers.size + 1, is_ascending(dividers)
@@ -145,11 +146,7 @@ fn join<V: Owned + Copy + Ordered, N: Width>(
   united.reserve_exact(piles.sum(pile => pile.run.size))
   for number, edit pile in piles {
     invariant firsts.size == number and is_rising(united)
-    invariant if 0 < number < given.size {
-      every value in united { value < dividers[number - 1] }
-    }
-
-    invariant number > 0 or united.is_empty()
+    invariant are_before(united, dividers, number)
     invariant every other in 0..number {
       is_part(given[other].run, united, firsts[other])
         and given[other].has_positions_of(piles[other])
@@ -157,6 +154,7 @@ fn join<V: Owned + Copy + Ordered, N: Width>(
 
     invariant every other in number..given.size { identical(piles[other], given[other]) }
 
+    proof pile_goes_last(united, pile.run, dividers, number)
     firsts.push(united.size)
     united.append(pile.run.take())
   }
@@ -267,12 +265,9 @@ type Pile<V: Owned + Copy + Ordered, N: Width> {
   bounds: List<Int>,
 }
 
-fn Pile.new(
-  runs: [List<V>],
-  cuts: [List<Int>],
-  pile: Int,
-  dividers: ProofOnly<List<V>>,
-) -> Pile<V, N> {
+fn Pile.new(runs: [List<V>], cuts: [List<Int>], pile: Int, _dividers: [V]) -> Pile<V, N> {
+  spec dividers = _dividers
+
   proved require are_cuts(runs, dividers, cuts), 0 <= pile <= dividers.size
   claim is_rising(result.run) and are_between(result.run, dividers, pile)
   claim every run in 0..runs.size {
@@ -281,18 +276,21 @@ fn Pile.new(
 
   var values = List<read V>(), bounds: List<Int> = [0]
   values.reserve_exact(cuts.sum(run_cuts => run_cuts[pile + 1] - run_cuts[pile]))
+  spec var all = List<V>()
   for number, source in runs {
-    invariant bounds.size == number + 1 and bounds[number] == values.size
-    invariant has_no_nan(values) and are_between(values, dividers, pile)
+    invariant bounds.size == number + 1 and bounds[number] == all.size == values.size
+    invariant every at, value in values { identical(value, all[at]) }
+    invariant has_no_nan(all) and are_between(all, dividers, pile)
     invariant every run in 0..number {
-      is_part(piece(runs, cuts, run, pile), values, bounds[run])
+      is_part(piece(runs, cuts, run, pile), all, bounds[run])
         and bounds[run + 1] == bounds[run] + piece(runs, cuts, run, pile).size
     }
 
-    spec before = values
     proof piece_is_between(runs, dividers, cuts, number, pile)
+    spec all = all + piece(runs, cuts, number, pile)
     for done, value in source[cuts[number][pile]..cuts[number][pile + 1]] {
-      invariant identical(values, before + piece(runs, cuts, number, pile)[..done])
+      invariant values.size == bounds[number] + done
+        and every at, other in values { identical(other, all[at]) }
 
       values.push(value)
     }
@@ -310,18 +308,17 @@ fn Pile.new(
     invariant if done == 0 {
       run.is_empty()
     } else {
-      has_at(run, run.size - 1, values[turns[done - 1]])
+      has_at(run, run.size - 1, all[turns[done - 1]])
     }
 
-    invariant every earlier in turns[..done] {
-      has_at(run, positions[earlier].int(), values[earlier])
-    }
+    invariant every earlier in turns[..done] { has_at(run, positions[earlier].int(), all[earlier]) }
 
     value = values[turn]
+    proof greater_value_goes_last(run, all[turn])
     if run.is_empty() or run[run.size - 1] != value { run.push(value) }
     positions[turn] = N.of_int(run.size - 1)
   }
 
-  prove has_each(run, positions, values)
+  prove has_each(run, positions, all)
   Pile { run, positions, bounds }
 }

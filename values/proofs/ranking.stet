@@ -1,6 +1,9 @@
 // What a Ranker's ids and ranks stand for, from one round to the next.
 part of ranking
 
+// Values that a proof remembers. In a bare list, it wouldn't know that texts have code's limits.
+data Kept<V: Owned> { values: List<V> }
+
 // Whether `value` is at this position of what `known` and `run` would be if they were joined.
 spec fn is_id<V: Exact + Equal>(known: [V], run: [V], id: Int, value: V) -> Bool {
   has_at(known, id, value) or has_at(run, id - known.size, value)
@@ -35,28 +38,36 @@ spec fn items_before<V: Owned, N: Width>(rounds: [Round<V, N>], count: Int) -> I
 }
 
 spec fn known_before<V: Owned, N: Width>(rounds: [Round<V, N>], count: Int) -> [V] {
-  if 0 < count <= rounds.size { rounds[count - 1].known } else { [] }
+  if 0 < count <= rounds.size { rounds[count - 1].known.values } else { [] }
 }
 
 spec fn Ranker.settled(self) -> Int { items_before(@rounds, @rounds.size) }
 
 spec fn Ranker.has_whole_chunks(self) -> Bool {
-  @seen.size - @settled() == @runs.size * @tuning.chunk
+  @seen.values.size - @settled() == @runs.size * @tuning.chunk
 }
 
 // Each value so far can be found from its item's rank or id.
 spec fn Ranker.explains(self, ranks: [N]) -> Bool {
-  0 <= @settled() <= @seen.size <= ranks.size
+  0 <= @settled() <= @seen.values.size <= ranks.size
     and is_rising(@known)
     and identical(@known, known_before(@rounds, @rounds.size))
     and (every run in @runs { is_rising(run) })
     and (every number, round in @rounds {
       round.start == items_before(@rounds, number)
         and 0 <= round.start <= round.end <= @settled()
-        and has_each(round.known, round.moves, known_before(@rounds, number))
-        and every at in round.start..round.end { has_at(round.known, ranks[at].int(), @seen[at]) }
+        and has_each(round.known.values, round.moves, known_before(@rounds, number))
+        and every at in round.start..round.end {
+          has_at(round.known.values, ranks[at].int(), @seen.values[at])
+        }
     })
-    and are_ids(@known, @runs, @tuning.chunk, ranks[@settled()..@seen.size], @seen[@settled()..])
+    and are_ids(
+      @known,
+      @runs,
+      @tuning.chunk,
+      ranks[@settled()..@seen.values.size],
+      @seen.values[@settled()..],
+    )
 }
 
 proof fn ids_are_appended<V: Exact + Equal, N: Width>(

@@ -106,3 +106,26 @@ proof fn piece_is_joined<V: Exact + Equal, N: Width>(
     identical(positions, same)
   claim has_piece(same, bounds, run, values, whole, first)
 }
+
+// Whether the values belong in the piles before this one.
+spec fn are_before<V: Exact + Ordered>(values: [V], dividers: [V], pile: Int) -> Bool {
+  every value in values {
+    pile > dividers.size or (pile > 0 and value < dividers[pile - 1])
+  }
+}
+
+proof fn pile_goes_last<V: Exact + Ordered>(united: [V], run: [V], dividers: [V], pile: Int) {
+  require is_ascending(dividers), is_rising(united), are_before(united, dividers, pile)
+  require is_rising(run), are_between(run, dividers, pile)
+  claim is_rising(united + run) and are_before(united + run, dividers, pile + 1)
+
+  prove every earlier in united {
+    every later in run { earlier < later }
+  }
+}
+
+proof fn greater_value_goes_last<V: Exact + Ordered>(run: [V], value: V) {
+  claim if is_rising(run) and value == value and (run.is_empty() or run[run.size - 1] < value) {
+    is_rising(run + [value])
+  }
+}

@@ -1,0 +1,81 @@
+// Why an answer about ranks is also the answer about the values that they stand for.
+part of answers
+
+// Any two of the ranks compare as their values do.
+pub spec fn stand_for<V: Exact + Ordered>(ranks: [Int], distinct: [V], values: [V]) -> Bool {
+  is_rising(distinct)
+    and ranks.size == values.size
+    and every at, rank in ranks { 0 <= rank < distinct.size and distinct[rank] == values[at] }
+}
+
+pub proof fn distinct_counts_agree<V: Exact + Ordered>(ranks: [Int], distinct: [V], values: [V]) {
+  require stand_for(ranks, distinct, values)
+  decreases ranks.size
+  claim distinct_count(ranks) == distinct_count(values)
+
+  if ranks.is_empty() { return }
+  last = ranks.size - 1
+  distinct_counts_agree(ranks[..last], distinct, values[..last])
+}
+
+proof fn counts_agree<V: Exact + Ordered>(ranks: [Int], distinct: [V], values: [V], rank: Int) {
+  require stand_for(ranks, distinct, values), 0 <= rank < distinct.size
+  decreases ranks.size
+  claim occurrences(ranks, rank) == occurrences(values, distinct[rank])
+  claim count_below(ranks, rank) == count_below(values, distinct[rank])
+  claim count_up_to(ranks, rank) == count_up_to(values, distinct[rank])
+
+  if ranks.is_empty() { return }
+  last = ranks.size - 1
+  counts_agree(ranks[..last], distinct, values[..last], rank)
+}
+
+pub proof fn modes_agree<V: Exact + Ordered>(
+  ranks: [Int],
+  distinct: [V],
+  values: [V],
+  mode: Int,
+  count: Int,
+) {
+  require stand_for(ranks, distinct, values), is_mode(ranks, mode, count)
+  claim 0 <= mode < distinct.size and is_mode(values, distinct[mode], count)
+
+  prove every at, value in values {
+    occurrences(values, value) == occurrences(ranks, ranks[at])
+  } by {
+    counts_agree(ranks, distinct, values, ranks[at])
+  }
+}
+
+proof fn positions_agree<V: Exact + Ordered>(
+  ranks: [Int],
+  distinct: [V],
+  values: [V],
+  rank: Int,
+  position: Int,
+) {
+  require stand_for(ranks, distinct, values), sorts_to(ranks, rank, position)
+  claim 0 <= rank < distinct.size and sorts_to(values, distinct[rank], position)
+
+  // The rank occurs, so it has a value, and just as many come before each of them.
+  prove ranks.has(rank)
+
+  counts_agree(ranks, distinct, values, rank)
+}
+
+pub proof fn medians_agree<V: Exact + Ordered>(
+  ranks: [Int],
+  distinct: [V],
+  values: [V],
+  low: Int,
+  high: Int,
+) {
+  require stand_for(ranks, distinct, values), is_median(ranks, low, high)
+  claim 0 <= low < distinct.size
+    and 0 <= high < distinct.size
+    and is_median(values, distinct[low], distinct[high])
+
+  // Each of the two middle ranks sorts to the same position as its value.
+  positions_agree(ranks, distinct, values, low, (ranks.size - 1) / 2)
+  positions_agree(ranks, distinct, values, high, ranks.size / 2)
+}
