@@ -31,6 +31,13 @@ pub const narrow_limit = (1 << 32) - 1
 
 pub type Numbers = narrow(List<u32>) | wide(List<Int>)
 
+pub fn Numbers.size(self) -> Int {
+  match self {
+    :narrow(numbers) => numbers.size
+    :wide(numbers) => numbers.size
+  }
+}
+
 pub fn Numbers.get(self, at: Int) -> Int {
   match self {
     :narrow(numbers) => numbers[at]

@@ -7,24 +7,21 @@
 pub module
 
 import ./if_large
-import ./numbers { Numbers, Width, ints, narrow_limit }
+import ./numbers { Numbers, narrow_limit }
 import ./tracked { Tracked }
-import ./tree/layout { Layout, Span }
+import ./tree/arrange { arrange }
+import ./tree/layout { Span }
 import ./tree/plan { Plan, climbs_with }
-import ./tree/row { Holders, gather }
-import ./tree/shape { Shape, is_forest }
+import ./tree/shape { Shape }
 import ./values/answers {
   distinct_count, distinct_counts_agree, is_median, is_mode, medians_agree, modes_agree,
 }
-import ./values/halves { Halves, is_middle }
+import ./values/halves { is_middle }
 import ./values/homes { Homes, is_confined }
-import ./values/leader { Leader, is_lead }
+import ./values/leader { is_lead }
 import ./values/ranking { Ranking }
 import ./values/runs { is_rising }
-import ./values/summary { summarize }
-import ./values/variety { Variety }
-
-part proofs/rollups
+import ./values/tallies { count_distinct, find_leads, find_middles }
 
 pub type TreeError = shape.TreeError
 
@@ -91,41 +88,6 @@ pub fn Tree.new(parents: [Int?], items: [(Int, T)]) -> Tree<T> fails TreeError {
     (plan, placed, row) = arrange<T, Int>(parents, items)
     Tree { plan: Frozen.of(plan), items: placed, row: :wide(row) }
   }
-}
-
-// Returns the plan, the items in the order of its row, and that row.
-fn arrange<T: Owned + Copy, N: Width>(
-  parents: [Int?],
-  items: [(Int, T)],
-) -> (Plan, List<T>, List<N>) fails TreeError {
-  proved require max(parents.size, items.size) <= N.most()
-  claim succeeds
-    == (Shape.new(parents) succeeds and every item in items { 0 <= item.0 < parents.size })
-  claim if succeeds and Shape.new(parents) returns checked {
-    (planned, in_row, numbers) = result
-    planned.step_of.size == parents.size
-      and planned.place_count == items.size
-      and in_row.size == items.size
-      and numbers.size == items.size
-      and every top in 0..parents.size {
-        has_branch(checked, top, items, in_row, planned.span(top))
-      }
-  }
-
-  shape = Shape.new(parents)
-  holders = Holders<N>.new(items, parents.size)
-  (layout, free) = Layout.new(shape, holders.counts)
-  row = holders.into_row(free)
-
-  // The items aren't the first job's result, or their type would have to be able to change threads.
-  var placed = List<T>()
-  (_, plan) =
-    if_large.both(parents.size, () => { placed = gather(items, row) }, () => Plan.new(layout))
-  prove every top, span in layout.spans { has_branch(layout.shape, top, items, placed, span) } by {
-    span_has_branch(layout.shape, top, items, ints(row), placed, span)
-  }
-
-  (plan, placed, row)
 }
 
 // Returns `answer(node, tally)` for each node, where the tally holds just that branch's items.
@@ -305,11 +267,7 @@ pub fn Values.distinct_counts(self) -> List<Int> {
     distinct_counts_agree(@branch_ranks(node), @ranking.distinct, @branch(node))
   }
 
-  counts = match @ranking.ranks {
-    :narrow(ranks) => summarize<Variety<u32>>(@plan, ranks, @ranking.distinct.size)
-    :wide(ranks) => summarize<Variety<Int>>(@plan, ranks, @ranking.distinct.size)
-  }
-
+  counts = count_distinct(@plan, @ranking)
   if_large.map(@plan.step_of, step => counts[step])
 }
 
@@ -330,11 +288,7 @@ pub fn Values.modes(self) -> List<Mode<V>?> {
     }
   }
 
-  leads = match @ranking.ranks {
-    :narrow(ranks) => summarize<Leader<u32>>(@plan, ranks, @ranking.distinct.size)
-    :wide(ranks) => summarize<Leader<Int>>(@plan, ranks, @ranking.distinct.size)
-  }
-
+  leads = find_leads(@plan, @ranking)
   prove every node, step in @plan.step_of { is_lead(@branch_ranks(node), leads[step]) }
   prove every node, step in @plan.step_of {
     if leads[step].count != 0 {
@@ -377,11 +331,7 @@ pub fn Values.medians(self) -> List<Median<V>?> {
     }
   }
 
-  middles = match @ranking.ranks {
-    :narrow(ranks) => summarize<Halves<u32>>(@plan, ranks, @ranking.distinct.size)
-    :wide(ranks) => summarize<Halves<Int>>(@plan, ranks, @ranking.distinct.size)
-  }
-
+  middles = find_middles(@plan, @ranking)
   prove every node, step in @plan.step_of { is_middle(@branch_ranks(node), middles[step]) }
   prove every node, step in @plan.step_of {
     if middles[step] is some(middle) {

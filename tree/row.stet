@@ -19,7 +19,8 @@ spec fn held_by<N: Width>(node: Int, nodes: [N]) -> Int {
   nodes.count(other => other.int() == node)
 }
 
-pub fn Holders.new<N: Width, T>(items: [(Int, T)], node_count: Size) -> Holders<N> fails TreeError {
+internal fn Holders.new<N: Width, T>(items: [(Int, T)], node_count: Size) -> Holders<N>
+    fails TreeError {
   proved require max(items.size, node_count) <= N.most()
   claim succeeds == every item in items { 0 <= item.0 < node_count }
   claim if succeeds {
@@ -62,7 +63,7 @@ spec fn have_room(counts: [Int], firsts: [Int], place_count: Int) -> Bool {
 }
 
 // Returns the item at each place. `free` has the first place for each node's own items.
-pub fn Holders.into_row(take self, take free: List<Int>) -> List<N> {
+internal fn Holders.into_row(take self, take free: List<Int>) -> List<N> {
   spec nodes = old @nodes
   spec firsts = old free
 
@@ -175,7 +176,7 @@ inline fn invert_part<N: Width>(places: [N], start: Int, edit part: [N]) {
 const lead = 12
 
 // Copies the items in the order of the row, so that what they own is side by side in memory too.
-pub fn gather<T: Copy>(items: [(Int, T)], row: [any Width]) -> List<T> {
+internal fn gather<T: Copy>(items: [(Int, T)], row: [any Width]) -> List<T> {
   proved require every item in row { 0 <= item.int() < items.size }
   claim result.size == row.size
     and every place, item in row { identical(result[place], items[item.int()].1) }

@@ -57,7 +57,7 @@ pub Leader<N> is Summary {
 }
 
 // Zeroes a count for each rank, given those that may not be 0.
-pub fn clear_counts<N: Width>(edit counts: [N], held: [N]) {
+internal fn clear_counts<N: Width>(edit counts: [N], held: [N]) {
   proved require are_counts(counts, ints(held))
   claim counts.size == old counts.size and every count in counts { count.int() == 0 }
 

@@ -38,7 +38,7 @@ pub fn RankSet.new(rank_count: Size) -> RankSet {
   RankSet { words: List.filled(total, u64(0)), level_starts, greatest: proof_only(greatest) }
 }
 
-pub fn RankSet.add_all(edit self, ranks: [any Width]) {
+internal fn RankSet.add_all(edit self, ranks: [any Width]) {
   spec all = old @members + ints(ranks)
 
   proved require every rank in ranks { 0 <= rank.int() <= @greatest }
@@ -105,7 +105,7 @@ inline fn mark(
 }
 
 // Empties the set, given all of its members.
-pub fn RankSet.clear(edit self, members: [any Width]) {
+internal fn RankSet.clear(edit self, members: [any Width]) {
   proved require ints(members) == @members
   claim never panics
   claim @members.is_empty() and @greatest == old @greatest
@@ -151,7 +151,7 @@ pub fn RankSet.clear(edit self, members: [any Width]) {
 }
 
 // Returns the least member that's greater than `rank`, which there has to be.
-pub fn RankSet.next(self, rank: Int) -> Int {
+internal fn RankSet.next(self, rank: Int) -> Int {
   proved require 0 <= rank <= @greatest, any member in @members { member > rank }
   claim terminates
   claim never panics
@@ -183,7 +183,7 @@ pub fn RankSet.next(self, rank: Int) -> Int {
 }
 
 // Returns the greatest member that's less than `rank`, which there has to be.
-pub fn RankSet.previous(self, rank: Int) -> Int {
+internal fn RankSet.previous(self, rank: Int) -> Int {
   proved require 0 <= rank <= @greatest, any member in @members { member < rank }
   claim terminates
   claim never panics

@@ -29,7 +29,7 @@ pub spec fn has_each<V: Exact + Equal, N: Width>(run: [V], positions: [N], value
 
 // Returns a run of the values at these positions. Each gets an id, which is `first_id` plus its
 // position in the run. The values are copied, so that a run's texts lie side by side in memory.
-pub fn make_run<V: Owned + Copy + Ordered, N: Width>(
+internal fn make_run<V: Owned + Copy + Ordered, N: Width>(
   values: [V],
   take positions: List<u32>,
   first_id: Int,
@@ -74,7 +74,7 @@ const most_piles = 512
 
 // Returns a run of all the runs' values, and where in it each run's values went. The runs are cut
 // at the same values, into piles of about `pile_size` that are sorted on all cores.
-pub fn unite<V: Owned + Copy + Ordered, N: Width>(
+internal fn unite<V: Owned + Copy + Ordered, N: Width>(
   take runs: List<List<V>>,
   pile_size: Int,
 ) -> (List<V>, List<List<N>>) {

@@ -15,7 +15,7 @@ pub spec fn is_split<V: Exact + Ordered>(sorted: [V], value: V, count: Int) -> B
 }
 
 // Calls `found(at, count)` for each value in turn, where `count` of `sorted` are less than it.
-pub fn count_below_each<V: Owned + Ordered>(sorted: [V], values: [V], found: fn(Int, Int)) {
+internal fn count_below_each<V: Owned + Ordered>(sorted: [V], values: [V], found: fn(Int, Int)) {
   proved require is_ascending(sorted)
 
   var done = 0

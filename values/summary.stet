@@ -6,7 +6,7 @@ import ../tree/plan { Plan, climbs_with, steps_before }
 
 // A tally of ranks. A plan only ever empties a tally completely, so unlike a user's tally, this
 // needn't be able to remove a single item. That's what keeps the mode and the median cheap.
-pub trait Summary {
+internal trait Summary {
   type Rank: Width
   type Answer: Plain
 
@@ -44,7 +44,7 @@ pub spec fn can_count<N: Width>(ranks: [N], rank_count: Int, held_count: Int) ->
 pub const least_job = 1 << 15
 
 // Returns an answer for each step. `ranks` has the rank at each place of the plan's row.
-pub fn summarize<S: Summary>(
+internal fn summarize<S: Summary>(
   plan: Plan,
   ranks: [S.Rank],
   rank_count: Size,
@@ -109,7 +109,7 @@ spec fn is_as_planned(poured: [Span], plan: Plan, first: Int, end: Int) -> Bool 
 }
 
 // Whether `answers` begins with the right ones for `count` steps, from the step `first` on.
-pub spec fn are_right<S: Summary>(
+internal spec fn are_right<S: Summary>(
   plan: Plan,
   ranks: [S.Rank],
   first: Int,

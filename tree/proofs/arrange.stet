@@ -1,7 +1,7 @@
 // Why a span of the rearranged items has just the items that the caller put in that branch.
-part of rollups
+part of arrange
 
-spec fn has_branch<X: Exact>(
+pub spec fn has_branch<X: Exact>(
   shape: Shape,
   top: Int,
   items: [(Int, X)],

@@ -1,0 +1,46 @@
+#!/bin/sh
+# Checks that a program can use the package on its own types without proving anything about it.
+# A `proved require` on a `pub` function would make each caller's release prove the package again
+# for those types, which takes minutes and may fail. So such a function has to be `internal`.
+set -eu
+package=$PWD
+program=$(mktemp -d)
+trap 'rm -rf "$program"' EXIT
+cd "$program"
+stet new . tool empty > /dev/null
+stet add "$package" acme/rollups > /dev/null
+cat > src/main.stet << 'END'
+import acme/rollups { Tally, Tree }
+
+shared type Parcel { grams: Int }
+
+data Label { kilos: F64, words: List<Text> }
+Label is Ordered
+
+data Scale { grams: Int = 0 }
+
+Scale is Tally {
+  fn add(edit self, parcel: Parcel) { @grams += parcel.grams }
+  fn remove(edit self, parcel: Parcel) { @grams -= parcel.grams }
+}
+
+fn main() {
+  tree = Tree.new([none, 0], [(0, Parcel { grams: 500 }), (1, Parcel { grams: 250 })])
+  var printed = 0
+  labels = tree.values_by(parcel => {
+    printed += 1
+    Label { kilos: F64(parcel.grams) / 1000.0, words: ["fragile"] }
+  })
+
+  Console.print("{printed} {labels.distinct_counts()} {labels.modes()[0]?.value.kilos else 0.0}")
+  Console.print("{labels.medians()[0]?.high.kilos else 0.0} {labels.exclusives().in_branch(1).size}")
+  Console.print("{tree.roll_up(Scale {}, (_, scale) => scale.grams)}")
+}
+END
+stet release
+test "$(out/main)" = "2 [2, 1] 0.25
+0.5 1
+[750, 250]"
+
+# No proof of the package's was needed, so none was saved.
+test ! -e proofs

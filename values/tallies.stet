@@ -1,0 +1,43 @@
+// Runs each built-in tally on ranks of either width. The answers are in the order of the steps.
+import ../tree/plan { Plan }
+import ./answers { distinct_count }
+import ./halves { Halves, Middle, is_middle }
+import ./leader { Lead, Leader, is_lead }
+import ./ranking { Ranking }
+import ./summary { summarize }
+import ./variety { Variety }
+
+pub fn count_distinct<V: Owned + Copy + Ordered>(plan: Plan, ranking: Ranking<V>) -> List<Int> {
+  require ranking.ranks.size() == plan.place_count
+  claim result.size == plan.steps.size
+  claim every at, answer in result {
+    answer == distinct_count(plan.held_at(at, ranking.ranks.ints()))
+  }
+
+  match ranking.ranks {
+    :narrow(ranks) => summarize<Variety<u32>>(plan, ranks, ranking.distinct.size)
+    :wide(ranks) => summarize<Variety<Int>>(plan, ranks, ranking.distinct.size)
+  }
+}
+
+pub fn find_leads<V: Owned + Copy + Ordered>(plan: Plan, ranking: Ranking<V>) -> List<Lead> {
+  require ranking.ranks.size() == plan.place_count
+  claim result.size == plan.steps.size
+  claim every at, answer in result { is_lead(plan.held_at(at, ranking.ranks.ints()), answer) }
+
+  match ranking.ranks {
+    :narrow(ranks) => summarize<Leader<u32>>(plan, ranks, ranking.distinct.size)
+    :wide(ranks) => summarize<Leader<Int>>(plan, ranks, ranking.distinct.size)
+  }
+}
+
+pub fn find_middles<V: Owned + Copy + Ordered>(plan: Plan, ranking: Ranking<V>) -> List<Middle?> {
+  require ranking.ranks.size() == plan.place_count
+  claim result.size == plan.steps.size
+  claim every at, answer in result { is_middle(plan.held_at(at, ranking.ranks.ints()), answer) }
+
+  match ranking.ranks {
+    :narrow(ranks) => summarize<Halves<u32>>(plan, ranks, ranking.distinct.size)
+    :wide(ranks) => summarize<Halves<Int>>(plan, ranks, ranking.distinct.size)
+  }
+}
