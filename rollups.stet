@@ -14,10 +14,11 @@ import ./tree/layout { Span }
 import ./tree/plan { Plan, climbs_with }
 import ./tree/shape { Shape }
 import ./values/answers {
-  distinct_count, distinct_counts_agree, is_median, is_mode, medians_agree, modes_agree,
+  distinct_count, distinct_counts_agree, exclusives_agree, is_median, is_mode, medians_agree,
+  modes_agree,
 }
 import ./values/halves { is_middle }
-import ./values/homes { Homes, is_confined }
+import ./values/homes { Homes }
 import ./values/leader { is_lead }
 import ./values/ranking { Ranking }
 import ./values/runs { is_rising }
@@ -358,7 +359,7 @@ pub type Exclusives<V: Owned + Copy + Ordered> {
   distinct: Frozen<List<V>>,
   homes: Homes,
 }
-  tested claim is_rising(@distinct) and @homes.fit(@plan, @distinct.size)
+  claim is_rising(@distinct) and @homes.fit(@plan, @distinct.size)
 
 pub spec fn Exclusives.node_count(self) -> Int { @plan.step_of.size }
 
@@ -366,25 +367,36 @@ pub spec fn Exclusives.node_count(self) -> Int { @plan.step_of.size }
 pub spec fn Exclusives.branch(self, node: Int) -> [V] {
   require 0 <= node < @node_count()
 
-  @homes.confined_to(@plan, node).map(rank => @distinct[rank])
+  @homes.listed_at(@plan, @plan.step_of[node]).map(rank => @distinct[rank])
 }
 
 // Finds the values that occur only inside each branch. It takes O(nodes + n log n) time.
 pub fn Values.exclusives(self) -> Exclusives<V> {
-  tested claim never panics
+  claim terminates
+  claim never panics
   claim result.node_count() == @node_count()
 
-  // No value is there twice.
-  tested claim every node in 0..@node_count() { result.branch(node).all_distinct(value => value) }
-  tested claim every node in 0..@node_count() {
-    every rank, value in @ranking.distinct.value {
-      result.branch(node).has(value) == is_confined(@ranking.ranks.ints(), rank, @plan.span(node))
+  // A value is listed exactly when it occurs in the branch and nowhere else, and then only once.
+  claim every node in 0..@node_count() {
+    result.branch(node).all_distinct(value => value) and every value: V {
+      result.branch(node).has(value) == (@branch(node).has(value) and not @outside(node).has(value))
     }
   }
 
-  homes = match @ranking.ranks {
-    :narrow(ranks) => Homes.new(@plan, ranks, @ranking.distinct.size)
-    :wide(ranks) => Homes.new(@plan, ranks, @ranking.distinct.size)
+  homes = Homes.new(@plan, @ranking)
+  prove every node, step in @plan.step_of {
+    listed = homes.listed_at(@plan, step).map(rank => @ranking.distinct[rank])
+    listed.all_distinct(value => value) and every value: V {
+      listed.has(value) == (@branch(node).has(value) and not @outside(node).has(value))
+    }
+  } by {
+    prove homes.are_right_at(@plan, step, @ranking.ranks.ints(), @ranking.distinct.size)
+    exclusives_agree(
+      homes.listed_at(@plan, step),
+      @branch_ranks(node),
+      @outside_ranks(node),
+      @ranking.distinct,
+    )
   }
 
   Exclusives { plan: @plan, distinct: @ranking.distinct, homes }
@@ -392,8 +404,10 @@ pub fn Values.exclusives(self) -> Exclusives<V> {
 
 // Returns how many values occur only inside each branch.
 pub fn Exclusives.counts(self) -> List<Int> {
+  claim terminates
+  claim never panics
   claim result.size == @node_count()
-  tested claim every node, count in result { count == @branch(node).size }
+  claim every node, count in result { count == @branch(node).size }
 
   if_large.map(@plan.step_of, step => @homes.counts[step])
 }
@@ -402,7 +416,16 @@ pub fn Exclusives.counts(self) -> List<Int> {
 // time for k of them.
 pub fn Exclusives.in_branch(self, node: Int) -> List<V> {
   require 0 <= node < @plan.step_of.size
-  tested claim result.is_sorted() and is_permutation(result, @branch(node))
+  claim terminates
+  claim never panics
+  claim result.is_sorted() and is_permutation(result, @branch(node))
 
-  if_large.map(@homes.confined_to(@plan, node).sorted(), rank => @distinct[rank])
+  var ranks = @homes.confined_to(@plan, node)
+  spec listed = @homes.listed_at(@plan, @plan.step_of[node])
+  prove ranks == listed
+  ranks.sort()
+  values = if_large.map(ranks, rank => @distinct[rank])
+  prove identical(values, ranks.map(rank => @distinct[rank]))
+  proof permutation_map(ranks, listed, rank => @distinct[rank])
+  values
 }

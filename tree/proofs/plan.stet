@@ -207,3 +207,11 @@ pub proof fn Plan.steps_are_in_order(self, low: Int, high: Int) {
 
   if low < high { @steps_are_in_order(low + 1, high) }
 }
+
+pub proof fn Plan.starts_are_in_order(self, low: Int, high: Int) {
+  require 0 <= low < high < @climbs.size
+  claim @climbs[low].start <= @climbs[high].start
+
+  prove @steps[@climbs[low].first_step].climb == low
+    and @steps[@climbs[high].first_step].climb == high
+}

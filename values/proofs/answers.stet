@@ -79,3 +79,37 @@ pub proof fn medians_agree<V: Exact + Ordered>(
   positions_agree(ranks, distinct, values, low, (ranks.size - 1) / 2)
   positions_agree(ranks, distinct, values, high, ranks.size / 2)
 }
+
+proof fn has_agrees<V: Exact + Ordered>(ranks: [Int], distinct: [V], value: V) {
+  require is_rising(distinct), every rank in ranks { 0 <= rank < distinct.size }
+  claim ranks.map(rank => distinct[rank]).has(value)
+    == (distinct.find_where(other => other == value) is some(rank) and ranks.has(rank))
+}
+
+pub proof fn exclusives_agree<V: Owned + Ordered>(
+  listed: [Int],
+  inside: [Int],
+  outside: [Int],
+  distinct: [V],
+) {
+  spec values = listed.map(rank => distinct[rank])
+
+  require is_rising(distinct), every rank in listed { 0 <= rank < distinct.size }
+  require every rank in inside { 0 <= rank < distinct.size },
+    every rank in outside { 0 <= rank < distinct.size }
+  require listed.all_distinct(rank => rank)
+  require every rank in 0..distinct.size {
+    listed.has(rank) == (inside.has(rank) and not outside.has(rank))
+  }
+
+  claim values.all_distinct(value => value)
+  claim every value: V {
+    values.has(value)
+      == (inside.map(rank => distinct[rank]).has(value)
+        and not outside.map(rank => distinct[rank]).has(value))
+  } by {
+    has_agrees(listed, distinct, value)
+    has_agrees(inside, distinct, value)
+    has_agrees(outside, distinct, value)
+  }
+}
