@@ -102,7 +102,7 @@ pub fn Tree.roll_up<T: Owned + Copy, S: Tally of T, A: Owned, E>(
 ) -> List<A> fails E {
   // Each answer is read from a tally that holds just its node's branch, and is at that position.
   claim before Tracked<T, S>.ask(tally, node) {
-    0 <= node < @node_count() and identical(tally.held, @branch(node))
+    0 <= node < @node_count() and tally.held == @places(node)
   }
 
   claim if succeeds {
@@ -110,7 +110,9 @@ pub fn Tree.roll_up<T: Owned + Copy, S: Tally of T, A: Owned, E>(
   }
 
   // A tally is only asked to remove the newest item that it holds.
-  claim before Tracked<T, S>.remove(tally, item) { identical(tally.held.last(), some(item)) }
+  claim before Tracked<T, S>.remove(tally, items, place) {
+    identical(items, @items) and tally.held.last() == place
+  }
 
   // None of the n items is added more than log2(n) + 1 times.
   claim before Tracked<T, S>.add(_, items) { identical(items, @items) }
@@ -122,7 +124,7 @@ pub fn Tree.roll_up<T: Owned + Copy, S: Tally of T, A: Owned, E>(
   // The first climb has a root's items, so leaving it until last saves removing them.
   for turn, climb in reverse @plan.climbs {
     invariant held.start <= held.end <= @items.size
-      and identical(tally.held, @items[held.start..held.end])
+      and tally.held == range_list(held.start, held.end)
     invariant every node, found in answers {
       if found is some(given) { was_given<T, S, A>(node, given) }
     }
@@ -133,9 +135,9 @@ pub fn Tree.roll_up<T: Owned + Copy, S: Tally of T, A: Owned, E>(
     }
 
     for place in reverse held.start..held.end {
-      invariant identical(tally.held, @items[held.start..place])
+      invariant tally.held == range_list(held.start, place)
 
-      tally.remove(@items[place])
+      tally.remove(@items, place)
     }
 
     prove every place in 0..@items.size {
@@ -146,7 +148,7 @@ pub fn Tree.roll_up<T: Owned + Copy, S: Tally of T, A: Owned, E>(
     var end = climb.start
     for at in climb.first_step..climb.end_step {
       invariant end == if at == climb.first_step { climb.start } else { @plan.steps[at - 1].end }
-      invariant identical(tally.held, @items[climb.start..end])
+      invariant tally.held == range_list(climb.start, end)
       invariant every node, found in answers {
         if found is some(given) { was_given<T, S, A>(node, given) }
       }
@@ -163,7 +165,7 @@ pub fn Tree.roll_up<T: Owned + Copy, S: Tally of T, A: Owned, E>(
 
       step = @plan.steps[at]
       for next in end..step.end {
-        invariant identical(tally.held, @items[climb.start..next])
+        invariant tally.held == range_list(climb.start, next)
         invariant every place in 0..@items.size {
           times_added(place)
             == climbs_with(place, @plan.climbs[turn + 1..], @plan.steps)
@@ -193,6 +195,17 @@ fn all_present<A: Owned>(take answers: List<A?>) -> List<A> {
   var present = List<A>()
   for found in take answers { present.push(found else panic("a plan visits every node")) }
   present
+}
+
+// The places of a branch's items.
+spec fn Tree.places(self, node: Int) -> [Int] {
+  require 0 <= node < @node_count()
+  claim result.size == @branch(node).size and every at, place in result {
+    0 <= place < @items.size and identical(@items[place], @branch(node)[at])
+  }
+
+  step = @plan.steps[@plan.step_of[node]]
+  range_list(@plan.climbs[step.climb].start, step.end)
 }
 
 // Whether `answer` has returned this for the node.

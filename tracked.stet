@@ -4,8 +4,8 @@ import ./rollups { Tally }
 
 pub type Tracked<T: Owned, S: Tally of T> {
   tally: S,
-  // Oldest first.
-  pub readonly held: ProofOnly<List<T>> = proof_only([]),
+  // The places of the items that it holds, oldest first.
+  pub readonly held: ProofOnly<List<Int>> = proof_only([]),
 }
 
 pub fn Tracked.new(take empty: S) -> Tracked<T, S> { Tracked { tally: empty } }
@@ -14,11 +14,13 @@ pub fn Tracked.add(edit self, items: [T], place: Int) {
   require 0 <= place < items.size
 
   @tally.add(items[place])
-  @held = proof_only(@held + [items[place]])
+  @held = proof_only(@held + [place])
 }
 
-pub fn Tracked.remove(edit self, item: T) {
-  @tally.remove(item)
+pub fn Tracked.remove(edit self, items: [T], place: Int) {
+  require 0 <= place < items.size
+
+  @tally.remove(items[place])
   @held = proof_only(@held[..max(@held.size - 1, 0)])
 }
 
