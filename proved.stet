@@ -1,6 +1,61 @@
 // Generic code is proved only for the types that it's given, so this gives it some more. It also
 // has the claims about several calls. Users can't import it.
-import ./rollups { Tally, Tree, TreeError, Unordered }
+import ./rollups { Median, Mode, Tally, Tree, TreeError, Unordered }
+import ./tree/shape { Shape }
+import ./values/answers { distinct_count, is_median, is_mode, order_is_ignored }
+
+// All that the built-in queries say of one branch.
+pub data Report { distinct: Int, mode: Mode<Int>?, median: Median<Int>?, exclusive: List<Int> }
+
+// Whether the report is right for a branch that has the values `inside`, when the rest are
+// `outside`.
+spec fn Report.is_right(self, inside: [Int], outside: [Int]) -> Bool {
+  @distinct == distinct_count(inside)
+    and (if @mode is some(mode) {
+      is_mode(inside, mode.value, mode.count)
+    } else {
+      inside.is_empty()
+    })
+    and (if @median is some(median) {
+      is_median(inside, median.low, median.high)
+    } else {
+      inside.is_empty()
+    })
+    and @exclusive.is_sorted()
+    and @exclusive.all_distinct(value => value)
+    and every value: Int {
+      @exclusive.has(value) == (inside.has(value) and not outside.has(value))
+    }
+}
+
+// Follows a caller's own lists through every call, so that no step is left between the claims.
+pub fn report(parents: [Int?], items: [(Int, Int)], node: Int) -> Report
+    fails TreeError | Unordered {
+  require 0 <= node < parents.size
+  claim succeeds
+    == (Shape.new(parents) succeeds and every item in items { 0 <= item.0 < parents.size })
+  claim if succeeds and Shape.new(parents) returns shape {
+    result.is_right(shape.items_under(node, items), shape.items_outside(node, items))
+  }
+
+  tree = Tree.new(parents, items)
+  values = tree.values_by(value => value)
+  found = Report {
+    distinct: values.distinct_counts()[node],
+    mode: values.modes()[node],
+    median: values.medians()[node],
+    exclusive: values.exclusives().in_branch(node),
+  }
+
+  prove values.branch(node) == tree.branch(node) and values.outside(node) == tree.outside(node)
+  prove found.is_right(values.branch(node), values.outside(node))
+  proof if Shape.new(parents) returns shape {
+    order_is_ignored(values.branch(node), shape.items_under(node, items))
+    order_is_ignored(values.outside(node), shape.items_outside(node, items))
+  }
+
+  found
+}
 
 data Stack<T: Owned + Copy> { items: List<T> = [] }
 

@@ -113,3 +113,63 @@ pub proof fn exclusives_agree<V: Owned + Ordered>(
     has_agrees(outside, distinct, value)
   }
 }
+
+proof fn distinct_count_without(values: [Int], at: Int) {
+  require 0 <= at < values.size
+  decreases values.size
+  claim distinct_count(values)
+    == distinct_count(values.without(at)) + Int(not values.without(at).has(values[at]))
+
+  last = values.size - 1
+  if at == last {
+    prove values.without(at) == values[..last]
+    return
+  }
+
+  distinct_count_without(values[..last], at)
+  prove values.without(at) == values[..last].without(at) + [values[last]]
+  prove values[..last].has(values[last])
+    == (values[..last].without(at).has(values[last]) or values[at] == values[last])
+}
+
+proof fn distinct_count_ignores_order(a: [Int], b: [Int]) {
+  require is_permutation(a, b)
+  decreases a.size
+  claim distinct_count(a) == distinct_count(b)
+
+  permutation_size(a, b)
+  last = a.size - 1
+  if last >= 0 and b.find(a[last]) is some(at) {
+    prove is_permutation(a[..last], b.without(at))
+    distinct_count_ignores_order(a[..last], b.without(at))
+    distinct_count_without(b, at)
+  }
+}
+
+// No answer depends on the order in which the values are listed.
+pub proof fn order_is_ignored(a: [Int], b: [Int]) {
+  require is_permutation(a, b)
+  claim a.size == b.size and distinct_count(a) == distinct_count(b)
+  claim every value: Int { a.has(value) == b.has(value) }
+  claim every mode: Int {
+    every count: Int { is_mode(a, mode, count) == is_mode(b, mode, count) }
+  }
+
+  claim every low: Int {
+    every high: Int { is_median(a, low, high) == is_median(b, low, high) }
+  }
+
+  distinct_count_ignores_order(a, b)
+  prove every value: Int { occurrences(a, value) == occurrences(b, value) }
+}
+
+// Nor does a tie leave a choice, since only one answer is right.
+pub proof fn one_mode_is_right(values: [Int], a: Int, a_count: Int, b: Int, b_count: Int) {
+  claim if is_mode(values, a, a_count) and is_mode(values, b, b_count) {
+    a == b and a_count == b_count
+  }
+}
+
+pub proof fn one_value_sorts_there(values: [Int], a: Int, b: Int, position: Int) {
+  claim if sorts_to(values, a, position) and sorts_to(values, b, position) { a == b }
+}
