@@ -32,6 +32,8 @@ spec fn Report.is_right(self, inside: [Int], outside: [Int]) -> Bool {
 pub fn report(parents: [Int?], items: [(Int, Int)], node: Int) -> Report
     fails TreeError | Unordered {
   require 0 <= node < parents.size
+  claim terminates
+  claim never panics
   claim succeeds
     == (Shape.new(parents) succeeds and every item in items { 0 <= item.0 < parents.size })
   claim if succeeds and Shape.new(parents) returns shape {
@@ -82,6 +84,9 @@ pub fn newest_names(tree: Tree<Text>, most: Int) -> List<Text?> fails Crowded {
 
 fn ask_everything<V: Owned + Copy + Ordered>(parents: [Int?], items: [(Int, V)])
     fails TreeError | Unordered {
+  claim terminates
+  claim never panics
+
   values = Tree.new(parents, items).values_by(value => value)
   _ = (values.distinct_counts(), values.modes(), values.medians(), values.exclusives().counts())
   if not parents.is_empty() { _ = values.exclusives().in_branch(0) }

@@ -6,7 +6,7 @@
 // rest of the chunk is sorted into a run, and now and then the runs are united with what's known.
 import parallel
 import ../numbers { Numbers, Width, narrow_limit, zeros }
-import ./runs { has_at, has_each, has_no_nan, is_rising, make_run, unite }
+import ./runs { has_at, has_each, has_no_nan, is_rising, make_run, total_size, unite }
 import ./search { count_below_each }
 
 part proofs/ranking
@@ -44,6 +44,7 @@ pub fn Ranking.new<V: Owned + Copy + Ordered, T>(
   tuning: Tuning = Tuning {},
 ) -> Ranking<V> fails Unranked {
   claim fails == any item in items { value_of(item) != value_of(item) }
+  claim if fails Unranked(problem) { 0 <= problem.at < items.size }
   claim if succeeds {
     result.ranks.ints().size == items.size
       and every at, rank in result.ranks.ints() { result.distinct[rank] == value_of(items[at]) }
@@ -63,7 +64,9 @@ fn rank_all<T, V: Owned + Copy + Ordered, N: Width>(
   value_of: fn(T) -> V,
   tuning: Tuning,
 ) -> (List<V>, List<N>) fails Unranked {
+  proved require items.size <= N.most()
   claim fails == any item in items { value_of(item) != value_of(item) }
+  claim if fails Unranked(problem) { 0 <= problem.at < items.size }
   claim if succeeds {
     is_rising(result.0)
       and result.1.size == items.size
@@ -112,6 +115,7 @@ fn rank_all<T, V: Owned + Copy + Ordered, N: Width>(
 // The first of these values belongs to the item at `start`.
 fn refuse_nan<V: Owned + Ordered>(values: [V], start: Int) fails Unranked {
   claim succeeds == has_no_nan(values)
+  claim if fails Unranked(problem) { start <= problem.at < start + values.size }
 
   if values.find_where(value => value != value) is some(at) { fail Unranked { at: start + at } }
 }
@@ -161,7 +165,9 @@ fn Ranker.add(edit self, batch: [V], start: Int, edit ranks: [N]) fails Unranked
     @has_whole_chunks(),
     start == @seen.values.size,
     start + batch.size <= ranks.size
+  claim never panics
   claim succeeds == has_no_nan(batch)
+  claim if fails Unranked(problem) { start <= problem.at < start + batch.size }
   claim ranks.size == old ranks.size and @tuning == was.tuning
   claim if succeeds {
     @explains(ranks) and identical(@seen.values, was.seen.values + batch)
@@ -212,6 +218,9 @@ fn identify_chunks<V: Owned + Copy + Ordered, N: Width>(
   edit ids: [N],
 ) -> List<List<V>>? {
   proved require is_rising(known), ids.size == batch.size
+  proved require known.size + batch.size <= min(N.most(), Size.max_items())
+  claim never panics
+  claim if result is some(made) { total_size(made) <= batch.size }
   claim ids.size == batch.size and (result is not none) == has_no_nan(batch)
   claim if result is some(made) {
     made.size == batch.size.ceil_div(chunk)
@@ -223,6 +232,7 @@ fn identify_chunks<V: Owned + Copy + Ordered, N: Width>(
   var has_nan = List.filled(runs.size, false)
   parallel.each_index(runs.size, number => {
     invariant every run in runs { is_rising(run) }
+    invariant total_size(runs) <= min(number * chunk, batch.size)
     invariant every done, is_bad in has_nan {
       not is_bad or (done < number and not has_no_nan(batch))
     }
@@ -251,7 +261,10 @@ fn identify<V: Owned + Copy + Ordered, N: Width>(
   edit ids: [N],
 ) -> List<V> {
   proved require is_rising(known), has_no_nan(values), ids.size == values.size
-  claim is_rising(result) and ids.size == values.size
+  proved require not (may_search and values.is_empty())
+  proved require values.size <= 1 << 24, known.size + values.size <= min(N.most(), Size.max_items())
+  claim never panics
+  claim is_rising(result) and result.size <= values.size and ids.size == values.size
   claim every at, value in values { is_id(known, result, ids[at].int(), value) }
 
   unknown = if may_search and has_most_of(known, values) {
@@ -287,6 +300,9 @@ fn is_at<V: Owned + Ordered>(known: [V], at: Int, value: V) -> Bool {
 // Writes the ids of the values that are known, and returns the positions of the others.
 fn search<V: Owned + Ordered, N: Width>(known: [V], values: [V], edit ids: [N]) -> List<u32> {
   proved require is_rising(known), ids.size == values.size
+  proved require values.size <= 1 << 24, known.size <= N.most()
+  claim never panics
+  claim result.size <= values.size
   claim ids.size == values.size and every at in result { at < values.size }
   claim every at, value in values {
     has_at(known, ids[at].int(), value) or any other in result { other == at }
@@ -294,7 +310,7 @@ fn search<V: Owned + Ordered, N: Width>(known: [V], values: [V], edit ids: [N]) 
 
   var unknown = List<u32>()
   count_below_each(known, values, (at, below) => {
-    invariant every other in unknown { other < values.size }
+    invariant unknown.size <= at and every other in unknown { other < values.size }
     invariant every done in 0..at {
       has_at(known, ids[done].int(), values[done]) or any other in unknown { other == done }
     }
@@ -319,6 +335,7 @@ fn Ranker.end_round(edit self, edit ranks: [N], end: Int) {
   claim ranks.size == old ranks.size
     and @tuning == was.tuning
     and identical(@seen.values, was.seen.values)
+  claim never panics
   claim @explains(ranks) and @settled() == end and @runs.is_empty()
 
   start = @rounds.last()?.end else 0
@@ -327,6 +344,22 @@ fn Ranker.end_round(edit self, edit ranks: [N], end: Int) {
   known_moves = moves.pop() else panic("the known values were a run")
   prove has_each(united, known_moves, was.known)
     and every number, run in was.runs { has_each(united, moves[number], run) }
+  prove every at in 0..end - start {
+    moved(ranks[start + at].int(), at / @tuning.chunk, known_moves, moves) is not none
+  } by {
+    id_is_moved(
+      was.known,
+      was.runs,
+      @tuning.chunk,
+      ranks[start..end],
+      @seen.values[start..],
+      united,
+      known_moves,
+      moves,
+      at,
+    )
+  }
+
   move_ids(edit ranks[start..end], @tuning.chunk, known_moves, moves)
   prove every at in start..end { has_at(united, ranks[at].int(), @seen.values[at]) } by {
     id_is_moved(
@@ -350,6 +383,11 @@ fn Ranker.end_round(edit self, edit ranks: [N], end: Int) {
 fn move_ids<N: Width>(edit ids: [N], chunk: Positive, known_moves: [N], moves: [List<N>]) {
   spec given = old ids
 
+  proved require every at, id in ids {
+    moved(id.int(), at / chunk, known_moves, moves) is not none and at / chunk < moves.size
+  }
+
+  claim never panics
   claim ids.size == given.size
   claim every at, id in given {
     moved(id.int(), at / chunk, known_moves, moves) == ids[at].int()
@@ -387,6 +425,7 @@ fn move_ids<N: Width>(edit ids: [N], chunk: Positive, known_moves: [N], moves: [
 // Takes each round's ranks through the moves of all the rounds after it.
 fn Ranker.update_earlier_rounds(self, edit ranks: [N]) {
   proved require @explains(ranks), @settled() == @seen.values.size == ranks.size
+  claim never panics
   claim has_each(@known, ranks, @seen.values)
 
   var moves = @rounds.last()?.moves else return

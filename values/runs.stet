@@ -40,6 +40,8 @@ internal fn make_run<V: Owned + Copy + Ordered, N: Width>(
   proved require has_no_nan(values),
     ids.size == values.size,
     every at in positions { at < values.size }
+  proved require 0 <= first_id and first_id + positions.size <= min(N.most(), Size.max_items())
+  claim never panics
   claim is_rising(result) and result.size <= chosen.size and ids.size == values.size
   claim every at in chosen { has_at(result, ids[at].int() - first_id, values[at]) }
   claim every at, id in ids {
@@ -82,17 +84,30 @@ internal fn unite<V: Owned + Copy + Ordered, N: Width>(
 
   require pile_size > 0
   proved require every run in runs { is_rising(run) }
-  claim is_rising(result.0) and result.1.size == given.size
+  proved require total_size(runs) <= min(N.most(), Size.max_items())
+  claim terminates
+  claim never panics
+  claim is_rising(result.0) and result.0.size <= total_size(given) and result.1.size == given.size
   claim every number, run in given { has_each(result.0, result.1[number], run) }
 
   dividers = choose_dividers(runs, pile_size)
   cuts = parallel.map(runs, run => cut(run, dividers))
   prove are_cuts(runs, dividers, cuts)
+  prove every pile in 0..=dividers.size {
+    0 <= size_before(pile, cuts) <= size_before(pile + 1, cuts) <= total_size(given)
+  } by {
+    piles_add_up(given, dividers, cuts, pile)
+  }
+
   var piles =
     parallel.filled_by(dividers.size + 1, pile => Pile<V, N>.new(runs, cuts, pile, dividers))
   runs.parallel_each((_, edit run) => { run = [] })
 
   spec made = piles
+  prove every count in 0..=piles.size {
+    piles[..count].sum(pile => pile.run.size) <= size_before(count, cuts) - size_before(0, cuts)
+  }
+
   (united, firsts) = join(edit piles, dividers)
   prove every number, pile in piles {
     every run in 0..given.size {
@@ -137,6 +152,9 @@ fn join<V: Owned + Copy + Ordered, N: Width>(
     is_rising(pile.run) and are_between(pile.run, dividers, number)
   }
 
+  proved require piles.sum(pile => pile.run.size) <= Size.max_items()
+  claim never panics
+  claim result.0.size == given.sum(pile => pile.run.size)
   claim is_rising(result.0) and piles.size == given.size and result.1.size == given.size
   claim every number, pile in given {
     is_part(pile.run, result.0, result.1[number]) and pile.has_positions_of(piles[number])
@@ -146,6 +164,7 @@ fn join<V: Owned + Copy + Ordered, N: Width>(
   united.reserve_exact(piles.sum(pile => pile.run.size))
   for number, edit pile in piles {
     invariant firsts.size == number and is_rising(united)
+    invariant united.size == given[..number].sum(done => done.run.size)
     invariant are_before(united, dividers, number)
     invariant every other in 0..number {
       is_part(given[other].run, united, firsts[other])
@@ -186,6 +205,8 @@ inline fn moves_of<V: Owned + Copy + Ordered, N: Width>(
     )
   }
 
+  proved require united.size <= N.most(), values.size <= Size.max_items()
+  claim never panics
   claim has_each(united, result, values)
 
   var positions = List<N>()
@@ -208,7 +229,9 @@ inline fn moves_of<V: Owned + Copy + Ordered, N: Width>(
 // Returns values that divide the runs into piles of about the same size, least first.
 fn choose_dividers<V: Owned + Copy + Ordered>(runs: [List<V>], pile_size: Int) -> List<V> {
   proved require every run in runs { has_no_nan(run) }
-  claim has_no_nan(result) and is_ascending(result)
+  proved require total_size(runs) <= Size.max_items(), pile_size > 0
+  claim never panics
+  claim result.size < most_piles and has_no_nan(result) and is_ascending(result)
 
   total = runs.sum(run => run.size)
   piles = min(total / pile_size, most_piles)
@@ -269,17 +292,25 @@ fn Pile.new(runs: [List<V>], cuts: [List<Int>], pile: Int, _dividers: [V]) -> Pi
   spec dividers = _dividers
 
   proved require are_cuts(runs, dividers, cuts), 0 <= pile <= dividers.size
+  proved require size_before(pile + 1, cuts) - size_before(pile, cuts)
+    <= min(N.most(), Size.max_items())
+  claim never panics
+  claim result.run.size <= size_before(pile + 1, cuts) - size_before(pile, cuts)
   claim is_rising(result.run) and are_between(result.run, dividers, pile)
   claim every run in 0..runs.size {
     has_piece(result.positions, result.bounds, run, piece(runs, cuts, run, pile), result.run, 0)
   }
 
   var values = List<read V>(), bounds: List<Int> = [0]
+  prove every run_cuts in cuts { 0 <= run_cuts[pile] <= run_cuts[pile + 1] }
+  prove cuts.sum(run_cuts => run_cuts[pile + 1] - run_cuts[pile])
+    == size_before(pile + 1, cuts) - size_before(pile, cuts)
   values.reserve_exact(cuts.sum(run_cuts => run_cuts[pile + 1] - run_cuts[pile]))
   spec var all = List<V>()
   for number, source in runs {
     invariant bounds.size == number + 1 and bounds[number] == all.size == values.size
     invariant every at, value in values { identical(value, all[at]) }
+    invariant all.size == size_before(pile + 1, cuts[..number]) - size_before(pile, cuts[..number])
     invariant has_no_nan(all) and are_between(all, dividers, pile)
     invariant every run in 0..number {
       is_part(piece(runs, cuts, run, pile), all, bounds[run])
@@ -302,9 +333,10 @@ fn Pile.new(runs: [List<V>], cuts: [List<Int>], pile: Int, _dividers: [V]) -> Pi
   var turns = List.filled_by(values.size, turn => Int(turn))
   turns.sort_by<V>(turn => values[turn])
 
+  prove turns.size == values.size <= N.most() and every turn in turns { 0 <= turn < values.size }
   var run = List<V>(), positions = zeros<N>(values.size)
   for done, turn in turns {
-    invariant is_rising(run) and are_between(run, dividers, pile)
+    invariant is_rising(run) and run.size <= done and are_between(run, dividers, pile)
     invariant if done == 0 {
       run.is_empty()
     } else {

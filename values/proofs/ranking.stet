@@ -50,6 +50,10 @@ spec fn Ranker.has_whole_chunks(self) -> Bool {
 // Each value so far can be found from its item's rank or id.
 spec fn Ranker.explains(self, ranks: [N]) -> Bool {
   0 <= @settled() <= @seen.values.size <= ranks.size
+    and ranks.size <= min(N.most(), Size.max_items())
+    and @waiting == total_size(@runs)
+    and @known.size <= @settled()
+    and @waiting <= @seen.values.size - @settled()
     and is_rising(@known)
     and identical(@known, known_before(@rounds, @rounds.size))
     and (every run in @runs { is_rising(run) })

@@ -1,6 +1,32 @@
 // Why piles that are sorted apart from each other make one run.
 part of runs
 
+pub spec fn total_size<V: Exact>(runs: [List<V>]) -> Int {
+  claim result >= 0
+
+  runs.sum(run => run.size)
+}
+
+// How many of the runs' values go in the piles before this one.
+spec fn size_before(pile: Int, cuts: [List<Int>]) -> Int {
+  cuts.sum(run_cuts => run_cuts.get(pile) else 0)
+}
+
+proof fn piles_add_up<V: Exact + Ordered>(
+  runs: [List<V>],
+  dividers: [V],
+  cuts: [List<Int>],
+  pile: Int,
+) {
+  require are_cuts(runs, dividers, cuts), 0 <= pile <= dividers.size
+  decreases runs.size
+  claim 0 <= size_before(pile, cuts) <= size_before(pile + 1, cuts) <= total_size(runs)
+
+  if runs.size > 0 {
+    piles_add_up(runs[..runs.size - 1], dividers, cuts[..runs.size - 1], pile)
+  }
+}
+
 // `cuts` has where each of `count` pieces of a list starts, and then its size.
 spec fn is_cut_into(count: Int, size: Int, cuts: [Int]) -> Bool {
   count >= 0
