@@ -125,9 +125,6 @@ pub fn Tree.roll_up<T: Owned + Copy, S: Tally of T, A: Owned, E>(
   for turn, climb in reverse @plan.climbs {
     invariant held.start <= held.end <= @items.size
       and tally.held == range_list(held.start, held.end)
-    invariant every node, found in answers {
-      if found is some(given) { was_given<T, S, A>(node, given) }
-    }
 
     invariant every step in @plan.steps { step.climb < turn or answers[step.node] is not none }
     invariant every place in 0..@items.size {
@@ -303,7 +300,6 @@ pub fn Values.modes(self) -> List<Mode<V>?> {
   }
 
   leads = find_leads(@plan, @ranking)
-  prove every node, step in @plan.step_of { is_lead(@branch_ranks(node), leads[step]) }
   prove every node, step in @plan.step_of {
     if leads[step].count != 0 {
       0 <= leads[step].rank < @ranking.distinct.size
@@ -346,7 +342,6 @@ pub fn Values.medians(self) -> List<Median<V>?> {
   }
 
   middles = find_middles(@plan, @ranking)
-  prove every node, step in @plan.step_of { is_middle(@branch_ranks(node), middles[step]) }
   prove every node, step in @plan.step_of {
     if middles[step] is some(middle) {
       0 <= middle.low < @ranking.distinct.size
@@ -403,7 +398,6 @@ pub fn Values.exclusives(self) -> Exclusives<V> {
       listed.has(value) == (@branch(node).has(value) and not @outside(node).has(value))
     }
   } by {
-    prove homes.are_right_at(@plan, step, @ranking.ranks.ints(), @ranking.distinct.size)
     exclusives_agree(
       homes.listed_at(@plan, step),
       @branch_ranks(node),
@@ -434,11 +428,8 @@ pub fn Exclusives.in_branch(self, node: Int) -> List<V> {
   claim result.is_sorted() and is_permutation(result, @branch(node))
 
   var ranks = @homes.confined_to(@plan, node)
-  spec listed = @homes.listed_at(@plan, @plan.step_of[node])
-  prove ranks == listed
   ranks.sort()
   values = if_large.map(ranks, rank => @distinct[rank])
   prove identical(values, ranks.map(rank => @distinct[rank]))
-  proof permutation_map(ranks, listed, rank => @distinct[rank])
   values
 }

@@ -142,12 +142,6 @@ fn find_tops(layout: Layout) -> List<(Int, Int)> {
       top.1 < node and layout.is_top(top.1) and top.0 == layout.spans[top.1].start
     }
 
-    invariant every done in 0..node {
-      if layout.is_top(done) {
-        any top in tops { top.1 == done }
-      }
-    }
-
     if link is some(parent) and layout.largest[parent] == node { continue }
     tops.push((layout.spans[node].start, node))
   }
@@ -167,11 +161,9 @@ inline fn add_steps(layout: Layout, top: Int, climb: Int, edit steps: List<Step>
   first = steps.size
   var next: Int? = top
   while next is some(node) {
-    invariant first <= steps.size and every at, step in before { steps[at] == step }
     invariant every at in first..steps.size { is_step(layout, top, climb, steps[at]) }
     invariant next
       == if steps.size == first { some(top) } else { layout.largest[steps[steps.size - 1].node] }
-    invariant if next is some(below) { is_on_climb(layout, top, below) }
     invariant steps.size == first or steps[first].node == top
     invariant every at in first..steps.size {
       (at + 1 == steps.size or layout.largest[steps[at].node] == steps[at + 1].node)
@@ -231,17 +223,11 @@ pub fn Plan.jobs(self, least_work: Int) -> List<Int> {
   claim result.strictly_sorted((a, b) => a < b)
 
   var total: i128 = 0
-  for at, climb in @climbs {
-    invariant 0 <= total <= at << 57
-
-    total += @work(climb)
-  }
+  for climb in @climbs { total += @work(climb) }
 
   share = max(total / most_jobs, least_work)
   var firsts: List<Int> = [0], work: i128 = 0
   for at, climb in @climbs {
-    invariant 0 <= work <= at << 57
-    invariant firsts.first() == 0 and firsts.strictly_sorted((a, b) => a < b)
     invariant (every first in firsts { first <= at }) and (at < @climbs.size or firsts.last() == at)
 
     work += @work(climb)

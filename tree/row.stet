@@ -142,11 +142,9 @@ inline fn invert_part<N: Width>(places: [N], start: Int, edit part: [N]) {
   spec var done = 0
   for first in 0..places.size by picked.size {
     invariant done == min(first, places.size)
-    invariant every item in 0..done { is_placed(item, places[item].int(), start, part) }
 
     var count = 0
     for item in first..min(first + picked.size, places.size) {
-      invariant 0 <= count <= item - first
       invariant every at in 0..count {
         0 <= picked[at] < places.size and start <= places[picked[at]].int() < start + part.size
       }

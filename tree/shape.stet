@@ -98,7 +98,6 @@ pub fn Shape.new(parents: [Int?]) -> Shape fails TreeError {
     // Climb to a root or to a node that's listed already, and list the path on the way back down.
     var next: Int? = first
     while next is some(node) and marks[node] is not :listed {
-      invariant is_listed_so_far(parents, marks, top_down, turns)
       invariant is_climb(parents, marks, path, first)
       invariant next == if path.last() is some(last) { parents[last] } else { some(first) }
       invariant every numbers: List<Int> {

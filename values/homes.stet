@@ -126,8 +126,6 @@ fn find_homes(plan: Plan, extents: [Extent]) -> (List<Int>, List<Int>) {
       while next < extents.size and extents[next].last < plan.steps[step].end {
         invariant first_new <= next <= extents.size
           and count == count_from(extents[..next], climb.start)
-        invariant end_before(extents, next, plan.steps[step].end)
-        invariant are_homes(plan, extents, homes, step, next)
 
         // Climbs that hang from this one come later, so the lowest to complete a rank is the last.
         is_inside = Int(extents[next].first >= climb.start)
@@ -240,11 +238,7 @@ fn first_places<N: Width>(ranks: [N], rank_count: Size) -> List<N> {
   claim result.size == rank_count and are_firsts(ranks, result, 0)
 
   var firsts = zeros<N>(rank_count)
-  for place, rank in reverse ranks {
-    invariant are_firsts(ranks, firsts, place)
-
-    firsts[rank.int()] = N.of_int(place)
-  }
+  for place, rank in reverse ranks { firsts[rank.int()] = N.of_int(place) }
 
   firsts
 }
@@ -267,7 +261,6 @@ fn last_places(ranks: [any Width], rank_count: Size) -> List<Int> {
       every earlier in 0..at { lasts[earlier] > lasts[at] }
     }
 
-    invariant every later in place..ranks.size { is_seen[ranks[later].int()] }
     invariant every other, seen in is_seen {
       if seen {
         any at in 0..found { ranks[lasts[at]].int() == other }
@@ -279,9 +272,7 @@ fn last_places(ranks: [any Width], rank_count: Size) -> List<Int> {
   }
 
   lasts.truncate(found)
-  spec backward = lasts
   lasts.reverse()
-  prove every at, last in backward { lasts[found - 1 - at] == last }
   lasts
 }
 

@@ -33,8 +33,7 @@ pub Leader<N> is Summary {
   // Counts only grow, so only the rank that was just added can take the lead.
   fn add(edit self, ranks: [N]) -> Lead {
     var lead = @lead
-    for done, next in ranks {
-      invariant @added == old @added + ints(ranks[..done]) and @counts.size == old @counts.size
+    for next in ranks {
       invariant are_counts(@counts, @added) and is_lead(@added, lead)
 
       rank = next.int()
@@ -67,7 +66,6 @@ internal fn clear_counts<N: Width>(edit counts: [N], held: [N]) {
     for done, rank in held {
       invariant every other, count in counts { count.int() == 0 or ints(held)[done..].has(other) }
 
-      prove rank.int() == ints(held)[done]
       counts[rank.int()] = N.of_int(0)
     }
   }

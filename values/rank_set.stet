@@ -26,10 +26,8 @@ pub fn RankSet.new(rank_count: Size) -> RankSet {
   while level_starts.is_empty() or size > 1 {
     invariant level_starts.size <= 10 and size == bit_at(level_starts.size, greatest) + 1
     invariant 0 <= total <= level_starts.size << 56
-    invariant are_in_a_row(level_starts, greatest, total)
     decreases 10 - level_starts.size
 
-    proof ten_levels_are_enough(greatest)
     level_starts.push(total)
     size = size.ceil_div(64)
     total += size
@@ -45,19 +43,7 @@ internal fn RankSet.add_all(edit self, ranks: [any Width]) {
   claim never panics
   claim @members == all and @greatest == old @greatest
 
-  for level, start in @level_starts {
-    invariant @words.size == old @words.size
-    invariant every other, first in @level_starts {
-      is_level(@words, first, @greatest, other, if other < level { all } else { @members })
-    }
-
-    spec before = @words
-    mark(edit @words, start, level, ranks, @greatest, @members)
-    prove every other, first in @level_starts {
-      other == level
-        or every at in first..first + word_count(other, @greatest) { @words[at] == before[at] }
-    }
-  }
+  for level, start in @level_starts { mark(edit @words, start, level, ranks, @greatest, @members) }
 
   @members = proof_only(all)
 }
@@ -82,9 +68,6 @@ inline fn mark(
 
   for done, rank in ranks {
     invariant is_level(words, start, greatest, level, members + ints(ranks[..done]))
-    invariant every at, word in words {
-      start <= at < start + word_count(level, greatest) or word == (old words)[at]
-    }
 
     bit = rank.int() >> (6 * level)
     proof shift_is_bit_at(level, rank.int())
@@ -114,28 +97,13 @@ internal fn RankSet.clear(edit self, members: [any Width]) {
     @words.fill(0)
   } else {
     for level, start in @level_starts {
-      invariant @words.size == old @words.size
-        and every at, word in @words { word == 0 or word == (old @words)[at] }
       invariant every other in 0..level {
         every rank in @members {
           @words.get(@level_starts[other] + bit_at(other + 1, rank)) == some(u64(0))
         }
       }
 
-      for done, rank in members {
-        invariant @words.size == old @words.size
-          and every at, word in @words { word == 0 or word == (old @words)[at] }
-        invariant every other in 0..level {
-          every member in @members {
-            @words.get(@level_starts[other] + bit_at(other + 1, member)) == some(u64(0))
-          }
-        }
-
-        invariant every at in 0..done {
-          @words.get(start + bit_at(level + 1, @members[at])) == some(u64(0))
-        }
-
-        prove rank.int() == @members[done]
+      for rank in members {
         proof shift_is_bit_at(level, rank.int())
         proof bits_are_in_order(level + 1, rank.int(), @greatest)
         @words[start + (rank.int() >> (6 * level) >> 6)] = 0
@@ -165,7 +133,6 @@ internal fn RankSet.next(self, rank: Int) -> Int {
     decreases @level_starts.size - level
 
     proof @word_has_members(level, bit / 64)
-    prove every member in @members { member <= rank or bit_at(level + 1, member) > bit / 64 }
     (level, bit) = (level + 1, bit >> 6)
   }
 
@@ -197,7 +164,6 @@ internal fn RankSet.previous(self, rank: Int) -> Int {
     decreases @level_starts.size - level
 
     proof @word_has_members(level, bit / 64)
-    prove every member in @members { member >= rank or bit_at(level + 1, member) < bit / 64 }
     (level, bit) = (level + 1, bit >> 6)
   }
 

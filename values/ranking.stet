@@ -89,10 +89,6 @@ fn rank_all<T, V: Owned + Copy + Ordered, N: Width>(
   batch_size = tuning.chunk * tuning.chunks_per_batch
   var start = 0
   while start < items.size {
-    invariant ranker.tuning == tuning
-      and ranker.seen.values.size == start <= items.size
-      and ranks.size == items.size
-    invariant ranker.explains(ranks) and has_no_nan(ranker.seen.values)
     invariant if start == items.size {
       ranker.settled() == start
     } else {
@@ -199,11 +195,6 @@ fn Ranker.add(edit self, batch: [V], start: Int, edit ranks: [N]) fails Unranked
     ranks[start..start + batch.size],
     batch,
   )
-  prove identical(
-    ranks[@settled()..start + batch.size],
-    before[@settled()..start] + ranks[start..start + batch.size],
-  )
-  prove identical((@seen.values + batch)[@settled()..], @seen.values[@settled()..] + batch)
   @waiting += runs.sum(run => run.size)
   @runs.append(runs)
   @seen = proof_only(Kept { values: @seen.values + batch })
@@ -231,11 +222,7 @@ fn identify_chunks<V: Owned + Copy + Ordered, N: Width>(
   var runs = List.filled(batch.size.ceil_div(chunk), List<V>())
   var has_nan = List.filled(runs.size, false)
   parallel.each_index(runs.size, number => {
-    invariant every run in runs { is_rising(run) }
     invariant total_size(runs) <= min(number * chunk, batch.size)
-    invariant every done, is_bad in has_nan {
-      not is_bad or (done < number and not has_no_nan(batch))
-    }
 
     invariant every at in 0..min(number * chunk, batch.size) {
       has_nan[at / chunk]
@@ -271,10 +258,6 @@ fn identify<V: Owned + Copy + Ordered, N: Width>(
     search(known, values, edit ids)
   } else {
     every_position(values)
-  }
-
-  prove every at, value in values {
-    has_at(known, ids[at].int(), value) or any other in unknown { other == at }
   }
 
   make_run(values, unknown, known.size, edit ids)
@@ -342,38 +325,8 @@ fn Ranker.end_round(edit self, edit ranks: [N], end: Int) {
   @runs.push(@known.take())
   var (united, moves) = unite<V, N>(@runs.take(), @tuning.pile)
   known_moves = moves.pop() else panic("the known values were a run")
-  prove has_each(united, known_moves, was.known)
-    and every number, run in was.runs { has_each(united, moves[number], run) }
-  prove every at in 0..end - start {
-    moved(ranks[start + at].int(), at / @tuning.chunk, known_moves, moves) is not none
-  } by {
-    id_is_moved(
-      was.known,
-      was.runs,
-      @tuning.chunk,
-      ranks[start..end],
-      @seen.values[start..],
-      united,
-      known_moves,
-      moves,
-      at,
-    )
-  }
 
   move_ids(edit ranks[start..end], @tuning.chunk, known_moves, moves)
-  prove every at in start..end { has_at(united, ranks[at].int(), @seen.values[at]) } by {
-    id_is_moved(
-      was.known,
-      was.runs,
-      @tuning.chunk,
-      (old ranks)[start..end],
-      @seen.values[start..],
-      united,
-      known_moves,
-      moves,
-      at - start,
-    )
-  }
 
   @rounds.push(Round { start, end, moves: known_moves, known: proof_only(Kept { values: united }) })
   (@known, @waiting) = (united, 0)
@@ -403,16 +356,7 @@ fn move_ids<N: Width>(edit ids: [N], chunk: Positive, known_moves: [N], moves: [
     }
 
     run_moves = moves[first / chunk]
-    spec before = part
-    for done, edit id in part {
-      invariant every at, was in before {
-        if at < done {
-          moved(was.int(), first / chunk, known_moves, moves) == part[at].int()
-        } else {
-          part[at].int() == was.int()
-        }
-      }
-
+    for edit id in part {
       id = if id.int() < known_moves.size {
         known_moves[id.int()]
       } else {

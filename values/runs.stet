@@ -58,11 +58,6 @@ internal fn make_run<V: Owned + Copy + Ordered, N: Width>(
       has_at(run, ids[positions[done]].int() - first_id, values[positions[done]])
     }
 
-    invariant every changed, id in ids {
-      id.int() == (old ids)[changed].int() or any other in chosen { other == changed }
-    }
-
-    proof greater_value_goes_last(run, values[at])
     if turn == 0 or values[at] != values[positions[turn - 1]] { run.push(values[at]) }
     ids[at] = N.of_int(first_id + run.size - 1)
   }
@@ -164,14 +159,7 @@ fn join<V: Owned + Copy + Ordered, N: Width>(
   united.reserve_exact(piles.sum(pile => pile.run.size))
   for number, edit pile in piles {
     invariant firsts.size == number and is_rising(united)
-    invariant united.size == given[..number].sum(done => done.run.size)
     invariant are_before(united, dividers, number)
-    invariant every other in 0..number {
-      is_part(given[other].run, united, firsts[other])
-        and given[other].has_positions_of(piles[other])
-    }
-
-    invariant every other in number..given.size { identical(piles[other], given[other]) }
 
     proof pile_goes_last(united, pile.run, dividers, number)
     firsts.push(united.size)

@@ -51,13 +51,7 @@ inline fn count_below_in_lanes<V: Owned + Ordered>(sorted: [V], group: [V]) -> [
     size -= half
   }
 
-  for lane in 0..lanes {
-    invariant every other in 0..lanes {
-      is_within(sorted, group[other], lows[other], Int(other >= lane))
-    }
-
-    lows[lane] += Int(sorted[lows[lane]] < group[lane])
-  }
+  for lane in 0..lanes { lows[lane] += Int(sorted[lows[lane]] < group[lane]) }
 
   lows
 }

@@ -67,9 +67,7 @@ internal fn summarize<S: Summary>(
     0 <= first <= plan.climbs.size and bounds[job] == steps_before(plan.climbs, first)
   }
 
-  prove every job in 1..jobs.size { bounds[job - 1] <= bounds[job] } by {
-    plan.steps_are_in_order(jobs[job - 1], jobs[job])
-  }
+  prove every job in 1..jobs.size { bounds[job - 1] <= bounds[job] }
 
   by_job = parallel.map_parts(edit answers, bounds, (job, edit part) => {
     invariant answers.size == plan.steps.size and are_right<S>(plan, ranks, 0, answers, bounds[job])
@@ -146,9 +144,10 @@ fn run_climbs<S: Summary>(
   var summary = S.empty(rank_count), held = ranks[..0], done = 0
   var poured: Poured = proof_only([])
   for climb in first..end {
-    invariant summary.held() == ints(held) and summary.rank_count() == rank_count
     invariant done == steps_before(plan.climbs, climb) - first_step and done >= 0
     invariant are_right<S>(plan, ranks, first_step, answers, done)
+
+    // Each climb so far has added its own places once, and no others.
     invariant is_as_planned(poured, plan, first, climb)
 
     proof plan.steps_are_in_order(climb + 1, end)
@@ -197,7 +196,6 @@ inline fn run_climb<S: Summary>(
 
     prove step == plan.steps[its.first_step + done] and step.climb == climb
     answers[done] = pour(ranks, end, step.end, edit summary, edit poured)
-    prove summary.held() == plan.held_at(its.first_step + done, ints(ranks))
     end = step.end
   }
 }

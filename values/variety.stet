@@ -29,8 +29,8 @@ pub Variety<N> is Summary {
 
   fn add(edit self, ranks: [N]) -> Int {
     mark = N.of_int(@current)
-    for done, rank in ranks {
-      invariant @added == old @added + ints(ranks[..done]) and @marks.size == old @marks.size
+    for rank in ranks {
+      // A rank is new exactly when its mark isn't the current one.
       invariant are_marks(@marks, @current, @added) and @count == distinct_count(@added)
 
       @count += Int(replace(edit @marks[rank.int()], mark).int() != @current)

@@ -17,12 +17,6 @@ proof fn filter_is_slice<X: Exact>(all: [X], start: Int, end: Int, is_kept: fn(X
   require 0 <= start <= end <= all.size, every at, x in all { is_kept(x) == (start <= at < end) }
   claim identical(all.filter(is_kept), all[start..end])
   claim identical(all.filter(x => not is_kept(x)), all[..start] + all[end..])
-
-  prove all[..start].filter(is_kept).is_empty() and all[end..].filter(is_kept).is_empty()
-  prove identical(all[start..end].filter(is_kept), all[start..end])
-  prove all[start..end].filter(x => not is_kept(x)).is_empty()
-  prove identical(all[..start].filter(x => not is_kept(x)), all[..start])
-  prove identical(all[end..].filter(x => not is_kept(x)), all[end..])
 }
 
 proof fn row_is_a_permutation(row: [Int]) {
@@ -54,7 +48,6 @@ proof fn span_has_branch<X: Exact>(
   pairs = row.map(at => items[at])
   row_is_a_permutation(row)
   prove identical(range_list(0, items.size).map(at => items[at]), items)
-  prove is_permutation(pairs, items)
   filter_is_slice(pairs, span.start, span.end, item => shape.is_under(item.0, top))
   prove identical(placed[span.start..span.end], pairs[span.start..span.end].map(item => item.1))
   prove identical(

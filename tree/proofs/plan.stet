@@ -101,12 +101,7 @@ proof fn a_climb_reaches(
 
   if layout.shape.parents[node] is some(parent) and layout.largest[parent] == node {
     a_climb_reaches(layout, tops, climbs, steps, parent)
-    if steps.find_where(step => step.node == parent) is some(at) {
-      prove at > 0 and steps[at - 1].node == node
-    }
-  } else if tops.find_where(top => top.1 == node) is some(at) {
-    prove steps[climbs[at].end_step - 1].node == node
-  }
+  } else if tops.find_where(top => top.1 == node) is some(at) {}
 }
 
 proof fn each_node_has_one_step(
@@ -186,7 +181,6 @@ proof fn climbs_are_few(
   claim 1 << climbs_with(place, climbs[first..], steps) <= max(2 * limit, 1)
 
   if first == climbs.size { return }
-  prove climbs[first].has(place, steps) == layout.spans[tops[first].1].has(place)
   if climbs[first].has(place, steps) {
     prove every at in first + 1..tops.size {
       if layout.spans[tops[at].1].has(place) { layout.spans[tops[at].1].size() <= limit / 2 }

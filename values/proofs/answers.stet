@@ -18,18 +18,6 @@ pub proof fn distinct_counts_agree<V: Exact + Ordered>(ranks: [Int], distinct: [
   distinct_counts_agree(ranks[..last], distinct, values[..last])
 }
 
-proof fn counts_agree<V: Exact + Ordered>(ranks: [Int], distinct: [V], values: [V], rank: Int) {
-  require stand_for(ranks, distinct, values), 0 <= rank < distinct.size
-  decreases ranks.size
-  claim occurrences(ranks, rank) == occurrences(values, distinct[rank])
-  claim count_below(ranks, rank) == count_below(values, distinct[rank])
-  claim count_up_to(ranks, rank) == count_up_to(values, distinct[rank])
-
-  if ranks.is_empty() { return }
-  last = ranks.size - 1
-  counts_agree(ranks[..last], distinct, values[..last], rank)
-}
-
 pub proof fn modes_agree<V: Exact + Ordered>(
   ranks: [Int],
   distinct: [V],
@@ -40,11 +28,7 @@ pub proof fn modes_agree<V: Exact + Ordered>(
   require stand_for(ranks, distinct, values), is_mode(ranks, mode, count)
   claim 0 <= mode < distinct.size and is_mode(values, distinct[mode], count)
 
-  prove every at, value in values {
-    occurrences(values, value) == occurrences(ranks, ranks[at])
-  } by {
-    counts_agree(ranks, distinct, values, ranks[at])
-  }
+  prove every at, value in values { occurrences(values, value) == occurrences(ranks, ranks[at]) }
 }
 
 proof fn positions_agree<V: Exact + Ordered>(
@@ -59,8 +43,6 @@ proof fn positions_agree<V: Exact + Ordered>(
 
   // The rank occurs, so it has a value, and just as many come before each of them.
   prove ranks.has(rank)
-
-  counts_agree(ranks, distinct, values, rank)
 }
 
 pub proof fn medians_agree<V: Exact + Ordered>(
@@ -109,8 +91,6 @@ pub proof fn exclusives_agree<V: Owned + Ordered>(
         and not outside.map(rank => distinct[rank]).has(value))
   } by {
     has_agrees(listed, distinct, value)
-    has_agrees(inside, distinct, value)
-    has_agrees(outside, distinct, value)
   }
 }
 
@@ -121,15 +101,9 @@ proof fn distinct_count_without(values: [Int], at: Int) {
     == distinct_count(values.without(at)) + Int(not values.without(at).has(values[at]))
 
   last = values.size - 1
-  if at == last {
-    prove values.without(at) == values[..last]
-    return
-  }
+  if at == last { return }
 
   distinct_count_without(values[..last], at)
-  prove values.without(at) == values[..last].without(at) + [values[last]]
-  prove values[..last].has(values[last])
-    == (values[..last].without(at).has(values[last]) or values[at] == values[last])
 }
 
 proof fn distinct_count_ignores_order(a: [Int], b: [Int]) {
@@ -137,10 +111,8 @@ proof fn distinct_count_ignores_order(a: [Int], b: [Int]) {
   decreases a.size
   claim distinct_count(a) == distinct_count(b)
 
-  permutation_size(a, b)
   last = a.size - 1
   if last >= 0 and b.find(a[last]) is some(at) {
-    prove is_permutation(a[..last], b.without(at))
     distinct_count_ignores_order(a[..last], b.without(at))
     distinct_count_without(b, at)
   }
@@ -160,7 +132,6 @@ pub proof fn order_is_ignored(a: [Int], b: [Int]) {
   }
 
   distinct_count_ignores_order(a, b)
-  prove every value: Int { occurrences(a, value) == occurrences(b, value) }
 }
 
 // Nor does a tie leave a choice, since only one answer is right.

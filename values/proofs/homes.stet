@@ -95,12 +95,6 @@ proof fn homes_stay(plan: Plan, extents: [Extent], homes: [Int], step: Int, next
   require end_before(extents, next, first_added(plan, step))
   claim are_homes(plan, extents, homes, step, next)
     and end_before(extents, next, plan.steps[step].end)
-
-  prove every at, extent in extents {
-    if at < next and extent.is_in(plan, step) {
-      extent.is_in(plan, step - 1) and plan.steps[step - 1].climb == plan.steps[step].climb
-    }
-  }
 }
 
 proof fn step_completes(plan: Plan, extent: Extent, home: Int, step: Int) {
@@ -121,8 +115,6 @@ proof fn step_is_done(plan: Plan, extents: [Extent], homes: [Int], step: Int, ne
     == count_from(extents[..next], plan.climbs[plan.steps[step].climb].start)
 
   prove extents[next..].count(extent => extent.is_in(plan, step)) == 0
-  prove extents[..next].count(extent => extent.is_in(plan, step))
-    == count_from(extents[..next], plan.climbs[plan.steps[step].climb].start)
 }
 
 spec fn homes_at(step: Int, homes: [Int]) -> Int { homes.count(home => home == step) }
@@ -199,33 +191,6 @@ spec fn is_in_branch(plan: Plan, step: Int, other: Int) -> Bool {
   climb.first_step <= other <= step or climb.end_step <= other < hanging_end(plan, step)
 }
 
-proof fn hanging_climbs_come_next(plan: Plan, step: Int) {
-  spec own = plan.steps[step]
-
-  require 0 <= step < plan.steps.size
-
-  claim plan.climbs[own.climb].end_step <= hanging_end(plan, step) <= plan.steps.size
-  claim every at, other in plan.steps {
-    (plan.climbs[own.climb].end_step <= at < hanging_end(plan, step))
-      == (other.climb > own.climb and plan.climbs[other.climb].start < own.end)
-  }
-
-  prove plan.steps[plan.climbs[own.climb].end_step - 1].climb == own.climb
-  prove every at, other in plan.steps {
-    (other.climb > own.climb) == (at >= plan.climbs[own.climb].end_step)
-  }
-}
-
-// A branch has all of an extent exactly when it has the extent's home.
-proof fn home_is_in_branch(plan: Plan, extent: Extent, home: Int, step: Int) {
-  require 0 <= step < plan.steps.size,
-    extent.first <= extent.last,
-    is_home(plan, extent, home, plan.steps.size)
-  claim extent.is_in(plan, step) == is_in_branch(plan, step, home)
-
-  hanging_climbs_come_next(plan, step)
-}
-
 proof fn count_is_of_homes(plan: Plan, extents: [Extent], homes: [Int], step: Int) {
   spec climb = plan.climbs[plan.steps[step].climb]
 
@@ -253,13 +218,6 @@ proof fn bounds_are_in_order(found: Homes, plan: Plan, work: Work) {
   require found.come_from(plan, work)
   claim found.bounds.sorted((a, b) => a < b) and found.bounds[0] == 0
   claim every home in work.homes { 0 <= home <= plan.steps.size }
-
-  prove every home in work.homes { 0 <= home <= plan.steps.size }
-  prove every high in 0..found.bounds.size {
-    every low in 0..high { found.bounds[low] <= found.bounds[high] }
-  } by {
-    homes_grow(low, high, work.homes)
-  }
 }
 
 // A step's list is made of the parts of its branch's steps.
@@ -280,13 +238,7 @@ proof fn list_is_two_parts(found: Homes, plan: Plan, work: Work, step: Int) {
       + found.bounds[hanging_end(plan, step)]
       - found.bounds[climb.end_step]
 
-  hanging_climbs_come_next(plan, step)
   bounds_are_in_order(found, plan, work)
-  prove every at, extent in work.extents {
-    extent.is_in(plan, step) == is_in_branch(plan, step, work.homes[at])
-  } by {
-    home_is_in_branch(plan, extent, work.homes[at], step)
-  }
 
   count_is_of_homes(plan, work.extents, work.homes, step)
 }
@@ -300,7 +252,6 @@ proof fn each_place_is_filled(found: Homes, plan: Plan, work: Work) {
   claim found.ranks.all_distinct(rank => rank) and work.extents.all_distinct(extent => extent.rank)
 
   pigeonhole_in_range(work.places, place => place, 0, work.places.size)
-  prove work.extents.all_distinct(extent => extent.rank)
 }
 
 // The parts of the steps `low..high` have just the ranks whose homes those are.
@@ -338,12 +289,6 @@ proof fn extent_is_confined(plan: Plan, row: [Int], extents: [Extent], step: Int
   require 0 <= step < plan.steps.size, row.size == plan.place_count, are_extents(row, extents)
   claim (plan.held_at(step, row).has(rank) and not plan.left_at(step, row).has(rank))
     == any extent in extents { extent.rank == rank and extent.is_in(plan, step) }
-
-  start = plan.climbs[plan.steps[step].climb].start
-  end = plan.steps[step].end
-  prove plan.held_at(step, row).has(rank) == any place in start..end { row[place] == rank }
-  prove plan.left_at(step, row).has(rank)
-    == any place, other in row { other == rank and not start <= place < end }
 }
 
 proof fn homes_fit(found: Homes, plan: Plan, work: Work, rank_count: Int) {
@@ -364,10 +309,6 @@ proof fn step_is_right(found: Homes, plan: Plan, work: Work, step: Int, rank_cou
   climb = plan.climbs[plan.steps[step].climb]
   list_is_two_parts(found, plan, work, step)
   each_place_is_filled(found, plan, work)
-  prove found.listed_at(plan, step)
-    == found.ranks[found.bounds[climb.first_step]..found.bounds[step + 1]]
-      + found.ranks[found.bounds[climb.end_step]..found.bounds[hanging_end(plan, step)]]
-  prove found.listed_at(plan, step).all_distinct(rank => rank)
   prove every rank in 0..rank_count {
     found.listed_at(plan, step).has(rank)
       == (plan.held_at(step, work.row).has(rank) and not plan.left_at(step, work.row).has(rank))

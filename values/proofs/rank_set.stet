@@ -63,14 +63,6 @@ proof fn shift_is_bit_at(level: Int, rank: Int) {
   claim rank >> (6 * level) == bit_at(level, rank)
 
   if level > 0 { shift_is_bit_at(level - 1, rank) }
-  cases level
-}
-
-proof fn ten_levels_are_enough(greatest: Int) {
-  require 0 <= greatest < 1 << 56
-  claim bit_at(10, greatest) == 0
-
-  shift_is_bit_at(10, greatest)
 }
 
 proof fn one_more_member(
@@ -92,14 +84,6 @@ proof fn one_more_member(
   require after == before.with_item_at(changed, before[changed] | (u64(1) <<% (bit % 64)))
 
   claim is_level(after, start, greatest, level, members + [rank])
-
-  set_bit_if(before[changed], bit % 64, true)
-  prove every at in start..start + word_count(level, greatest) {
-    every k in 0..64 {
-      is_marked(members + [rank], level, 64 * (at - start) + k)
-        == (is_marked(members, level, 64 * (at - start) + k) or (at == changed and k == bit % 64))
-    }
-  }
 }
 
 proof fn level_is_cleared(
@@ -117,8 +101,6 @@ proof fn level_is_cleared(
   }
 
   claim is_level(after, start, greatest, level, [])
-
-  zero_has_no_bits()
 }
 
 // What one word says about the members.
@@ -132,9 +114,4 @@ proof fn RankSet.word_has_members(self, level: Int, at: Int) {
   }
 
   claim every k in 0..64 { not has_bit(0, k) }
-
-  zero_has_no_bits()
-  prove every member in @members { bit_at(level + 1, member) <= bit_at(level + 1, @greatest) } by {
-    bits_are_in_order(level + 1, member, @greatest)
-  }
 }

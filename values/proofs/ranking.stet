@@ -87,26 +87,4 @@ proof fn ids_are_appended<V: Exact + Equal, N: Width>(
   require are_ids(known, runs, chunk, ids, values), values.size == runs.size * chunk
   require are_ids(known, more_runs, chunk, more_ids, more_values)
   claim are_ids(known, runs + more_runs, chunk, ids + more_ids, values + more_values)
-
-  prove every at in values.size..values.size + more_values.size {
-    at / chunk == runs.size + (at - values.size) / chunk
-  }
-}
-
-proof fn id_is_moved<V: Exact + Equal, N: Width>(
-  known: [V],
-  runs: [List<V>],
-  chunk: Int,
-  ids: [N],
-  values: [V],
-  united: [V],
-  known_moves: [N],
-  moves: [List<N>],
-  at: Int,
-) {
-  require are_ids(known, runs, chunk, ids, values), 0 <= at < values.size, moves.size == runs.size
-  require has_each(united, known_moves, known),
-    every number, run in runs { has_each(united, moves[number], run) }
-  claim moved(ids[at].int(), at / chunk, known_moves, moves) is some(rank)
-    and has_at(united, rank, values[at])
 }

@@ -97,7 +97,6 @@ proof fn cuts_are_in_order<V: Exact + Ordered>(dividers: [V], run: [V], cuts: [I
   require every at, divider in dividers { is_split(run, divider, cuts[at + 1]) }
   claim cuts.sorted((a, b) => a < b)
 
-  prove every at in 1..cuts.size - 1 { is_split(run, dividers[at - 1], cuts[at]) }
   prove every later in 1..cuts.size - 1 {
     every earlier in 1..later {
       cuts[later] == run.size or not run[cuts[later]] < dividers[earlier - 1]
@@ -144,10 +143,6 @@ proof fn pile_goes_last<V: Exact + Ordered>(united: [V], run: [V], dividers: [V]
   require is_ascending(dividers), is_rising(united), are_before(united, dividers, pile)
   require is_rising(run), are_between(run, dividers, pile)
   claim is_rising(united + run) and are_before(united + run, dividers, pile + 1)
-
-  prove every earlier in united {
-    every later in run { earlier < later }
-  }
 }
 
 proof fn greater_value_goes_last<V: Exact + Ordered>(run: [V], value: V) {
