@@ -17,12 +17,14 @@ import ./values/answers {
   distinct_count, distinct_counts_agree, exclusives_agree, is_median, is_mode, medians_agree,
   modes_agree,
 }
-import ./values/halves { is_middle }
+import ./values/halves { Middle, is_middle }
 import ./values/homes { Homes }
-import ./values/leader { is_lead }
+import ./values/leader { Lead, is_lead }
 import ./values/ranking { Ranking }
 import ./values/runs { is_rising }
 import ./values/tallies { count_distinct, find_leads, find_middles }
+
+part proofs/rollups
 
 pub type TreeError = shape.TreeError
 
@@ -127,9 +129,7 @@ pub fn Tree.roll_up<T: Owned + Copy, S: Tally of T, A: Owned, E>(
       and tally.held == range_list(held.start, held.end)
 
     invariant every step in @plan.steps { step.climb < turn or answers[step.node] is not none }
-    invariant every place in 0..@items.size {
-      times_added(place) == climbs_with(place, @plan.climbs[turn..], @plan.steps)
-    }
+    invariant @has_added(turn, 0, 0)
 
     for place in reverse held.start..held.end {
       invariant tally.held == range_list(held.start, place)
@@ -154,20 +154,12 @@ pub fn Tree.roll_up<T: Owned + Copy, S: Tally of T, A: Owned, E>(
         answers[step.node] is not none or step.climb < turn or at <= other < climb.end_step
       }
 
-      invariant every place in 0..@items.size {
-        times_added(place)
-          == climbs_with(place, @plan.climbs[turn + 1..], @plan.steps)
-            + Int(climb.start <= place < end)
-      }
+      invariant @has_added(turn + 1, climb.start, end)
 
       step = @plan.steps[at]
       for next in end..step.end {
         invariant tally.held == range_list(climb.start, next)
-        invariant every place in 0..@items.size {
-          times_added(place)
-            == climbs_with(place, @plan.climbs[turn + 1..], @plan.steps)
-              + Int(climb.start <= place < next)
-        }
+        invariant @has_added(turn + 1, climb.start, next)
 
         tally.add(@items, next)
       }
@@ -300,23 +292,7 @@ pub fn Values.modes(self) -> List<Mode<V>?> {
   }
 
   leads = find_leads(@plan, @ranking)
-  prove every node, step in @plan.step_of {
-    if leads[step].count != 0 {
-      0 <= leads[step].rank < @ranking.distinct.size
-        and is_mode(@branch(node), @ranking.distinct[leads[step].rank], leads[step].count)
-    }
-  } by {
-    if leads[step].count != 0 {
-      modes_agree(
-        @branch_ranks(node),
-        @ranking.distinct,
-        @branch(node),
-        leads[step].rank,
-        leads[step].count,
-      )
-    }
-  }
-
+  proof @leads_are_modes(leads)
   if_large.map(@plan.step_of, step => {
     lead = leads[step]
     if lead.count == 0 { return none }
@@ -342,18 +318,7 @@ pub fn Values.medians(self) -> List<Median<V>?> {
   }
 
   middles = find_middles(@plan, @ranking)
-  prove every node, step in @plan.step_of {
-    if middles[step] is some(middle) {
-      0 <= middle.low < @ranking.distinct.size
-        and 0 <= middle.high < @ranking.distinct.size
-        and is_median(@branch(node), @ranking.distinct[middle.low], @ranking.distinct[middle.high])
-    }
-  } by {
-    if middles[step] is some(pair) {
-      medians_agree(@branch_ranks(node), @ranking.distinct, @branch(node), pair.low, pair.high)
-    }
-  }
-
+  proof @middles_are_medians(middles)
   if_large.map(@plan.step_of, step => {
     middle = try middles[step]
     Median { low: @ranking.distinct[middle.low], high: @ranking.distinct[middle.high] }
@@ -392,20 +357,7 @@ pub fn Values.exclusives(self) -> Exclusives<V> {
   }
 
   homes = Homes.new(@plan, @ranking)
-  prove every node, step in @plan.step_of {
-    listed = homes.listed_at(@plan, step).map(rank => @ranking.distinct[rank])
-    listed.all_distinct(value => value) and every value: V {
-      listed.has(value) == (@branch(node).has(value) and not @outside(node).has(value))
-    }
-  } by {
-    exclusives_agree(
-      homes.listed_at(@plan, step),
-      @branch_ranks(node),
-      @outside_ranks(node),
-      @ranking.distinct,
-    )
-  }
-
+  proof @homes_list_exclusives(homes)
   Exclusives { plan: @plan, distinct: @ranking.distinct, homes }
 }
 
