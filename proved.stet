@@ -1,6 +1,7 @@
 // Generic code is proved only for the types that it's given, so this gives it some more. It also
 // has the claims about several calls. Users can't import it.
 import ./rollups { Median, Mode, Tally, Tree, TreeError, Unordered }
+import ./tracked { Tracked }
 import ./tree/shape { Shape }
 import ./values/answers { distinct_count, is_median, is_mode, order_is_ignored }
 
@@ -71,6 +72,35 @@ pub fn branch_items(tree: Tree<Int>) -> List<List<Int>> {
   claim never panics
 
   tree.roll_up(Stack<Int> {}, (_, stack) => stack.items)
+}
+
+type Call = added(Int) | removed(Int)
+data Diary { calls: List<Call> = [] }
+
+Diary is Tally {
+  fn add(edit self, item: Int) { @calls.push(:added(item)) }
+  fn remove(edit self, item: Int) { @calls.push(:removed(item)) }
+}
+
+// The claims of `roll_up` are about its calls of a Tracked. Each of those makes the one call of the
+// user's tally or closure that it stands for.
+pub fn calls_are_passed_on(
+  earlier: [Int],
+  items: [Int],
+  first: Int,
+  second: Int,
+  node: Int,
+) -> Bool {
+  require 0 <= first < items.size, 0 <= second < items.size
+  claim result
+
+  var expected = earlier.map(item => Call.added(item))
+  var tally = Tracked<Int, Diary>.new(Diary { calls: expected })
+  tally.add(items, first)
+  tally.remove(items, second)
+  expected.push(:added(items[first]))
+  expected.push(:removed(items[second]))
+  tally.ask(node, (asked, diary) => asked == node and diary.calls == expected)
 }
 
 pub data Crowded { node: Int }
