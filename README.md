@@ -57,22 +57,26 @@ fn main() {
 
 ## What's proved
 
-- The check of the parents refuses them exactly when they have a cycle or name a node that doesn't exist. The check of the items refuses them exactly when one names such a node.
-- Given how many items each node holds, the layout gives each branch the places for the items at or below its node, and no others. Any child but the largest has at most half of its parent's places, which is why an item is added so few times.
-- If a built-in query returns, it has one answer for each node.
+- **What's refused.** `Tree.new` fails exactly when the parents have a cycle, or a parent or an item names a node that doesn't exist. `values_by` fails exactly when a value is or contains a NaN.
+- **Branches.** A branch has each item that's held at or below its node, once, and no others.
+- **Answers.** Each branch's distinct count, mode and median equal a fresh count of its values, and a tie for the mode goes to the least value. A value is listed as exclusive to a branch exactly when it occurs there and nowhere else, once and in order, and `counts()` says how many are. For Ints, one claim follows your own two lists through all of those calls, so the order in which you list the items can't change an answer.
+- **Your own tally.** When `roll_up` asks for a node's answer, the items that it has added and not removed are just that branch's. It returns that answer at the node's position, and only ever removes the newest item that's held.
+- **The bound.** By the time that `roll_up` returns or fails, it has added none of the n items more than log2(n) + 1 times. Nor have `distinct_counts`, `modes` and `medians`, over all their cores. These claims count the calls that the code makes, and not those that it plans.
+- **Ending.** `Tree.new`, the four built-in queries, `counts` and `in_branch` always end, and never panic or overflow the stack, however deep or large the tree. That's also proved of `values_by` when the items are the values, and of `roll_up` with a tally that keeps a stack of Ints.
 
-Generic code is proved for the types that this project gives it.
+### Where the proofs stop
+
+- Generic code is proved for the types that this project gives it. For values, those are Int, Text, F64, a pair of a Text and an Int, and a record of an Int and an F64 ([proved.stet](proved.stet)). Your program doesn't have to prove anything to use other types.
+- What `values_by` refuses, and that it keeps each item's value, is proved for closures that have no effects.
+- Your tally and your closures are yours. Nothing checks that `remove` undoes `add`, or that they end.
+- A built-in tally's adds are counted in one function, `pour` in [values/summary.stet](values/summary.stet). That no add goes around it is only tested. `exclusives` has no tally, and no limit on its work is proved.
+- The proofs take Stet's own sorts and parallel loops to do what they say, and memory not to run out.
 
 ## What's only tested
 
-The package was tuned for speed, and these haven't been proved of the new code. Most are stated as `tested claim`s, and the answers are compared with a fresh count, on generated trees and on a million sales.
-
-- That `Tree.new` refuses just what those two checks do, and that a branch has each item that's held at or below its node, once, and no others.
-- That distinct counts, modes, medians and exclusive values equal a fresh count of the branch, and a tie for the mode goes to the least value.
-- That each answer of your own is read from a tally that has just that branch's items, and is returned at its node's position, and that a tally is only asked to remove the newest item that it holds.
-- That no item is added more than log2(n) + 1 times.
-- That every call ends, and doesn't panic or overflow the stack, even on a tree that's a million deep.
-- Floats as values, and the refusal of a NaN.
-- The 64-bit code for trees of over four billion items, which is tested on small ones.
+- Other types of values and items, such as records that hold lists, and closures that have effects. The answers are compared with a fresh count, on generated trees of up to 5,000 nodes or 40,000 items, and on a million sales on real threads.
+- Which node or item an error names.
+- That `values_by` calls your closure once for each item, and that `roll_up` passes on a failure.
+- That a program can be released without proving this package again ([test/caller.sh](test/caller.sh)).
 
 The times in the table aren't proved. `in_branch` checks at run time that its node exists, and panics if it doesn't.
