@@ -141,8 +141,6 @@ inline fn invert_part<N: Width>(places: [N], start: Int, edit part: [N]) {
   var picked = [0; 256]
   spec var done = 0
   for first in 0..places.size by picked.size {
-    invariant done == min(first, places.size)
-
     var count = 0
     for item in first..min(first + picked.size, places.size) {
       invariant every at in 0..count {

@@ -128,8 +128,8 @@ fn find_homes(plan: Plan, extents: [Extent]) -> (List<Int>, List<Int>) {
           and count == count_from(extents[..next], climb.start)
 
         // Climbs that hang from this one come later, so the lowest to complete a rank is the last.
-        is_inside = Int(extents[next].first >= climb.start)
         proof step_completes(plan, extents[next], homes[next], step)
+        is_inside = Int(extents[next].first >= climb.start)
         homes[next] += is_inside * (step - homes[next])
         count += is_inside
         next += 1
@@ -139,6 +139,7 @@ fn find_homes(plan: Plan, extents: [Extent]) -> (List<Int>, List<Int>) {
       counts.push(count)
     }
 
+    // The next climb starts no sooner, so it can skip the extents that were passed too.
     proof if number + 1 < plan.climbs.size { plan.starts_are_in_order(number, number + 1) }
   }
 

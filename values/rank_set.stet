@@ -25,7 +25,6 @@ pub fn RankSet.new(rank_count: Size) -> RankSet {
   var level_starts = List<Int>(), total = 0, size = max(rank_count, 1)
   while level_starts.is_empty() or size > 1 {
     invariant level_starts.size <= 10 and size == bit_at(level_starts.size, greatest) + 1
-    invariant 0 <= total <= level_starts.size << 56
     decreases 10 - level_starts.size
 
     level_starts.push(total)

@@ -161,6 +161,7 @@ fn join<V: Owned + Copy + Ordered, N: Width>(
     invariant firsts.size == number and is_rising(united)
     invariant are_before(united, dividers, number)
 
+    // A divider lies between this pile and all those before it.
     proof pile_goes_last(united, pile.run, dividers, number)
     firsts.push(united.size)
     united.append(pile.run.take())
