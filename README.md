@@ -59,7 +59,7 @@ fn main() {
 
 - **What's refused.** `Tree.new` fails exactly when the parents have a cycle, or a parent or an item names a node that doesn't exist. `values_by` fails exactly when a value is or contains a NaN.
 - **Branches.** A branch has each item that's held at or below its node, once, and no others.
-- **Answers.** Each branch's distinct count, mode and median equal a fresh count of its values, and a tie for the mode goes to the least value. A value is listed as exclusive to a branch exactly when it occurs there and nowhere else, once and in order, and `counts()` says how many are. For Ints, one claim follows your own two lists through all of those calls, so the order in which you list the items can't change an answer.
+- **Answers.** Each branch's distinct count, mode and median equal a fresh count of its values, and a tie for the mode goes to the least value. A value is listed as exclusive to a branch exactly when it occurs there and nowhere else, once and in order, and `counts()` says how many are. For Ints, one claim follows your own two lists through all four queries, so the order in which you list the items can't change an answer.
 - **Your own tally.** When `roll_up` asks for a node's answer, the items that it has added and not removed are just that branch's. It returns that answer at the node's position, and only ever removes the newest item that's held.
 - **The bound.** By the time that `roll_up` returns or fails, it has added none of the n items more than log2(n) + 1 times. Nor have `distinct_counts`, `modes` and `medians`, over all their cores. These claims count the calls that the code makes, and not those that it plans.
 - **Ending.** `Tree.new`, the four built-in queries, `counts` and `in_branch` always end, and never panic or overflow the stack, however deep or large the tree. That's also proved of `values_by` when the items are the values, and of `roll_up` with a tally that keeps a stack of Ints.

@@ -122,6 +122,10 @@ fn ask_everything<V: Owned + Copy + Ordered>(parents: [Int?], items: [(Int, V)])
   if not parents.is_empty() { _ = values.exclusives().in_branch(0) }
 }
 
+pub fn ask_of_texts(parents: [Int?], items: [(Int, Text)]) fails TreeError | Unordered {
+  ask_everything(parents, items)
+}
+
 pub fn ask_of_floats(parents: [Int?], items: [(Int, F64)]) fails TreeError | Unordered {
   ask_everything(parents, items)
 }

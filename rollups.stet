@@ -319,6 +319,15 @@ pub fn Values.medians(self) -> List<Median<V>?> {
 
   middles = find_middles(@plan, @ranking)
   proof @middles_are_medians(middles)
+
+  // Without this step, the search for why the indexes below are in range only just succeeds.
+  prove every step in @plan.step_of {
+    0 <= step < middles.size
+      and if middles[step] is some(middle) {
+        0 <= middle.low < @ranking.distinct.size and 0 <= middle.high < @ranking.distinct.size
+      }
+  }
+
   if_large.map(@plan.step_of, step => {
     middle = try middles[step]
     Median { low: @ranking.distinct[middle.low], high: @ranking.distinct[middle.high] }
