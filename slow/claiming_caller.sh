@@ -10,15 +10,55 @@ cd "$program"
 stet new . tool empty > /dev/null
 stet add "$package" acme/rollups > /dev/null
 cat > src/main.stet << 'END'
-import acme/rollups { Tree }
+import acme/rollups { Tally, Tree }
 
-fn counts(parents: [Int?], items: [(Int, Int)]) -> List<Int> {
-  claim if succeeds { result.size == parents.size }
+data Newest<T: Owned + Copy> { items: List<T> = [] }
 
-  Tree.new(parents, items).values_by(value => value).distinct_counts()
+Newest<T> is Tally {
+  fn add(edit self, item: T) { @items.push(item) }
+  fn remove(edit self, _item: T) { _ = @items.pop() }
 }
 
-fn main() { Console.print("{counts([none, 0], [(0, 7), (1, 8)])}") }
+// Relies on every call that the package offers, and returns the size of each list of answers.
+fn sizes<V: Owned + Copy + Ordered>(parents: [Int?], items: [(Int, V)]) -> [Int; 5] {
+  claim terminates
+  claim never panics
+  claim if succeeds {
+    every size in result { size == parents.size }
+  }
+
+  tree = Tree.new(parents, items)
+  values = tree.values_by(value => value)
+  exclusives = values.exclusives()
+  if not parents.is_empty() { _ = exclusives.in_branch(0) }
+  [
+    values.distinct_counts().size,
+    values.modes().size,
+    values.medians().size,
+    exclusives.counts().size,
+    tree.roll_up(Newest<V> {}, (_, tally) => tally.items.size).size,
+  ]
+}
+
+fn counts_with_effects(parents: [Int?], items: [(Int, Int)], edit calls: Int) -> List<Int> {
+  claim if succeeds { result.size == parents.size }
+
+  Tree.new(parents, items)
+    .values_by(item => {
+      calls +%= 1
+      item
+    })
+    .distinct_counts()
+}
+
+fn main() {
+  Console.print("{sizes<Int>([none, 0], [(1, 7)])}")
+  Console.print("{sizes<Text>([none, 0], [(1, "Ann")])}")
+  Console.print("{sizes<F64>([none, 0], [(1, 0.5)])}")
+  var calls = 0
+  Console.print("{counts_with_effects([none, 0], [(0, 7), (1, 8)], edit calls)}")
+}
 END
 stet release
-test "$(out/main)" = "[2, 1]"
+test "$(out/main | uniq)" = "[2, 2, 2, 2, 2]
+[2, 1]"
