@@ -86,7 +86,9 @@ internal fn unite<V: Owned + Copy + Ordered, N: Width>(
   claim every number, run in given { has_each(result.0, result.1[number], run) }
 
   dividers = choose_dividers(runs, pile_size)
-  cuts = parallel.map(runs, run => cut(run, dividers))
+
+  // With `parallel.map` here, a program that imports the package can't prove its claims.
+  cuts = parallel.filled_by(runs.size, run => cut(runs[run], dividers))
   prove are_cuts(runs, dividers, cuts)
   prove every pile in 0..=dividers.size {
     0 <= size_before(pile, cuts) <= size_before(pile + 1, cuts) <= total_size(given)
@@ -103,7 +105,11 @@ internal fn unite<V: Owned + Copy + Ordered, N: Width>(
     piles[..count].sum(pile => pile.run.size) <= size_before(count, cuts) - size_before(0, cuts)
   }
 
+  // Only an importer's proof needs some of the steps from here on (slow/claiming_caller.sh).
+  prove runs.size == given.size
   (united, firsts) = join(edit piles, dividers)
+  prove is_rising(united)
+  prove united.size <= total_size(given)
   prove every number, pile in piles {
     every run in 0..given.size {
       has_piece(
@@ -131,6 +137,9 @@ internal fn unite<V: Owned + Copy + Ordered, N: Width>(
   sources: ProofOnly<List<List<V>>> = proof_only(given)
   moves =
     parallel.filled_by(runs.size, run => moves_of(run, piles, firsts, cuts[run], sources, united))
+  prove moves.size == given.size
+  prove is_rising(united)
+  prove every number, run in given { has_each(united, moves[number], run) }
   (united, moves)
 }
 
