@@ -12,6 +12,9 @@ stet add "$package" acme/rollups > /dev/null
 cat > src/main.stet << 'END'
 import acme/rollups { Tally, Tree }
 
+data Label { kilos: F64, words: List<Text> }
+Label is Ordered
+
 data Newest<T: Owned + Copy> { items: List<T> = [] }
 
 Newest<T> is Tally {
@@ -55,6 +58,7 @@ fn main() {
   Console.print("{sizes<Int>([none, 0], [(1, 7)])}")
   Console.print("{sizes<Text>([none, 0], [(1, "Ann")])}")
   Console.print("{sizes<F64>([none, 0], [(1, 0.5)])}")
+  Console.print("{sizes<Label>([none, 0], [(1, Label { kilos: 0.5, words: ["fragile"] })])}")
   var calls = 0
   Console.print("{counts_with_effects([none, 0], [(0, 7), (1, 8)], edit calls)}")
 }
