@@ -141,6 +141,14 @@ pub fn ask_of_records(parents: [Int?], items: [(Int, Release)]) fails TreeError 
   ask_everything(parents, items)
 }
 
+// std sorts by a key that's costly to copy, as this is, in another way.
+pub data Label { kilos: F64, words: List<Text> }
+Label is Ordered
+
+pub fn ask_of_labels(parents: [Int?], items: [(Int, Label)]) fails TreeError | Unordered {
+  ask_everything(parents, items)
+}
+
 // A closure that edits something may give one item a different value each time.
 pub fn count_calls(tree: Tree<Int>, edit calls: Int) -> List<Int> fails Unordered {
   tree
