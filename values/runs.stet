@@ -58,6 +58,12 @@ internal fn make_run<V: Owned + Copy + Ordered, N: Width>(
       has_at(run, ids[positions[done]].int() - first_id, values[positions[done]])
     }
 
+    prove turn == 0 or not values[at] < values[positions[turn - 1]]
+    prove turn == 0 or not values[at] < run[run.size - 1]
+    prove values[at] == values[at]
+    prove turn == 0
+      or (values[at] == values[positions[turn - 1]]) == (run[run.size - 1] == values[at])
+    proof greater_value_goes_last(run, values[at])
     if turn == 0 or values[at] != values[positions[turn - 1]] { run.push(values[at]) }
     ids[at] = N.of_int(first_id + run.size - 1)
   }
@@ -327,10 +333,7 @@ fn Pile.new(runs: [List<V>], cuts: [List<Int>], pile: Int, _dividers: [V]) -> Pi
     bounds.push(values.size)
   }
 
-  // std's fast sort for texts is only chosen if the key is a V, and has no call in it.
-  var turns = List.filled_by(values.size, turn => Int(turn))
-  turns.sort_by<V>(turn => values[turn])
-
+  turns = in_order(values)
   prove turns.size == values.size <= N.most() and every turn in turns { 0 <= turn < values.size }
   var run = List<V>(), positions = zeros<N>(values.size)
   for done, turn in turns {
@@ -344,6 +347,11 @@ fn Pile.new(runs: [List<V>], cuts: [List<Int>], pile: Int, _dividers: [V]) -> Pi
     invariant every earlier in turns[..done] { has_at(run, positions[earlier].int(), all[earlier]) }
 
     value = values[turn]
+    prove done == 0 or not value < values[turns[done - 1]]
+    prove done == 0 or not all[turn] < all[turns[done - 1]]
+    prove done == 0 or not all[turn] < run[run.size - 1]
+    prove all[turn] == all[turn]
+    prove done == 0 or (run[run.size - 1] == value) == (run[run.size - 1] == all[turn])
     proof greater_value_goes_last(run, all[turn])
     if run.is_empty() or run[run.size - 1] != value { run.push(value) }
     positions[turn] = N.of_int(run.size - 1)
@@ -351,4 +359,18 @@ fn Pile.new(runs: [List<V>], cuts: [List<Int>], pile: Int, _dividers: [V]) -> Pi
 
   prove has_each(run, positions, all)
   Pile { run, positions, bounds }
+}
+
+// Returns the values' positions, that of the least value first.
+fn in_order<V: Owned + Copy + Ordered>(values: [read V]) -> List<Int> {
+  proved require every value in values { value == value }
+  claim never panics
+  claim result.size == values.size and every turn in result { 0 <= turn < values.size }
+  claim every turn in 0..values.size { result.has(turn) }
+  claim every at in 1..result.size { not values[result[at]] < values[result[at - 1]] }
+
+  // std's fast sort for texts is only chosen if the key is a V, and has no call in it.
+  var turns = List.filled_by(values.size, turn => Int(turn))
+  turns.sort_by<V>(turn => values[turn])
+  turns
 }

@@ -146,7 +146,6 @@ proof fn pile_goes_last<V: Exact + Ordered>(united: [V], run: [V], dividers: [V]
 }
 
 proof fn greater_value_goes_last<V: Exact + Ordered>(run: [V], value: V) {
-  claim if is_rising(run) and value == value and (run.is_empty() or run[run.size - 1] < value) {
-    is_rising(run + [value])
-  }
+  require is_rising(run), value == value, run.is_empty() or not value < run[run.size - 1]
+  claim if run.is_empty() or run[run.size - 1] != value { is_rising(run + [value]) }
 }
