@@ -108,3 +108,16 @@ test "the 64-bit ranks of a tree with billions of items give the same answers" (
   node = recipe.seed % recipe.nodes
   expect wide.exclusives().in_branch(node) == narrow.exclusives().in_branch(node)
 }
+
+// For test/growth.sh, which measures this. Each node holds one item, and most values differ.
+fn ask_everything(form: Form, nodes: Int) {
+  items = List.filled_by(nodes, node => (Int(node), node * 7919 % (nodes - nodes / 8)))
+  tree = Tree.new(form.parents(nodes), items)
+  values = tree.values_by(value => value)
+  exclusives = values.exclusives()
+  _ = (values.distinct_counts(), values.modes(), values.medians(), exclusives.counts())
+  _ = tree.roll_up(Stack {}, (_, stack) => stack.items.size)
+  for node, count in exclusives.counts() {
+    if count < 10 { _ = exclusives.in_branch(node) }
+  }
+}
