@@ -22,6 +22,7 @@ import ./values/homes { Homes }
 import ./values/leader { Lead, is_lead }
 import ./values/ranking { Ranking }
 import ./values/runs { is_rising }
+import ./values/summary
 import ./values/tallies { count_distinct, find_leads, find_middles }
 
 part proofs/rollups
@@ -261,10 +262,14 @@ pub fn Tree.values_by<T: Owned + Copy, V: Owned + Copy + Ordered>(
   Values { plan: @plan, ranking }
 }
 
+// `summarize` keeps the bound on adds, so a query that calls it just once does too.
+spec fn is_summarized_once() -> Bool { summary.summarize.calls.size == 1 }
+
 // Returns how many different values each branch has. It takes O(nodes + n log n) time.
 pub fn Values.distinct_counts(self) -> List<Int> {
   claim terminates
   claim never panics
+  claim is_summarized_once()
   claim result.size == @node_count()
   claim every node, count in result { count == distinct_count(@branch(node)) } by {
     distinct_counts_agree(@branch_ranks(node), @ranking.distinct, @branch(node))
@@ -282,6 +287,7 @@ pub data Mode<V> { value: V, count: Int }
 pub fn Values.modes(self) -> List<Mode<V>?> {
   claim terminates
   claim never panics
+  claim is_summarized_once()
   claim result.size == @node_count()
   claim every node, found in result {
     if found is some(mode) {
@@ -308,6 +314,7 @@ pub data Median<V> { low: V, high: V }
 pub fn Values.medians(self) -> List<Median<V>?> {
   claim terminates
   claim never panics
+  claim is_summarized_once()
   claim result.size == @node_count()
   claim every node, found in result {
     if found is some(median) {
