@@ -31,13 +31,13 @@ test "a reused tally answers as a new one would, however the jobs are divided" (
 }
 
 // A tally that counts how often it's given each rank. Clearing doesn't reset that.
-data Meter { adds: List<Int>, most: Int = 0 }
+data Meter { adds: List<Int>, most: Int = 0, added: ProofOnly<List<Int>> = proof_only([]) }
 
 // The ranks `first..first + size` were just added, and none has been added over `most` times.
 data Reading { first: Int = 0, size: Int = 0, most: Int = 0 }
 
 Meter is Summary {
-  spec fn held(self) -> [Int] { [] }
+  spec fn held(self) -> [Int] { @added }
   spec fn rank_count(self) -> Int { @adds.size }
   spec fn is_right(_ranks: [Int], _answer: Reading) -> Bool { true }
 
@@ -50,10 +50,11 @@ Meter is Summary {
       @most = max(@most, @adds[rank])
     }
 
+    @added = proof_only(@added + ranks)
     Reading { first: ranks.first() else 0, size: ranks.size, most: @most }
   }
 
-  fn clear(edit self, _held: [Int]) {}
+  fn clear(edit self, _held: [Int]) { @added = proof_only([]) }
 }
 
 // Each item's rank is its place. Each job has a tally of its own, so their readings are added up.
