@@ -47,6 +47,33 @@ expect refusal([1, 0], []) == "node 0 is its own ancestor"
 expect refusal([1, 0], [(9, 7)]) == "node 0 is its own ancestor"
 expect refusal([], [(0, 7)]) == "item 0 is held by 0, which isn't a node"
 
+fn is_own_ancestor(parents: [Int?], node: Int) -> Bool {
+  var at = node
+  for _ in parents {
+    at = parents[at] else return false
+    if at == node { return true }
+  }
+
+  false
+}
+
+// A number from -1 to `count`, so that it's usually a node.
+fn near_a_node(drawn: u8, count: Int) -> Int { Int(drawn) % (count + 2) - 1 }
+
+test "a refusal names a node or an item that's at fault" (links: List<u8?>, holders: List<u8>) {
+  parents = links.map(link => link.map(drawn => near_a_node(drawn, links.size)))
+  items = holders.map(drawn => (near_a_node(drawn, links.size), 7))
+  _ = Tree.new(parents, items) catch e {
+    expect match e {
+      :unknown_parent(node, parent) => parents[node] == parent and not 0 <= parent < parents.size
+      :own_ancestor(node) => is_own_ancestor(parents, node)
+      :unknown_node(item, node) => items[item].0 == node and not 0 <= node < parents.size
+    }
+
+    return
+  }
+}
+
 // Counts how often each of the items 0, 1, 2… has been added.
 data AddCounter { adds: List<Int>, most: Int = 0 }
 
