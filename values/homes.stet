@@ -120,7 +120,6 @@ fn find_homes(plan: Plan, extents: [Extent]) -> (List<Int>, List<Int>) {
         if step == climb.first_step { climb.start } else { plan.steps[step - 1].end },
       )
 
-      prove plan.steps[step].climb == number
       proof homes_stay(plan, extents, homes, step, next)
       spec first_new = next
       while next < extents.size and extents[next].last < plan.steps[step].end {

@@ -58,11 +58,8 @@ internal fn make_run<V: Owned + Copy + Ordered, N: Width>(
       has_at(run, ids[positions[done]].int() - first_id, values[positions[done]])
     }
 
+    // The sort leaves no value less than the one before it, so one that differs is greater.
     prove turn == 0 or not values[at] < values[positions[turn - 1]]
-    prove turn == 0 or not values[at] < run[run.size - 1]
-    prove values[at] == values[at]
-    prove turn == 0
-      or (values[at] == values[positions[turn - 1]]) == (run[run.size - 1] == values[at])
     proof greater_value_goes_last(run, values[at])
     if turn == 0 or values[at] != values[positions[turn - 1]] { run.push(values[at]) }
     ids[at] = N.of_int(first_id + run.size - 1)
@@ -173,6 +170,7 @@ fn join<V: Owned + Copy + Ordered, N: Width>(
   var united = List<V>(), firsts = List<Int>()
   united.reserve_exact(piles.sum(pile => pile.run.size))
   for number, edit pile in piles {
+    // The piles so far make a run, and all of its values are below this pile's divider.
     invariant firsts.size == number and is_rising(united)
     invariant are_before(united, dividers, number)
 
