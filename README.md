@@ -30,7 +30,7 @@ A node is named by its position in the list of parents, and its *branch* is the 
 | `values.exclusives()` | The values that occur only inside each branch. Read them with `in_branch(node)`, least first, or `counts()`. | nodes + n log n |
 | `tree.roll_up(empty, (node, tally) => answer)` | Each branch's answer from a tally of your own. | nodes + n log n |
 
-Memory is linear, and a tree keeps its own copy of the items. With a million nodes and items, each call takes about 0.01 to 0.3 s, as [test/large.stet](test/large.stet) prints. The report in [bench/sales_report.stet](bench/sales_report.stet), on 5 million sales and 100,000 nodes, takes 1 to 2 s on four cores.
+Memory is linear, and a tree keeps its own copy of the items. But each node's mode and median has its own copy of the value, so wrap a large one in `Frozen.of`, which shares it. With a million nodes and items, each call takes about 0.01 to 0.3 s, as [test/large.stet](test/large.stet) prints. The report in [bench/sales_report.stet](bench/sales_report.stet), on 5 million sales and 100,000 nodes, takes 1 to 2 s on four cores.
 
 Large trees are worked on with all cores, and the answers don't depend on how many there are. Your closures and your tally only run on the calling thread. Values are compared on any thread, so they can't be of a `shared` type.
 
@@ -62,21 +62,24 @@ fn main() {
 - **Answers.** Each branch's distinct count, mode and median equal a fresh count of its values, and a tie for the mode goes to the least value. A value is listed as exclusive to a branch exactly when it occurs there and nowhere else, once and in order, and `counts()` says how many are. For Ints, one claim follows your own two lists through all four queries, so the order in which you list the items can't change an answer.
 - **Your own tally.** When `roll_up` asks for a node's answer, the items that it has added and not removed are just that branch's. It returns that answer at the node's position, and only ever removes the newest item that's held.
 - **The bound.** By the time that `roll_up` returns or fails, it has added none of the n items more than log2(n) + 1 times. Nor have `distinct_counts`, `modes` and `medians`, over all their cores. These claims count the calls that the code makes, and not those that it plans.
-- **Ending.** `Tree.new`, the four built-in queries, `counts` and `in_branch` always end, and never panic or overflow the stack, however deep or large the tree. That's also proved of `values_by` when the items are the values, and of `roll_up` with a tally that keeps a stack of Ints.
+- **Ending.** `Tree.new`, the four built-in queries, `counts`, and `in_branch` of a node that exists always end, and never panic or overflow the stack, however deep or large the tree. That's also proved of `values_by` when the items are the values, and of `roll_up` with a tally that keeps a stack of Ints.
 
 ### Where the proofs stop
 
-- Generic code is proved for the types that this project gives it. For values, those are Int, Text, F64, a pair of a Text and an Int, and a record of an Int and an F64 ([proved.stet](proved.stet)). Your program doesn't have to prove anything to use other types.
+- Generic code is proved for the types that this project gives it. For values, those are Int, Text, F64, a pair of a Text and an Int, a record of an Int and an F64, and one of an F64 and a list of Texts ([proved.stet](proved.stet)). Your program doesn't have to prove anything to use other types.
+- If a claim of yours relies on these, your release proves them again for your types, which takes a few minutes the first time. That works for Int, Text, F64 and the record with a list ([slow/claiming_caller.sh](slow/claiming_caller.sh)). For values that are Frozen or hold a list of floats, the prover doesn't find the proof.
+- Code under `must not panic` or `must terminate` can't call this package, since those lines don't go by its claims about ending. Write `claim never panics` and `claim terminates` on your own function.
 - What `values_by` refuses, and that it keeps each item's value, is proved for closures that have no effects.
 - Your tally and your closures are yours. Nothing checks that `remove` undoes `add`, or that they end.
-- A built-in tally's adds are counted in one function, `pour` in [values/summary.stet](values/summary.stet). That no add goes around it is only tested. `exclusives` has no tally, and no limit on its work is proved.
+- Each of the three queries that have a tally is proved to call `summarize` in [values/summary.stet](values/summary.stet) just once, and the bound is proved of the adds that it records. That it records every add is only tested. `exclusives` has no tally, and no limit on its work is proved.
 - The proofs take Stet's own sorts and parallel loops to do what they say, and memory not to run out.
 
 ## What's only tested
 
-- Other types of values and items, such as records that hold lists, and closures that have effects. The answers are compared with a fresh count, on generated trees of up to 5,000 nodes or 40,000 items, and on a million sales on real threads.
+- Other types of values and items, and closures that have effects. The answers are compared with a fresh count, on generated trees of up to 5,000 nodes or 40,000 items, and on a million sales on real threads.
 - Which node or item an error names.
 - That `values_by` calls your closure once for each item, and that `roll_up` passes on a failure.
+- That work and memory grow little faster than the tree, for seven shapes of tree ([test/growth.sh](test/growth.sh)).
 - That a program can be released without proving this package again ([test/caller.sh](test/caller.sh)).
 
 The times in the table aren't proved. `in_branch` checks at run time that its node exists, and panics if it doesn't.
