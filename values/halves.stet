@@ -3,7 +3,7 @@ import ../numbers { Width, ints, zeros }
 import ./answers { count_below, count_up_to, is_median, occurrences }
 import ./leader { are_counts, clear_counts }
 import ./rank_set { RankSet }
-import ./summary { Summary }
+import ./summary { Summary, can_count }
 
 pub data Middle { low: Int, high: Int }
 
@@ -25,11 +25,14 @@ pub spec fn is_middle(ranks: [Int], found: Middle?) -> Bool {
 }
 
 pub Halves<N> is Summary {
+  spec fn ranks_in(ranks: [N]) -> [Int] { ints(ranks) }
+  spec fn can_add(ranks: [N], count: Int, held: Int) -> Bool { can_count(ranks, count, held) }
   spec fn held(self) -> [Int] { @present.members }
   spec fn rank_count(self) -> Int { @counts.size }
-  spec fn is_right(ranks: [Int], answer: Middle?) -> Bool { is_middle(ranks, answer) }
+  spec fn question(self) -> () { () }
+  spec fn is_right(_: (), ranks: [Int], answer: Middle?) -> Bool { is_middle(ranks, answer) }
 
-  fn empty(rank_count: Size) -> Halves<N> {
+  fn empty(rank_count: Size, _: ()) -> Halves<N> {
     Halves { counts: zeros(rank_count), present: RankSet.new(rank_count) }
   }
 

@@ -1,37 +1,51 @@
 // Takes one of the package's own tallies through a plan, on all cores.
 import parallel
-import ../numbers { Width, ints }
+import ../numbers { Width }
 import ../tree/layout { Span }
 import ../tree/plan { Plan, climbs_with, steps_before }
 
 // A tally of ranks. A plan only ever empties a tally completely, so unlike a user's tally, this
 // needn't be able to remove a single item. That's what keeps the mode and the median cheap.
 internal trait Summary {
-  type Rank: Width
-  type Answer: Plain
+  // What the tally is given for one item, which is its rank and perhaps its weight.
+  type Entry: Plain
+
+  // What a caller chooses, such as how many values to list.
+  type Question: Plain
+  type Answer: Owned + Copy
+
+  // The ranks that these entries stand for.
+  spec ranks_in(entries: [Self.Entry]) -> [Int]
+
+  // Whether these can be counted, on top of this many ranks that are held already.
+  spec can_add(entries: [Self.Entry], rank_count: Int, held_count: Int) -> Bool
 
   // The ranks that have been added since it was last empty.
   spec held(self) -> [Int]
   spec rank_count(self) -> Int
-  spec is_right(ranks: [Int], answer: Self.Answer) -> Bool
+  spec question(self) -> Self.Question
+  spec is_right(question: Self.Question, ranks: [Int], answer: Self.Answer) -> Bool
 
   // An empty tally, for the ranks below `rank_count`.
-  empty(rank_count: Size) -> Self
+  empty(rank_count: Size, question: Self.Question) -> Self
     claim result.held().is_empty() and result.rank_count() == rank_count
+    claim result.question() == question
 
   // The answer for no ranks at all.
   blank() -> Self.Answer
 
-  // Adds these ranks, and returns the answer for all that it then holds.
-  add(edit self, ranks: [Self.Rank]) -> Self.Answer
-    proved require can_count(ranks, @rank_count(), @held().size)
-    claim @held() == (old self).held() + ints(ranks) and @rank_count() == (old self).rank_count()
-    claim Self.is_right(@held(), result)
+  // Adds these entries, and returns the answer for all that it then holds.
+  add(edit self, entries: [Self.Entry]) -> Self.Answer
+    proved require Self.can_add(entries, @rank_count(), @held().size)
+    claim @held() == (old self).held() + Self.ranks_in(entries)
+    claim @rank_count() == (old self).rank_count() and @question() == (old self).question()
+    claim Self.is_right(@question(), @held(), result)
 
-  // `held` has every rank that was added since the tally was last empty.
-  clear(edit self, held: [Self.Rank])
-    proved require ints(held) == @held()
-    claim @held().is_empty() and @rank_count() == (old self).rank_count()
+  // `held` has every entry that was added since the tally was last empty.
+  clear(edit self, held: [Self.Entry])
+    proved require Self.ranks_in(held) == @held(), Self.can_add(held, @rank_count(), 0)
+    claim @held().is_empty()
+    claim @rank_count() == (old self).rank_count() and @question() == (old self).question()
 }
 
 // Whether these are ranks, and a count of them fits an N, on top of those that are held already.
@@ -43,21 +57,22 @@ pub spec fn can_count<N: Width>(ranks: [N], rank_count: Int, held_count: Int) ->
 // A job that's smaller than this isn't worth waking a core for.
 pub const least_job = 1 << 15
 
-// Returns an answer for each step. `ranks` has the rank at each place of the plan's row.
+// Returns an answer for each step. `row` has the entry at each place of the plan.
 internal fn summarize<S: Summary>(
   plan: Plan,
-  ranks: [S.Rank],
+  row: [S.Entry],
   rank_count: Size,
+  question: S.Question,
   least_work: Int = least_job,
 ) -> List<S.Answer> {
-  proved require ranks.size == plan.place_count, can_count(ranks, rank_count, 0)
-  claim result.size == plan.steps.size and are_right<S>(plan, ranks, 0, result, result.size)
+  proved require row.size == plan.place_count, S.can_add(row, rank_count, 0)
+  claim result.size == plan.steps.size and are_right<S>(plan, row, question, 0, result, result.size)
 
   // Each job has to repay the cost of a tally of its own.
   jobs = plan.jobs(max(least_work, rank_count))
   var answers = List.filled(plan.steps.size, S.blank())
   if jobs.size <= 2 {
-    poured = run_climbs<S>(plan, 0, plan.climbs.size, ranks, rank_count, edit answers)
+    poured = run_climbs<S>(plan, 0, plan.climbs.size, row, rank_count, question, edit answers)
     must_be_few(poured, plan.place_count)
     return answers
   }
@@ -70,9 +85,10 @@ internal fn summarize<S: Summary>(
   prove every job in 1..jobs.size { bounds[job - 1] <= bounds[job] }
 
   by_job = parallel.map_parts(edit answers, bounds, (job, edit part) => {
-    invariant answers.size == plan.steps.size and are_right<S>(plan, ranks, 0, answers, bounds[job])
+    invariant answers.size == plan.steps.size
+      and are_right<S>(plan, row, question, 0, answers, bounds[job])
 
-    run_climbs<S>(plan, jobs[job], jobs[job + 1], ranks, rank_count, edit part)
+    run_climbs<S>(plan, jobs[job], jobs[job + 1], row, rank_count, question, edit part)
   })
 
   prove by_job.size == jobs.size - 1
@@ -109,18 +125,23 @@ spec fn is_as_planned(poured: [Span], plan: Plan, first: Int, end: Int) -> Bool 
 // Whether `answers` begins with the right ones for `count` steps, from the step `first` on.
 internal spec fn are_right<S: Summary>(
   plan: Plan,
-  ranks: [S.Rank],
+  row: [S.Entry],
+  question: S.Question,
   first: Int,
   answers: [S.Answer],
   count: Int,
 ) -> Bool {
-  ranks.size == plan.place_count
+  row.size == plan.place_count
     and 0 <= first
     and first + count <= plan.steps.size
     and count <= answers.size
     and every at in first..first + count {
-      S.is_right(plan.held_at(at, ints(ranks)), answers[at - first])
+      S.is_right(question, S.ranks_in(plan.held_at(at, row)), answers[at - first])
     }
+}
+
+spec fn is_set_up_as<S: Summary>(summary: S, other: S) -> Bool {
+  summary.rank_count() == other.rank_count() and summary.question() == other.question()
 }
 
 // Runs the climbs `first..end`. `answers` is for just their steps.
@@ -128,24 +149,25 @@ fn run_climbs<S: Summary>(
   plan: Plan,
   first: Int,
   end: Int,
-  ranks: [S.Rank],
+  row: [S.Entry],
   rank_count: Size,
+  question: S.Question,
   edit answers: [S.Answer],
 ) -> Poured {
   spec first_step = steps_before(plan.climbs, first)
 
-  proved require ranks.size == plan.place_count, can_count(ranks, rank_count, 0)
+  proved require row.size == plan.place_count, S.can_add(row, rank_count, 0)
   proved require 0 <= first <= end <= plan.climbs.size
   proved require answers.size == steps_before(plan.climbs, end) - first_step
   claim answers.size == old answers.size
-    and are_right<S>(plan, ranks, first_step, answers, answers.size)
+    and are_right<S>(plan, row, question, first_step, answers, answers.size)
   claim is_as_planned(result, plan, first, end)
 
-  var summary = S.empty(rank_count), held = ranks[..0], done = 0
+  var summary = S.empty(rank_count, question), held = row[..0], done = 0
   var poured: Poured = proof_only([])
   for climb in first..end {
     invariant done == steps_before(plan.climbs, climb) - first_step and done >= 0
-    invariant are_right<S>(plan, ranks, first_step, answers, done)
+    invariant are_right<S>(plan, row, question, first_step, answers, done)
 
     // Each climb so far has added its own places once, and no others.
     invariant is_as_planned(poured, plan, first, climb)
@@ -153,10 +175,10 @@ fn run_climbs<S: Summary>(
     proof plan.steps_are_in_order(climb + 1, end)
     summary.clear(held)
     size = plan.steps_in(plan.climbs[climb]).size
-    run_climb(plan, climb, ranks, edit summary, edit answers[done..done + size], edit poured)
+    run_climb(plan, climb, row, edit summary, edit answers[done..done + size], edit poured)
     done += size
     reach = plan.reach(plan.climbs[climb])
-    held = ranks[reach.start..reach.end]
+    held = row[reach.start..reach.end]
   }
 
   poured
@@ -165,7 +187,7 @@ fn run_climbs<S: Summary>(
 inline fn run_climb<S: Summary>(
   plan: Plan,
   climb: Int,
-  ranks: [S.Rank],
+  row: [S.Entry],
   edit summary: S,
   edit answers: [S.Answer],
   edit poured: Poured,
@@ -174,46 +196,46 @@ inline fn run_climb<S: Summary>(
   spec top_end = plan.steps[its.end_step - 1].end
 
   proved require 0 <= climb < plan.climbs.size, answers.size == its.end_step - its.first_step
-  proved require ranks.size == plan.place_count, can_count(ranks, summary.rank_count(), 0)
+  proved require row.size == plan.place_count, S.can_add(row, summary.rank_count(), 0)
   proved require summary.held().is_empty()
   claim answers.size == old answers.size
-    and are_right<S>(plan, ranks, its.first_step, answers, answers.size)
-  claim summary.held() == ints(ranks[its.start..top_end])
-    and summary.rank_count() == (old summary).rank_count()
-  claim every place in 0..ranks.size {
+    and are_right<S>(plan, row, summary.question(), its.first_step, answers, answers.size)
+  claim summary.held() == S.ranks_in(row[its.start..top_end]) and is_set_up_as(summary, old summary)
+  claim every place in 0..row.size {
     times_poured(place, poured) == times_poured(place, old poured) + Int(its.has(place, plan.steps))
   }
 
   var end = plan.climbs[climb].start
   for done, step in plan.steps_in(plan.climbs[climb]) {
     invariant end == if done == 0 { its.start } else { plan.steps[its.first_step + done - 1].end }
-    invariant summary.held() == ints(ranks)[its.start..end]
-      and summary.rank_count() == (old summary).rank_count()
-    invariant are_right<S>(plan, ranks, its.first_step, answers, done)
-    invariant every place in 0..ranks.size {
+    invariant summary.held() == S.ranks_in(row[its.start..end])
+      and is_set_up_as(summary, old summary)
+    invariant are_right<S>(plan, row, summary.question(), its.first_step, answers, done)
+    invariant every place in 0..row.size {
       times_poured(place, poured) == times_poured(place, old poured) + Int(its.start <= place < end)
     }
 
     prove step == plan.steps[its.first_step + done] and step.climb == climb
-    answers[done] = pour(ranks, end, step.end, edit summary, edit poured)
+    answers[done] = pour(row, end, step.end, edit summary, edit poured)
     end = step.end
   }
 }
 
 // Every add goes through here, so that it's recorded.
 inline fn pour<S: Summary>(
-  ranks: [S.Rank],
+  row: [S.Entry],
   start: Int,
   end: Int,
   edit summary: S,
   edit poured: Poured,
 ) -> S.Answer {
-  proved require 0 <= start <= end <= ranks.size, summary.held().size <= start
-  proved require can_count(ranks, summary.rank_count(), 0)
-  claim summary.held() == (old summary).held() + ints(ranks)[start..end]
-  claim summary.rank_count() == (old summary).rank_count() and S.is_right(summary.held(), result)
+  proved require 0 <= start <= end <= row.size
+  proved require S.can_add(row[start..end], summary.rank_count(), summary.held().size)
+  claim summary.held() == (old summary).held() + S.ranks_in(row[start..end])
+  claim is_set_up_as(summary, old summary)
+    and S.is_right(summary.question(), summary.held(), result)
   claim poured == old poured + [Span { start, end }]
 
   poured = proof_only(poured + [Span { start, end }])
-  summary.add(ranks[start..end])
+  summary.add(row[start..end])
 }

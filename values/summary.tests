@@ -6,11 +6,16 @@ import ./leader { Leader }
 import ./variety { Variety }
 
 // What a new tally answers for each step's branch.
-fn afresh<S: Summary>(plan: Plan, ranks: [S.Rank], rank_count: Size) -> List<S.Answer> {
+fn afresh<S: Summary>(
+  plan: Plan,
+  row: [S.Entry],
+  rank_count: Size,
+  question: S.Question,
+) -> List<S.Answer> {
   plan.steps.map(step => {
     span = plan.span(step.node)
-    var summary = S.empty(rank_count)
-    summary.add(ranks[span.start..span.end])
+    var summary = S.empty(rank_count, question)
+    summary.add(row[span.start..span.end])
   })
 }
 
@@ -22,12 +27,12 @@ test "a reused tally answers as a new one would, however the jobs are divided" (
   plan = Plan.new(Layout.new(Shape.new(sample.parents), sample.own_counts()).0)
   ranks = sample.items.map(item => u32((item.1 + 50) / 10))
   count = recipe.values
-  expect summarize<Variety<u32>>(plan, ranks, count, least_work)
-    == afresh<Variety<u32>>(plan, ranks, count)
-  expect summarize<Leader<u32>>(plan, ranks, count, least_work)
-    == afresh<Leader<u32>>(plan, ranks, count)
-  expect summarize<Halves<u32>>(plan, ranks, count, least_work)
-    == afresh<Halves<u32>>(plan, ranks, count)
+  expect summarize<Variety<u32>>(plan, ranks, count, (), least_work)
+    == afresh<Variety<u32>>(plan, ranks, count, ())
+  expect summarize<Leader<u32>>(plan, ranks, count, (), least_work)
+    == afresh<Leader<u32>>(plan, ranks, count, ())
+  expect summarize<Halves<u32>>(plan, ranks, count, (), least_work)
+    == afresh<Halves<u32>>(plan, ranks, count, ())
 }
 
 // A tally that counts how often it's given each rank. Clearing doesn't reset that.
@@ -37,11 +42,14 @@ data Meter { adds: List<Int>, most: Int = 0, added: ProofOnly<List<Int>> = proof
 data Reading { first: Int = 0, size: Int = 0, most: Int = 0 }
 
 Meter is Summary {
+  spec fn ranks_in(ranks: [Int]) -> [Int] { ranks }
+  spec fn can_add(ranks: [Int], count: Int, held: Int) -> Bool { can_count(ranks, count, held) }
   spec fn held(self) -> [Int] { @added }
   spec fn rank_count(self) -> Int { @adds.size }
-  spec fn is_right(_ranks: [Int], _answer: Reading) -> Bool { true }
+  spec fn question(self) -> () { () }
+  spec fn is_right(_: (), _ranks: [Int], _answer: Reading) -> Bool { true }
 
-  fn empty(rank_count: Size) -> Meter { Meter { adds: List.filled(rank_count, 0) } }
+  fn empty(rank_count: Size, _: ()) -> Meter { Meter { adds: List.filled(rank_count, 0) } }
   fn blank() -> Reading { Reading {} }
 
   fn add(edit self, ranks: [Int]) -> Reading {
@@ -62,7 +70,7 @@ fn most_adds(parents: [Int?], counts: [Int], least_work: Int) -> Int {
   plan = Plan.new(Layout.new(Shape.new(parents), counts).0)
   places = List.filled_by(plan.place_count, place => Int(place))
   var adds = List.filled(places.size, 0), most = 0
-  for reading in summarize<Meter>(plan, places, places.size, least_work) {
+  for reading in summarize<Meter>(plan, places, places.size, (), least_work) {
     for edit count in adds[reading.first..][..reading.size] { count += 1 }
     most = max(most, reading.most)
   }

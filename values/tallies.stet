@@ -15,8 +15,8 @@ pub fn count_distinct<V: Owned + Copy + Ordered>(plan: Plan, ranking: Ranking<V>
   }
 
   match ranking.ranks {
-    :narrow(ranks) => summarize<Variety<u32>>(plan, ranks, ranking.distinct.size)
-    :wide(ranks) => summarize<Variety<Int>>(plan, ranks, ranking.distinct.size)
+    :narrow(ranks) => summarize<Variety<u32>>(plan, ranks, ranking.distinct.size, ())
+    :wide(ranks) => summarize<Variety<Int>>(plan, ranks, ranking.distinct.size, ())
   }
 }
 
@@ -26,8 +26,8 @@ pub fn find_leads<V: Owned + Copy + Ordered>(plan: Plan, ranking: Ranking<V>) ->
   claim every at, answer in result { is_lead(plan.held_at(at, ranking.ranks.ints()), answer) }
 
   match ranking.ranks {
-    :narrow(ranks) => summarize<Leader<u32>>(plan, ranks, ranking.distinct.size)
-    :wide(ranks) => summarize<Leader<Int>>(plan, ranks, ranking.distinct.size)
+    :narrow(ranks) => summarize<Leader<u32>>(plan, ranks, ranking.distinct.size, ())
+    :wide(ranks) => summarize<Leader<Int>>(plan, ranks, ranking.distinct.size, ())
   }
 }
 
@@ -37,7 +37,7 @@ pub fn find_middles<V: Owned + Copy + Ordered>(plan: Plan, ranking: Ranking<V>) 
   claim every at, answer in result { is_middle(plan.held_at(at, ranking.ranks.ints()), answer) }
 
   match ranking.ranks {
-    :narrow(ranks) => summarize<Halves<u32>>(plan, ranks, ranking.distinct.size)
-    :wide(ranks) => summarize<Halves<Int>>(plan, ranks, ranking.distinct.size)
+    :narrow(ranks) => summarize<Halves<u32>>(plan, ranks, ranking.distinct.size, ())
+    :wide(ranks) => summarize<Halves<Int>>(plan, ranks, ranking.distinct.size, ())
   }
 }
