@@ -14,8 +14,8 @@ import ./tree/layout { Span }
 import ./tree/plan { Plan, climbs_with }
 import ./tree/shape { Shape }
 import ./values/answers {
-  distinct_count, distinct_counts_agree, exclusives_agree, is_median, is_mode, medians_agree,
-  modes_agree,
+  are_top, occurrences, distinct_count, distinct_counts_agree, exclusives_agree, is_median, is_mode,
+  medians_agree, modes_agree,
 }
 import ./values/halves { Middle, is_middle }
 import ./values/homes { Homes }
@@ -23,7 +23,8 @@ import ./values/leader { Lead, is_lead }
 import ./values/ranking { Ranking }
 import ./values/runs { is_rising }
 import ./values/summary
-import ./values/tallies { count_distinct, find_leads, find_middles }
+import ./values/tallies { count_distinct, find_leads, find_middles, find_tops }
+import ./values/weighed { WeighedRow }
 
 part proofs/rollups
 
@@ -279,7 +280,7 @@ pub fn Values.distinct_counts(self) -> List<Int> {
   if_large.map(@plan.step_of, step => counts[step])
 }
 
-// A branch's most common value, and how often it occurs there.
+// One of a branch's most common values, and how often it occurs there.
 pub data Mode<V> { value: V, count: Int }
 
 // Returns each branch's most common value, or none if it has no items. Of values that are equally
@@ -303,6 +304,38 @@ pub fn Values.modes(self) -> List<Mode<V>?> {
     lead = leads[step]
     if lead.count == 0 { return none }
     Mode { value: @ranking.distinct[lead.rank], count: lead.count }
+  })
+}
+
+// `top_values` was asked for fewer than no values.
+pub data NegativeK { k: Int }
+
+NegativeK is Shown {
+  fn text(self) -> LogLine {
+    "can't list the top {@k} values, since that's a negative number"
+  }
+}
+
+// Returns each branch's `k` most common values with their counts, commonest first, or all of them
+// if it has fewer. Of values that are equally common the least comes first, also at the cut. It
+// takes O(nodes + (listed + n log n) log k) time.
+pub fn Values.top_values(self, k: Int) -> List<List<Mode<V>>> fails NegativeK {
+  claim terminates
+  claim never panics
+  claim fails == (k < 0)
+  claim if succeeds { is_summarized_once() }
+  claim if succeeds {
+    result.size == @node_count() and every node, top in result {
+      are_top(@branch(node), k, top.map(mode => mode.value))
+        and every mode in top { mode.count == occurrences(@branch(node), mode.value) }
+    }
+  }
+
+  if k < 0 { fail NegativeK { k } }
+
+  tops = find_tops(@plan, WeighedRow.even(@ranking), k)
+  if_large.map(@plan.step_of, step => {
+    tops[step].map(lead => Mode { value: @ranking.distinct[lead.rank], count: lead.count })
   })
 }
 

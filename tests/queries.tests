@@ -1,5 +1,5 @@
 // Compares each query, as a user calls it, with a fresh count of each branch.
-import rollups { Median, Mode, Tree, Unordered, Values }
+import rollups { Median, Mode, NegativeK, Tree, Unordered, Values }
 import ../tree/samples { Recipe, Sample }
 
 fn values_of(sample: Sample) -> Values<Int> {
@@ -53,6 +53,40 @@ test "modes equal a fresh count" (recipe: Recipe) {
     == List.filled_by(recipe.nodes, node => fresh_mode(sample.values_under(node)))
 }
 
+fn fresh_top(values: [Int], k: Int) -> List<Mode<Int>> {
+  var top =
+    Set.of(values).map(value => Mode { value, count: values.count(other => other == value) })
+  top.sort_by(mode => (-mode.count, mode.value))
+  top.truncate(min(k, top.size))
+  top
+}
+
+test "top values equal a fresh count, and begin with the mode" (recipe: Recipe) {
+  sample = recipe.sample()
+  values = values_of(sample)
+  for k in [0, 1, 2, 3, 7, Int.max_value()] {
+    top = values.top_values(k)
+    expect top == List.filled_by(recipe.nodes, node => fresh_top(sample.values_under(node), k))
+    if k > 0 {
+      expect top.map(list => list.get(0).map(mode => copy mode)) == values.modes()
+    }
+  }
+}
+
+test "a value that was cut from a child's top values can come back" {
+  items = [(1, 1), (1, 1), (1, 2), (1, 2), (1, 3), (0, 3), (0, 3)]
+  top = values_of(Sample { parents: [none, 0], items }).top_values(2)
+  expect top.map(list => list.map(mode => mode.value)) == [[3, 1], [1, 2]]
+}
+
+test "a negative k is refused, even with no nodes" {
+  values = values_of(Sample { parents: List.filled(each(0, 1), none), items: [] })
+  k = each(-1, Int.min_value())
+  expect values.top_values(k) fails NegativeK { k }
+}
+
+expect "{NegativeK { k: -1 }}" == "can't list the top -1 values, since that's a negative number"
+
 test "a median counts repeats, and has two values if the count is even" {
   items = [(1, 9), (1, 1), (1, 1), (2, 8), (2, 4), (0, 7)]
   medians = values_of(Sample { parents: [none, 0, 0, 0], items }).medians()
@@ -96,6 +130,7 @@ test "a tree with no nodes has no answers" {
   values = values_of(Sample { parents: [], items: [] })
   expect values.distinct_counts() == [] and values.exclusives().counts() == []
   expect values.modes() == [] and values.medians() == []
+  expect values.top_values(3) == []
 }
 
 shared type Counter { count: Int }

@@ -39,3 +39,30 @@ pub spec fn count_up_to<V: Exact + Ordered>(values: [V], value: V) -> Int {
 pub spec fn is_median<V: Exact + Ordered>(values: [V], low: V, high: V) -> Bool {
   sorts_to(values, low, (values.size - 1) / 2) and sorts_to(values, high, values.size / 2)
 }
+
+// What an item of this weight counts as.
+pub spec fn copies<X: Exact>(item: X, weight: Int) -> [X] {
+  decreases weight
+  claim result.size == max(weight, 0) and every other in result { identical(other, item) }
+
+  if weight <= 0 { [] } else { copies(item, weight - 1) + [item] }
+}
+
+// `value` is commoner than `other`, or as common and less.
+pub spec fn is_ahead<V: Exact + Ordered>(values: [V], value: V, other: V) -> Bool {
+  occurrences(values, value) > occurrences(values, other)
+    or (occurrences(values, value) == occurrences(values, other) and value < other)
+}
+
+// `top` has up to `k` of the values, each ahead of the next. If any is left out, it has `k` that
+// are all ahead of that one.
+pub spec fn are_top<V: Exact + Ordered>(values: [V], k: Int, top: [V]) -> Bool {
+  top.size <= k
+    and (every value in top { values.has(value) })
+    and (every later in 0..top.size {
+      every at in 0..later { is_ahead(values, top[at], top[later]) }
+    })
+    and every other in values {
+      top.has(other) or (top.size == k and every value in top { is_ahead(values, value, other) })
+    }
+}

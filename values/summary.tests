@@ -3,7 +3,9 @@ import ../tree/samples { Form, Recipe }
 import ../tree/shape { Shape }
 import ./halves { Halves }
 import ./leader { Leader }
+import ./podium { Podium }
 import ./variety { Variety }
+import ./weighed { Weighed }
 
 // What a new tally answers for each step's branch.
 fn afresh<S: Summary>(
@@ -33,6 +35,9 @@ test "a reused tally answers as a new one would, however the jobs are divided" (
     == afresh<Leader<u32>>(plan, ranks, count, ())
   expect summarize<Halves<u32>>(plan, ranks, count, (), least_work)
     == afresh<Halves<u32>>(plan, ranks, count, ())
+
+  row = List.filled_by(ranks.size, at => Weighed { rank: ranks[at], weight: 1 + at * at % 7 })
+  expect summarize<Podium>(plan, row, count, 3, least_work) == afresh<Podium>(plan, row, count, 3)
 }
 
 // A tally that counts how often it's given each rank. Clearing doesn't reset that.

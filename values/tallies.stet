@@ -1,11 +1,13 @@
-// Runs each built-in tally on ranks of either width. The answers are in the order of the steps.
+// Runs each built-in tally on a row of ranks. The answers are in the order of the steps.
 import ../tree/plan { Plan }
 import ./answers { distinct_count }
 import ./halves { Halves, Middle, is_middle }
 import ./leader { Lead, Leader, is_lead }
+import ./podium { Natural, Podium, are_leads }
 import ./ranking { Ranking }
 import ./summary { summarize }
 import ./variety { Variety }
+import ./weighed { WeighedRow, spelled_out }
 
 pub fn count_distinct<V: Owned + Copy + Ordered>(plan: Plan, ranking: Ranking<V>) -> List<Int> {
   require ranking.ranks.size() == plan.place_count
@@ -40,4 +42,14 @@ pub fn find_middles<V: Owned + Copy + Ordered>(plan: Plan, ranking: Ranking<V>) 
     :narrow(ranks) => summarize<Halves<u32>>(plan, ranks, ranking.distinct.size, ())
     :wide(ranks) => summarize<Halves<Int>>(plan, ranks, ranking.distinct.size, ())
   }
+}
+
+pub fn find_tops(plan: Plan, row: WeighedRow, k: Natural) -> List<List<Lead>> {
+  require row.entries.size == plan.place_count
+  claim result.size == plan.steps.size
+  claim every at, answer in result {
+    are_leads(spelled_out(plan.held_at(at, row.entries)), k, answer)
+  }
+
+  summarize<Podium>(plan, row.entries, row.rank_count, k)
 }
