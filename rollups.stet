@@ -14,16 +14,17 @@ import ./tree/layout { Span }
 import ./tree/plan { Plan, climbs_with }
 import ./tree/shape { Shape }
 import ./values/answers {
-  are_top, occurrences, distinct_count, distinct_counts_agree, exclusives_agree, is_median, is_mode,
-  medians_agree, modes_agree,
+  are_top, distinct_count, distinct_counts_agree, exclusives_agree, is_median, is_mode,
+  is_percentile, medians_agree, modes_agree, occurrences,
 }
 import ./values/halves { Middle, is_middle }
 import ./values/homes { Homes }
 import ./values/leader { Lead, is_lead }
+import ./values/pyramid { Fraction }
 import ./values/ranking { Ranking }
 import ./values/runs { is_rising }
 import ./values/summary
-import ./values/tallies { count_distinct, find_leads, find_middles, find_tops }
+import ./values/tallies { count_distinct, find_leads, find_middles, find_targets, find_tops }
 import ./values/weighed { WeighedRow }
 
 part proofs/rollups
@@ -371,6 +372,49 @@ pub fn Values.medians(self) -> List<Median<V>?> {
   if_large.map(@plan.step_of, step => {
     middle = try middles[step]
     Median { low: @ranking.distinct[middle.low], high: @ranking.distinct[middle.high] }
+  })
+}
+
+// `percentiles` was given a fraction that's below 0 or above 1, or a denominator that's below 1.
+pub data BadFraction { numerator: Int, denominator: Int }
+
+BadFraction is Shown {
+  fn text(self) -> LogLine {
+    if @denominator < 1 {
+      "the fraction {@numerator}/{@denominator} has a denominator below 1"
+    } else {
+      "the fraction {@numerator}/{@denominator} isn't between 0 and 1"
+    }
+  }
+}
+
+// Returns the least of each branch's values that, with those below it, makes up at least this
+// fraction of the branch, or none if it has no items. So `percentiles(99, 100)` is the 99th
+// percentile. The comparison is exact. It takes O((nodes + n log n) log n) time.
+pub fn Values.percentiles(self, numerator: Int, denominator: Int) -> List<V?> fails BadFraction {
+  claim terminates
+  claim never panics
+  claim fails == (denominator < 1 or numerator < 0 or numerator > denominator)
+  claim if succeeds { is_summarized_once() }
+  claim if succeeds {
+    result.size == @node_count() and every node, found in result {
+      if found is some(value) {
+        is_percentile(@branch(node), numerator, denominator, value)
+      } else {
+        @branch(node).is_empty()
+      }
+    }
+  }
+
+  if denominator < 1 or not 0 <= numerator <= denominator {
+    fail BadFraction { numerator, denominator }
+  }
+
+  share = Fraction { numerator, denominator }
+  found = find_targets(@plan, WeighedRow.even(@ranking), :percentile(share))
+  if_large.map(@plan.step_of, step => {
+    middle = try found[step]
+    some(@ranking.distinct[middle.low])
   })
 }
 

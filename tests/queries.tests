@@ -1,5 +1,5 @@
 // Compares each query, as a user calls it, with a fresh count of each branch.
-import rollups { Median, Mode, NegativeK, Tree, Unordered, Values }
+import rollups { BadFraction, Median, Mode, NegativeK, Tree, Unordered, Values }
 import ../tree/samples { Recipe, Sample }
 
 fn values_of(sample: Sample) -> Values<Int> {
@@ -105,6 +105,48 @@ test "medians equal a fresh count" (recipe: Recipe) {
     == List.filled_by(recipe.nodes, node => fresh_median(sample.values_under(node)))
 }
 
+fn fresh_percentile(sorted: [Int], numerator: Int, denominator: Int) -> Int? {
+  sorted
+    .filter(value => {
+      i128(sorted.count(other => other <= value)) * denominator >= i128(sorted.size) * numerator
+    })
+    .min()
+}
+
+test "percentiles equal a fresh count" (recipe: Recipe, a: u8, b: u8) {
+  sample = recipe.sample()
+  values = values_of(sample)
+  most = Int.max_value()
+  drawn = (Int(min(a, b)), max(Int(max(a, b)), 1))
+  for (part, whole) in [(0, 1), (1, 1), (2, 6), (1, most), (most - 1, most), drawn] {
+    expect values.percentiles(part, whole) == List.filled_by(
+      recipe.nodes,
+      node => fresh_percentile(sample.values_under(node), part, whole),
+    )
+  }
+
+  expect values.percentiles(1, 2) == values.medians().map(median => median?.low)
+}
+
+test "each percentile of 1 to n is exact, where a float would round up" {
+  count = each(1, 2, 16, 17, 100, 256, 257, 4097)
+  values = values_of(Sample { parents: [none], items: List.filled_by(count, at => (0, at + 1)) })
+  for part in [1, min(7, count), count.ceil_div(2), count] {
+    expect values.percentiles(part, count) == [part]
+  }
+}
+
+test "a fraction that isn't from 0 to 1, or has no denominator, is refused, even with no nodes" {
+  values = values_of(Sample { parents: List.filled(each(0, 1), none), items: [] })
+  (numerator, denominator) = each((3, 2), (-1, 2), (0, 0), (-1, -2), (0, -1), (1, 0))
+  expect values.percentiles(numerator, denominator) fails BadFraction { numerator, denominator }
+}
+
+expect "{BadFraction { numerator: 3, denominator: 2 }}" == "the fraction 3/2 isn't between 0 and 1"
+
+expect "{BadFraction { numerator: -1, denominator: -2 }}"
+  == "the fraction -1/-2 has a denominator below 1"
+
 test "a value is exclusive to the branches that have all of its occurrences" {
   items = [(1, 30), (1, 20), (2, 20), (2, 10), (0, 10), (2, 40), (3, 40)]
   exclusives = values_of(Sample { parents: [none, 0, 0, none], items }).exclusives()
@@ -130,7 +172,7 @@ test "a tree with no nodes has no answers" {
   values = values_of(Sample { parents: [], items: [] })
   expect values.distinct_counts() == [] and values.exclusives().counts() == []
   expect values.modes() == [] and values.medians() == []
-  expect values.top_values(3) == []
+  expect values.top_values(3) == [] and values.percentiles(1, 2) == []
 }
 
 shared type Counter { count: Int }

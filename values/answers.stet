@@ -66,3 +66,25 @@ pub spec fn are_top<V: Exact + Ordered>(values: [V], k: Int, top: [V]) -> Bool {
       top.has(other) or (top.size == k and every value in top { is_ahead(values, value, other) })
     }
 }
+
+// Whether `value` and those that are less make up at least this fraction of the values.
+pub spec fn reaches<V: Exact + Ordered>(
+  values: [V],
+  numerator: Int,
+  denominator: Int,
+  value: V,
+) -> Bool {
+  count_up_to(values, value) * denominator >= values.size * numerator
+}
+
+// `value` is the least of the values that reaches the fraction.
+pub spec fn is_percentile<V: Exact + Ordered>(
+  values: [V],
+  numerator: Int,
+  denominator: Int,
+  value: V,
+) -> Bool {
+  values.has(value) and reaches(values, numerator, denominator, value) and every other in values {
+    value <= other or not reaches(values, numerator, denominator, other)
+  }
+}

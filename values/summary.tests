@@ -4,6 +4,7 @@ import ../tree/shape { Shape }
 import ./halves { Halves }
 import ./leader { Leader }
 import ./podium { Podium }
+import ./pyramid { Pyramid }
 import ./variety { Variety }
 import ./weighed { Weighed }
 
@@ -38,6 +39,8 @@ test "a reused tally answers as a new one would, however the jobs are divided" (
 
   row = List.filled_by(ranks.size, at => Weighed { rank: ranks[at], weight: 1 + at * at % 7 })
   expect summarize<Podium>(plan, row, count, 3, least_work) == afresh<Podium>(plan, row, count, 3)
+  expect summarize<Pyramid>(plan, row, count, :middle, least_work)
+    == afresh<Pyramid>(plan, row, count, :middle)
 }
 
 // A tally that counts how often it's given each rank. Clearing doesn't reset that.

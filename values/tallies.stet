@@ -4,6 +4,7 @@ import ./answers { distinct_count }
 import ./halves { Halves, Middle, is_middle }
 import ./leader { Lead, Leader, is_lead }
 import ./podium { Natural, Podium, are_leads }
+import ./pyramid { Pyramid, Target, is_on_target }
 import ./ranking { Ranking }
 import ./summary { summarize }
 import ./variety { Variety }
@@ -52,4 +53,14 @@ pub fn find_tops(plan: Plan, row: WeighedRow, k: Natural) -> List<List<Lead>> {
   }
 
   summarize<Podium>(plan, row.entries, row.rank_count, k)
+}
+
+pub fn find_targets(plan: Plan, row: WeighedRow, target: Target) -> List<Middle?> {
+  require row.entries.size == plan.place_count
+  claim result.size == plan.steps.size
+  claim every at, answer in result {
+    is_on_target(target, spelled_out(plan.held_at(at, row.entries)), answer)
+  }
+
+  summarize<Pyramid>(plan, row.entries, row.rank_count, target)
 }
