@@ -52,6 +52,7 @@ pub type Tree<T: Owned + Copy> {
   row: Numbers,
 }
   claim @items.size == @plan.place_count and @row.ints().size == @items.size
+  claim @plan.item_count == @items.size
 
 pub spec fn Tree.node_count(self) -> Int { @plan.step_of.size }
 

@@ -20,6 +20,7 @@ pub fn arrange<T: Owned + Copy, N: Width>(
     (planned, in_row, numbers) = result
     planned.step_of.size == parents.size
       and planned.place_count == items.size
+      and planned.item_count == items.size
       and in_row.size == items.size
       and numbers.size == items.size
       and every top in 0..parents.size {

@@ -4,6 +4,7 @@
 // An item is added once for its own node, and again each time that its branch is a smaller child.
 // The parent then has at least twice the items, so that can happen only log2(n) times.
 import ./layout { Layout, Span }
+import ./selection { Selection }
 
 part proofs/plan
 
@@ -21,8 +22,9 @@ pub type Plan {
   pub readonly steps: List<Step>,
   // For each node, its position in `steps`.
   pub readonly step_of: List<Int>,
-  // The number of items.
+  // The number of items in the row, and in the tree, which has more if some were left out.
   pub readonly place_count: Size,
+  pub readonly item_count: ProofOnly<Int>,
 }
   // Each node has one step.
   claim @step_of.size == @steps.size
@@ -32,7 +34,7 @@ pub type Plan {
   claim are_nested(@climbs, @steps)
   // None of the n items is in more than log2(n) + 1 climbs.
   claim every place in 0..@place_count {
-    1 << climbs_with(place, @climbs, @steps) <= 2 * @place_count
+    1 << climbs_with(place, @climbs, @steps) <= 2 * @item_count
   }
 
 // The number of steps in the first `count` climbs.
@@ -93,6 +95,7 @@ pub fn Plan.new(layout: Layout) -> Plan {
 
   // At a node's step, the tally holds just its span.
   claim result.step_of.size == layout.spans.size and result.place_count == layout.place_count
+  claim result.item_count == layout.place_count
   claim every node, span in layout.spans { result.span(node) == span }
 
   tops = find_tops(layout)
@@ -128,7 +131,23 @@ pub fn Plan.new(layout: Layout) -> Plan {
     step_of[step.node] = at
   }
 
-  Plan { climbs, steps, step_of, place_count: layout.place_count }
+  place_count = layout.place_count
+  Plan { climbs, steps, step_of, place_count, item_count: proof_only(place_count) }
+}
+
+// The same climbs, over a row that has only the places that are kept.
+pub fn Plan.keeping(self, kept: Selection) -> Plan {
+  require kept.counts.size == @place_count + 1
+  claim result.place_count == kept.places.size and result.item_count == @item_count
+  claim result.step_of == @step_of
+  claim every at, step in @steps {
+    result.steps[at] == Step { ..step, end: kept.counts[step.end] }
+      and result.climbs[step.climb].start == kept.counts[@climbs[step.climb].start]
+  }
+
+  climbs = @climbs.map(climb => Climb { ..climb, start: kept.counts[climb.start] })
+  steps = @steps.map(step => Step { ..step, end: kept.counts[step.end] })
+  Plan { climbs, steps, step_of: @step_of, place_count: kept.places.size, item_count: @item_count }
 }
 
 // Returns each climb's start and the node that it ends at, in order of their starts.

@@ -23,6 +23,18 @@ test "each node has one step, which keeps all of the last tally or none" (recipe
   }
 }
 
+test "a plan for some of the places has just those in each branch" (recipe: Recipe, mask: u64) {
+  plan = plan_of(recipe)
+  weights = List.filled_by(plan.place_count, place => Int((mask >> place) & 1))
+  kept = Selection.new(weights)
+  shorter = plan.keeping(kept)
+  for node in 0..recipe.nodes {
+    (whole, span) = (plan.span(node), shorter.span(node))
+    places = List.filled_by(whole.size(), at => whole.start + at)
+    expect kept.places[span.start..span.end] == places.filter(place => weights[place] > 0)
+  }
+}
+
 test "the jobs have each climb once, in order" (recipe: Recipe, least_work: u8) {
   plan = plan_of(recipe)
   jobs = plan.jobs(least_work)

@@ -73,7 +73,7 @@ internal fn summarize<S: Summary>(
   var answers = List.filled(plan.steps.size, S.blank())
   if jobs.size <= 2 {
     poured = run_climbs<S>(plan, 0, plan.climbs.size, row, rank_count, question, edit answers)
-    must_be_few(poured, plan.place_count)
+    must_be_few(poured, plan)
     return answers
   }
 
@@ -97,7 +97,7 @@ internal fn summarize<S: Summary>(
     is_as_planned(by_job[..job].flat_map(poured => poured), plan, 0, jobs[job])
   }
 
-  must_be_few(proof_only(by_job.flat_map(poured => poured)), plan.place_count)
+  must_be_few(proof_only(by_job.flat_map(poured => poured)), plan)
   answers
 }
 
@@ -105,9 +105,9 @@ internal fn summarize<S: Summary>(
 type Poured = ProofOnly<List<Span>>
 
 // Over all the jobs, none of the n items is added more than log2(n) + 1 times.
-inline fn must_be_few(poured: Poured, place_count: Int) {
-  proved require every place in 0..place_count {
-    1 << times_poured(place, poured) <= 2 * place_count
+inline fn must_be_few(poured: Poured, plan: Plan) {
+  proved require every place in 0..plan.place_count {
+    1 << times_poured(place, poured) <= 2 * plan.item_count
   }
 }
 

@@ -1,0 +1,37 @@
+// Picks some of a row's places, to make a shorter row of just those.
+
+pub type Selection {
+  // The places that are kept, in order.
+  pub readonly places: List<Int>,
+  // For each place, and then for the row's end, how many of those before it are kept.
+  pub readonly counts: List<Int>,
+}
+  claim @counts.first() == 0 and @counts.last() == @places.size and are_counts(@counts, @places)
+
+spec fn are_counts(counts: [Int], places: [Int]) -> Bool {
+  (every count in counts { 0 <= count <= places.size })
+    and (every later in 0..counts.size {
+      every at in 0..later { counts[at] <= counts[later] }
+    })
+    and every at, place in places {
+      0 <= place < counts.size - 1 and counts[place] == at and counts[place + 1] == at + 1
+    }
+}
+
+// Keeps the places that weigh something.
+pub fn Selection.new(weights: [Int]) -> Selection {
+  claim result.counts.size == weights.size + 1
+  claim every place, weight in weights {
+    result.counts[place + 1] == result.counts[place] + Int(weight > 0)
+      and (weight <= 0 or result.places[result.counts[place]] == place)
+  }
+
+  var places = List<Int>(), counts: List<Int> = [0]
+  counts.reserve_exact(weights.size)
+  for place, weight in weights {
+    if weight > 0 { places.push(place) }
+    counts.push(places.size)
+  }
+
+  Selection { places, counts }
+}
