@@ -12,9 +12,10 @@ import ./tracked { Tracked }
 import ./tree/arrange { arrange }
 import ./tree/layout { Span }
 import ./tree/plan { Plan, climbs_with }
+import ./tree/selection { Selection }
 import ./tree/shape { Shape }
 import ./values/answers {
-  are_top, distinct_count, distinct_counts_agree, exclusives_agree, is_median, is_mode,
+  are_top, copies, distinct_count, distinct_counts_agree, exclusives_agree, is_median, is_mode,
   is_percentile, medians_agree, modes_agree, occurrences,
 }
 import ./values/halves { Middle, is_middle }
@@ -24,8 +25,10 @@ import ./values/pyramid { Fraction }
 import ./values/ranking { Ranking }
 import ./values/runs { is_rising }
 import ./values/summary
-import ./values/tallies { count_distinct, find_leads, find_middles, find_targets, find_tops }
-import ./values/weighed { WeighedRow }
+import ./values/tallies {
+  count_distinct, find_leads, find_middles, find_targets, find_tops, find_weighed_leads,
+}
+import ./values/weighed { WeighedRow, spelled_out }
 
 part proofs/rollups
 
@@ -209,12 +212,22 @@ spec fn was_given<T: Owned, S: Tally of T, A: Owned>(node: Int, found: A) -> Boo
 spec fn times_added(place: Int) -> Int { Tracked.add(place: place).calls.size }
 
 // A value for each of a tree's items, sorted once for any number of queries.
-pub type Values<V: Owned + Copy + Ordered> { plan: Frozen<Plan>, ranking: Ranking<V> }
+pub type Values<V: Owned + Copy + Ordered> {
+  // Items that weigh 0 are in neither of these, so the queries that ignore weights never see them.
+  plan: Frozen<Plan>,
+  ranking: Ranking<V>,
+  // The same ranks with their weights, if the caller gave any.
+  weighed: Frozen<WeighedRow>? = none,
+}
   claim @ranking.ranks.ints().size == @plan.place_count
+  claim if @weighed is some(row) {
+    row.rank_count == @ranking.distinct.size
+      and row.entries.map(entry => entry.rank) == @ranking.ranks.ints()
+  }
 
 pub spec fn Values.node_count(self) -> Int { @plan.step_of.size }
 
-// The values in a node's branch.
+// The values in a node's branch, each repeated as often as its item weighs.
 pub spec fn Values.branch(self, node: Int) -> [V] {
   require 0 <= node < @node_count()
 
@@ -231,13 +244,22 @@ pub spec fn Values.outside(self, node: Int) -> [V] {
 spec fn Values.outside_ranks(self, node: Int) -> [Int] {
   require 0 <= node < @node_count()
 
-  @plan.left_at(@plan.step_of[node], @ranking.ranks.ints())
+  step = @plan.step_of[node]
+  if @weighed is some(row) { return spelled_out(@plan.left_at(step, row.entries)) }
+  @plan.left_at(step, @ranking.ranks.ints())
 }
 
 spec fn Values.branch_ranks(self, node: Int) -> [Int] {
   require 0 <= node < @node_count()
 
-  @plan.held_at(@plan.step_of[node], @ranking.ranks.ints())
+  step = @plan.step_of[node]
+  if @weighed is some(row) { return spelled_out(@plan.held_at(step, row.entries)) }
+  @plan.held_at(step, @ranking.ranks.ints())
+}
+
+// Items that were given no weights each weigh 1.
+fn Values.weighed_row(self) -> Frozen<WeighedRow> {
+  @weighed else Frozen.of(WeighedRow.even(@ranking))
 }
 
 // This item's value is or contains a NaN. That has no place in the order, so it would make the
@@ -263,6 +285,62 @@ pub fn Tree.values_by<T: Owned + Copy, V: Owned + Copy + Ordered>(
 
   ranking = Ranking<V>.new(@items, value_of) catch e { fail Unordered { item: @row.get(e.at) } }
   Values { plan: @plan, ranking }
+}
+
+// Why weights were refused. An item is named by its position in the list that `Tree.new` was given.
+pub type WeightError = negative(item: Int, weight: Int) | too_heavy
+
+WeightError is Shown {
+  fn text(self) -> LogLine {
+    match self {
+      :negative(item, weight) => "item {item} has the weight {weight}, which is negative"
+      :too_heavy => "the items' weights add up to more than {Int.max_value()}"
+    }
+  }
+}
+
+// As `values_by`, but in every query an item counts as `weight_of(item)` copies of itself. Each
+// item's weight is asked for once, and its value once unless it weighs 0, which leaves it out. It
+// takes O(nodes + n log n) time, however large the weights are.
+pub fn Tree.weighted_values_by<T: Owned + Copy, V: Owned + Copy + Ordered>(
+  self,
+  value_of: fn(T) -> V,
+  weight_of: fn(T) -> Int,
+) -> Values<V> fails WeightError | Unordered {
+  claim (fails WeightError)
+    == (@items.any(item => weight_of(item) < 0) or @items.sum(weight_of) > Int.max_value())
+  claim fails WeightError
+    or fails == any item in @items { weight_of(item) > 0 and value_of(item) != value_of(item) }
+  claim if succeeds {
+    result.node_count() == @node_count() and every node in 0..@node_count() {
+      result.branch(node)
+          == @branch(node).flat_map(item => copies(item, weight_of(item))).map(value_of)
+        and result.outside(node)
+          == @outside(node).flat_map(item => copies(item, weight_of(item))).map(value_of)
+    }
+  }
+
+  weights = @items.map(weight_of)
+  @check_weights(weights)
+  kept = Selection.new(weights)
+  ranking = Ranking<V>.new(kept.places, place => value_of(@items[place])) catch e {
+    fail Unordered { item: @row.get(kept.places[e.at]) }
+  }
+
+  row = WeighedRow.new(ranking, kept.places.map(place => weights[place]))
+  Values { plan: Frozen.of(@plan.keeping(kept)), ranking, weighed: Frozen.of(row) }
+}
+
+fn Tree.check_weights(self, weights: [Int]) fails WeightError {
+  require weights.size == @items.size
+  claim fails == (weights.any(weight => weight < 0) or weights.sum() > Int.max_value())
+
+  if weights.find_where(weight => weight < 0) is some(place) {
+    fail :negative(@row.get(place), weights[place])
+  }
+
+  var total = 0
+  for weight in weights { total = total.checked_add(weight) else fail :too_heavy }
 }
 
 // `summarize` keeps the bound on adds, so a query that calls it just once does too.
@@ -300,7 +378,12 @@ pub fn Values.modes(self) -> List<Mode<V>?> {
     }
   }
 
-  leads = find_leads(@plan, @ranking)
+  leads = if @weighed is some(row) {
+    find_weighed_leads(@plan, row)
+  } else {
+    find_leads(@plan, @ranking)
+  }
+
   proof @leads_are_modes(leads)
   if_large.map(@plan.step_of, step => {
     lead = leads[step]
@@ -335,7 +418,7 @@ pub fn Values.top_values(self, k: Int) -> List<List<Mode<V>>> fails NegativeK {
 
   if k < 0 { fail NegativeK { k } }
 
-  tops = find_tops(@plan, WeighedRow.even(@ranking), k)
+  tops = find_tops(@plan, @weighed_row(), k)
   if_large.map(@plan.step_of, step => {
     tops[step].map(lead => Mode { value: @ranking.distinct[lead.rank], count: lead.count })
   })
@@ -359,7 +442,12 @@ pub fn Values.medians(self) -> List<Median<V>?> {
     }
   }
 
-  middles = find_middles(@plan, @ranking)
+  middles = if @weighed is some(row) {
+    find_targets(@plan, row, :middle)
+  } else {
+    find_middles(@plan, @ranking)
+  }
+
   proof @middles_are_medians(middles)
 
   // Without this step, the search for why the indexes below are in range only just succeeds.
@@ -412,7 +500,7 @@ pub fn Values.percentiles(self, numerator: Int, denominator: Int) -> List<V?> fa
   }
 
   share = Fraction { numerator, denominator }
-  found = find_targets(@plan, WeighedRow.even(@ranking), :percentile(share))
+  found = find_targets(@plan, @weighed_row(), :percentile(share))
   if_large.map(@plan.step_of, step => {
     middle = try found[step]
     some(@ranking.distinct[middle.low])

@@ -64,3 +64,11 @@ pub fn find_targets(plan: Plan, row: WeighedRow, target: Target) -> List<Middle?
 
   summarize<Pyramid>(plan, row.entries, row.rank_count, target)
 }
+
+pub fn find_weighed_leads(plan: Plan, row: WeighedRow) -> List<Lead> {
+  require row.entries.size == plan.place_count
+  claim result.size == plan.steps.size
+  claim every at, answer in result { is_lead(spelled_out(plan.held_at(at, row.entries)), answer) }
+
+  find_tops(plan, row, 1).map(top => if top.is_empty() { Lead {} } else { top[0] })
+}

@@ -18,6 +18,23 @@ pub spec fn can_weigh(entries: [Weighed], rank_count: Int, held_weight: Int) -> 
 pub type WeighedRow { pub readonly entries: List<Weighed>, pub readonly rank_count: Size }
   claim can_weigh(@entries, @rank_count, 0)
 
+// Gives each rank the weight at its position.
+pub fn WeighedRow.new<V: Owned + Copy + Ordered>(
+  ranking: Ranking<V>,
+  weights: [Int],
+) -> WeighedRow {
+  require weights.size == ranking.ranks.size(), every weight in weights { weight > 0 }
+  require weights.sum() <= Int.max_value()
+  claim result.rank_count == ranking.distinct.size and result.entries.size == weights.size
+  claim every at, entry in result.entries {
+    entry.rank == ranking.ranks.ints()[at] and entry.weight == weights[at]
+  }
+
+  ranks = ranking.ranks
+  entries = List.filled_by(ranks.size(), at => Weighed { rank: ranks.get(at), weight: weights[at] })
+  WeighedRow { entries, rank_count: ranking.distinct.size }
+}
+
 // Gives each rank the weight 1.
 pub fn WeighedRow.even<V: Owned + Copy + Ordered>(ranking: Ranking<V>) -> WeighedRow {
   claim result.rank_count == ranking.distinct.size
