@@ -1,19 +1,34 @@
 // Compares every query with a fresh count on values that aren't small Ints, and on trees that are
 // large enough to be worked on in chunks and jobs.
 import random
-import rollups { Median, Mode, Tree, Unordered }
+import rollups { Median, Mode, Tree, Unordered, Values }
 import ../tree/samples { Form, Recipe, Sample }
 
 // All that the queries say of one branch.
-data Report<V> { distinct: Int, mode: Mode<V>?, median: Median<V>?, exclusive: List<V> }
+data Report<V> {
+  distinct: Int = 0,
+  mode: Mode<V>? = none,
+  median: Median<V>? = none,
+  exclusive: List<V> = [],
+  top_five: List<Mode<V>> = [],
+  two_thirds: V? = none,
+}
 
 fn reports<V: Owned + Copy + Ordered>(sample: Sample, value_of: fn(Int) -> V) -> List<Report<V>> {
-  values = Tree.new(sample.parents, sample.items).values_by(value_of)
+  reports_of(Tree.new(sample.parents, sample.items).values_by(value_of))
+}
+
+fn reports_of<V: Owned + Copy + Ordered>(values: Values<V>) -> List<Report<V>> {
   (distinct, modes, medians) = (values.distinct_counts(), values.modes(), values.medians())
   exclusives = values.exclusives()
-  List.filled_by(sample.parents.size, node => {
-    exclusive = exclusives.in_branch(node)
-    Report { distinct: distinct[node], mode: modes[node], median: medians[node], exclusive }
+  (tops, percentiles) = (values.top_values(5), values.percentiles(2, 3))
+  List.filled_by(distinct.size, node => Report {
+    distinct: distinct[node],
+    mode: modes[node],
+    median: medians[node],
+    exclusive: exclusives.in_branch(node),
+    top_five: tops[node],
+    two_thirds: percentiles[node],
   })
 }
 
@@ -31,12 +46,17 @@ fn fresh_report<V: Owned + Copy + Ordered>(
 
   inside.sort()
   outside.sort()
-  var report = Report<V> { distinct: 0, mode: none, median: none, exclusive: [] }, count = 0
+  var report = Report<V> {}, count = 0
   for at, value in inside {
     count += 1
     if inside.get(at + 1) == value { continue }
 
     report.distinct += 1
+    report.top_five.push(Mode { value, count })
+    if report.two_thirds is none and 3 * (at + 1) >= 2 * inside.size {
+      report.two_thirds = some(value)
+    }
+
     if count > (report.mode?.count else 0) { report.mode = Mode { value, count } }
     if outside.get(outside.partition_point(other => other < value)) != value {
       report.exclusive.push(value)
@@ -45,6 +65,9 @@ fn fresh_report<V: Owned + Copy + Ordered>(
     count = 0
   }
 
+  // The sort is stable, so of two values that tie, the lesser stays first.
+  report.top_five.sort_by(mode => -mode.count)
+  report.top_five.truncate(5)
   if not inside.is_empty() {
     report.median = Median { low: inside[(inside.size - 1) / 2], high: inside[inside.size / 2] }
   }
@@ -162,5 +185,50 @@ test "large trees give a fresh count" (form: Form, seed: u32) {
   found = reports(sample, float_pair_of)
   for node in [0, 1, 2, rng.below(20), rng.below(nodes)] {
     expect found[node] == fresh_report(sample, node, float_pair_of)
+  }
+}
+
+// Some items in each weigh 0, and in the last most do.
+fn small_weights(count: Int, seed: u32) -> List<Int> {
+  var rng = random.new(seed)
+  (least, most) = [(0, 1), (0, 3), (0, 12), (-20, 5)][rng.below(4)]
+  List.filled_by(count, _ => max(rng.between(least, most), 0))
+}
+
+fn weighted_reports<V: Owned + Copy + Ordered>(
+  sample: Sample,
+  weights: [Int],
+  value_of: fn(Int) -> V,
+) -> List<Report<V>> {
+  items =
+    List.filled_by(weights.size, at => (sample.items[at].0, (sample.items[at].1, weights[at])))
+  reports_of(
+    Tree.new(sample.parents, items).weighted_values_by(item => value_of(item.0), item => item.1)
+  )
+}
+
+fn repeated(sample: Sample, weights: [Int]) -> Sample {
+  var items = List<(Int, Int)>()
+  for at, item in sample.items { items.grow_by(weights[at], item) }
+  Sample { parents: sample.parents, items }
+}
+
+test "weights give a fresh count of the items repeated" (recipe: Recipe, seed: u32) {
+  (sample, weights) = (recipe.sample(), small_weights(recipe.items, seed))
+  plain = repeated(sample, weights)
+  expect weighted_reports(sample, weights, item => item) == fresh_reports(plain, item => item)
+  expect weighted_reports(sample, weights, pair_of) == fresh_reports(plain, pair_of)
+  expect weighted_reports(sample, weights, release_of) == fresh_reports(plain, release_of)
+}
+
+test "large weighted trees give a fresh count of the items repeated" (form: Form, seed: u32) {
+  set_time_limit(120s)
+  var rng = random.new(~seed)
+  (nodes, items) = [(300, 3_000), (5_000, 9_000), (40, 40_000)][rng.below(3)]
+  (sample, weights) = (large_sample(form, nodes, items, seed), small_weights(items, seed))
+  found = weighted_reports(sample, weights, float_pair_of)
+  plain = repeated(sample, weights)
+  for node in [0, 2, rng.below(nodes)] {
+    expect found[node] == fresh_report(plain, node, float_pair_of)
   }
 }

@@ -1,6 +1,7 @@
 // Checks that an item of weight w counts as w copies of itself, and which weights are refused.
+import random
 import rollups { Median, Mode, Tally, Tree, Unordered, Values, WeightError }
-import ../tree/samples { Recipe }
+import ../tree/samples { Recipe, Sample }
 
 data Sale { customer: Text, amount: Int }
 
@@ -92,6 +93,54 @@ test "weights may add up to the largest integer, and are compared exactly" {
   expect values.percentiles(half + 1, Int.max_value()) == [2]
   expect weighed([none], [(0, 1, Int.max_value())]).top_values(2)
     == [[Mode { value: 1, count: Int.max_value() }]]
+}
+
+// Each value in a branch with its total weight there, least value first.
+fn totals_under(sample: Sample, weights: [Int], top: Int) -> List<Mode<Int>> {
+  var totals = Map<Int, Int>()
+  for at, (node, value) in sample.items {
+    if weights[at] > 0 and sample.is_under(node, top) {
+      totals.get_or_insert(value, 0) += weights[at]
+    }
+  }
+
+  totals.keys().sorted().map(value => Mode { value, count: totals[value] })
+}
+
+fn plain_percentile(totals: [Mode<Int>], part: Int, whole: Int) -> Int? {
+  var so_far = 0
+  for total in totals {
+    so_far += total.count
+    if i128(so_far) * whole >= i128(totals.sum(each => each.count)) * part { return total.value }
+  }
+
+  none
+}
+
+test "weights too large to repeat are added up exactly" (recipe: Recipe, seed: u32) {
+  sample = recipe.sample()
+  var rng = random.new(seed), left = Int.max_value(), weights = List<Int>()
+  for at in 0..recipe.items {
+    weights.push(
+      if at == recipe.items - 1 { left } else { rng.between(0, left >> rng.between(1, 8)) }
+    )
+    left -= weights[at]
+  }
+
+  values = weighed(
+    sample.parents,
+    List.filled_by(recipe.items, at => (sample.items[at].0, sample.items[at].1, weights[at])),
+  )
+  totals = List.filled_by(recipe.nodes, node => totals_under(sample, weights, node))
+  expect values.top_values(Int.max_value())
+    == totals.map(list => list.sorted_by(total => -total.count))
+
+  // The first two fractions are just at and just past the root's least value.
+  least = totals[sample.parents.find(none) else 0].first()?.count else 0
+  for part in [least, min(least, Int.max_value() - 1) + 1, rng.between(1, Int.max_value())] {
+    expect values.percentiles(part, Int.max_value())
+      == totals.map(list => plain_percentile(list, part, Int.max_value()))
+  }
 }
 
 test "weights that add up to more are refused, even under two roots" {
