@@ -132,6 +132,8 @@ test "the 64-bit ranks of a tree with billions of items give the same answers" (
   expect narrow.ranking.ranks is :narrow(_) and wide.ranking.ranks is :wide(_)
   expect wide.distinct_counts() == narrow.distinct_counts()
   expect wide.modes() == narrow.modes() and wide.medians() == narrow.medians()
+  expect wide.top_values(3) == narrow.top_values(3)
+  expect wide.percentiles(1, 3) == narrow.percentiles(1, 3)
   node = recipe.seed % recipe.nodes
   expect wide.exclusives().in_branch(node) == narrow.exclusives().in_branch(node)
 }
@@ -147,4 +149,32 @@ fn ask_everything(form: Form, nodes: Int) {
   for node, count in exclusives.counts() {
     if count < 10 { _ = exclusives.in_branch(node) }
   }
+}
+
+// Also for test/growth.sh. Every other node holds a light value, and the rest hold heavy ones at
+// each end in turn, which swing a median across all of the light ones. A few weigh 0.
+fn ask_by_weight(form: Form, nodes: Int, scale: Int) {
+  tree = Tree.new(form.parents(nodes), List.filled_by(nodes, node => (Int(node), Int(node))))
+  values = tree.weighted_values_by(
+    node => if node % 2 == 0 { node } else if node % 4 == 1 { -1 } else { nodes },
+    node => scale
+      * if node == nodes - 1 {
+        nodes
+      } else if node % 2 == 1 {
+        2 * nodes
+      } else {
+        Int(node % 10 != 0)
+      },
+  )
+
+  _ = (values.distinct_counts(), values.modes(), values.medians(), values.exclusives().counts())
+  _ = (values.top_values(5), values.percentiles(1, 2), values.percentiles(99, 100))
+  if form is :star { _ = values.top_values(Int.max_value()) }
+}
+
+// The same queries, with no weights.
+fn ask_for_tops(form: Form, nodes: Int) {
+  items = List.filled_by(nodes, node => (Int(node), node * 7919 % (nodes - nodes / 8)))
+  values = Tree.new(form.parents(nodes), items).values_by(value => value)
+  _ = (values.top_values(5), values.percentiles(99, 100))
 }

@@ -64,6 +64,8 @@ fn try_form(form: Form, nodes: Int) {
   modes = timed("modes", () => values.modes())
   medians = timed("medians", () => values.medians())
   exclusives = timed("exclusives", () => values.exclusives())
+  tops = timed("top 5", () => values.top_values(5))
+  percentiles = timed("percentiles", () => values.percentiles(99, 100))
   totals = timed("own tally", () => tree.roll_up(Total {}, (_, total) => total))
 
   everywhere = occurrences(items.map(item => item.1))
@@ -73,11 +75,17 @@ fn try_form(form: Form, nodes: Int) {
     commonest = counts.min_by(entry => (-entry.value, entry.key)) else panic("a node has an item")
     median = Median { low: inside[(inside.size - 1) / 2], high: inside[inside.size / 2] }
     only_here = counts.filter(entry => everywhere[entry.key] == entry.value).map(entry => entry.key)
+    top_five = counts
+      .sorted_by(entry => (-entry.value, entry.key))
+      .first_items(5)
+      .map(entry => Mode { value: entry.key, count: entry.value })
     checks = [
       ("distinct counts", distinct[node] == counts.size),
       ("modes", modes[node] == Mode { value: commonest.key, count: commonest.value }),
       ("medians", medians[node] == median),
       ("exclusives", exclusives.in_branch(node) == only_here),
+      ("top 5", tops[node] == top_five),
+      ("percentiles", percentiles[node] == inside[(99 * inside.size - 1) / 100]),
       ("own tally", totals[node].sum == inside.sum()),
     ]
 
@@ -92,6 +100,37 @@ fn try_form(form: Form, nodes: Int) {
   }
 }
 
+// In a chain of a million nodes, node i holds the value i with the weight 1,000,000 - i.
+fn try_weights() {
+  var rng = random.new(1)
+  nodes = 1_000_000
+  parents = List.filled_by(nodes, node => Form.chain.parent_of(node, edit rng))
+  tree = Tree.new(parents, List.filled_by(nodes, node => (Int(node), Int(node))))
+
+  Console.print("weighted chain of {nodes.with_commas()} nodes")
+  values = timed("values", () => tree.weighted_values_by(item => item, item => nodes - item))
+  tops = timed("top 3", () => values.top_values(3))
+  percentiles = timed("percentiles", () => values.percentiles(9, 10))
+  modes = timed("modes", () => values.modes())
+  medians = timed("medians", () => values.medians())
+
+  for (node, top, percentile, middle) in [
+    (0, [(0, 1_000_000), (1, 999_999), (2, 999_998)].list(), 683_772, 292_893),
+    (999_998, [(999_998, 2), (999_999, 1)].list(), 999_999, 999_998),
+  ] {
+    checks = [
+      ("weighted top 3", tops[node].map(mode => (mode.value, mode.count)) == top),
+      ("weighted percentiles", percentiles[node] == percentile),
+      ("weighted modes", modes[node] == tops[node][0]),
+      ("weighted medians", medians[node] == Median { low: middle, high: middle }),
+    ]
+
+    for (query, is_right) in checks {
+      if not is_right { fail WrongAnswer { form: :chain, query, node } }
+    }
+  }
+}
+
 fn main() -> u8 {
   nodes = match Env.args() {
     [] => 1_000_000
@@ -103,5 +142,6 @@ fn main() -> u8 {
   }
 
   for form in Form.all { try_form(form, nodes) }
+  try_weights()
   0
 }
