@@ -147,6 +147,16 @@ pub fn Plan.keeping(self, kept: Selection) -> Plan {
 
   climbs = @climbs.map(climb => Climb { ..climb, start: kept.counts[climb.start] })
   steps = @steps.map(step => Step { ..step, end: kept.counts[step.end] })
+
+  // A place that's kept is in the same climbs as before.
+  prove every place in 0..kept.places.size {
+    1 << climbs_with(place, climbs, steps) <= 2 * @item_count
+  } by {
+    was = kept.places[place]
+    prove every other, count in kept.counts { (place < count) == (was < other) }
+    climbs_agree(climbs, steps, place, @climbs, @steps, was)
+  }
+
   Plan { climbs, steps, step_of: @step_of, place_count: kept.places.size, item_count: @item_count }
 }
 

@@ -2,10 +2,12 @@
 //
 // Weights only grow, so a rank that has been cut from the list can only come back when it's added
 // to. The rest are never looked at.
-import ./answers { are_top, copies, occurrences }
+import ./answers { are_top, copies, is_ahead, occurrences }
 import ./leader { Lead, are_counts }
 import ./summary { Summary }
-import ./weighed { Weighed, can_weigh, spelled_out }
+import ./weighed { Weighed, can_weigh, one_more_entry, spelled_out }
+
+part proofs/podium
 
 pub type Natural = Int where it >= 0
 
@@ -23,13 +25,6 @@ pub type Podium {
 // A tie goes to the lesser value.
 inline fn beats(weight: Int, rank: Int, other: Lead) -> Bool {
   weight > other.count or (weight == other.count and rank < other.rank)
-}
-
-spec fn are_contenders(contenders: [Int], weights: [Int], cut: Lead, k: Int) -> Bool {
-  contenders.all_distinct(rank => rank)
-    and (every rank in contenders { 0 <= rank < weights.size })
-    and (every rank, weight in weights { contenders.has(rank) == beats(weight, rank, cut) })
-    and (cut == Lead {} or (cut.count > 0 and contenders.size >= k))
 }
 
 pub spec fn are_leads(ranks: [Int], k: Int, leads: [Lead]) -> Bool {
@@ -59,7 +54,11 @@ pub Podium is Summary {
   fn blank() -> List<Lead> { [] }
 
   fn add(edit self, entries: [Weighed]) -> List<Lead> {
-    for entry in entries {
+    for done, entry in entries {
+      invariant @added == old @added + spelled_out(entries[..done])
+      invariant @k == old @k and @weights.size == old @weights.size
+
+      proof one_more_entry(entries, done)
       @add_one(entry)
 
       // Trimming at twice k keeps each sort short, and still costs only log k for each contender.
@@ -67,11 +66,18 @@ pub Podium is Summary {
     }
 
     @trim()
+    proof @contenders_are_top()
     @contenders.map(rank => Lead { rank, count: @weights[rank] })
   }
 
   fn clear(edit self, held: [Weighed]) {
-    for entry in held { @weights[entry.rank] = 0 }
+    for done, entry in held {
+      invariant every rank, weight in @weights {
+        weight == 0 or any later in held[done..] { later.rank == rank }
+      }
+
+      @weights[entry.rank] = 0
+    }
 
     @contenders.clear()
     (@cut, @added) = (Lead {}, proof_only([]))
@@ -79,6 +85,11 @@ pub Podium is Summary {
 }
 
 inline fn Podium.add_one(edit self, entry: Weighed) {
+  proved require 0 <= entry.rank < @weights.size, 0 < entry.weight <= Int.max_value() - @added.size
+  claim never panics
+  claim @added == old @added + copies(entry.rank, entry.weight)
+  claim @k == old @k and @weights.size == old @weights.size
+
   before = @weights[entry.rank]
   after = before + entry.weight
   @weights[entry.rank] = after
@@ -91,6 +102,9 @@ inline fn Podium.add_one(edit self, entry: Weighed) {
 
 // Puts the contenders in order, and drops all but the first k.
 fn Podium.trim(edit self) {
+  claim never panics
+  claim @is_trimmed() and @added == old @added and @k == old @k and @weights == old @weights
+
   @contenders.sort_with((a, b) => beats(@weights[a], a, Lead { rank: b, count: @weights[b] }))
   if @contenders.get(@k) is some(rank) {
     @cut = Lead { rank, count: @weights[rank] }

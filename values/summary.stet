@@ -136,7 +136,9 @@ internal spec fn are_right<S: Summary>(
     and first + count <= plan.steps.size
     and count <= answers.size
     and every at in first..first + count {
-      S.is_right(question, S.ranks_in(plan.held_at(at, row)), answers[at - first])
+      step = plan.steps[at]
+      held = row[plan.climbs[step.climb].start..step.end]
+      S.is_right(question, S.ranks_in(held), answers[at - first])
     }
 }
 

@@ -1,10 +1,16 @@
 // Ranks that have weights. To a proof, each is as many copies of its rank as it weighs.
-import ./answers { copies }
+import ./answers { copies, distinct_count }
 import ./ranking { Ranking }
+
+part proofs/weighed
 
 pub data Weighed { rank: Int, weight: Int }
 
 pub spec fn spelled_out(entries: [Weighed]) -> [Int] {
+  claim every rank in result {
+    any entry in entries { entry.rank == rank }
+  }
+
   entries.flat_map(entry => copies(entry.rank, entry.weight))
 }
 
@@ -32,6 +38,7 @@ pub fn WeighedRow.new<V: Owned + Copy + Ordered>(
 
   ranks = ranking.ranks
   entries = List.filled_by(ranks.size(), at => Weighed { rank: ranks.get(at), weight: weights[at] })
+  proof size_is_total(entries, weights)
   WeighedRow { entries, rank_count: ranking.distinct.size }
 }
 
@@ -42,5 +49,6 @@ pub fn WeighedRow.even<V: Owned + Copy + Ordered>(ranking: Ranking<V>) -> Weighe
 
   ranks = ranking.ranks
   entries = List.filled_by(ranks.size(), at => Weighed { rank: ranks.get(at), weight: 1 })
+  proof even_weights_change_nothing(entries, ranks.ints())
   WeighedRow { entries, rank_count: ranking.distinct.size }
 }

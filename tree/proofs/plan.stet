@@ -209,3 +209,25 @@ pub proof fn Plan.starts_are_in_order(self, low: Int, high: Int) {
   prove @steps[@climbs[low].first_step].climb == low
     and @steps[@climbs[high].first_step].climb == high
 }
+
+proof fn climbs_agree(
+  climbs: [Climb],
+  steps: [Step],
+  place: Int,
+  others: [Climb],
+  other_steps: [Step],
+  other_place: Int,
+) {
+  require climbs.size == others.size
+  require every at, climb in climbs {
+    climb.has(place, steps) == others[at].has(other_place, other_steps)
+  }
+
+  decreases climbs.size
+  claim climbs_with(place, climbs, steps) == climbs_with(other_place, others, other_steps)
+
+  last = climbs.size - 1
+  if last >= 0 {
+    climbs_agree(climbs[..last], steps, place, others[..last], other_steps, other_place)
+  }
+}
