@@ -1,6 +1,6 @@
 // Generic code is proved only for the types that it's given, so this gives it some more. It also
 // has the claims about several calls. Users can't import it.
-import ./rollups { Median, Mode, Tally, Tree, TreeError, Unordered }
+import ./rollups { Median, Mode, Tally, Tree, TreeError, Unordered, WeightError }
 import ./tracked { Tracked }
 import ./tree/shape { Shape }
 import ./values/answers { distinct_count, is_median, is_mode, order_is_ignored }
@@ -120,6 +120,7 @@ fn ask_everything<V: Owned + Copy + Ordered>(parents: [Int?], items: [(Int, V)])
   values = Tree.new(parents, items).values_by(value => value)
   _ = (values.distinct_counts(), values.modes(), values.medians(), values.exclusives().counts())
   if not parents.is_empty() { _ = values.exclusives().in_branch(0) }
+  _ = (values.top_values(5) catch _ { [] }, values.percentiles(99, 100) catch _ { [] })
 }
 
 pub fn ask_of_texts(parents: [Int?], items: [(Int, Text)]) fails TreeError | Unordered {
@@ -147,6 +148,30 @@ Label is Ordered
 
 pub fn ask_of_labels(parents: [Int?], items: [(Int, Label)]) fails TreeError | Unordered {
   ask_everything(parents, items)
+}
+
+// The queries are proved for any Values, so only the making of one is left.
+fn weigh<V: Owned + Copy + Ordered>(tree: Tree<(V, Int)>) fails WeightError | Unordered {
+  claim terminates
+  claim never panics
+
+  _ = tree.weighted_values_by(item => item.0, item => item.1)
+}
+
+pub fn weigh_each_type(
+  ints: Tree<(Int, Int)>,
+  texts: Tree<(Text, Int)>,
+  floats: Tree<(F64, Int)>,
+  pairs: Tree<((Text, Int), Int)>,
+  records: Tree<(Release, Int)>,
+  labels: Tree<(Label, Int)>,
+) fails WeightError | Unordered {
+  weigh(ints)
+  weigh(texts)
+  weigh(floats)
+  weigh(pairs)
+  weigh(records)
+  weigh(labels)
 }
 
 // A closure that edits something may give one item a different value each time.

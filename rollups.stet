@@ -11,24 +11,29 @@ import ./numbers { Numbers, narrow_limit }
 import ./tracked { Tracked }
 import ./tree/arrange { arrange }
 import ./tree/layout { Span }
-import ./tree/plan { Plan, climbs_with }
+import ./tree/plan { Plan, Step, climbs_with }
 import ./tree/selection { Selection }
 import ./tree/shape { Shape }
 import ./values/answers {
-  are_top, copies, distinct_count, distinct_counts_agree, exclusives_agree, is_median, is_mode,
-  is_percentile, medians_agree, modes_agree, occurrences,
+  are_top, are_values_of, copies, distinct_count, distinct_counts_agree, exclusives_agree,
+  is_median, is_mode, is_percentile, medians_agree, modes_agree, occurrences, percentiles_agree,
+  repeated, tops_agree,
 }
 import ./values/halves { Middle, is_middle }
 import ./values/homes { Homes }
 import ./values/leader { Lead, is_lead }
-import ./values/pyramid { Fraction }
+import ./values/podium { are_leads }
+import ./values/pyramid { Fraction, is_on_target }
 import ./values/ranking { Ranking }
 import ./values/runs { is_rising }
 import ./values/summary
 import ./values/tallies {
   count_distinct, find_leads, find_middles, find_targets, find_tops, find_weighed_leads,
 }
-import ./values/weighed { WeighedRow, spelled_out }
+import ./values/weighed {
+  Weighed, WeighedRow, even_weights_change_nothing, one_more_entry, spelled_out,
+  weights_are_ignored,
+}
 
 part proofs/rollups
 
@@ -243,6 +248,7 @@ pub spec fn Values.outside(self, node: Int) -> [V] {
 
 spec fn Values.outside_ranks(self, node: Int) -> [Int] {
   require 0 <= node < @node_count()
+  claim every rank in result { 0 <= rank < @ranking.distinct.size }
 
   step = @plan.step_of[node]
   if @weighed is some(row) { return spelled_out(@plan.left_at(step, row.entries)) }
@@ -251,6 +257,7 @@ spec fn Values.outside_ranks(self, node: Int) -> [Int] {
 
 spec fn Values.branch_ranks(self, node: Int) -> [Int] {
   require 0 <= node < @node_count()
+  claim every rank in result { 0 <= rank < @ranking.distinct.size }
 
   step = @plan.step_of[node]
   if @weighed is some(row) { return spelled_out(@plan.held_at(step, row.entries)) }
@@ -259,6 +266,15 @@ spec fn Values.branch_ranks(self, node: Int) -> [Int] {
 
 // Items that were given no weights each weigh 1.
 fn Values.weighed_row(self) -> Frozen<WeighedRow> {
+  claim result.entries.size == @plan.place_count
+  claim every node, step in @plan.step_of {
+    spelled_out(@plan.held_at(step, result.entries)) == @branch_ranks(node)
+  } by {
+    if @weighed is none {
+      even_weights_change_nothing(@plan.held_at(step, result.entries), @branch_ranks(node))
+    }
+  }
+
   @weighed else Frozen.of(WeighedRow.even(@ranking))
 }
 
@@ -313,10 +329,8 @@ pub fn Tree.weighted_values_by<T: Owned + Copy, V: Owned + Copy + Ordered>(
     or fails == any item in @items { weight_of(item) > 0 and value_of(item) != value_of(item) }
   claim if succeeds {
     result.node_count() == @node_count() and every node in 0..@node_count() {
-      result.branch(node)
-          == @branch(node).flat_map(item => copies(item, weight_of(item))).map(value_of)
-        and result.outside(node)
-          == @outside(node).flat_map(item => copies(item, weight_of(item))).map(value_of)
+      are_values_of(result.branch(node), repeated(@branch(node), weight_of), value_of)
+        and are_values_of(result.outside(node), repeated(@outside(node), weight_of), value_of)
     }
   }
 
@@ -327,8 +341,11 @@ pub fn Tree.weighted_values_by<T: Owned + Copy, V: Owned + Copy + Ordered>(
     fail Unordered { item: @row.get(kept.places[e.at]) }
   }
 
+  proof kept.total_is_kept(weights, weights.size)
   row = WeighedRow.new(ranking, kept.places.map(place => weights[place]))
-  Values { plan: Frozen.of(@plan.keeping(kept)), ranking, weighed: Frozen.of(row) }
+  values = Values { plan: Frozen.of(@plan.keeping(kept)), ranking, weighed: Frozen.of(row) }
+  proof @branches_are_repeated(value_of, weight_of, kept.counts, values)
+  values
 }
 
 fn Tree.check_weights(self, weights: [Int]) fails WeightError {
@@ -340,7 +357,11 @@ fn Tree.check_weights(self, weights: [Int]) fails WeightError {
   }
 
   var total = 0
-  for weight in weights { total = total.checked_add(weight) else fail :too_heavy }
+  for done, weight in weights {
+    invariant total == weights[..done].sum()
+
+    total = total.checked_add(weight) else fail :too_heavy
+  }
 }
 
 // `summarize` keeps the bound on adds, so a query that calls it just once does too.
@@ -353,6 +374,7 @@ pub fn Values.distinct_counts(self) -> List<Int> {
   claim is_summarized_once()
   claim result.size == @node_count()
   claim every node, count in result { count == distinct_count(@branch(node)) } by {
+    @has_same_ranks_unweighed(node)
     distinct_counts_agree(@branch_ranks(node), @ranking.distinct, @branch(node))
   }
 
@@ -419,6 +441,7 @@ pub fn Values.top_values(self, k: Int) -> List<List<Mode<V>>> fails NegativeK {
   if k < 0 { fail NegativeK { k } }
 
   tops = find_tops(@plan, @weighed_row(), k)
+  proof @leads_are_tops(k, tops)
   if_large.map(@plan.step_of, step => {
     tops[step].map(lead => Mode { value: @ranking.distinct[lead.rank], count: lead.count })
   })
@@ -501,6 +524,7 @@ pub fn Values.percentiles(self, numerator: Int, denominator: Int) -> List<V?> fa
 
   share = Fraction { numerator, denominator }
   found = find_targets(@plan, @weighed_row(), :percentile(share))
+  proof @targets_are_percentiles(share, found)
   if_large.map(@plan.step_of, step => {
     middle = try found[step]
     some(@ranking.distinct[middle.low])

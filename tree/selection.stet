@@ -18,13 +18,16 @@ spec fn are_counts(counts: [Int], places: [Int]) -> Bool {
     }
 }
 
+pub spec fn Selection.is_for(self, weights: [Int]) -> Bool {
+  @counts.size == weights.size + 1 and every place, weight in weights {
+    @counts[place + 1] == @counts[place] + Int(weight > 0)
+      and (weight <= 0 or @places.get(@counts[place]) == place)
+  }
+}
+
 // Keeps the places that weigh something.
 pub fn Selection.new(weights: [Int]) -> Selection {
-  claim result.counts.size == weights.size + 1
-  claim every place, weight in weights {
-    result.counts[place + 1] == result.counts[place] + Int(weight > 0)
-      and (weight <= 0 or result.places[result.counts[place]] == place)
-  }
+  claim result.is_for(weights)
 
   var places = List<Int>(), counts: List<Int> = [0]
   counts.reserve_exact(weights.size)
@@ -34,4 +37,12 @@ pub fn Selection.new(weights: [Int]) -> Selection {
   }
 
   Selection { places, counts }
+}
+
+pub proof fn Selection.total_is_kept(self, weights: [Int], end: Int) {
+  require @is_for(weights), 0 <= end <= weights.size, every weight in weights { weight >= 0 }
+  decreases end
+  claim @places[..@counts[end]].map(place => weights[place]).sum() == weights[..end].sum()
+
+  if end > 0 { @total_is_kept(weights, end - 1) }
 }

@@ -48,6 +48,24 @@ pub spec fn copies<X: Exact>(item: X, weight: Int) -> [X] {
   if weight <= 0 { [] } else { copies(item, weight - 1) + [item] }
 }
 
+// Each item, as often as its weight.
+pub spec fn repeated<T: Exact>(items: [T], weight_of: fn(T) -> Int) -> [T] {
+  claim every item in result {
+    any other in items { identical(item, other) }
+  }
+
+  items.flat_map(item => copies(item, weight_of(item)))
+}
+
+// Whether these are the items' values. `==` on lists of floats wouldn't take lists this long.
+pub spec fn are_values_of<T: Exact, V: Exact + Equal>(
+  values: [V],
+  items: [T],
+  value_of: fn(T) -> V,
+) -> Bool {
+  values.size == items.size and every at, value in values { value == value_of(items[at]) }
+}
+
 // `value` is commoner than `other`, or as common and less.
 pub spec fn is_ahead<V: Exact + Ordered>(values: [V], value: V, other: V) -> Bool {
   occurrences(values, value) > occurrences(values, other)

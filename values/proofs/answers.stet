@@ -62,6 +62,39 @@ pub proof fn medians_agree<V: Exact + Ordered>(
   positions_agree(ranks, distinct, values, high, ranks.size / 2)
 }
 
+pub proof fn tops_agree<V: Exact + Ordered>(
+  ranks: [Int],
+  distinct: [V],
+  values: [V],
+  k: Int,
+  top: [Int],
+  top_values: [V],
+) {
+  require stand_for(ranks, distinct, values),
+    are_top(ranks, k, top),
+    stand_for(top, distinct, top_values)
+  claim are_top(values, k, top_values)
+  claim every at, value in top_values { occurrences(values, value) == occurrences(ranks, top[at]) }
+
+  prove every at, value in values { occurrences(values, value) == occurrences(ranks, ranks[at]) }
+  prove every at, value in top_values { occurrences(values, value) == occurrences(ranks, top[at]) }
+}
+
+pub proof fn percentiles_agree<V: Exact + Ordered>(
+  ranks: [Int],
+  distinct: [V],
+  values: [V],
+  numerator: Int,
+  denominator: Int,
+  rank: Int,
+) {
+  require stand_for(ranks, distinct, values), is_percentile(ranks, numerator, denominator, rank)
+  claim 0 <= rank < distinct.size and is_percentile(values, numerator, denominator, distinct[rank])
+
+  prove every at, value in values { count_up_to(values, value) == count_up_to(ranks, ranks[at]) }
+  prove count_up_to(values, distinct[rank]) == count_up_to(ranks, rank)
+}
+
 proof fn has_agrees<V: Exact + Ordered>(ranks: [Int], distinct: [V], value: V) {
   require is_rising(distinct), every rank in ranks { 0 <= rank < distinct.size }
   claim ranks.map(rank => distinct[rank]).has(value)
