@@ -1,12 +1,28 @@
 // Generic code is proved only for the types that it's given, so this gives it some more. It also
 // has the claims about several calls. Users can't import it.
-import ./rollups { Median, Mode, Tally, Tree, TreeError, Unordered, WeightError }
+import ./rollups { Median, Mode, Tally, Tree, TreeError, Unordered, Values, WeightError }
 import ./tracked { Tracked }
 import ./tree/shape { Shape }
-import ./values/answers { distinct_count, is_median, is_mode, order_is_ignored }
+import ./values/pyramid { Fraction }
+import ./values/podium { Natural }
+import ./values/answers {
+  are_top, distinct_count, is_median, is_mode, is_percentile, occurrences, order_is_ignored,
+  order_is_ignored_by_percentiles, order_is_ignored_by_tops, repeated_values,
+  repeating_ignores_order,
+}
+
+pub data Query { k: Natural, share: Fraction }
 
 // All that the built-in queries say of one branch.
-pub data Report { distinct: Int, mode: Mode<Int>?, median: Median<Int>?, exclusive: List<Int> }
+pub data Report {
+  query: Query,
+  distinct: Int,
+  mode: Mode<Int>?,
+  median: Median<Int>?,
+  exclusive: List<Int>,
+  top: List<Mode<Int>>,
+  percentile: Int?,
+}
 
 // Whether the report is right for a branch that has the values `inside`, when the rest are
 // `outside`.
@@ -27,10 +43,55 @@ spec fn Report.is_right(self, inside: [Int], outside: [Int]) -> Bool {
     and every value: Int {
       @exclusive.has(value) == (inside.has(value) and not outside.has(value))
     }
+    and are_top(inside, @query.k, @top.map(mode => mode.value))
+    and (every mode in @top { mode.count == occurrences(inside, mode.value) })
+    and if @percentile is some(value) {
+      is_percentile(inside, @query.share.numerator, @query.share.denominator, value)
+    } else {
+      inside.is_empty()
+    }
+}
+
+proof fn Report.ignores_order(self, values: Values<Int>, node: Int, inside: [Int], outside: [Int]) {
+  require 0 <= node < values.node_count(), @is_right(values.branch(node), values.outside(node))
+  require is_permutation(values.branch(node), inside), is_permutation(values.outside(node), outside)
+  claim @is_right(inside, outside)
+
+  order_is_ignored(values.branch(node), inside)
+  order_is_ignored(values.outside(node), outside)
+  order_is_ignored_by_tops(values.branch(node), inside, @query.k, @top.map(mode => mode.value))
+  order_is_ignored_by_percentiles(
+    values.branch(node),
+    inside,
+    @query.share.numerator,
+    @query.share.denominator,
+  )
+}
+
+fn Report.new(values: Values<Int>, node: Int, query: Query) -> Report {
+  proved require 0 <= node < values.node_count()
+  claim terminates
+  claim never panics
+  claim result.query == query and result.is_right(values.branch(node), values.outside(node))
+
+  tops = values.top_values(query.k) catch _ { panic("k isn't negative") }
+  percentiles = values.percentiles(query.share.numerator, query.share.denominator) catch _ {
+    panic("the fraction is from 0 to 1")
+  }
+
+  Report {
+    query,
+    distinct: values.distinct_counts()[node],
+    mode: values.modes()[node],
+    median: values.medians()[node],
+    exclusive: values.exclusives().in_branch(node),
+    top: tops[node],
+    percentile: percentiles[node],
+  }
 }
 
 // Follows a caller's own lists through every call, so that no step is left between the claims.
-pub fn report(parents: [Int?], items: [(Int, Int)], node: Int) -> Report
+pub fn report(parents: [Int?], items: [(Int, Int)], node: Int, query: Query) -> Report
     fails TreeError | Unordered {
   require 0 <= node < parents.size
   claim terminates
@@ -38,23 +99,54 @@ pub fn report(parents: [Int?], items: [(Int, Int)], node: Int) -> Report
   claim succeeds
     == (Shape.new(parents) succeeds and every item in items { 0 <= item.0 < parents.size })
   claim if succeeds and Shape.new(parents) returns shape {
-    result.is_right(shape.items_under(node, items), shape.items_outside(node, items))
+    result.query == query
+      and result.is_right(shape.items_under(node, items), shape.items_outside(node, items))
   }
 
   tree = Tree.new(parents, items)
   values = tree.values_by(value => value)
-  found = Report {
-    distinct: values.distinct_counts()[node],
-    mode: values.modes()[node],
-    median: values.medians()[node],
-    exclusive: values.exclusives().in_branch(node),
+  found = Report.new(values, node, query)
+  prove values.branch(node) == tree.branch(node) and values.outside(node) == tree.outside(node)
+  proof if Shape.new(parents) returns shape {
+    found.ignores_order(
+      values,
+      node,
+      shape.items_under(node, items),
+      shape.items_outside(node, items),
+    )
   }
 
-  prove values.branch(node) == tree.branch(node) and values.outside(node) == tree.outside(node)
-  prove found.is_right(values.branch(node), values.outside(node))
+  found
+}
+
+// The same, where each item is a value and its weight.
+pub fn weighted_report(
+  parents: [Int?],
+  items: [(Int, (Int, Int))],
+  node: Int,
+  query: Query,
+) -> Report fails TreeError | WeightError | Unordered {
+  require 0 <= node < parents.size
+  claim terminates
+  claim never panics
+  claim if succeeds and Shape.new(parents) returns shape {
+    result.query == query
+      and result.is_right(
+        repeated_values(shape.items_under(node, items)),
+        repeated_values(shape.items_outside(node, items)),
+      )
+  }
+
+  tree = Tree.new(parents, items)
+  values = tree.weighted_values_by(item => item.0, item => item.1)
+  found = Report.new(values, node, query)
+  prove values.branch(node) == repeated_values(tree.branch(node))
+  prove values.outside(node) == repeated_values(tree.outside(node))
   proof if Shape.new(parents) returns shape {
-    order_is_ignored(values.branch(node), shape.items_under(node, items))
-    order_is_ignored(values.outside(node), shape.items_outside(node, items))
+    (inside, outside) = (shape.items_under(node, items), shape.items_outside(node, items))
+    repeating_ignores_order(tree.branch(node), inside)
+    repeating_ignores_order(tree.outside(node), outside)
+    found.ignores_order(values, node, repeated_values(inside), repeated_values(outside))
   }
 
   found

@@ -292,6 +292,7 @@ pub fn Tree.values_by<T: Owned + Copy, V: Owned + Copy + Ordered>(
   value_of: fn(T) -> V,
 ) -> Values<V> fails Unordered {
   claim fails == any item in @items { value_of(item) != value_of(item) }
+  claim if succeeds { result.plan.item_count == @items.size }
   claim if succeeds {
     result.node_count() == @node_count() and every node in 0..@node_count() {
       result.branch(node) == @branch(node).map(value_of)
@@ -327,6 +328,9 @@ pub fn Tree.weighted_values_by<T: Owned + Copy, V: Owned + Copy + Ordered>(
     == (@items.any(item => weight_of(item) < 0) or @items.sum(weight_of) > Int.max_value())
   claim fails WeightError
     or fails == any item in @items { weight_of(item) > 0 and value_of(item) != value_of(item) }
+
+  // The bound on adds goes by this number, so it doesn't depend on the weights.
+  claim if succeeds { result.plan.item_count == @items.size }
   claim if succeeds {
     result.node_count() == @node_count() and every node in 0..@node_count() {
       are_values_of(result.branch(node), repeated(@branch(node), weight_of), value_of)
@@ -335,7 +339,7 @@ pub fn Tree.weighted_values_by<T: Owned + Copy, V: Owned + Copy + Ordered>(
   }
 
   weights = @items.map(weight_of)
-  @check_weights(weights)
+  check_weights(weights, @row)
   kept = Selection.new(weights)
   ranking = Ranking<V>.new(kept.places, place => value_of(@items[place])) catch e {
     fail Unordered { item: @row.get(kept.places[e.at]) }
@@ -348,12 +352,13 @@ pub fn Tree.weighted_values_by<T: Owned + Copy, V: Owned + Copy + Ordered>(
   values
 }
 
-fn Tree.check_weights(self, weights: [Int]) fails WeightError {
-  require weights.size == @items.size
+// `row` has the position of each weight's item in the caller's list.
+fn check_weights(weights: [Int], row: Numbers) fails WeightError {
+  require weights.size == row.size()
   claim fails == (weights.any(weight => weight < 0) or weights.sum() > Int.max_value())
 
   if weights.find_where(weight => weight < 0) is some(place) {
-    fail :negative(@row.get(place), weights[place])
+    fail :negative(row.get(place), weights[place])
   }
 
   var total = 0

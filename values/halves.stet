@@ -1,9 +1,9 @@
 // Keeps track of the middle ranks, by counting each rank and moving a cursor among them.
 import ../numbers { Width, ints, zeros }
-import ./answers { count_below, count_up_to, is_median, occurrences }
+import ./answers { count_below, count_up_to, is_median, occurrences, sorts_to }
 import ./leader { are_counts, clear_counts }
 import ./rank_set { RankSet }
-import ./summary { Summary, can_count }
+import ./summary { Summary, Unasked, can_count }
 
 pub data Middle { low: Int, high: Int }
 
@@ -29,10 +29,10 @@ pub Halves<N> is Summary {
   spec fn can_add(ranks: [N], count: Int, held: Int) -> Bool { can_count(ranks, count, held) }
   spec fn held(self) -> [Int] { @present.members }
   spec fn rank_count(self) -> Int { @counts.size }
-  spec fn question(self) -> () { () }
-  spec fn is_right(_: (), ranks: [Int], answer: Middle?) -> Bool { is_middle(ranks, answer) }
+  spec fn question(self) -> Unasked { Unasked {} }
+  spec fn is_right(_: Unasked, ranks: [Int], answer: Middle?) -> Bool { is_middle(ranks, answer) }
 
-  fn empty(rank_count: Size, _: ()) -> Halves<N> {
+  fn empty(rank_count: Size, _: Unasked) -> Halves<N> {
     Halves { counts: zeros(rank_count), present: RankSet.new(rank_count) }
   }
 
@@ -84,6 +84,11 @@ pub Halves<N> is Summary {
     high = if @size / 2 < below + @counts[cursor].int() { cursor } else { @present.next(cursor) }
     proof none_between(all, cursor, high)
     proof up_to_is_below_and_equal(all, high)
+
+    // Without these steps, the search only just succeeds.
+    prove @present.members == all and sorts_to(all, cursor, middle)
+    prove all.has(high) and occurrences(all, high) > 0
+    prove sorts_to(all, high, @size / 2)
     Middle { low: cursor, high }
   }
 

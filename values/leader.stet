@@ -1,7 +1,7 @@
 // Keeps track of the most common rank.
 import ../numbers { Width, ints, zeros }
 import ./answers { is_mode, occurrences }
-import ./summary { Summary, can_count }
+import ./summary { Summary, Unasked, can_count }
 
 // The count is 0 if there are no ranks.
 pub data Lead { rank: Int = 0, count: Int = 0 }
@@ -27,10 +27,10 @@ pub Leader<N> is Summary {
   spec fn can_add(ranks: [N], count: Int, held: Int) -> Bool { can_count(ranks, count, held) }
   spec fn held(self) -> [Int] { @added }
   spec fn rank_count(self) -> Int { @counts.size }
-  spec fn question(self) -> () { () }
-  spec fn is_right(_: (), ranks: [Int], answer: Lead) -> Bool { is_lead(ranks, answer) }
+  spec fn question(self) -> Unasked { Unasked {} }
+  spec fn is_right(_: Unasked, ranks: [Int], answer: Lead) -> Bool { is_lead(ranks, answer) }
 
-  fn empty(rank_count: Size, _: ()) -> Leader<N> { Leader { counts: zeros(rank_count) } }
+  fn empty(rank_count: Size, _: Unasked) -> Leader<N> { Leader { counts: zeros(rank_count) } }
   fn blank() -> Lead { Lead {} }
 
   // Counts only grow, so only the rank that was just added can take the lead.

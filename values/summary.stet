@@ -48,6 +48,9 @@ internal trait Summary {
     claim @rank_count() == (old self).rank_count() and @question() == (old self).question()
 }
 
+// The question for a tally that leaves its caller no choice. Claims about `()` here aren't proved.
+pub data Unasked {}
+
 // Whether these are ranks, and a count of them fits an N, on top of those that are held already.
 pub spec fn can_count<N: Width>(ranks: [N], rank_count: Int, held_count: Int) -> Bool {
   held_count + ranks.size <= min(N.most(), Size.max_items())

@@ -30,12 +30,12 @@ test "a reused tally answers as a new one would, however the jobs are divided" (
   plan = Plan.new(Layout.new(Shape.new(sample.parents), sample.own_counts()).0)
   ranks = sample.items.map(item => u32((item.1 + 50) / 10))
   count = recipe.values
-  expect summarize<Variety<u32>>(plan, ranks, count, (), least_work)
-    == afresh<Variety<u32>>(plan, ranks, count, ())
-  expect summarize<Leader<u32>>(plan, ranks, count, (), least_work)
-    == afresh<Leader<u32>>(plan, ranks, count, ())
-  expect summarize<Halves<u32>>(plan, ranks, count, (), least_work)
-    == afresh<Halves<u32>>(plan, ranks, count, ())
+  expect summarize<Variety<u32>>(plan, ranks, count, Unasked {}, least_work)
+    == afresh<Variety<u32>>(plan, ranks, count, Unasked {})
+  expect summarize<Leader<u32>>(plan, ranks, count, Unasked {}, least_work)
+    == afresh<Leader<u32>>(plan, ranks, count, Unasked {})
+  expect summarize<Halves<u32>>(plan, ranks, count, Unasked {}, least_work)
+    == afresh<Halves<u32>>(plan, ranks, count, Unasked {})
 
   row = List.filled_by(ranks.size, at => Weighed { rank: ranks[at], weight: 1 + at * at % 7 })
   expect summarize<Podium>(plan, row, count, 3, least_work) == afresh<Podium>(plan, row, count, 3)
@@ -54,10 +54,10 @@ Meter is Summary {
   spec fn can_add(ranks: [Int], count: Int, held: Int) -> Bool { can_count(ranks, count, held) }
   spec fn held(self) -> [Int] { @added }
   spec fn rank_count(self) -> Int { @adds.size }
-  spec fn question(self) -> () { () }
-  spec fn is_right(_: (), _ranks: [Int], _answer: Reading) -> Bool { true }
+  spec fn question(self) -> Unasked { Unasked {} }
+  spec fn is_right(_: Unasked, _ranks: [Int], _answer: Reading) -> Bool { true }
 
-  fn empty(rank_count: Size, _: ()) -> Meter { Meter { adds: List.filled(rank_count, 0) } }
+  fn empty(rank_count: Size, _: Unasked) -> Meter { Meter { adds: List.filled(rank_count, 0) } }
   fn blank() -> Reading { Reading {} }
 
   fn add(edit self, ranks: [Int]) -> Reading {
@@ -78,7 +78,7 @@ fn most_adds(parents: [Int?], counts: [Int], least_work: Int) -> Int {
   plan = Plan.new(Layout.new(Shape.new(parents), counts).0)
   places = List.filled_by(plan.place_count, place => Int(place))
   var adds = List.filled(places.size, 0), most = 0
-  for reading in summarize<Meter>(plan, places, places.size, (), least_work) {
+  for reading in summarize<Meter>(plan, places, places.size, Unasked {}, least_work) {
     for edit count in adds[reading.first..][..reading.size] { count += 1 }
     most = max(most, reading.most)
   }

@@ -1,12 +1,12 @@
 // Runs each built-in tally on a row of ranks. The answers are in the order of the steps.
 import ../tree/plan { Plan }
-import ./answers { distinct_count }
+import ./answers { distinct_count, mode_comes_first }
 import ./halves { Halves, Middle, is_middle }
 import ./leader { Lead, Leader, is_lead }
 import ./podium { Natural, Podium, are_leads }
 import ./pyramid { Pyramid, Target, is_on_target }
 import ./ranking { Ranking }
-import ./summary { summarize }
+import ./summary { Unasked, summarize }
 import ./variety { Variety }
 import ./weighed { WeighedRow, spelled_out }
 
@@ -18,8 +18,8 @@ pub fn count_distinct<V: Owned + Copy + Ordered>(plan: Plan, ranking: Ranking<V>
   }
 
   match ranking.ranks {
-    :narrow(ranks) => summarize<Variety<u32>>(plan, ranks, ranking.distinct.size, ())
-    :wide(ranks) => summarize<Variety<Int>>(plan, ranks, ranking.distinct.size, ())
+    :narrow(ranks) => summarize<Variety<u32>>(plan, ranks, ranking.distinct.size, Unasked {})
+    :wide(ranks) => summarize<Variety<Int>>(plan, ranks, ranking.distinct.size, Unasked {})
   }
 }
 
@@ -29,8 +29,8 @@ pub fn find_leads<V: Owned + Copy + Ordered>(plan: Plan, ranking: Ranking<V>) ->
   claim every at, answer in result { is_lead(plan.held_at(at, ranking.ranks.ints()), answer) }
 
   match ranking.ranks {
-    :narrow(ranks) => summarize<Leader<u32>>(plan, ranks, ranking.distinct.size, ())
-    :wide(ranks) => summarize<Leader<Int>>(plan, ranks, ranking.distinct.size, ())
+    :narrow(ranks) => summarize<Leader<u32>>(plan, ranks, ranking.distinct.size, Unasked {})
+    :wide(ranks) => summarize<Leader<Int>>(plan, ranks, ranking.distinct.size, Unasked {})
   }
 }
 
@@ -40,8 +40,8 @@ pub fn find_middles<V: Owned + Copy + Ordered>(plan: Plan, ranking: Ranking<V>) 
   claim every at, answer in result { is_middle(plan.held_at(at, ranking.ranks.ints()), answer) }
 
   match ranking.ranks {
-    :narrow(ranks) => summarize<Halves<u32>>(plan, ranks, ranking.distinct.size, ())
-    :wide(ranks) => summarize<Halves<Int>>(plan, ranks, ranking.distinct.size, ())
+    :narrow(ranks) => summarize<Halves<u32>>(plan, ranks, ranking.distinct.size, Unasked {})
+    :wide(ranks) => summarize<Halves<Int>>(plan, ranks, ranking.distinct.size, Unasked {})
   }
 }
 
@@ -70,5 +70,16 @@ pub fn find_weighed_leads(plan: Plan, row: WeighedRow) -> List<Lead> {
   claim result.size == plan.steps.size
   claim every at, answer in result { is_lead(spelled_out(plan.held_at(at, row.entries)), answer) }
 
-  find_tops(plan, row, 1).map(top => if top.is_empty() { Lead {} } else { top[0] })
+  tops = find_tops(plan, row, 1)
+  prove every at, top in tops {
+    is_lead(spelled_out(plan.held_at(at, row.entries)), first_lead(top))
+  } by {
+    mode_comes_first(spelled_out(plan.held_at(at, row.entries)), 1, top.map(lead => lead.rank))
+  }
+
+  tops.map(first_lead)
+}
+
+fn first_lead(top: [Lead]) -> Lead {
+  if top.is_empty() { Lead {} } else { top[0] }
 }

@@ -1,7 +1,7 @@
 // Counts how many different ranks there are.
 import ../numbers { Width, ints, zeros }
 import ./answers { distinct_count }
-import ./summary { Summary, can_count }
+import ./summary { Summary, Unasked, can_count }
 
 // A rank is in the tally if its mark is the current one, so a new mark empties it at once.
 pub type Variety<N: Width> {
@@ -24,10 +24,13 @@ pub Variety<N> is Summary {
   spec fn can_add(ranks: [N], count: Int, held: Int) -> Bool { can_count(ranks, count, held) }
   spec fn held(self) -> [Int] { @added }
   spec fn rank_count(self) -> Int { @marks.size }
-  spec fn question(self) -> () { () }
-  spec fn is_right(_: (), ranks: [Int], answer: Int) -> Bool { answer == distinct_count(ranks) }
+  spec fn question(self) -> Unasked { Unasked {} }
 
-  fn empty(rank_count: Size, _: ()) -> Variety<N> { Variety { marks: zeros(rank_count) } }
+  spec fn is_right(_: Unasked, ranks: [Int], answer: Int) -> Bool {
+    answer == distinct_count(ranks)
+  }
+
+  fn empty(rank_count: Size, _: Unasked) -> Variety<N> { Variety { marks: zeros(rank_count) } }
   fn blank() -> Int { 0 }
 
   fn add(edit self, ranks: [N]) -> Int {

@@ -7,7 +7,7 @@ Tiny is Width {
 }
 
 test "a tally that runs out of marks forgets the old ones" {
-  var variety = Variety<Tiny>.empty(3, ())
+  var variety = Variety<Tiny>.empty(3, Unasked {})
   for number in [0, 1, 1, 0, 2, 2, 0, 1, 2, 0] {
     ranks = [Tiny { number }, Tiny { number }]
     expect variety.add(ranks) == 1

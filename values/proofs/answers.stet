@@ -167,6 +167,47 @@ pub proof fn order_is_ignored(a: [Int], b: [Int]) {
   distinct_count_ignores_order(a, b)
 }
 
+pub proof fn order_is_ignored_by_tops(a: [Int], b: [Int], k: Int, top: [Int]) {
+  require is_permutation(a, b), are_top(a, k, top)
+  claim are_top(b, k, top) and every value: Int { occurrences(a, value) == occurrences(b, value) }
+}
+
+pub proof fn order_is_ignored_by_percentiles(a: [Int], b: [Int], numerator: Int, denominator: Int) {
+  require is_permutation(a, b)
+  claim every value: Int {
+    is_percentile(a, numerator, denominator, value)
+      == is_percentile(b, numerator, denominator, value)
+  }
+}
+
+// The values of pairs of a value and a weight, each as often as its weight.
+pub spec fn repeated_values(pairs: [(Int, Int)]) -> [Int] {
+  repeated(pairs, pair => pair.1).map(pair => pair.0)
+}
+
+proof fn count_is_total_weight(pairs: [(Int, Int)], value: Int) {
+  decreases pairs.size
+  claim occurrences(repeated_values(pairs), value)
+    == pairs.sum(pair => if pair.0 == value { max(pair.1, 0) } else { 0 })
+
+  if pairs.is_empty() { return }
+  (earlier, last) = (pairs[..pairs.size - 1], pairs[pairs.size - 1])
+  count_is_total_weight(earlier, value)
+  prove repeated_values(pairs) == repeated_values(earlier) + copies(last.0, last.1)
+}
+
+pub proof fn repeating_ignores_order(a: [(Int, Int)], b: [(Int, Int)]) {
+  require is_permutation(a, b)
+  claim is_permutation(repeated_values(a), repeated_values(b))
+
+  prove every value: Int {
+    repeated_values(a).count_of(value) == repeated_values(b).count_of(value)
+  } by {
+    count_is_total_weight(a, value)
+    count_is_total_weight(b, value)
+  }
+}
+
 // Nor does a tie leave a choice, since only one answer is right.
 pub proof fn one_mode_is_right(values: [Int], a: Int, a_count: Int, b: Int, b_count: Int) {
   claim if is_mode(values, a, a_count) and is_mode(values, b, b_count) {
@@ -176,4 +217,53 @@ pub proof fn one_mode_is_right(values: [Int], a: Int, a_count: Int, b: Int, b_co
 
 pub proof fn one_value_sorts_there(values: [Int], a: Int, b: Int, position: Int) {
   claim if sorts_to(values, a, position) and sorts_to(values, b, position) { a == b }
+}
+
+pub proof fn one_top_is_right(values: [Int], k: Int, a: [Int], b: [Int]) {
+  require are_top(values, k, a), are_top(values, k, b)
+  claim a == b
+
+  tops_begin_alike(values, k, a, b, min(a.size, b.size))
+  prove a.size >= b.size or not a.has(b[a.size])
+  prove b.size >= a.size or not b.has(a[b.size])
+}
+
+proof fn tops_begin_alike(values: [Int], k: Int, a: [Int], b: [Int], count: Int) {
+  require are_top(values, k, a), are_top(values, k, b), 0 <= count <= min(a.size, b.size)
+  decreases count
+  claim every at in 0..count { a[at] == b[at] }
+
+  if count == 0 { return }
+  at = count - 1
+  tops_begin_alike(values, k, a, b, at)
+  prove values.has(a[at]) and values.has(b[at])
+  prove not is_ahead(values, a[at], b[at])
+  prove not is_ahead(values, b[at], a[at])
+}
+
+// A list of top values is only empty if it has to be, and begins with the mode.
+pub proof fn mode_comes_first(values: [Int], k: Int, top: [Int]) {
+  require are_top(values, k, top)
+  claim top.is_empty() == (k == 0 or values.is_empty())
+  claim top.is_empty() or is_mode(values, top[0], occurrences(values, top[0]))
+}
+
+// The fractions 0/1, 1/1 and 1/2 give the least value, the greatest and the median's low one.
+pub proof fn percentiles_are_familiar(values: [Int], value: Int) {
+  claim if is_percentile(values, 0, 1, value) {
+    every other in values { value <= other }
+  }
+
+  claim if is_percentile(values, 1, 1, value) {
+    every other in values { value >= other }
+  }
+
+  claim every low: Int {
+    if is_percentile(values, 1, 2, value) and sorts_to(values, low, (values.size - 1) / 2) {
+      value == low
+    }
+  } by {
+    if sorts_to(values, low, (values.size - 1) / 2) { prove values.has(low) }
+    prove value >= low or count_up_to(values, value) <= count_below(values, low)
+  }
 }
