@@ -1,7 +1,7 @@
 #!/bin/sh
 # Checks that a program whose own claims rely on the package's can be released. It has to prove
 # those again, as an importer, and that can fail where the package's own `stet prove` passes.
-# Run it from the project's top. With no cache it takes a few minutes.
+# Run it from the project's top. With no cache it takes about a quarter of an hour.
 set -eu
 package=$PWD
 program=$(mktemp -d)
@@ -22,7 +22,7 @@ Newest<T> is Tally {
   fn remove(edit self, _item: T) { _ = @items.pop() }
 }
 
-// Relies on every call that the package offers, and returns the size of each list of answers.
+// Relies on the calls that need no weights, and returns the size of each list of answers.
 fn sizes<V: Owned + Copy + Ordered>(parents: [Int?], items: [(Int, V)]) -> [Int; 5] {
   claim terminates
   claim never panics
@@ -43,6 +43,18 @@ fn sizes<V: Owned + Copy + Ordered>(parents: [Int?], items: [(Int, V)]) -> [Int;
   ]
 }
 
+// The same for the rest, where each item is a value and its weight.
+fn weighted_sizes<V: Owned + Copy + Ordered>(parents: [Int?], items: [(Int, (V, Int))]) -> [Int; 2] {
+  claim terminates
+  claim never panics
+  claim if succeeds {
+    every size in result { size == parents.size }
+  }
+
+  values = Tree.new(parents, items).weighted_values_by(item => item.0, item => item.1)
+  [values.top_values(5).size, values.percentiles(99, 100).size]
+}
+
 fn counts_with_effects(parents: [Int?], items: [(Int, Int)], edit calls: Int) -> List<Int> {
   claim if succeeds { result.size == parents.size }
 
@@ -59,10 +71,15 @@ fn main() {
   Console.print("{sizes<Text>([none, 0], [(1, "Ann")])}")
   Console.print("{sizes<F64>([none, 0], [(1, 0.5)])}")
   Console.print("{sizes<Label>([none, 0], [(1, Label { kilos: 0.5, words: ["fragile"] })])}")
+  Console.print("{weighted_sizes<Int>([none, 0], [(1, (7, 3))])}")
+  Console.print("{weighted_sizes<Text>([none, 0], [(1, ("Ann", 3))])}")
+  Console.print("{weighted_sizes<F64>([none, 0], [(1, (0.5, 3))])}")
+  Console.print("{weighted_sizes<Label>([none, 0], [(1, (Label { kilos: 0.5, words: [] }, 3))])}")
   var calls = 0
   Console.print("{counts_with_effects([none, 0], [(0, 7), (1, 8)], edit calls)}")
 }
 END
 stet release
 test "$(out/main | uniq)" = "[2, 2, 2, 2, 2]
+[2, 2]
 [2, 1]"

@@ -35,12 +35,20 @@ fn main() {
   Console.print("{printed} {labels.distinct_counts()} {labels.modes()[0]?.value.kilos else 0.0}")
   Console.print("{labels.medians()[0]?.high.kilos else 0.0} {labels.exclusives().in_branch(1).size}")
   Console.print("{tree.roll_up(Scale {}, (_, scale) => scale.grams)}")
+
+  heavy = tree.weighted_values_by(
+    parcel => Label { kilos: F64(parcel.grams), words: [] },
+    parcel => parcel.grams,
+  )
+
+  Console.print("{heavy.top_values(1)[0][0].count} {heavy.percentiles(1, 3)[0]?.kilos else 0.0}")
 }
 END
 stet release
 test "$(out/main)" = "2 [2, 1] 0.25
 0.5 1
-[750, 250]"
+[750, 250]
+500 250"
 
 # No proof of the package's was needed, so none was saved.
 test ! -e proofs
