@@ -24,19 +24,58 @@ A node is named by its position in the list of parents, and its *branch* is the 
 |-|-|-|
 | `Tree.new(parents, items)` | A tree, or several. It fails with a `TreeError` for a cycle or an unknown node. | nodes + n |
 | `tree.values_by(item => value)` | The values to ask about, of any ordered type. It fails with `Unordered` for a NaN. | n log n |
+| `tree.weighted_values_by(item => value, item => weight)` | The same, where an item counts as often as its weight. It also fails with a `WeightError` for a negative weight, or a total that's too large for an Int. | nodes + n log n |
 | `values.distinct_counts()` | How many different values each branch has. | nodes + n log n |
 | `values.modes()` | Each branch's most common `value` and its `count`, or none if it's empty. The least value wins a tie. | nodes + n log n |
+| `values.top_values(k)` | Each branch's k most common values, each a `value` and its `count`, commonest first. The least value wins a tie, also at the cut. It fails with `NegativeK` if k is negative. | nodes + (listed + n log n) log k |
 | `values.medians()` | Each branch's two middle values, `low` and `high`, or none if it's empty. They're equal if the count is odd. | nodes + n log² n |
+| `values.percentiles(99, 100)` | The least of each branch's values that, with the smaller ones, makes up at least that fraction of it, or none if it's empty. It fails with `BadFraction` for a fraction below 0 or above 1, or a denominator below 1. | (nodes + n log n) log n |
 | `values.exclusives()` | The values that occur only inside each branch. Read them with `in_branch(node)`, least first, or `counts()`. | nodes + n log n |
 | `tree.roll_up(empty, (node, tally) => answer)` | Each branch's answer from a tally of your own. | nodes + n log n |
 
-Memory is linear, and a tree keeps its own copy of the items. But each node's mode and median has its own copy of the value, so wrap a large one in `Frozen.of`, which shares it. With a million nodes and items, each call takes about 0.01 to 0.3 s, as [test/large.stet](test/large.stet) prints. The report in [bench/sales_report.stet](bench/sales_report.stet), on 5 million sales and 100,000 nodes, takes 1 to 2 s on four cores.
+*Listed* is the number of values in all the lists that are returned, so a huge k costs only that. With weights, medians take as long as percentiles do.
+
+Memory is linear, plus what's listed, and a tree keeps its own copy of the items. But each node's answer has its own copy of each value in it, so wrap a large one in `Frozen.of`, which shares it. With a million nodes and items, each call takes about 0.01 to 0.3 s, as [test/large.stet](test/large.stet) prints. The report in [bench/sales_report.stet](bench/sales_report.stet), on 5 million sales and 100,000 nodes, takes 1 to 2 s on four cores.
 
 Large trees are worked on with all cores, and the answers don't depend on how many there are. Your closures and your tally only run on the calling thread. Values are compared on any thread, so they can't be of a `shared` type.
 
+## Weights
+
+An item of weight w counts as w copies of itself in every built-in query, so a `count` is a total weight, and a median is the middle by weight. A weight is a whole number, zero or more, and large ones cost no more than small ones.
+
+An item of weight 0 is left out, and its value is never asked for. So one tree can report on any month, or any other part of its items.
+
+```stet
+import acme/rollups { Tree }
+
+data Sale { customer: Text, month: Int, dollars: Int }
+
+fn main() {
+  tree = Tree.new([none, 0, 0], [
+    (1, Sale { customer: "Ann", month: 1, dollars: 20 }),
+    (1, Sale { customer: "Bo", month: 1, dollars: 50 }),
+    (2, Sale { customer: "Ann", month: 1, dollars: 40 }),
+    (2, Sale { customer: "Cy", month: 2, dollars: 900 }),
+  ])
+
+  january = tree.weighted_values_by(
+    sale => sale.customer,
+    sale => if sale.month == 1 { sale.dollars } else { 0 },
+  )
+
+  biggest = january.top_values(5)
+  Console.print("{biggest[0].map(top => (top.value, top.count))}")  // [("Ann", 60), ("Bo", 50)]
+
+  // Each row is a latency, and how many times it was seen.
+  rows = Tree.new([none], [(0, (10, 50)), (0, (20, 40)), (0, (30, 9)), (0, (40, 1))])
+  latencies = rows.weighted_values_by(row => row.0, row => row.1)
+  Console.print("{latencies.percentiles(99, 100)}")  // [some(30)]
+}
+```
+
 ## A tally of your own
 
-Say how to add and remove one item. One tally serves every branch, so `remove` has to undo `add` exactly. Items are removed newest first, so a tally that can't do that by subtracting, such as a maximum or a sum of floats, can pop a stack. They're added in no particular order.
+Say how to add and remove one item. Weights don't apply here, so each item counts once. One tally serves every branch, so `remove` has to undo `add` exactly. Items are removed newest first, so a tally that can't do that by subtracting, such as a maximum or a sum of floats, can pop a stack. They're added in no particular order.
 
 ```stet
 import acme/rollups { Tally, Tree }
@@ -57,29 +96,30 @@ fn main() {
 
 ## What's proved
 
-- **What's refused.** `Tree.new` fails exactly when the parents have a cycle, or a parent or an item names a node that doesn't exist. `values_by` fails exactly when a value is or contains a NaN.
+- **What's refused.** `Tree.new` fails exactly when the parents have a cycle, or a parent or an item names a node that doesn't exist. `values_by` fails exactly when a value is or contains a NaN. `weighted_values_by` fails with a `WeightError` exactly when a weight is negative or their total passes the largest Int, and otherwise only for a NaN that weighs something, which it always refuses. `top_values` and `percentiles` fail for just the arguments that the table says.
 - **Branches.** A branch has each item that's held at or below its node, once, and no others.
-- **Answers.** Each branch's distinct count, mode and median equal a fresh count of its values, and a tie for the mode goes to the least value. A value is listed as exclusive to a branch exactly when it occurs there and nowhere else, once and in order, and `counts()` says how many are. For Ints, one claim follows your own two lists through all four queries, so the order in which you list the items can't change an answer.
+- **Answers.** Each branch's distinct count, mode, top values, median and percentile equal a fresh count of its values, each repeated as often as its item weighs. A tie for the mode or among the top values goes to the least value. A value is listed as exclusive to a branch exactly when it occurs there and nowhere else, once and in order, and `counts()` says how many are. For Ints, a claim follows your own two lists through all six queries, and another does so with weights, so the order in which you list the items can't change an answer. For Ints it's also proved that the first top value is the mode, and that the percentiles 0/1, 1/2 and 1/1 are the least value, the median's low one and the greatest.
 - **Your own tally.** When `roll_up` asks for a node's answer, the items that it has added and not removed are just that branch's. It returns that answer at the node's position, and only ever removes the newest item that's held.
-- **The bound.** By the time that `roll_up` returns or fails, it has added none of the n items more than log2(n) + 1 times. Nor have `distinct_counts`, `modes` and `medians`, over all their cores. These claims count the calls that the code makes, and not those that it plans.
-- **Ending.** `Tree.new`, the four built-in queries, `counts`, and `in_branch` of a node that exists always end, and never panic or overflow the stack, however deep or large the tree. That's also proved of `values_by` when the items are the values, and of `roll_up` with a tally that keeps a stack of Ints.
+- **The bound.** By the time that `roll_up` returns or fails, it has added none of the n items more than log2(n) + 1 times. Nor have `distinct_counts`, `modes`, `top_values`, `medians` and `percentiles`, over all their cores and whatever the items weigh. These claims count the calls that the code makes, and not those that it plans.
+- **Ending.** `Tree.new`, the six built-in queries, `counts`, and `in_branch` of a node that exists always end, and never panic or overflow the stack, however deep or large the tree. That's also proved of `values_by` when the items are the values, of `weighted_values_by` when they're pairs of a value and a weight, and of `roll_up` with a tally that keeps a stack of Ints.
 
 ### Where the proofs stop
 
 - Generic code is proved for the types that this project gives it. For values, those are Int, Text, F64, a pair of a Text and an Int, a record of an Int and an F64, and one of an F64 and a list of Texts ([proved.stet](proved.stet)). Your program doesn't have to prove anything to use other types.
-- If a claim of yours relies on these, your release proves them again for your types, which takes a few minutes the first time. That works for Int, Text, F64 and the record with a list ([slow/claiming_caller.sh](slow/claiming_caller.sh)). For values that are Frozen or hold a list of floats, the prover doesn't find the proof.
+- If a claim of yours relies on these, your release proves them again for your types, which takes several minutes the first time. That works for Int, Text, F64 and the record with a list ([slow/claiming_caller.sh](slow/claiming_caller.sh)). For values that are Frozen or hold a list of floats, the prover doesn't find the proof.
 - Code under `must not panic` or `must terminate` can't call this package, since those lines don't go by its claims about ending. Write `claim never panics` and `claim terminates` on your own function.
-- What `values_by` refuses, and that it keeps each item's value, is proved for closures that have no effects.
+- What `values_by` and `weighted_values_by` refuse, and that they keep each item's value and weight, is proved for closures that have no effects.
 - Your tally and your closures are yours. Nothing checks that `remove` undoes `add`, or that they end.
-- Each of the three queries that have a tally is proved to call `summarize` in [values/summary.stet](values/summary.stet) just once, and the bound is proved of the adds that it records. That it records every add is only tested. `exclusives` has no tally, and no limit on its work is proved.
+- Each of the five queries that have a tally is proved to call `summarize` in [values/summary.stet](values/summary.stet) just once, and the bound is proved of the adds that it records. That it records every add is only tested. `exclusives` has no tally, and no limit on its work is proved.
 - The proofs take Stet's own sorts and parallel loops to do what they say, and memory not to run out.
 
 ## What's only tested
 
-- Other types of values and items, and closures that have effects. The answers are compared with a fresh count, on generated trees of up to 5,000 nodes or 40,000 items, and on a million sales on real threads.
-- Which node or item an error names.
-- That `values_by` calls your closure once for each item, and that `roll_up` passes on a failure.
-- That work and memory grow little faster than the tree, for seven shapes of tree ([test/growth.sh](test/growth.sh)).
+- Other types of values and items, and closures that have effects. The answers are compared with a fresh count, on generated trees of up to 5,000 nodes or 40,000 items, and on a million sales on real threads. Weights too large to repeat are compared with exact totals.
+- Which node or item an error names, and what its message says.
+- That your closures are asked for each item's weight and value once, and never for the value of an item that weighs 0.
+- That `roll_up` passes on a failure.
+- That work and memory grow little faster than the tree, for seven shapes of tree, and don't grow with the weights ([test/growth.sh](test/growth.sh)).
 - That a program can be released without proving this package again ([test/caller.sh](test/caller.sh)).
 
 The times in the table aren't proved. `in_branch` checks at run time that its node exists, and panics if it doesn't.

@@ -2,7 +2,8 @@
 // its most common value and its median, for every branch of a tree at once.
 //
 // A node is named by its position in the list of parents. Its branch is the node and all that's
-// below it. Queries return a list with an answer for each node, in that same order.
+// below it. Queries return a list with an answer for each node, in that same order. If the items
+// have weights, a built-in query answers as if each were repeated as often as its weight.
 
 pub module
 
@@ -456,7 +457,8 @@ pub fn Values.top_values(self, k: Int) -> List<List<Mode<V>>> fails NegativeK {
 // same. Values needn't be numbers, so taking their mean is left to you.
 pub data Median<V> { low: V, high: V }
 
-// Returns each branch's median, or none if it has no items. It takes O(nodes + n log² n) time.
+// Returns each branch's median, or none if it has no items. It takes O(nodes + n log² n) time,
+// and with weights as long as `percentiles`.
 pub fn Values.medians(self) -> List<Median<V>?> {
   claim terminates
   claim never panics

@@ -49,4 +49,15 @@ fn main() {
     only_here = exclusives.in_branch(node)
     if not only_here.is_empty() { Console.print("  only here: {only_here.join(", ")}") }
   }
+
+  // Here a sale counts once for each of its dollars.
+  revenue = company.weighted_values_by(sale => sale.customer, sale => sale.dollars)
+  Console.print("Biggest customers")
+  for node, top in revenue.top_values(2) {
+    Console.print("  {names[node]}: {top.map(mode => "{mode.value} ${mode.count}").join(", ")}")
+  }
+
+  if company.values_by(sale => sale.dollars).percentiles(3, 4)[0] is some(dollars) {
+    Console.print("Three quarters of all sales are for ${dollars} or less")
+  }
 }

@@ -16,3 +16,18 @@ test "Ann is a big spender in Retail, though in neither of its departments" {
     Online: 2 customers, 0 at $100 or more
     """)
 }
+
+test "the biggest customers go by dollars, and not by sales" {
+  var stdout = FakeStdout.new()
+  code = with Console = edit stdout, Log = FakeLog.new() { main() }
+  expect code == 0
+  expect stdout.out.utf8_lossy().contains("""
+    Biggest customers
+      Company: Cy $680, Ann $110
+      Retail: Ann $110, Cy $30
+      Shops: Ann $60, Bo $20
+      Online: Ann $50, Cy $30
+      Wholesale: Cy $650, Di $90
+    Three quarters of all sales are for $250 or less
+    """)
+}
