@@ -16,9 +16,9 @@ import ./tree/plan { Plan, Step, climbs_with }
 import ./tree/selection { Selection }
 import ./tree/shape { Shape }
 import ./values/answers {
-  are_top, are_values_of, copies, distinct_count, distinct_counts_agree, exclusives_agree,
-  is_median, is_mode, is_percentile, medians_agree, modes_agree, occurrences, percentiles_agree,
-  repeated, tops_agree,
+  are_top, are_values_of, distinct_count, distinct_counts_agree, exclusives_agree, is_median,
+  is_mode, is_percentile, medians_agree, modes_agree, occurrences, percentiles_agree, repeated,
+  tops_agree,
 }
 import ./values/halves { Middle, is_middle }
 import ./values/homes { Homes }
@@ -32,8 +32,7 @@ import ./values/tallies {
   count_distinct, find_leads, find_middles, find_targets, find_tops, find_weighed_leads,
 }
 import ./values/weighed {
-  Weighed, WeighedRow, even_weights_change_nothing, one_more_entry, spelled_out,
-  weights_are_ignored,
+  Weighed, WeighedRow, even_weights_change_nothing, spelled_out, weights_are_ignored,
 }
 
 part proofs/rollups
@@ -167,6 +166,7 @@ pub fn Tree.roll_up<T: Owned + Copy, S: Tally of T, A: Owned, E>(
         answers[step.node] is not none or step.climb < turn or at <= other < climb.end_step
       }
 
+      // This climb has added just the places before `end`.
       invariant @has_added(turn + 1, climb.start, end)
 
       step = @plan.steps[at]
@@ -363,11 +363,7 @@ fn check_weights(weights: [Int], row: Numbers) fails WeightError {
   }
 
   var total = 0
-  for done, weight in weights {
-    invariant total == weights[..done].sum()
-
-    total = total.checked_add(weight) else fail :too_heavy
-  }
+  for weight in weights { total = total.checked_add(weight) else fail :too_heavy }
 }
 
 // `summarize` keeps the bound on adds, so a query that calls it just once does too.

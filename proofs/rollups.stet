@@ -71,7 +71,6 @@ proof fn Values.leads_are_tops(self, k: Int, tops: [List<Lead>]) {
     }) and are_top(@branch(node), k, tops[step].map(lead => @ranking.distinct[lead.rank]))
   } by {
     top = tops[step].map(lead => lead.rank)
-    prove every lead in tops[step] { @branch_ranks(node).has(lead.rank) }
     top_values = tops[step].map(lead => @ranking.distinct[lead.rank])
     tops_agree(@branch_ranks(node), @ranking.distinct, @branch(node), k, top, top_values)
   }
@@ -172,17 +171,7 @@ proof fn copies_agree<T: Exact, V: Exact + Equal>(
   )
 
   if start == end { return }
-  last = items[end - 1]
   copies_agree(items, value_of, weight_of, counts, entries, distinct, start, end - 1)
-  prove identical(
-    repeated(items[start..end], weight_of),
-    repeated(items[start..end - 1], weight_of) + copies(last, weight_of(last)),
-  )
-  if weight_of(last) > 0 {
-    entry = entries[counts[end - 1]]
-    prove spelled_out(entries[counts[start]..counts[end]])
-      == spelled_out(entries[counts[start]..counts[end - 1]]) + copies(entry.rank, entry.weight)
-  }
 }
 
 proof fn rest_agrees<T: Exact, V: Exact + Equal>(

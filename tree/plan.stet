@@ -153,7 +153,6 @@ pub fn Plan.keeping(self, kept: Selection) -> Plan {
     1 << climbs_with(place, climbs, steps) <= 2 * @item_count
   } by {
     was = kept.places[place]
-    prove every other, count in kept.counts { (place < count) == (was < other) }
     climbs_agree(climbs, steps, place, @climbs, @steps, was)
   }
 

@@ -112,6 +112,8 @@ fn find_homes(plan: Plan, extents: [Extent]) -> (List<Int>, List<Int>) {
     var next = passed, count = 0
     for step in climb.first_step..climb.end_step {
       invariant counts.size == step and are_counts(plan, extents, counts)
+
+      // The homes are right for the steps before this one.
       invariant are_homes(plan, extents, homes, step, 0)
       invariant passed <= next <= extents.size and count == count_from(extents[..next], climb.start)
       invariant are_split(

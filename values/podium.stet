@@ -56,7 +56,6 @@ pub Podium is Summary {
   fn add(edit self, entries: [Weighed]) -> List<Lead> {
     for done, entry in entries {
       invariant @added == old @added + spelled_out(entries[..done])
-      invariant @k == old @k and @weights.size == old @weights.size
 
       proof one_more_entry(entries, done)
       @add_one(entry)

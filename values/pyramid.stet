@@ -2,7 +2,7 @@
 //
 // `Halves` moves a cursor one rank at a time, which won't do with weights: a heavy item can send it
 // across all of a branch's values, and the next one can send it back.
-import ./answers { copies, count_below, count_up_to, is_percentile, sorts_to }
+import ./answers { is_percentile, sorts_to }
 import ./halves { Middle, is_middle }
 import ./summary { Summary }
 import ./weighed { Weighed, can_weigh, one_more_entry, spelled_out }
@@ -63,7 +63,6 @@ pub Pyramid is Summary {
     spec greatest = last
     while last > 0 {
       invariant levels.size <= 15 and last == block_at(levels.size, greatest)
-      invariant every level, weights in levels { is_level(weights, level, greatest, []) }
       decreases last
 
       proof shift_is_block_at(levels.size, greatest)
@@ -80,7 +79,6 @@ pub Pyramid is Summary {
     spec greatest = @greatest()
     spec all = @added + spelled_out(entries)
     for level in 0..@levels.size {
-      invariant @levels.size == old @levels.size
       invariant every other, weights in @levels {
         is_level(weights, other, greatest, if other < level { all } else { @added })
       }
@@ -112,7 +110,7 @@ pub Pyramid is Summary {
   fn clear(edit self, held: [Weighed]) {
     spec greatest = @greatest()
     for level in 0..@levels.size {
-      invariant @levels.size == old @levels.size
+      // The levels so far are empty, and the rest are as they were.
       invariant every other, weights in @levels {
         is_level(weights, other, greatest, if other < level { [] } else { @added })
       }
@@ -140,9 +138,6 @@ inline fn add_to_level(
     invariant is_level(weights, level, greatest, held + spelled_out(entries[..done]))
 
     proof shift_is_block_at(level, entry.rank)
-    proof blocks_are_in_order(level, entry.rank, greatest)
-    proof one_more_entry(entries, done)
-    proof copies_are_in_one_block(entry.rank, entry.weight, level)
     weights[entry.rank >> (4 * level)] += entry.weight
   }
 }
@@ -159,7 +154,6 @@ inline fn clear_level(edit weights: [Int], level: Int, held: [Weighed], greatest
     }
 
     proof shift_is_block_at(level, entry.rank)
-    proof blocks_are_in_order(level, entry.rank, greatest)
     weights[entry.rank >> (4 * level)] = 0
   }
 }
@@ -196,8 +190,8 @@ fn Pyramid.rank_at(self, position: Int) -> Int {
     proof block_begins_with_its_first(@added, level, block)
     proof block_exists(@added, level, 16 * block, @greatest())
     block *= 16
-    proof block_is_passed(@added, level, block)
     while below + weights[block] <= position {
+      // `below` is the weight of all the blocks before this one.
       invariant 0 <= block < weights.size and below == count_before(@added, level, block)
       invariant below <= position < @total
         and count_before(@added, level, block + 1) == below + weights[block]

@@ -170,8 +170,10 @@ fn join<V: Owned + Copy + Ordered, N: Width>(
   var united = List<V>(), firsts = List<Int>()
   united.reserve_exact(piles.sum(pile => pile.run.size))
   for number, edit pile in piles {
-    // The piles so far make a run, and all of its values are below this pile's divider.
+    // The piles so far make a run.
     invariant firsts.size == number and is_rising(united)
+
+    // All of its values are below this pile's divider.
     invariant are_before(united, dividers, number)
 
     // A divider lies between this pile and all those before it.

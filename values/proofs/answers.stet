@@ -77,7 +77,6 @@ pub proof fn tops_agree<V: Exact + Ordered>(
   claim every at, value in top_values { occurrences(values, value) == occurrences(ranks, top[at]) }
 
   prove every at, value in values { occurrences(values, value) == occurrences(ranks, ranks[at]) }
-  prove every at, value in top_values { occurrences(values, value) == occurrences(ranks, top[at]) }
 }
 
 pub proof fn percentiles_agree<V: Exact + Ordered>(
@@ -193,7 +192,6 @@ proof fn count_is_total_weight(pairs: [(Int, Int)], value: Int) {
   if pairs.is_empty() { return }
   (earlier, last) = (pairs[..pairs.size - 1], pairs[pairs.size - 1])
   count_is_total_weight(earlier, value)
-  prove repeated_values(pairs) == repeated_values(earlier) + copies(last.0, last.1)
 }
 
 pub proof fn repeating_ignores_order(a: [(Int, Int)], b: [(Int, Int)]) {
@@ -224,8 +222,6 @@ pub proof fn one_top_is_right(values: [Int], k: Int, a: [Int], b: [Int]) {
   claim a == b
 
   tops_begin_alike(values, k, a, b, min(a.size, b.size))
-  prove a.size >= b.size or not a.has(b[a.size])
-  prove b.size >= a.size or not b.has(a[b.size])
 }
 
 proof fn tops_begin_alike(values: [Int], k: Int, a: [Int], b: [Int], count: Int) {
@@ -236,9 +232,7 @@ proof fn tops_begin_alike(values: [Int], k: Int, a: [Int], b: [Int], count: Int)
   if count == 0 { return }
   at = count - 1
   tops_begin_alike(values, k, a, b, at)
-  prove values.has(a[at]) and values.has(b[at])
   prove not is_ahead(values, a[at], b[at])
-  prove not is_ahead(values, b[at], a[at])
 }
 
 // A list of top values is only empty if it has to be, and begins with the mode.
@@ -262,8 +256,5 @@ pub proof fn percentiles_are_familiar(values: [Int], value: Int) {
     if is_percentile(values, 1, 2, value) and sorts_to(values, low, (values.size - 1) / 2) {
       value == low
     }
-  } by {
-    if sorts_to(values, low, (values.size - 1) / 2) { prove values.has(low) }
-    prove value >= low or count_up_to(values, value) <= count_below(values, low)
   }
 }

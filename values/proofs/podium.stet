@@ -18,6 +18,4 @@ spec fn Podium.is_trimmed(self) -> Bool {
 proof fn Podium.contenders_are_top(self) {
   require @is_trimmed()
   claim are_top(@added, @k, @contenders)
-
-  prove every rank in @added { occurrences(@added, rank) > 0 }
 }

@@ -35,14 +35,6 @@ proof fn shift_is_block_at(level: Int, rank: Int) {
   if level > 0 { shift_is_block_at(level - 1, rank) }
 }
 
-proof fn copies_are_in_one_block(rank: Int, weight: Int, level: Int) {
-  require weight >= 0
-  claim every block: Int {
-    count_in(copies(rank, weight), level, block)
-      == if block == block_at(level, rank) { weight } else { 0 }
-  }
-}
-
 // Passing a block passes its ranks, and no others.
 proof fn block_is_passed(ranks: [Int], level: Int, block: Int) {
   claim count_before(ranks, level, block + 1)
@@ -67,9 +59,4 @@ proof fn block_exists(ranks: [Int], level: Int, block: Int, greatest: Int) {
 proof fn position_is_percentile(ranks: [Int], share: Fraction, needed: Int, rank: Int) {
   require share.needs(ranks.size, needed), sorts_to(ranks, rank, max(needed, 1) - 1)
   claim is_percentile(ranks, share.numerator, share.denominator, rank)
-
-  prove ranks.has(rank)
-  prove every other in ranks {
-    if other < rank { 1 <= count_up_to(ranks, other) <= count_below(ranks, rank) }
-  }
 }

@@ -37,7 +37,6 @@ pub proof fn weights_are_ignored(entries: [Weighed], ranks: [Int]) {
   last = entries.size - 1
   if last < 0 { return }
   weights_are_ignored(entries[..last], ranks[..last])
-  one_more_entry(entries, last)
   copies_count_once(spelled_out(entries[..last]), ranks[last], entries[last].weight)
 }
 
@@ -50,5 +49,4 @@ pub proof fn even_weights_change_nothing(entries: [Weighed], ranks: [Int]) {
   last = entries.size - 1
   if last < 0 { return }
   even_weights_change_nothing(entries[..last], ranks[..last])
-  one_more_entry(entries, last)
 }
