@@ -7,24 +7,27 @@ import ../tree/plan { Plan, climbs_with, steps_before }
 // A tally of ranks. A plan only ever empties a tally completely, so unlike a user's tally, this
 // needn't be able to remove a single item. That's what keeps the mode and the median cheap.
 internal trait Summary {
-  // What the tally is given for one item, which is its rank and perhaps its weight.
+  // What the tally is given for one item, which is its rank and perhaps its weight and its label.
   type Entry: Plain
+
+  // What a proof knows of each rank that's held. Unless it has a label, that's just the rank.
+  type Held: Plain = Int
 
   // What a caller chooses, such as how many values to list.
   type Question: Plain
   type Answer: Owned + Copy
 
   // The ranks that these entries stand for.
-  spec ranks_in(entries: [Self.Entry]) -> [Int]
+  spec ranks_in(entries: [Self.Entry]) -> [Self.Held]
 
   // Whether these can be counted, on top of this many ranks that are held already.
   spec can_add(entries: [Self.Entry], rank_count: Int, held_count: Int) -> Bool
 
   // The ranks that have been added since it was last empty.
-  spec held(self) -> [Int]
+  spec held(self) -> [Self.Held]
   spec rank_count(self) -> Int
   spec question(self) -> Self.Question
-  spec is_right(question: Self.Question, ranks: [Int], answer: Self.Answer) -> Bool
+  spec is_right(question: Self.Question, ranks: [Self.Held], answer: Self.Answer) -> Bool
 
   // An empty tally, for the ranks below `rank_count`.
   empty(rank_count: Size, question: Self.Question) -> Self

@@ -2,6 +2,7 @@ import ../tree/layout { Layout }
 import ../tree/samples { Form, Recipe }
 import ../tree/shape { Shape }
 import ./halves { Halves }
+import ./labelled { Labelled, LabelledPodium }
 import ./leader { Leader }
 import ./podium { Podium }
 import ./pyramid { Pyramid }
@@ -41,6 +42,10 @@ test "a reused tally answers as a new one would, however the jobs are divided" (
   expect summarize<Podium>(plan, row, count, 3, least_work) == afresh<Podium>(plan, row, count, 3)
   expect summarize<Pyramid>(plan, row, count, :middle, least_work)
     == afresh<Pyramid>(plan, row, count, :middle)
+
+  labelled = List.filled_by(row.size, at => Labelled { weighed: row[at], label: at * 5 % 11 })
+  expect summarize<LabelledPodium>(plan, labelled, count, 3, least_work)
+    == afresh<LabelledPodium>(plan, labelled, count, 3)
 }
 
 // A tally that counts how often it's given each rank. Clearing doesn't reset that.
