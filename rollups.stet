@@ -22,6 +22,7 @@ import ./values/answers {
 }
 import ./values/halves { Middle, is_middle }
 import ./values/homes { Homes }
+import ./values/labels { Labels }
 import ./values/leader { Lead, is_lead }
 import ./values/podium { are_leads }
 import ./values/pyramid { Fraction, is_on_target }
@@ -29,7 +30,8 @@ import ./values/ranking { Ranking }
 import ./values/runs { is_rising }
 import ./values/summary
 import ./values/tallies {
-  count_distinct, find_leads, find_middles, find_targets, find_tops, find_weighed_leads,
+  count_distinct, find_labelled_tops, find_leads, find_middles, find_targets, find_tops,
+  find_weighed_leads,
 }
 import ./values/weighed {
   Weighed, WeighedRow, even_weights_change_nothing, spelled_out, weights_are_ignored,
@@ -446,6 +448,44 @@ pub fn Values.top_values(self, k: Int) -> List<List<Mode<V>>> fails NegativeK {
   proof @leads_are_tops(k, tops)
   if_large.map(@plan.step_of, step => {
     tops[step].map(lead => Mode { value: @ranking.distinct[lead.rank], count: lead.count })
+  })
+}
+
+// A value and a label for each of a tree's items.
+pub type LabelledValues<V: Owned + Copy + Ordered> {
+  // The same values without their labels, for the other queries.
+  pub readonly values: Values<V>,
+  labels: Labels,
+}
+  claim @labels.ranks.ints().size == @values.plan.place_count
+
+// As `values_by`, but each item also has a label to show beside its value, such as a customer's
+// name beside an account number. Each item's label is asked for once, and any text will do.
+pub fn Tree.labelled_values_by<T: Owned + Copy, V: Owned + Copy + Ordered>(
+  self,
+  value_of: fn(T) -> V,
+  label_of: fn(T) -> Text,
+) -> LabelledValues<V> fails Unordered {
+  values = @values_by(value_of)
+  LabelledValues { values, labels: Labels.new(@items, label_of) }
+}
+
+// One of a branch's top values, with a label. That's shared and not copied, since a deep tree may
+// list a long one at every node.
+pub data LabelledMode<V> { value: V, label: Frozen<Text>, count: Int }
+
+// As `Values.top_values`, and in the same time, but each value has a label. That's the least label
+// of the branch's own items that have the value, so it doesn't depend on the order of the items.
+pub fn LabelledValues.top_values(self, k: Int) -> List<List<LabelledMode<V>>> fails NegativeK {
+  if k < 0 { fail NegativeK { k } }
+
+  tops = find_labelled_tops(@values.plan, @values.weighed_row(), @labels, k)
+  if_large.map(@values.plan.step_of, step => {
+    tops[step].map(top => LabelledMode {
+      value: @values.ranking.distinct[top.lead.rank],
+      label: @labels.texts[top.label],
+      count: top.lead.count,
+    })
   })
 }
 

@@ -2,6 +2,8 @@
 import ../tree/plan { Plan }
 import ./answers { distinct_count, mode_comes_first }
 import ./halves { Halves, Middle, is_middle }
+import ./labelled { Labelled, LabelledLead, LabelledPodium }
+import ./labels { Labels }
 import ./leader { Lead, Leader, is_lead }
 import ./podium { Natural, Podium, are_leads }
 import ./pyramid { Pyramid, Target, is_on_target }
@@ -53,6 +55,22 @@ pub fn find_tops(plan: Plan, row: WeighedRow, k: Natural) -> List<List<Lead>> {
   }
 
   summarize<Podium>(plan, row.entries, row.rank_count, k)
+}
+
+pub fn find_labelled_tops(
+  plan: Plan,
+  row: WeighedRow,
+  labels: Labels,
+  k: Natural,
+) -> List<List<LabelledLead>> {
+  require row.entries.size == plan.place_count, labels.ranks.size() == plan.place_count
+
+  entries = List.filled_by(row.entries.size, at => Labelled {
+    weighed: row.entries[at],
+    label: labels.ranks.get(at),
+  })
+
+  summarize<LabelledPodium>(plan, entries, row.rank_count, k)
 }
 
 pub fn find_targets(plan: Plan, row: WeighedRow, target: Target) -> List<Middle?> {
