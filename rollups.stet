@@ -341,6 +341,15 @@ pub fn Tree.weighted_values_by<T: Owned + Copy, V: Owned + Copy + Ordered>(
     }
   }
 
+  @weigh(value_of, weight_of).0
+}
+
+// Returns the weighted values, and the places of the items that they belong to.
+fn Tree.weigh<T: Owned + Copy, V: Owned + Copy + Ordered>(
+  self,
+  value_of: fn(T) -> V,
+  weight_of: fn(T) -> Int,
+) -> (Values<V>, Selection) fails WeightError | Unordered {
   weights = @items.map(weight_of)
   check_weights(weights, @row)
   kept = Selection.new(weights)
@@ -352,7 +361,7 @@ pub fn Tree.weighted_values_by<T: Owned + Copy, V: Owned + Copy + Ordered>(
   row = WeighedRow.new(ranking, kept.places.map(place => weights[place]))
   values = Values { plan: Frozen.of(@plan.keeping(kept)), ranking, weighed: Frozen.of(row) }
   proof @branches_are_repeated(value_of, weight_of, kept.counts, values)
-  values
+  (values, kept)
 }
 
 // `row` has the position of each weight's item in the caller's list.
@@ -468,6 +477,18 @@ pub fn Tree.labelled_values_by<T: Owned + Copy, V: Owned + Copy + Ordered>(
 ) -> LabelledValues<V> fails Unordered {
   values = @values_by(value_of)
   LabelledValues { values, labels: Labels.new(@items, label_of) }
+}
+
+// As `weighted_values_by`, with labels as in `labelled_values_by`. An item that weighs 0 is left
+// out, so its label is never asked for.
+pub fn Tree.labelled_weighted_values_by<T: Owned + Copy, V: Owned + Copy + Ordered>(
+  self,
+  value_of: fn(T) -> V,
+  weight_of: fn(T) -> Int,
+  label_of: fn(T) -> Text,
+) -> LabelledValues<V> fails WeightError | Unordered {
+  (values, kept) = @weigh(value_of, weight_of)
+  LabelledValues { values, labels: Labels.new(kept.places, place => label_of(@items[place])) }
 }
 
 // One of a branch's top values, with a label. That's shared and not copied, since a deep tree may

@@ -1,7 +1,7 @@
 // Checks which label each top value gets, and that labels change nothing else.
 import random
 import rollups { LabelledMode, LabelledValues, Mode, NegativeK, Tree, Unordered }
-import ../tree/samples { Recipe, Sample }
+import ../tree/samples { Form, Recipe, Sample }
 
 data Sale { account: Int, name: Text, amount: Int }
 
@@ -14,13 +14,13 @@ fn tree_of(parents: [Int?], rows: [(Int, Int, Str, Int)]) -> Tree<Sale> {
 }
 
 // Node 0 is the root, 1 and 2 are its children, and 3 is a child of 2.
-fn sales() -> Tree<Sale> {
+fn sales(third_amount: Int = 50) -> Tree<Sale> {
   tree_of(
     [none, 0, 0, 2],
     [
       (1, 7, "Zed", 10),
       (1, 7, "Zed", 10),
-      (1, 3, "Bo", 50),
+      (1, 3, "Bo", third_amount),
       (2, 9, "Ann", 70),
       (2, 3, "Bo", 20),
       (3, 5, "Di", 0),
@@ -32,6 +32,10 @@ fn by_sales(tree: Tree<Sale>) -> LabelledValues<Int> {
   tree.labelled_values_by(sale => sale.account, sale => sale.name)
 }
 
+fn by_amount(tree: Tree<Sale>) -> LabelledValues<Int> {
+  tree.labelled_weighted_values_by(sale => sale.account, sale => sale.amount, sale => sale.name)
+}
+
 fn listed(tops: [List<LabelledMode<Int>>]) -> List<Text> {
   tops.map(top => top.map(mode => "{mode.value} {mode.label} {mode.count}").join(", "))
 }
@@ -39,6 +43,23 @@ fn listed(tops: [List<LabelledMode<Int>>]) -> List<Text> {
 test "each top account has its name, and ties still go by the account" {
   expect listed(by_sales(sales()).top_values(3))
     == ["3 Bo 2, 7 Zed 2, 5 Di 1", "7 Zed 2, 3 Bo 1", "3 Bo 1, 5 Di 1, 9 Ann 1", "5 Di 1"]
+}
+
+test "top accounts by amount have their names, and a sale of 0 isn't asked for one" {
+  accounts = sales().labelled_weighted_values_by(
+    sale => sale.account,
+    sale => sale.amount,
+    sale => if sale.amount == 0 { panic("its label was asked for") } else { sale.name },
+  )
+
+  expect listed(accounts.top_values(2))
+    == ["3 Bo 70, 9 Ann 70", "3 Bo 50, 7 Zed 20", "9 Ann 70, 3 Bo 20", ""]
+  expect listed(accounts.top_values(1))[0] == "3 Bo 70"
+}
+
+test "an item that weighs 0 gives no label, and a light one's counts as a heavy one's does" {
+  tree = tree_of([none], [(0, 7, "Al", 0), (0, 7, "Bo", 1), (0, 7, "Cy", Int.max_value() - 1)])
+  expect listed(by_amount(tree).top_values(1)) == ["7 Bo {Int.max_value()}"]
 }
 
 test "two values may have the same label, and a label may be empty" {
@@ -58,10 +79,18 @@ test "a value gets its least label in the branch, and never one from outside" {
 }
 
 test "a k of 0 lists nothing, a negative k is refused, and no nodes give no lists" {
-  expect by_sales(sales()).top_values(0) == [[], [], [], []]
-  expect by_sales(sales()).top_values(-1) fails NegativeK { k: -1 }
-  expect by_sales(tree_of([], [])).top_values(2) == []
-  expect by_sales(tree_of([], [])).top_values(-1) fails NegativeK { k: -1 }
+  accounts = each(by_sales(sales()), by_amount(sales()))
+  expect accounts.top_values(0) == [[], [], [], []]
+  expect accounts.top_values(-1) fails NegativeK { k: -1 }
+
+  nothing = each(by_sales(tree_of([], [])), by_amount(tree_of([], [])))
+  expect nothing.top_values(2) == []
+  expect nothing.top_values(-1) fails NegativeK { k: -1 }
+}
+
+test "bad weights are refused as they are without labels" {
+  expect by_amount(sales(third_amount: -50)) fails :negative(2, -50)
+  expect by_amount(sales(third_amount: Int.max_value())) fails :too_heavy
 }
 
 test "a NaN is refused as it is without labels, before any label is asked for" {
@@ -70,30 +99,43 @@ test "a NaN is refused as it is without labels, before any label is asked for" {
     number => number,
     _ => panic("a label was asked for"),
   ) fails Unordered { item: 0 }
+  expect tree.labelled_weighted_values_by(
+    number => number,
+    _ => 1,
+    _ => panic("it was asked for"),
+  ) fails Unordered { item: 0 }
 }
 
 test "the other queries can be asked of labelled values" {
   expect by_sales(sales()).values.distinct_counts() == [4, 2, 3, 1]
+  expect by_amount(sales()).values.distinct_counts() == [3, 2, 2, 0]
 }
 
-// Gives the sample's items names that have nothing to do with their accounts.
+// Gives the sample's items names that have nothing to do with their accounts, and amounts from 0
+// up.
 fn named(sample: Sample, names: [Text], seed: u32) -> List<(Int, Sale)> {
   var rng = random.new(seed)
   sample.items.map(((node, account)) => {
-    (node, Sale { account, name: names[rng.below(names.size)], amount: 1 })
+    (node, Sale { account, name: names[rng.below(names.size)], amount: rng.below(4) })
   })
 }
 
 // The plain version, which uses none of the package's code.
-fn fresh_top(sample: Sample, items: [(Int, Sale)], top: Int, k: Int) -> List<LabelledMode<Int>> {
+fn fresh_top(
+  sample: Sample,
+  items: [(Int, Sale)],
+  top: Int,
+  k: Int,
+  weight_of: fn(Sale) -> Int,
+) -> List<LabelledMode<Int>> {
   is_inside = List.filled_by(sample.parents.size, node => sample.is_under(node, top))
   var found = Map<Int, LabelledMode<Int>>()
   for (node, sale) in items {
-    if not is_inside[node] { continue }
+    if not is_inside[node] or weight_of(sale) == 0 { continue }
     label = Frozen.of(sale.name)
     edit mode =
       found.get_or_insert(sale.account, LabelledMode { value: sale.account, label, count: 0 })
-    mode.count += sale.amount
+    mode.count += weight_of(sale)
     if sale.name < mode.label.value { mode.label = label }
   }
 
@@ -117,8 +159,33 @@ test "labelled top values equal a fresh count, and the plain ones" (
   tree = Tree.new(sample.parents, items)
   for k in [0, 1, 2, 7, Int.max_value()] {
     tops = by_sales(tree).top_values(k)
-    expect tops == List.filled_by(recipe.nodes, node => fresh_top(sample, items, node, k))
+    expect tops == List.filled_by(recipe.nodes, node => fresh_top(sample, items, node, k, _ => 1))
     expect unlabelled(tops) == tree.values_by(sale => sale.account).top_values(k)
+
+    weighted = by_amount(tree).top_values(k)
+    expect weighted == List.filled_by(
+      recipe.nodes,
+      node => fresh_top(sample, items, node, k, sale => sale.amount),
+    )
+    expect unlabelled(weighted)
+      == tree.weighted_values_by(sale => sale.account, sale => sale.amount).top_values(k)
+  }
+}
+
+// These have enough labels to be sorted in chunks, and enough work to be divided into jobs.
+test "large trees give a fresh count's labels" (form: Form, seed: u32) {
+  set_time_limit(120s)
+  var rng = random.new(~seed)
+  (nodes, variety) = [(40, 3), (5_000, 100), (300, 5_000)][rng.below(3)]
+  sample = Sample {
+    parents: form.parents(nodes, seed),
+    items: List.filled_by(40_000, _ => (Int(rng.below(nodes)), Int(rng.below(variety)))),
+  }
+
+  items = named(sample, List.filled_by(20_000, number => "customer {number}"), seed)
+  tops = by_amount(Tree.new(sample.parents, items)).top_values(5)
+  for node in [0, 2, rng.below(nodes)] {
+    expect tops[node] == fresh_top(sample, items, node, 5, sale => sale.amount)
   }
 }
 
@@ -131,8 +198,10 @@ test "the order in which nodes and items are listed changes no label" (recipe: R
   rng.shuffle(edit relisted)
   for node, link in sample.parents { parents[numbers[node]] = link.map(parent => numbers[parent]) }
 
-  tops = by_sales(Tree.new(parents, relisted)).top_values(3)
-  expect numbers.map(node => tops[node]) == by_sales(Tree.new(sample.parents, items)).top_values(3)
+  (tree, other) = (Tree.new(sample.parents, items), Tree.new(parents, relisted))
+  (tops, weighted) = (by_sales(other).top_values(3), by_amount(other).top_values(3))
+  expect numbers.map(node => tops[node]) == by_sales(tree).top_values(3)
+  expect numbers.map(node => weighted[node]) == by_amount(tree).top_values(3)
 }
 
 test "each label is asked for once, however many queries follow" (recipe: Recipe) {
@@ -149,4 +218,31 @@ test "each label is asked for once, however many queries follow" (recipe: Recipe
 
   _ = (values.top_values(2), values.top_values(9))
   expect asked.sorted() == List.filled_by(recipe.items, at => Int(at))
+}
+
+test "with weights, an item's value and label are asked for once unless it weighs 0" (
+  recipe: Recipe,
+) {
+  sample = recipe.sample()
+  tree = Tree.new(sample.parents, List.filled_by(recipe.items, at => (sample.items[at].0, Int(at))))
+  var valued = List<Int>(), weighed = List<Int>(), labelled = List<Int>()
+  values = tree.labelled_weighted_values_by(
+    item => {
+      valued.push(item)
+      item % 5
+    },
+    item => {
+      weighed.push(item)
+      item % 3
+    },
+    item => {
+      labelled.push(item)
+      "{item}"
+    },
+  )
+
+  _ = (values.top_values(2), values.top_values(9))
+  all = List.filled_by(recipe.items, at => Int(at))
+  expect weighed.sorted() == all and valued.sorted() == all.filter(item => item % 3 != 0)
+  expect labelled.sorted() == valued.sorted()
 }
