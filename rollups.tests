@@ -178,3 +178,17 @@ fn ask_for_tops(form: Form, nodes: Int) {
   values = Tree.new(form.parents(nodes), items).values_by(value => value)
   _ = (values.top_values(5), values.percentiles(99, 100))
 }
+
+// Labelled top values. One value is everywhere, with a different label each time. The last node has
+// the least of those, which is as long as the tree is large, and is listed at each node above it.
+fn ask_for_labels(form: Form, nodes: Int) {
+  tree = Tree.new(form.parents(nodes), List.filled_by(nodes, node => (Int(node), Int(node))))
+  _ = tree.labelled_values_by(node => node * 7919 % nodes, node => "c{node}").top_values(5)
+  _ = tree
+    .labelled_weighted_values_by(
+      node => if node % 2 == 1 { -1 } else { node },
+      node => node % 10,
+      node => if node == nodes - 1 { "a".repeat(nodes) } else { "c{node}" },
+    )
+    .top_values(5)
+}

@@ -42,13 +42,23 @@ fn main() {
   )
 
   Console.print("{heavy.top_values(1)[0][0].count} {heavy.percentiles(1, 3)[0]?.kilos else 0.0}")
+
+  named = tree.labelled_values_by(parcel => F64(parcel.grams), parcel => "{parcel.grams}g")
+  heavy_named = tree.labelled_weighted_values_by(
+    parcel => Label { kilos: F64(parcel.grams), words: [] },
+    parcel => parcel.grams,
+    parcel => "{parcel.grams}g",
+  )
+
+  Console.print("{named.top_values(1)[0][0].label} {heavy_named.top_values(1)[0][0].label}")
 }
 END
 stet release
 test "$(out/main)" = "2 [2, 1] 0.25
 0.5 1
 [750, 250]
-500 250"
+500 250
+250g 500g"
 
 # No proof of the package's was needed, so none was saved.
 test ! -e proofs

@@ -22,6 +22,7 @@ for form in bushy stringy forest chain star binary comb; do
   grows_slowly "ask_everything(:$form, N)"
   grows_slowly "ask_for_tops(:$form, N)"
   grows_slowly "ask_by_weight(:$form, N, 1)"
+  grows_slowly "ask_for_labels(:$form, N)"
 done
 
 # Weights that are a billion times as large cost the same, to within 1%.

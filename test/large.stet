@@ -1,7 +1,7 @@
 // Runs every query on large trees of extreme shapes, prints how long each takes, and compares some
 // branches with a fresh count. An argument sets the number of nodes, which each hold one item.
 import random
-import rollups { Median, Mode, Tally, Tree }
+import rollups { LabelledMode, Median, Mode, Tally, Tree }
 
 type Form = chain | comb | star | binary | bushy
 
@@ -45,6 +45,10 @@ fn occurrences(values: [Int]) -> Map<Int, Int> {
   counts
 }
 
+fn rows(top: [LabelledMode<Int>]) -> List<(Int, Text, Int)> {
+  top.map(mode => (mode.value, mode.label.value, mode.count))
+}
+
 fn timed<R: Owned, E>(label: Str, work: fn() -> R fails E) -> R fails E {
   start = Clock.monotonic()
   answer = work()
@@ -66,6 +70,9 @@ fn try_form(form: Form, nodes: Int) {
   exclusives = timed("exclusives", () => values.exclusives())
   tops = timed("top 5", () => values.top_values(5))
   percentiles = timed("percentiles", () => values.percentiles(99, 100))
+  named =
+    timed("labelled values", () => tree.labelled_values_by(value => value, value => "c{value}"))
+  named_tops = timed("labelled top 5", () => named.top_values(5))
   totals = timed("own tally", () => tree.roll_up(Total {}, (_, total) => total))
 
   everywhere = occurrences(items.map(item => item.1))
@@ -85,6 +92,10 @@ fn try_form(form: Form, nodes: Int) {
       ("medians", medians[node] == median),
       ("exclusives", exclusives.in_branch(node) == only_here),
       ("top 5", tops[node] == top_five),
+      (
+        "labelled top 5",
+        rows(named_tops[node]) == top_five.map(mode => (mode.value, "c{mode.value}", mode.count)),
+      ),
       ("percentiles", percentiles[node] == inside[(99 * inside.size - 1) / 100]),
       ("own tally", totals[node].sum == inside.sum()),
     ]
@@ -131,6 +142,35 @@ fn try_weights() {
   }
 }
 
+// In the same chain, each node has a value and a label of its own, and then all have the same.
+fn try_labels() {
+  var rng = random.new(1)
+  nodes = 1_000_000
+  parents = List.filled_by(nodes, node => Form.chain.parent_of(node, edit rng))
+  tree = Tree.new(parents, List.filled_by(nodes, node => (Int(node), Int(node))))
+
+  Console.print("labelled chain of {nodes.with_commas()} nodes")
+  different = timed("different values", () => {
+    tree.labelled_weighted_values_by(item => item, item => nodes - item, item => "c{item}")
+  })
+
+  for node, top in timed("top 2", () => different.top_values(2)) {
+    expected =
+      List.filled_by(min(2, nodes - node), at => { (node + at, "c{node + at}", nodes - node - at) })
+
+    if rows(top) != expected {
+      fail WrongAnswer { form: :chain, query: "different labels", node }
+    }
+  }
+
+  same = timed("one value", () => tree.labelled_values_by(_ => 7, _ => "Zed"))
+  for node, top in timed("top 2", () => same.top_values(2)) {
+    if rows(top) != [(7, "Zed", nodes - node)] {
+      fail WrongAnswer { form: :chain, query: "one label", node }
+    }
+  }
+}
+
 fn main() -> u8 {
   nodes = match Env.args() {
     [] => 1_000_000
@@ -143,5 +183,6 @@ fn main() -> u8 {
 
   for form in Form.all { try_form(form, nodes) }
   try_weights()
+  try_labels()
   0
 }
