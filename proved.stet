@@ -1,13 +1,16 @@
 // Generic code is proved only for the types that it's given, so this gives it some more. It also
 // has the claims about several calls. Users can't import it.
-import ./rollups { Median, Mode, Tally, Tree, TreeError, Unordered, Values, WeightError }
+import ./rollups {
+  LabelledMode, LabelledValues, Median, Mode, Tally, Tree, TreeError, Unordered, Values,
+  WeightError,
+}
 import ./tracked { Tracked }
 import ./tree/shape { Shape }
 import ./values/pyramid { Fraction }
 import ./values/podium { Natural }
 import ./values/answers {
-  are_top, distinct_count, is_median, is_mode, is_percentile, occurrences, order_is_ignored,
-  order_is_ignored_by_percentiles, order_is_ignored_by_tops, repeated_values,
+  are_top, distinct_count, is_median, is_mode, is_percentile, occurrences, one_top_is_right,
+  order_is_ignored, order_is_ignored_by_percentiles, order_is_ignored_by_tops, repeated_values,
   repeating_ignores_order,
 }
 
@@ -152,6 +155,77 @@ pub fn weighted_report(
   found
 }
 
+pub data Sale { value: Int, weight: Int, label: Text }
+
+// Whether a sale that counts has this mode's value and label, and none has the value and a lesser
+// label.
+spec fn has_least_label(mode: LabelledMode<Int>, sales: [Sale], is_weighted: Bool) -> Bool {
+  (any sale in sales {
+    sale.counts_for(mode, is_weighted) and sale.label == mode.label.value
+  })
+    and every sale in sales {
+      if sale.counts_for(mode, is_weighted) { mode.label.value <= sale.label }
+    }
+}
+
+spec fn Sale.counts_for(self, mode: LabelledMode<Int>, is_weighted: Bool) -> Bool {
+  @value == mode.value and (@weight > 0 or not is_weighted)
+}
+
+// Follows a caller's own lists to the labels of a branch's top values. Which values those are is
+// left to `top_both_ways` and the reports.
+pub fn labelled_top(
+  parents: [Int?],
+  items: [(Int, Sale)],
+  is_weighted: Bool,
+  node: Int,
+  k: Natural,
+) -> List<LabelledMode<Int>> {
+  require 0 <= node < parents.size
+  claim terminates
+  claim never panics
+  claim if succeeds and Shape.new(parents) returns shape {
+    every mode in result {
+      has_least_label(mode, shape.items_under(node, items), is_weighted)
+    }
+  }
+
+  tree = Tree.new(parents, items)
+  labelled = if is_weighted {
+    tree.labelled_weighted_values_by(sale => sale.value, sale => sale.weight, sale => sale.label)
+  } else {
+    tree.labelled_values_by(sale => sale.value, sale => sale.label)
+  }
+
+  top = labelled.top_values(k)[node]
+  prove every mode in top { has_least_label(mode, tree.branch(node), is_weighted) }
+  top
+}
+
+// A branch's top values, first with their labels and then without.
+pub fn top_both_ways(
+  labelled: LabelledValues<Int>,
+  node: Int,
+  k: Natural,
+) -> (List<LabelledMode<Int>>, List<Mode<Int>>) {
+  proved require 0 <= node < labelled.values.node_count()
+  claim succeeds and result.0.size == result.1.size and every at, mode in result.0 {
+    mode.value == result.1[at].value and mode.count == result.1[at].count
+  }
+
+  claim succeeds and are_top(labelled.values.branch(node), k, result.0.map(mode => mode.value))
+
+  (shown, plain) = (labelled.top_values(k)[node], labelled.values.top_values(k)[node])
+  proof one_top_is_right(
+    labelled.values.branch(node),
+    k,
+    shown.map(mode => mode.value),
+    plain.map(mode => mode.value),
+  )
+
+  (shown, plain)
+}
+
 data Stack<T: Owned + Copy> { items: List<T> = [] }
 
 Stack<T> is Tally {
@@ -264,6 +338,30 @@ pub fn weigh_each_type(
   weigh(pairs)
   weigh(records)
   weigh(labels)
+}
+
+fn ask_with_labels<V: Owned + Copy + Ordered>(tree: Tree<(V, Int, Text)>)
+    fails WeightError | Unordered {
+  claim terminates
+  claim never panics
+
+  even = tree.labelled_values_by(item => item.0, item => item.2)
+  weighted = tree.labelled_weighted_values_by(item => item.0, item => item.1, item => item.2)
+  _ = (even.top_values(5) catch _ { [] }, weighted.top_values(5) catch _ { [] })
+}
+
+pub fn label_each_type(
+  texts: Tree<(Text, Int, Text)>,
+  floats: Tree<(F64, Int, Text)>,
+  pairs: Tree<((Text, Int), Int, Text)>,
+  records: Tree<(Release, Int, Text)>,
+  labels: Tree<(Label, Int, Text)>,
+) fails WeightError | Unordered {
+  ask_with_labels(texts)
+  ask_with_labels(floats)
+  ask_with_labels(pairs)
+  ask_with_labels(records)
+  ask_with_labels(labels)
 }
 
 // A closure that edits something may give one item a different value each time.

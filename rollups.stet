@@ -22,6 +22,7 @@ import ./values/answers {
 }
 import ./values/halves { Middle, is_middle }
 import ./values/homes { Homes }
+import ./values/labelled { LabelledLead, is_least_in }
 import ./values/labels { Labels }
 import ./values/leader { Lead, is_lead }
 import ./values/podium { are_leads }
@@ -270,6 +271,7 @@ spec fn Values.branch_ranks(self, node: Int) -> [Int] {
 // Items that were given no weights each weigh 1.
 fn Values.weighed_row(self) -> Frozen<WeighedRow> {
   claim result.entries.size == @plan.place_count
+  claim result.entries.map(entry => entry.rank) == @ranking.ranks.ints()
   claim every node, step in @plan.step_of {
     spelled_out(@plan.held_at(step, result.entries)) == @branch_ranks(node)
   } by {
@@ -350,6 +352,14 @@ fn Tree.weigh<T: Owned + Copy, V: Owned + Copy + Ordered>(
   value_of: fn(T) -> V,
   weight_of: fn(T) -> Int,
 ) -> (Values<V>, Selection) fails WeightError | Unordered {
+  claim (fails WeightError)
+    == (@items.any(item => weight_of(item) < 0) or @items.sum(weight_of) > Int.max_value())
+  claim fails WeightError
+    or fails == any item in @items { weight_of(item) > 0 and value_of(item) != value_of(item) }
+
+  claim if succeeds { @is_weighed_as(result.0, value_of, weight_of) }
+  claim if succeeds { @is_kept_as(result.0, result.1, value_of, weight_of) }
+
   weights = @items.map(weight_of)
   check_weights(weights, @row)
   kept = Selection.new(weights)
@@ -468,6 +478,28 @@ pub type LabelledValues<V: Owned + Copy + Ordered> {
 }
   claim @labels.ranks.ints().size == @values.plan.place_count
 
+// Whether an item in a node's branch has this value and this label, and weighs something.
+pub spec fn LabelledValues.has(self, node: Int, value: V, label: Text) -> Bool {
+  require 0 <= node < @values.node_count()
+
+  span = @values.plan.span(node)
+  any place in span.start..span.end { @has_at(place, value, label) }
+}
+
+spec fn LabelledValues.has_at(self, place: Int, value: V, label: Text) -> Bool {
+  require 0 <= place < @values.plan.place_count
+
+  @values.ranking.distinct[@values.ranking.ranks.ints()[place]] == value
+    and @labels.texts[@labels.ranks.ints()[place]].value == label
+}
+
+// Whether an item of that branch and that value has this label, and none has a lesser one.
+pub spec fn LabelledValues.is_least(self, node: Int, value: V, label: Text) -> Bool {
+  require 0 <= node < @values.node_count()
+
+  @has(node, value, label) and every other: Text { label <= other or not @has(node, value, other) }
+}
+
 // As `values_by`, but each item also has a label to show beside its value, such as a customer's
 // name beside an account number. Each item's label is asked for once, and any text will do.
 pub fn Tree.labelled_values_by<T: Owned + Copy, V: Owned + Copy + Ordered>(
@@ -475,6 +507,20 @@ pub fn Tree.labelled_values_by<T: Owned + Copy, V: Owned + Copy + Ordered>(
   value_of: fn(T) -> V,
   label_of: fn(T) -> Text,
 ) -> LabelledValues<V> fails Unordered {
+  // Labels change neither what's refused nor the values.
+  claim succeeds == (@values_by(value_of) succeeds)
+  claim if succeeds and @values_by(value_of) returns plain { identical(result.values, plain) }
+  claim if succeeds {
+    result.values.node_count() == @node_count() and every node in 0..@node_count() {
+      every value: V {
+        every label: Text {
+          result.has(node, value, label)
+            == any item in @branch(node) { value_of(item) == value and label_of(item) == label }
+        }
+      }
+    }
+  }
+
   values = @values_by(value_of)
   LabelledValues { values, labels: Labels.new(@items, label_of) }
 }
@@ -487,8 +533,61 @@ pub fn Tree.labelled_weighted_values_by<T: Owned + Copy, V: Owned + Copy + Order
   weight_of: fn(T) -> Int,
   label_of: fn(T) -> Text,
 ) -> LabelledValues<V> fails WeightError | Unordered {
+  // Labels change neither what's refused nor the values.
+  claim succeeds == (@weighted_values_by(value_of, weight_of) succeeds)
+  claim (fails WeightError) == (@weighted_values_by(value_of, weight_of) fails WeightError)
+  claim if succeeds and @weighted_values_by(value_of, weight_of) returns plain {
+    identical(result.values, plain)
+  }
+
+  claim if succeeds {
+    result.values.node_count() == @node_count() and every node in 0..@node_count() {
+      every value: V {
+        every label: Text {
+          result.has(node, value, label) == any item in @branch(node) {
+            weight_of(item) > 0 and value_of(item) == value and label_of(item) == label
+          }
+        }
+      }
+    }
+  }
+
   (values, kept) = @weigh(value_of, weight_of)
-  LabelledValues { values, labels: Labels.new(kept.places, place => label_of(@items[place])) }
+  labels = Labels.new(kept.places, place => label_of(@items[place]))
+  labelled = LabelledValues { values, labels }
+
+  // These can't go in a lemma, where a `label_of` that builds its text isn't known to return.
+  prove every at, place in kept.places {
+    labelled.has_at(at, value_of(@items[place]), label_of(@items[place]))
+  }
+
+  prove every node in 0..@node_count() {
+    every item in @branch(node) {
+      if weight_of(item) > 0 { labelled.has(node, value_of(item), label_of(item)) }
+    }
+  } by {
+    prove every at, place in kept.places {
+      if @plan.span(node).has(place) {
+        labelled.has(node, value_of(@items[place]), label_of(@items[place]))
+      }
+    }
+  }
+
+  prove every node in 0..@node_count() {
+    span = labelled.values.plan.span(node)
+    every at in span.start..span.end {
+      any item in @branch(node) {
+        weight_of(item) > 0 and labelled.has_at(at, value_of(item), label_of(item))
+      }
+    }
+  } by {
+    short = labelled.values.plan.span(node)
+    prove every at in short.start..short.end {
+      identical(@branch(node)[kept.places[at] - @plan.span(node).start], @items[kept.places[at]])
+    }
+  }
+
+  labelled
 }
 
 // One of a branch's top values, with a label. That's shared and not copied, since a deep tree may
@@ -498,9 +597,28 @@ pub data LabelledMode<V> { value: V, label: Frozen<Text>, count: Int }
 // As `Values.top_values`, and in the same time, but each value has a label. That's the least label
 // of the branch's own items that have the value, so it doesn't depend on the order of the items.
 pub fn LabelledValues.top_values(self, k: Int) -> List<List<LabelledMode<V>>> fails NegativeK {
+  claim terminates
+  claim never panics
+  claim fails == (k < 0)
+  claim if succeeds { is_summarized_once() }
+  claim if succeeds {
+    result.size == @values.node_count() and every node, top in result {
+      are_top(@values.branch(node), k, top.map(mode => mode.value))
+        and every mode in top { mode.count == occurrences(@values.branch(node), mode.value) }
+    }
+  }
+
+  claim if succeeds {
+    every node, top in result {
+      every mode in top { @is_least(node, mode.value, mode.label.value) }
+    }
+  }
+
   if k < 0 { fail NegativeK { k } }
 
   tops = find_labelled_tops(@values.plan, @values.weighed_row(), @labels, k)
+  proof @leads_are_tops(k, tops)
+  proof @labels_are_least(tops)
   if_large.map(@values.plan.step_of, step => {
     tops[step].map(top => LabelledMode {
       value: @values.ranking.distinct[top.lead.rank],

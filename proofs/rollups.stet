@@ -223,3 +223,84 @@ proof fn Tree.branches_are_repeated<T: Owned + Copy, V: Owned + Copy + Ordered>(
     rest_agrees(@items, value_of, weight_of, counts, entries, distinct, start, step.end)
   }
 }
+
+// Whether each branch has its items' values, as often as they weigh.
+spec fn Tree.is_weighed_as<T: Owned + Copy, V: Owned + Copy + Ordered>(
+  self,
+  values: Values<V>,
+  value_of: fn(T) -> V,
+  weight_of: fn(T) -> Int,
+) -> Bool {
+  values.plan.item_count == @items.size
+    and values.node_count() == @node_count()
+    and every node in 0..@node_count() {
+      are_values_of(values.branch(node), repeated(@branch(node), weight_of), value_of)
+        and are_values_of(values.outside(node), repeated(@outside(node), weight_of), value_of)
+    }
+}
+
+// Whether the values are those of the items that weigh something, at the places that `kept` gives.
+spec fn Tree.is_kept_as<T: Owned + Copy, V: Owned + Copy + Ordered>(
+  self,
+  values: Values<V>,
+  kept: Selection,
+  value_of: fn(T) -> V,
+  weight_of: fn(T) -> Int,
+) -> Bool {
+  kept.counts.size == @items.size + 1
+    and (every place, item in @items { kept.places.has(place) == (weight_of(item) > 0) })
+    and values.plan.place_count == kept.places.size
+    and values.node_count() == @node_count()
+    and (every at, rank in values.ranking.ranks.ints() {
+      values.ranking.distinct[rank] == value_of(@items[kept.places[at]])
+    })
+    and every node in 0..@node_count() {
+      every at, place in kept.places {
+        values.plan.span(node).has(at) == @plan.span(node).has(place)
+      }
+    }
+}
+
+proof fn LabelledValues.leads_are_tops(self, k: Int, tops: [List<LabelledLead>]) {
+  spec distinct = @values.ranking.distinct
+
+  require tops.size == @values.plan.steps.size
+  require every node, step in @values.plan.step_of {
+    are_leads(@values.branch_ranks(node), k, tops[step].map(top => top.lead))
+  }
+
+  claim every node, step in @values.plan.step_of {
+    (every top in tops[step] {
+      0 <= top.lead.rank < distinct.size
+        and top.lead.count == occurrences(@values.branch(node), distinct[top.lead.rank])
+    }) and are_top(@values.branch(node), k, tops[step].map(top => distinct[top.lead.rank]))
+  } by {
+    ranks = tops[step].map(top => top.lead).map(lead => lead.rank)
+    top_values = tops[step].map(top => distinct[top.lead.rank])
+    tops_agree(@values.branch_ranks(node), distinct, @values.branch(node), k, ranks, top_values)
+  }
+}
+
+proof fn LabelledValues.labels_are_least(self, tops: [List<LabelledLead>]) {
+  spec plan = @values.plan
+  spec distinct = @values.ranking.distinct
+
+  require tops.size == plan.steps.size
+  require every at, answer in tops {
+    every top in answer {
+      is_least_in(
+        plan.held_at(at, @values.ranking.ranks.ints()),
+        plan.held_at(at, @labels.ranks.ints()),
+        top,
+      )
+    }
+  }
+
+  claim every node, step in plan.step_of {
+    every top in tops[step] {
+      0 <= top.lead.rank < distinct.size
+        and 0 <= top.label < @labels.texts.size
+        and @is_least(node, distinct[top.lead.rank], @labels.texts[top.label].value)
+    }
+  }
+}

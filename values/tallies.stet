@@ -2,7 +2,9 @@
 import ../tree/plan { Plan }
 import ./answers { distinct_count, mode_comes_first }
 import ./halves { Halves, Middle, is_middle }
-import ./labelled { Labelled, LabelledLead, LabelledPodium }
+import ./labelled {
+  Labelled, LabelledLead, LabelledPodium, copies_are_alike, is_least_in, rows_agree,
+}
 import ./labels { Labels }
 import ./leader { Lead, Leader, is_lead }
 import ./podium { Natural, Podium, are_leads }
@@ -64,13 +66,46 @@ pub fn find_labelled_tops(
   k: Natural,
 ) -> List<List<LabelledLead>> {
   require row.entries.size == plan.place_count, labels.ranks.size() == plan.place_count
+  claim result.size == plan.steps.size
+  claim every at, answer in result {
+    are_leads(spelled_out(plan.held_at(at, row.entries)), k, answer.map(top => top.lead))
+      and every top in answer {
+        is_least_in(
+          plan.held_at(at, row.entries).map(entry => entry.rank),
+          plan.held_at(at, labels.ranks.ints()),
+          top,
+        )
+      }
+  }
 
   entries = List.filled_by(row.entries.size, at => Labelled {
     weighed: row.entries[at],
     label: labels.ranks.get(at),
   })
 
-  summarize<LabelledPodium>(plan, entries, row.rank_count, k)
+  prove entries.map(entry => entry.weighed) == row.entries
+  proof copies_are_alike(entries)
+  tops = summarize<LabelledPodium>(plan, entries, row.rank_count, k)
+  prove every at, answer in tops {
+    are_leads(spelled_out(plan.held_at(at, row.entries)), k, answer.map(top => top.lead))
+      and every top in answer {
+        is_least_in(
+          plan.held_at(at, row.entries).map(entry => entry.rank),
+          plan.held_at(at, labels.ranks.ints()),
+          top,
+        )
+      }
+  } by {
+    rows_agree(
+      plan.held_at(at, entries),
+      plan.held_at(at, row.entries),
+      plan.held_at(at, labels.ranks.ints()),
+      k,
+      answer,
+    )
+  }
+
+  tops
 }
 
 pub fn find_targets(plan: Plan, row: WeighedRow, target: Target) -> List<Middle?> {
