@@ -60,4 +60,9 @@ fn main() {
   if company.values_by(sale => sale.dollars).percentiles(3, 4)[0] is some(dollars) {
     Console.print("Three quarters of all sales are for ${dollars} or less")
   }
+
+  // Here names that differ only in case are one customer, who is shown as a sale spells it.
+  named = company.labelled_values_by(sale => sale.customer.lower_ascii(), sale => sale.customer)
+  frequent = named.top_values(2)[0].map(mode => "{mode.label} ({mode.count})")
+  Console.print("Most frequent customers: {frequent.join(", ")}")
 }

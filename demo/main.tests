@@ -31,3 +31,10 @@ test "the biggest customers go by dollars, and not by sales" {
     Three quarters of all sales are for $250 or less
     """)
 }
+
+test "the most frequent customers are shown by their labels, and not in lower case" {
+  var stdout = FakeStdout.new()
+  code = with Console = edit stdout, Log = FakeLog.new() { main() }
+  expect code == 0
+  expect stdout.out.utf8_lossy().contains("Most frequent customers: Cy (3), Ann (2)")
+}
