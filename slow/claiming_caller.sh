@@ -55,6 +55,23 @@ fn weighted_sizes<V: Owned + Copy + Ordered>(parents: [Int?], items: [(Int, (V, 
   [values.top_values(5).size, values.percentiles(99, 100).size]
 }
 
+// And for labels.
+fn labelled_sizes<V: Owned + Copy + Ordered>(
+  parents: [Int?],
+  items: [(Int, (V, Int, Text))],
+) -> [Int; 2] {
+  claim terminates
+  claim never panics
+  claim if succeeds {
+    every size in result { size == parents.size }
+  }
+
+  tree = Tree.new(parents, items)
+  even = tree.labelled_values_by(item => item.0, item => item.2)
+  weighted = tree.labelled_weighted_values_by(item => item.0, item => item.1, item => item.2)
+  [even.top_values(5).size, weighted.top_values(5).size]
+}
+
 fn counts_with_effects(parents: [Int?], items: [(Int, Int)], edit calls: Int) -> List<Int> {
   claim if succeeds { result.size == parents.size }
 
@@ -75,6 +92,10 @@ fn main() {
   Console.print("{weighted_sizes<Text>([none, 0], [(1, ("Ann", 3))])}")
   Console.print("{weighted_sizes<F64>([none, 0], [(1, (0.5, 3))])}")
   Console.print("{weighted_sizes<Label>([none, 0], [(1, (Label { kilos: 0.5, words: [] }, 3))])}")
+  Console.print("{labelled_sizes<Int>([none, 0], [(1, (7, 3, "Ann"))])}")
+  Console.print("{labelled_sizes<Text>([none, 0], [(1, ("ann", 3, "Ann"))])}")
+  Console.print("{labelled_sizes<F64>([none, 0], [(1, (0.5, 3, "Ann"))])}")
+  Console.print("{labelled_sizes<Label>([none, 0], [(1, (Label { kilos: 0.5, words: [] }, 3, "Ann"))])}")
   var calls = 0
   Console.print("{counts_with_effects([none, 0], [(0, 7), (1, 8)], edit calls)}")
 }
