@@ -38,7 +38,7 @@ A node is named by its position in the list of parents, and its *branch* is the 
 
 *Listed* is the number of values in all the lists that are returned, so a huge k costs only that. With weights, medians take as long as percentiles do.
 
-Memory is linear, plus what's listed, and a tree keeps its own copy of the items. But each node's answer has its own copy of each value in it, so wrap a large one in `Frozen.of`, which shares it. With a million nodes and items, each call takes about 0.01 to 0.3 s, as [test/large.stet](test/large.stet) prints. The report in [bench/sales_report.stet](bench/sales_report.stet), on 5 million sales and 100,000 nodes, takes 1 to 2 s on four cores.
+Memory is linear, plus what's listed, and a tree keeps its own copy of the items. But each node's answer has its own copy of each value in it, so wrap a large one in `Frozen.of`, which shares it. With a million nodes and items, each call without labels takes about 0.01 to 0.3 s, as [test/large.stet](test/large.stet) prints. The report in [bench/sales_report.stet](bench/sales_report.stet), on 5 million sales and 100,000 nodes, takes 1 to 2 s on four cores.
 
 Large trees are worked on with all cores, and the answers don't depend on how many there are. Your closures and your tally only run on the calling thread. Values are compared on any thread, so they can't be of a `shared` type.
 
