@@ -138,31 +138,38 @@ fn main() {
 
 ## What's proved
 
-- **What's refused.** `Tree.new` fails exactly when the parents have a cycle, or a parent or an item names a node that doesn't exist. `values_by` fails exactly when a value is or contains a NaN. `weighted_values_by` fails with a `WeightError` exactly when a weight is negative or their total passes the largest Int, and otherwise only for a NaN that weighs something, which it always refuses. `top_values` and `percentiles` fail for just the arguments that the table says.
+These are proved for the types and closures that this project tries, and not for every one that you could pass. [Where the proofs stop](#where-the-proofs-stop) lists them.
+
+- **What's refused.** `Tree.new` fails exactly when the parents have a cycle, or a parent or an item names a node that doesn't exist. `values_by` fails exactly when a value is or contains a NaN. `weighted_values_by` fails with a `WeightError` exactly when a weight is negative or their total passes the largest Int. Otherwise it fails exactly when an item that weighs something has a NaN. `top_values` and `percentiles` fail for just the arguments that the table says.
 - **Branches.** A branch has each item that's held at or below its node, once, and no others.
-- **Answers.** Each branch's distinct count, mode, top values, median and percentile equal a fresh count of its values, each repeated as often as its item weighs. A tie for the mode or among the top values goes to the least value. A value is listed as exclusive to a branch exactly when it occurs there and nowhere else, once and in order, and `counts()` says how many are. For Ints, a claim follows your own two lists through all six queries, and another does so with weights, so the order in which you list the items can't change an answer. For Ints it's also proved that the first top value is the mode, and that the percentiles 0/1, 1/2 and 1/1 are the least value, the median's low one and the greatest.
-- **Labels.** The two labelled calls refuse just what the plain ones do, and choose the same values. Labelled `top_values` fails just for a negative k, and its values, counts and order equal the same fresh count. Each label is that of an item in the branch that has the value and weighs something, and no such item has a lesser one. For Ints, one claim follows your own two lists to the labels, so the order of the items can't change them, and another compares the top values with labels and without.
+- **Answers.** Each branch's distinct count, mode, top values, median and percentile equal a fresh count of its values, each repeated as often as its item weighs. A tie for the mode or among the top values goes to the least value.
+- **Exclusive values.** A value is listed for a branch exactly when it occurs there and nowhere else. Each is listed once, least first, and `counts()` says how many there are.
+- **Labels.** Labels change neither what's refused, nor the top values, their counts or their order. Each label is that of an item in the branch that has the value and weighs something, and no such item has a lesser one.
+- **For Int values,** it's also proved that the order in which you list the items can't change a built-in answer or a label, with weights or without. The first top value is the mode, and the percentiles 0/1, 1/2 and 1/1 are the least value, the median's low one and the greatest.
 - **Your own tally.** When `roll_up` asks for a node's answer, the items that it has added and not removed are just that branch's. It returns that answer at the node's position, and only ever removes the newest item that's held.
-- **The bound.** By the time that `roll_up` returns or fails, it has added none of the n items more than log2(n) + 1 times. Nor have `distinct_counts`, `modes`, `top_values` with labels or without, `medians` and `percentiles`, over all their cores and whatever the items weigh. These claims count the calls that the code makes, and not those that it plans.
-- **Ending.** `Tree.new`, the six built-in queries, labelled `top_values`, `counts`, and `in_branch` of a node that exists always end, and never panic or overflow the stack, however deep or large the tree. That's also proved of `values_by` when the items are the values, of `weighted_values_by` when they're pairs of a value and a weight, of the two labelled calls when the items hold their values, weights and labels, and of `roll_up` with a tally that keeps a stack of Ints.
+- **The bound.** `roll_up` adds none of the n items more than log2(n) + 1 times, even if it fails. The built-in queries keep a record of their adds, and the same bound is proved of that record, over all cores and whatever the items weigh. That it has every add is only tested. `exclusives` uses no tally, and no limit on its work is proved.
+- **Ending.** Building a tree, choosing its values, weights and labels, and every query always end, and never panic or overflow the stack, however deep or large the tree. The exception is `in_branch` of a node that doesn't exist, which panics. For `roll_up`, this is proved with just one tally, a stack of Ints.
 
 ### Where the proofs stop
 
-- Generic code is proved for the types that this project gives it. For values, those are Int, Text, F64, a pair of a Text and an Int, a record of an Int and an F64, and one of an F64 and a list of Texts ([proved.stet](proved.stet)). Your program doesn't have to prove anything to use other types.
-- If a claim of yours relies on these, your release proves them again for your types, which takes several minutes the first time. That works for Int, Text, F64 and the record with a list ([slow/claiming_caller.sh](slow/claiming_caller.sh)). For values that are Frozen or hold a list of floats, the prover doesn't find the proof.
+- **Types.** The values are Int, Text, F64, a pair of a Text and an Int, a record of an Int and an F64, and one of an F64 and a list of Texts ([proved.stet](proved.stet)).
+- **Closures and tallies.** The closures that choose a value, a weight or a label return the item or one of its fields. The tallies are stacks of Ints and of Texts. Your own types, closures and tallies run through the same code, and you don't have to prove anything to use them. But nothing checks that they end or never panic, or that your `remove` undoes `add`.
+- **Zero.** The proofs count 0.0 and -0.0 as one value. Which of them you get can depend on the order of the items, and a branch that holds only 0.0 may answer -0.0.
+- **Stet itself.** The proofs take its sorts and parallel loops to do what they say, and memory not to run out.
+
+### Relying on them in your own claims
+
+- If a claim of yours relies on these, your release proves them again for your types and closures. That works for Int, Text, F64 and the record with a list, which together take about a quarter of an hour the first time ([slow/claiming_caller.sh](slow/claiming_caller.sh)). For values that are Frozen or hold a list of floats, the prover doesn't find the proof.
+- The claims about what your closures return, and so about what's refused, only apply to closures that have no effects.
 - Code under `must not panic` or `must terminate` can't call this package, since those lines don't go by its claims about ending. Write `claim never panics` and `claim terminates` on your own function.
-- What `values_by`, `weighted_values_by` and their labelled forms refuse, and that they keep each item's value, weight and label, is proved for closures that have no effects.
-- Your tally and your closures are yours. Nothing checks that `remove` undoes `add`, or that they end.
-- Each of the five queries that have a tally, and labelled `top_values`, is proved to call `summarize` in [values/summary.stet](values/summary.stet) just once, and the bound is proved of the adds that it records. That it records every add is only tested. `exclusives` has no tally, and no limit on its work is proved.
-- The proofs take Stet's own sorts and parallel loops to do what they say, and memory not to run out.
 
 ## What's only tested
 
-- Other types of values and items, and closures that have effects. The answers are compared with a fresh count, on generated trees of up to 5,000 nodes or 40,000 items, and on a million sales on real threads. Weights too large to repeat are compared with exact totals.
+- Other types of values and items, and other closures and tallies. The answers are compared with a fresh count, on generated trees of up to 5,000 nodes or 40,000 items, and on a million sales on real threads. Weights too large to repeat are compared with exact totals.
 - Which node or item an error names, and what its message says.
 - That your closures are asked for each item's weight, value and label once, and never for the value or the label of an item that weighs 0.
 - That `roll_up` passes on a failure.
 - That work and memory grow little faster than the tree, for seven shapes of tree, also with labels, of which one is very long, and don't grow with the weights ([test/growth.sh](test/growth.sh)).
 - That a program can be released without proving this package again ([test/caller.sh](test/caller.sh)).
 
-The times in the table aren't proved. `in_branch` checks at run time that its node exists, and panics if it doesn't.
+The times in the table aren't proved.
