@@ -78,6 +78,40 @@ test "a value gets its least label in the branch, and never one from outside" {
   expect listed(by_sales(tree).top_values(1)) == ["7 Z. Li 4", "7 Z. Li 2", "7 zed 1", "7  1"]
 }
 
+test "one sale with no name doesn't hide its customer's name" {
+  tree =
+    tree_of([none, 0, 0], [(1, 7, "Ann", 1), (1, 7, "Ann", 1), (2, 7, "Ann", 1), (2, 7, "", 1)])
+  accounts = each(by_sales(tree), by_amount(tree))
+  expect listed(accounts.top_values(5)) == ["7 Ann 4", "7 Ann 2", "7 Ann 2"]
+}
+
+test "a label is empty only if all that count in the branch are, in either order of the items" {
+  var rows: List<(Int, Int, Str, Int)> = [
+    (1, 7, "Zed", 10),
+    (2, 7, "", 500),
+    (2, 7, "Abe", 0),
+    (3, 7, "", 5),
+    (0, 7, "", 1),
+    (3, 3, "Bo", 20),
+    (3, 3, "", 20),
+    (1, 3, "Al", 1),
+  ]
+
+  if each(false, true) { rows.reverse() }
+  tree = tree_of([none, 0, 0, 2], rows)
+  expect listed(by_amount(tree).top_values(5))
+    == ["7 Zed 516, 3 Al 41", "7 Zed 10, 3 Al 1", "7  505, 3 Bo 40", "3 Bo 40, 7  5"]
+  expect listed(by_sales(tree).top_values(5))
+    == ["7 Abe 5, 3 Al 3", "3 Al 1, 7 Zed 1", "7 Abe 3, 3 Bo 2", "3 Bo 2, 7  1"]
+}
+
+test "a space is a label like any other, and a capital comes before a small letter" {
+  rows = [(1, ""), (1, "ann"), (1, "Ann"), (2, ""), (2, " "), (2, "Bo"), (3, "")]
+  tree = tree_of([none], rows.map(((account, name)) => (0, account, name, 1)))
+  expect by_sales(tree).top_values(5)[0].map(mode => (mode.value, mode.label.value, mode.count))
+    == [(1, "Ann", 3), (2, " ", 3), (3, "", 1)]
+}
+
 test "a k of 0 lists nothing, a negative k is refused, and no nodes give no lists" {
   accounts = each(by_sales(sales()), by_amount(sales()))
   expect accounts.top_values(0) == [[], [], [], []]
