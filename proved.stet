@@ -157,14 +157,16 @@ pub fn weighted_report(
 
 pub data Sale { value: Int, weight: Int, label: Text }
 
-// Whether a sale that counts has this mode's value and label, and none has the value and a lesser
-// label.
+// Whether a sale that counts has this mode's value and label, which is the least that isn't empty if
+// any of them has such a label.
 spec fn has_least_label(mode: LabelledMode<Int>, sales: [Sale], is_weighted: Bool) -> Bool {
   (any sale in sales {
     sale.counts_for(mode, is_weighted) and sale.label == mode.label.value
   })
     and every sale in sales {
-      if sale.counts_for(mode, is_weighted) { mode.label.value <= sale.label }
+      if sale.counts_for(mode, is_weighted) and sale.label != "" {
+        mode.label.value != "" and mode.label.value <= sale.label
+      }
     }
 }
 
@@ -187,6 +189,15 @@ pub fn labelled_top(
   claim if succeeds and Shape.new(parents) returns shape {
     every mode in result {
       has_least_label(mode, shape.items_under(node, items), is_weighted)
+    }
+  }
+
+  // A customer is never shown without a name if one of their sales in the branch has one.
+  claim if succeeds and Shape.new(parents) returns shape {
+    every mode in result {
+      mode.label.size > 0 or every sale in shape.items_under(node, items) {
+        sale.label.size == 0 or sale.value != mode.value or (is_weighted and sale.weight == 0)
+      }
     }
   }
 

@@ -493,11 +493,14 @@ spec fn LabelledValues.has_at(self, place: Int, value: V, label: Text) -> Bool {
     and @labels.texts[@labels.ranks.ints()[place]].value == label
 }
 
-// Whether an item of that branch and that value has this label, and none has a lesser one.
+// Whether this is the least label that isn't empty, of those that the branch's items give the value,
+// or is empty and so are they all.
 pub spec fn LabelledValues.is_least(self, node: Int, value: V, label: Text) -> Bool {
   require 0 <= node < @values.node_count()
 
-  @has(node, value, label) and every other: Text { label <= other or not @has(node, value, other) }
+  @has(node, value, label) and every other: Text {
+    if other != "" and @has(node, value, other) { label != "" and label <= other }
+  }
 }
 
 // As `values_by`, but each item also has a label to show beside its value, such as a customer's

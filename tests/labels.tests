@@ -170,7 +170,9 @@ fn fresh_top(
     edit mode =
       found.get_or_insert(sale.account, LabelledMode { value: sale.account, label, count: 0 })
     mode.count += weight_of(sale)
-    if sale.name < mode.label.value { mode.label = label }
+    if sale.name != "" and (mode.label.value == "" or sale.name < mode.label.value) {
+      mode.label = label
+    }
   }
 
   copy found.values().sorted_by(mode => (-mode.count, mode.value)).first_items(min(k, found.size))
@@ -216,7 +218,8 @@ test "large trees give a fresh count's labels" (form: Form, seed: u32) {
     items: List.filled_by(40_000, _ => (Int(rng.below(nodes)), Int(rng.below(variety)))),
   }
 
-  items = named(sample, List.filled_by(20_000, number => "customer {number}"), seed)
+  names = List.filled_by(20_000, number => "customer {number}") + List<Text>.filled(200, "")
+  items = named(sample, names, seed)
   tops = by_amount(Tree.new(sample.parents, items)).top_values(5)
   for node in [0, 2, rng.below(nodes)] {
     expect tops[node] == fresh_top(sample, items, node, 5, sale => sale.amount)
