@@ -1,7 +1,7 @@
 # Notes
 
 ## Open questions
-- Which label should a top value get when its items have different ones, such as "Ann" and "ann"? The ticket says only "an item that has that value". Rule 1 keeps it to the branch's own items, and rule 2 rules out the first or the last that was listed. So it's the least of their labels, by the order of texts. That means that an empty label wins over a name, and that two branches may show one value under different labels.
+None.
 
 ## Rules that must always hold
 1. A branch's answer is what I'd get by counting that branch afresh: no item is missed, counted twice or taken from another branch. A built-in query counts each item as often as its weight, and my own tally sees each item once. A top value's label is that of an item in the branch that has the value and weighs something, exactly as I gave it.
@@ -14,6 +14,7 @@
 8. A weight, a k or a fraction that makes no sense is refused by a failure that I can handle. Any other is answered exactly, however large it is.
 9. With labels or without, a branch has the same top values, with the same counts, in the same order. No label is refused.
 10. If I give no labels, they cost me no time and no memory.
+11. A top value's label is blank only if no item in that branch that has the value and weighs something has any other label, whatever order I list the items in.
 
 ## Other rules
 - A cycle is reported at a node that's on it. Other errors name a node or an item by its position in the caller's list. If several are at fault, which one is named isn't promised.

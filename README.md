@@ -111,7 +111,12 @@ fn main() {
 
 Labels are only for show, so they don't change which values are listed, their counts or their order. Any text will do. Each item's label is asked for once, and never if the item weighs 0.
 
-A label always comes from an item in that branch. If a value's items there have different labels, it gets the least, compared byte by byte, so the order of your items doesn't matter. An empty label is the least of all.
+A label always comes from an item in that branch. If a value's items there have different labels, it gets the least that isn't empty, so the order of your items doesn't matter. It gets the empty label only if all of them have it. Items that weigh 0 are left out. That rule has limits:
+
+- Labels are compared byte by byte, so "Zed" comes before "ann".
+- Empty means no bytes at all. A space or "(test)" is a label like any other, and both come before "Ann". So pass a placeholder as an empty label, as in `sale => if sale.name == "(test)" { "" } else { sale.name }`.
+- A heavier item's label has no advantage.
+- Two branches may show one value under different labels, as 4711 is above.
 
 A `label` is a `Frozen<Text>`, so a long one isn't copied for each node that lists it. Print it or pass it as you would a text, and write `label.value` to compare it. With a million nodes and items, labels add about 0.2 s to choosing the values, and the top five take 0.3 to 0.7 s, which is about twice as long as without them.
 
@@ -144,7 +149,7 @@ These are proved for the types and closures that this project tries, and not for
 - **Branches.** A branch has each item that's held at or below its node, once, and no others.
 - **Answers.** Each branch's distinct count, mode, top values, median and percentile equal a fresh count of its values, each repeated as often as its item weighs. A tie for the mode or among the top values goes to the least value.
 - **Exclusive values.** A value is listed for a branch exactly when it occurs there and nowhere else. Each is listed once, least first, and `counts()` says how many there are.
-- **Labels.** Labels change neither what's refused, nor the top values, their counts or their order. Each label is that of an item in the branch that has the value and weighs something, and no such item has a lesser one.
+- **Labels.** Labels change neither what's refused, nor the top values, their counts or their order. Each label is that of an item in the branch that has the value and weighs something. It's empty only if all such items' labels are, and otherwise it's the least of theirs that isn't empty.
 - **For Int values,** it's also proved that the order in which you list the items can't change a built-in answer or a label, with weights or without. The first top value is the mode, and the percentiles 0/1, 1/2 and 1/1 are the least value, the median's low one and the greatest.
 - **Your own tally.** When `roll_up` asks for a node's answer, the items that it has added and not removed are just that branch's. It returns that answer at the node's position, and only ever removes the newest item that's held.
 - **The bound.** `roll_up` adds none of the n items more than log2(n) + 1 times, even if it fails. The built-in queries keep a record of their adds, and the same bound is proved of that record, over all cores and whatever the items weigh. That it has every add is only tested. `exclusives` uses no tally, and no limit on its work is proved.

@@ -157,8 +157,8 @@ pub fn weighted_report(
 
 pub data Sale { value: Int, weight: Int, label: Text }
 
-// Whether a sale that counts has this mode's value and label, which is the least that isn't empty if
-// any of them has such a label.
+// Whether a sale that counts has this mode's value and label, which is the least that isn't empty
+// if any of them has such a label.
 spec fn has_least_label(mode: LabelledMode<Int>, sales: [Sale], is_weighted: Bool) -> Bool {
   (any sale in sales {
     sale.counts_for(mode, is_weighted) and sale.label == mode.label.value

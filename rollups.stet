@@ -493,8 +493,8 @@ spec fn LabelledValues.has_at(self, place: Int, value: V, label: Text) -> Bool {
     and @labels.texts[@labels.ranks.ints()[place]].value == label
 }
 
-// Whether this is the least label that isn't empty, of those that the branch's items give the value,
-// or is empty and so are they all.
+// Whether this is the least label that isn't empty, of those that the branch's items give the
+// value, or is empty and so are they all.
 pub spec fn LabelledValues.is_least(self, node: Int, value: V, label: Text) -> Bool {
   require 0 <= node < @values.node_count()
 
@@ -597,8 +597,9 @@ pub fn Tree.labelled_weighted_values_by<T: Owned + Copy, V: Owned + Copy + Order
 // list a long one at every node.
 pub data LabelledMode<V> { value: V, label: Frozen<Text>, count: Int }
 
-// As `Values.top_values`, and in the same time, but each value has a label. That's the least label
-// of the branch's own items that have the value, so it doesn't depend on the order of the items.
+// As `Values.top_values`, and in the same time, but each value has a label. That's the least one
+// that isn't empty, of the branch's own items that have the value, so it doesn't depend on the
+// order of the items. It's empty only if all of theirs are.
 pub fn LabelledValues.top_values(self, k: Int) -> List<List<LabelledMode<V>>> fails NegativeK {
   claim terminates
   claim never panics
