@@ -1,0 +1,51 @@
+// Calls with long labels, whose memory test/label_memory.sh measures. Each checks its answers too.
+import rollups { LabelledValues, Tree }
+
+// Node i holds the whole number i.
+fn chain(nodes: Int) -> Tree<Int> {
+  Tree.new(
+    List<Int?>.filled_by(nodes, node => if node == 0 { none } else { node - 1 }),
+    List.filled_by(nodes, node => (Int(node), Int(node))),
+  )
+}
+
+// One node holds the whole numbers below `items`.
+fn heap(items: Int) -> Tree<Int> {
+  Tree.new([none], List.filled_by(items, item => (0, Int(item))))
+}
+
+fn labelled(
+  tree: Tree<Int>,
+  is_weighted: Bool,
+  value_of: fn(Int) -> Int,
+  label_of: fn(Int) -> Text,
+) -> LabelledValues<Int> {
+  if is_weighted {
+    tree.labelled_weighted_values_by(value_of, _ => 1, label_of)
+  } else {
+    tree.labelled_values_by(value_of, label_of)
+  }
+}
+
+fn one_label_on_a_chain(nodes: Int, bytes: Int, is_weighted: Bool) -> Bool {
+  text = "x".repeat(bytes)
+  tops = labelled(chain(nodes), is_weighted, _ => 1, _ => text).top_values(5)
+  for node, top in tops {
+    [mode] = top else return false
+    if mode.value != 1 or mode.label.value != text or mode.count != nodes - node { return false }
+  }
+
+  tops.size == nodes
+}
+
+fn a_hundred_descriptions(items: Int) -> Bool {
+  text = "x".repeat(2000)
+  values = labelled(heap(items), false, item => item % 100, item => "{item % 100} {text}")
+  values.top_values(5)[0].map(mode => (mode.value, mode.label.value, mode.count))
+    == List.filled_by(5, value => (Int(value), "{value} {text}", items / 100))
+}
+
+test "a long label is given whole" {
+  expect one_label_on_a_chain(30, 10_000, each(false, true))
+  expect a_hundred_descriptions(1000)
+}
