@@ -15,6 +15,7 @@ None.
 9. With labels or without, a branch has the same top values, with the same counts, in the same order. No label is refused.
 10. If I give no labels, they cost me no time and no memory.
 11. A top value's label is blank only if no item in that branch that has the value and weighs something has any other label, whatever order I list the items in.
+12. Repeating a long label on more items costs no more memory than repeating a short one, beyond a fixed allowance. Beyond what short labels take, labels need memory only in proportion to the total size of the different ones, plus that allowance, with weights too and however the repeats are spread. The tree's own copy of the items isn't counted.
 
 ## Other rules
 - A cycle is reported at a node that's on it. Other errors name a node or an item by its position in the caller's list. If several are at fault, which one is named isn't promised.

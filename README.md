@@ -118,6 +118,8 @@ A label always comes from an item in that branch. If a value's items there have 
 - A heavier item's label has no advantage.
 - Two branches may show one value under different labels, as 4711 is above.
 
+A label of more than 128 bytes takes no more memory for being on many items. Beyond what short labels take, such labels need about four times the total size of the different ones while they're sorted. Repeats of a shorter label aren't looked for, since that's slower, so a few hundred thousand copies may be held at once, plus three for each different label. The tree's own copy of the items is extra, so keep a shared description out of the item, and have your closure look it up.
+
 A `label` is a `Frozen<Text>`, so a long one isn't copied for each node that lists it. Print it or pass it as you would a text, and write `label.value` to compare it. With a million nodes and items, labels add about 0.2 s to choosing the values, and the top five take 0.3 to 0.7 s, which is about twice as long as without them.
 
 ## A tally of your own
@@ -175,6 +177,7 @@ These are proved for the types and closures that this project tries, and not for
 - That your closures are asked for each item's weight, value and label once, and never for the value or the label of an item that weighs 0.
 - That `roll_up` passes on a failure.
 - That work and memory grow little faster than the tree, for seven shapes of tree, also with labels, of which one is very long, and don't grow with the weights ([test/growth.sh](test/growth.sh)).
+- That a long label takes no more memory for being on many items, in seven spreads of the repeats, with weights and without ([test/label_memory.sh](test/label_memory.sh)).
 - That a program can be released without proving this package again ([test/caller.sh](test/caller.sh)).
 
 The times in the table aren't proved.

@@ -183,7 +183,11 @@ fn unlabelled(tops: [List<LabelledMode<Int>>]) -> List<List<Mode<Int>>> {
 }
 
 // Texts that are easily mistaken for each other, or lost.
-const odd_names: List<Text> = ["", " ", "Ann", "ann", "Ann ", "Ann\0", "é", "e\u{301}", "a\nb"]
+const odd_names: List<Text> =
+  ["", " ", "Ann", "ann", "Ann ", "Ann\0", "é", "e\u{301}", "a\nb"] + long_names
+
+// These are on both sides of the size where repeats are looked for, and start with each other.
+const long_names: List<Text> = List.filled_by(4, extra => "A".repeat(127 + extra))
 
 test "labelled top values equal a fresh count, and the plain ones" (
   recipe: Recipe,

@@ -1,7 +1,7 @@
 // Numbers the items' labels in the order that they're chosen, so that a tally compares small
 // integers, and a text that many items have is kept once.
 import ../numbers { Numbers, Width }
-import ./ranking { Ranking }
+import ./ranking { rank_texts }
 
 pub type Labels {
   // Each label once, least first, except that the empty one is last. A label's position here is its
@@ -24,8 +24,11 @@ pub fn Labels.new<T>(items: [T], label_of: fn(T) -> Text) -> Labels {
   claim result.ranks.ints().size == items.size
   claim every at, rank in result.ranks.ints() { result.texts[rank].value == label_of(items[at]) }
 
-  ranking = Ranking<Text>.new(items, label_of) catch _ { panic("a text has no NaN") }
-  Labels.with_empty_last(ranking.distinct.map(text => Frozen.of(text)), ranking.ranks)
+  (distinct, ranks) = rank_texts(items, label_of)
+  var texts = List<Frozen<Text>>()
+  texts.reserve_exact(distinct.size)
+  for text in take distinct { texts.push(Frozen.of(text)) }
+  Labels.with_empty_last(texts, ranks)
 }
 
 // The texts are least first, so only the first can be empty.

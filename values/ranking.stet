@@ -9,7 +9,7 @@ import ../numbers { Numbers, Width, narrow_limit, zeros }
 import ./runs { has_at, has_each, has_no_nan, is_rising, make_run, total_size, unite }
 import ./search { count_below_each }
 
-part proofs/ranking
+part texts, proofs/ranking
 
 pub type Ranking<V: Owned + Copy + Ordered> {
   // Each value once, least first. A value's position here is its rank.
@@ -22,7 +22,7 @@ pub type Ranking<V: Owned + Copy + Ordered> {
 
 pub type Positive = Int where 1 <= it <= 1 << 24
 
-// How the work is divided. These change only the speed, and tests make them tiny.
+// How the work is divided. These change only the speed and the memory, and tests make them tiny.
 pub data Tuning {
   // A chunk or a pile of short texts fits a core's cache.
   chunk: Positive = 1 << 14,
@@ -32,6 +32,8 @@ pub data Tuning {
   most_searched: Int = 1 << 17,
   // With this many items, ranks take 64 bits.
   least_wide: Int where it <= narrow_limit = narrow_limit,
+  // `rank_texts` lets a batch fill up with copies of a text that has at most this many bytes.
+  longest_short: Int = 128,
 }
 
 // The value of the item at this position is or contains a NaN.

@@ -48,6 +48,7 @@ fn tiny_tuning(seed: u32) -> Tuning {
     chunks_per_batch: rng.between(1, 4),
     most_searched: rng.below(100),
     least_wide: rng.below(2) * narrow_limit,
+    longest_short: rng.below(6),
   }
 }
 
@@ -85,4 +86,22 @@ test "each item's value is asked for once, in order" (seed: u32) {
   }, tiny_tuning(seed))
 
   expect asked == items
+}
+
+test "texts get their own ranks, whichever are long, and each is asked for once, in order" (
+  pattern: Pattern,
+  count: u8,
+  variety: u8,
+  seed: u32,
+) {
+  texts = pattern.values(2 * Int(count), Int(variety) + 1, seed)
+    .map(number => "{number}".repeat(number.abs() % 4))
+  var asked = List<Text>()
+  (distinct, ranks) = rank_texts(texts, text => {
+    asked.push(text)
+    text
+  }, tiny_tuning(~seed))
+
+  expect asked == texts and ranks.list().map(rank => distinct[rank]) == texts
+  expect distinct == plain_ranking(texts).0 or distinct == plain_ranking(texts + [""]).0
 }
