@@ -209,6 +209,12 @@ pub fn labelled_top(
   }
 
   top = labelled.top_values(k)[node]
+  prove every mode in top {
+    every sale in tree.branch(node) {
+      if sale.counts_for(mode, is_weighted) { labelled.has(node, mode.value, sale.label) }
+    }
+  }
+
   prove every mode in top { has_least_label(mode, tree.branch(node), is_weighted) }
   top
 }

@@ -33,6 +33,21 @@ pub fn Labels.new<T>(items: [T], label_of: fn(T) -> Text) -> Labels {
 
 // The texts are least first, so only the first can be empty.
 fn Labels.with_empty_last(take texts: List<Frozen<Text>>, take ranks: Numbers) -> Labels {
+  spec sorted = old texts
+  spec given = (old ranks).ints()
+
+  proved require ranks.can_be_counted(), texts.size <= ranks.size()
+  proved require every rank in ranks.ints() { 0 <= rank < texts.size }
+  proved require every later in 0..texts.size {
+    every at in 0..later { texts[at].value < texts[later].value }
+  }
+
+  claim never panics
+  claim result.ranks.ints().size == given.size
+  claim every at, rank in result.ranks.ints() {
+    result.texts[rank].value == sorted[given[at]].value
+  }
+
   if not texts.is_empty() and texts[0].is_empty() {
     empty = texts.remove(0)
     texts.push(empty)
@@ -46,6 +61,13 @@ fn Labels.with_empty_last(take texts: List<Frozen<Text>>, take ranks: Numbers) -
 }
 
 fn move_first_to<N: Width>(last: Int, edit ranks: [N]) {
+  proved require 0 <= last <= N.most(), every rank in ranks { rank.int() >= 0 }
+  claim never panics
+  claim ranks.size == old ranks.size
+  claim every at, rank in old ranks {
+    ranks[at].int() == if rank.int() == 0 { last } else { rank.int() - 1 }
+  }
+
   for edit rank in ranks {
     rank = N.of_int(if rank.int() == 0 { last } else { rank.int() - 1 })
   }
