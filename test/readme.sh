@@ -1,0 +1,38 @@
+#!/bin/sh
+# Checks that README.md's examples run as shown, and that its sum of floats is right.
+set -eu
+package=$PWD
+program=$(mktemp -d)
+trap 'rm -rf "$program"' EXIT
+cd "$program"
+stet new . tool empty > /dev/null
+stet add "$package" acme/rollups > /dev/null
+awk '/^```$/ { file = "" } file { print > file } /^```stet$/ { file = "example" ++count ".txt" }' \
+  "$package/README.md"
+
+# Each line that an example prints is one of its comments, in the same order.
+for example in example*.txt; do
+  cp "$example" src/main.stet
+  stet run src/main.stet > printed
+  cat printed
+  test -s printed
+  sed -n 's|.*  // ||p' "$example" | grep -F -x -f printed | diff - printed
+done
+
+example=$(grep -l '^Sum is Tally' example*.txt) || { echo "README.md has no sum of floats"; exit 1; }
+cp "$example" src/main.stet
+cat > src/main.tests << 'END'
+fn sums(parents: [Int?], items: [(Int, F64)]) -> List<F64> {
+  Tree.new(parents, items).roll_up(Sum {}, (_, sum) => sum.value())
+}
+
+test "an infinity stays in its own branch" {
+  infinity = F64.infinity()
+  expect sums([none, 0, 0], [(1, 1.0), (1, 2.0), (2, infinity)]) == [infinity, 3.0, infinity]
+}
+
+test "so does a rounding error" {
+  expect sums([none, none], [(1, 0.1), (1, 0.2)]) == [0.0, 0.30000000000000004]
+}
+END
+stet test
