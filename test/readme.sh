@@ -34,5 +34,36 @@ test "an infinity stays in its own branch" {
 test "so does a rounding error" {
   expect sums([none, none], [(1, 0.1), (1, 0.2)]) == [0.0, 0.30000000000000004]
 }
+
+const odd_floats: List<F64> = [
+  0.0, -0.0, 0.1, 0.2, 1.0, 1e16, -1e16, 5e-324, F64.max_value(), -F64.max_value(),
+  F64.infinity(), -F64.infinity(), 0.0 / 0.0,
+]
+
+test "each branch's sum is that of its own numbers, rounded once" (
+  links: List<u8?>,
+  drawn: List<(u8, u8, F64?)>,
+) {
+  // Each parent comes before its children.
+  var parents: List<Int?> = [none]
+  for link in links { parents.push(link.map(number => Int(number) % parents.size)) }
+  items = drawn.map(((node, odd, x)) => {
+    (Int(node) % parents.size, x else odd_floats[Int(odd) % odd_floats.size])
+  })
+
+  var inside = List.filled(parents.size, List<F64>())
+  for (node, x) in items {
+    var at: Int? = node
+    while at is some(above) {
+      inside[above].push(x)
+      at = parents[above]
+    }
+  }
+
+  for node, sum in sums(parents, items) {
+    fresh = math.exact_sum(inside[node])
+    expect sum == fresh or (sum.is_nan() and fresh.is_nan())
+  }
+}
 END
 stet test
