@@ -124,7 +124,7 @@ A `label` is a `Frozen<Text>`, so a long one isn't copied for each node that lis
 
 ## A tally of your own
 
-Say how to add and remove one item. Weights don't apply here, so each item counts once. One tally serves every branch, so `remove` has to undo `add` exactly. Items are removed newest first, so a tally that can't do that by subtracting, such as a maximum or a sum of floats, can pop a stack. They're added in no particular order.
+Say how to add and remove one item. Weights don't apply here, so each item counts once. One tally serves every branch, so `remove` has to undo `add` exactly. Items are removed newest first, so a tally that can't do that by subtracting, such as a maximum, can pop a stack. They're added in no particular order.
 
 ```stet
 import acme/rollups { Tally, Tree }
@@ -140,6 +140,44 @@ fn main() {
   tree = Tree.new([none, 0, 0], [(1, 40), (2, 75), (2, 60)])
   highest = tree.roll_up(Highest {}, (_, tally) => tally.peaks.last())
   Console.print("{highest}")  // [some(75), some(40), some(75)]
+}
+```
+
+### A sum of floats
+
+**Don't sum floats with `@sum += x` in `add` and `@sum -= x` in `remove`.** Subtracting a float doesn't undo adding it, and what's left over stays in the tally for the next branch. So one branch gets another's numbers, and nothing reports an error:
+
+- After 0.1 and 0.2 are added and removed, a branch with no items gets 2.8e-17. Large numbers leave large errors.
+- Infinity minus infinity is NaN. So after one infinity or NaN is removed, every later answer is NaN, even for a branch that holds only 1 and 2.
+
+Use this instead. Each branch gets the exact sum of its own numbers, rounded once, whatever order they're added in.
+
+```stet
+import acme/rollups { Tally, Tree }
+import math
+
+// An ExactSum never rounds, so subtracting does undo adding. That isn't so for an infinity or a
+// NaN, so their running sums go on a stack.
+type Sum { finite: math.ExactSum = math.ExactSum.new(), others: List<F64> = [] }
+
+fn Sum.value(self) -> F64 { @others.last() else @finite.value() }
+
+Sum is Tally {
+  fn add(edit self, x: F64) {
+    if x.is_finite() { @finite.add(x) } else { @others.push(x + (@others.last() else 0.0)) }
+  }
+
+  fn remove(edit self, x: F64) {
+    if x.is_finite() { @finite.add(-x) } else { _ = @others.pop() }
+  }
+}
+
+fn main() {
+  tree = Tree.new([none, 0, 0], [(1, 1.0), (1, 2.0), (2, F64.infinity())])
+  Console.print("{tree.roll_up(Sum {}, (_, sum) => sum.value())}")  // [Infinity, 3, Infinity]
+
+  two_roots = Tree.new([none, none], [(1, 0.1), (1, 0.2)])
+  Console.print("{two_roots.roll_up(Sum {}, (_, sum) => sum.value())}")  // [0, 0.30000000000000004]
 }
 ```
 
@@ -178,6 +216,7 @@ These are proved for the types and closures that this project tries, and not for
 - That `roll_up` passes on a failure.
 - That work and memory grow little faster than the tree, for seven shapes of tree, also with labels, of which one is very long, and don't grow with the weights ([test/growth.sh](test/growth.sh)).
 - That a long label takes no more memory for being on many items, in seven spreads of the repeats, with weights and without ([test/label_memory.sh](test/label_memory.sh)).
+- That the examples above print what they say, and that their sum of floats is each branch's exact one ([test/readme.sh](test/readme.sh)).
 - That a program can be released without proving this package again ([test/caller.sh](test/caller.sh)).
 
 The times in the table aren't proved.

@@ -49,8 +49,9 @@ pub trait Tally {
   add(edit self, item: Self.Item)
 
   // Undoes `add`. The item is always the newest one that the tally still holds, so a tally that
-  // can't subtract, such as a maximum, can keep a stack and pop it. So should a sum of floats, or
-  // one branch's rounding errors would be left in the next.
+  // can't subtract, such as a maximum, can keep a stack and pop it. Subtracting a float doesn't
+  // undo adding it, so one branch's rounding errors or infinities would be left in the next.
+  // README.md has a sum of floats that's right.
   remove(edit self, item: Self.Item)
 }
 
