@@ -22,6 +22,11 @@ test "floats can be values, and the two zeros are one value" {
   expect tree.values_by(number => number).distinct_counts() == [3]
 }
 
+test "adding 0.0 to each value gives a zero with no sign" {
+  tree = Tree.new([none, 0, 0], [(1, -0.0), (1, each(0.0, -0.0)), (2, each(0.0, -0.0))])
+  expect tree.values_by(x => x + 0.0).modes().map(mode => mode?.value.bits()) == [0, 0, 0]
+}
+
 test "a NaN is refused, even inside a value" {
   tree = Tree.new([none, 0], [(0, 0.0 / 0.0), (1, 1.0)])
   expect tree.values_by(number => number) fails Unordered { item: 0 }
