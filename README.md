@@ -200,7 +200,7 @@ These are proved for the types and closures that this project tries, and not for
 - **Types.** The values are Int, Text, F64, a pair of a Text and an Int, a record of an Int and an F64, and one of an F64 and a list of Texts ([proved.stet](proved.stet)).
 - **Closures and tallies.** The closures that choose a value, a weight or a label return the item or one of its fields. The tallies are stacks of Ints and of Texts. Your own types, closures and tallies run through the same code, and you don't have to prove anything to use them. But nothing checks that they end or never panic, or that your `remove` undoes `add`.
 - **Zero.** The proofs count 0.0 and -0.0 as one value. Which of them you get can depend on the order of the items, and a branch that holds only 0.0 may answer -0.0. If you care about the sign, add 0.0 to each value, as in `tree.values_by(x => x + 0.0)`, and you'll always get 0.0.
-- **Stet itself.** The proofs take its sorts and parallel loops to do what they say, and memory not to run out.
+- **Stet itself.** The proofs take its sorts, maps and parallel loops to do what they say, and memory not to run out.
 
 ### Relying on them in your own claims
 
