@@ -37,6 +37,18 @@ test "an answer's failure is passed on" {
   }) fails TooMany { node: 0 }
 }
 
+test "a failure stops roll_up at once, and leaves the tree usable" {
+  tree = Tree.new([none, 0, 0], [(1, 7), (2, 8), (2, 9)])
+  var asked = 0
+  expect tree.roll_up<Stack, Int, TooMany>(Stack {}, (node, _) => {
+    asked += 1
+    fail TooMany { node }
+  }) fails TooMany { .. }
+
+  expect asked == 1
+  expect tree.roll_up(Stack {}, (_, stack) => stack.items.size) == [3, 1, 2]
+}
+
 fn refusal(parents: [Int?], items: [(Int, Int)]) -> Text? {
   _ = Tree.new(parents, items) catch e { return "{e}" }
   none

@@ -112,6 +112,20 @@ test "a space is a label like any other, and a capital comes before a small lett
     == [(1, "Ann", 3), (2, " ", 3), (3, "", 1)]
 }
 
+test "a placeholder beats a long label, unless it's passed as an empty one" {
+  long = "A".repeat(200)
+  tree =
+    tree_of([none, 0, 0], [(0, 7, "Bo", 1), (1, 7, "(test)", 1), (2, 7, long, 1), (2, 7, long, 1)])
+  expect listed(by_sales(tree).top_values(1)) == ["7 (test) 4", "7 (test) 1", "7 {long} 2"]
+
+  blanked = tree.labelled_values_by(
+    sale => sale.account,
+    sale => if sale.name == "(test)" { "" } else { sale.name },
+  )
+
+  expect listed(blanked.top_values(1)) == ["7 {long} 4", "7  1", "7 {long} 2"]
+}
+
 test "a k of 0 lists nothing, a negative k is refused, and no nodes give no lists" {
   accounts = each(by_sales(sales()), by_amount(sales()))
   expect accounts.top_values(0) == [[], [], [], []]
@@ -138,6 +152,40 @@ test "a NaN is refused as it is without labels, before any label is asked for" {
     _ => 1,
     _ => panic("it was asked for"),
   ) fails Unordered { item: 0 }
+}
+
+// The second item is a NaN. Returns why they're refused, and notes what was asked for.
+fn refusal(third_weight: Int, edit values_asked: Int, edit labels_asked: Int) -> Text? {
+  tree = Tree.new([none], [(0, (1.5, 1)), (0, (0.0 / 0.0, 1)), (0, (2.5, third_weight))])
+  _ = tree.labelled_weighted_values_by(
+    item => {
+      values_asked += 1
+      item.0
+    },
+    item => item.1,
+    _ => {
+      labels_asked += 1
+      "Ann"
+    },
+  ) catch e {
+    return "{e}"
+  }
+
+  none
+}
+
+test "a bad weight is refused ahead of a NaN, before any value or label is asked for" {
+  var values_asked = 0, labels_asked = 0
+  expect refusal(-4, edit values_asked, edit labels_asked)
+    == "item 2 has the weight -4, which is negative"
+  expect values_asked == 0 and labels_asked == 0
+}
+
+test "with good weights the NaN is refused, before any label is asked for" {
+  var values_asked = 0, labels_asked = 0
+  expect refusal(4, edit values_asked, edit labels_asked)
+    == "the value of item 1 can't be put in order"
+  expect labels_asked == 0
 }
 
 test "the other queries can be asked of labelled values" {

@@ -109,6 +109,19 @@ test "texts give a fresh count" (recipe: Recipe, drawn: List<Text>) {
     == fresh_reports(sample, item => pick(palette, item))
 }
 
+test "values may be shared" {
+  tree = Tree<Text>.new([none, 0, 0], [(1, "pear"), (1, "fig"), (2, "pear"), (2, "apple")])
+  fruits = tree.values_by(name => Frozen.of(name))
+  expect fruits.distinct_counts() == [3, 2, 2]
+  expect fruits.modes().filter_map(found => found.map(mode => "{mode.value} {mode.count}"))
+    == ["pear 2", "fig 1", "apple 1"]
+  expect fruits.medians().filter_map(found => found.map(median => "{median.low} {median.high}"))
+    == ["fig pear", "fig pear", "apple pear"]
+  exclusives = fruits.exclusives()
+  expect List.filled_by(3, node => exclusives.in_branch(node).map(name => name.value))
+    == [["apple", "fig", "pear"], ["fig"], ["apple"]]
+}
+
 fn pair_of(item: Int) -> (F64, Text) { (pick(odd_floats(), item), "{item % 3}") }
 
 test "pairs give a fresh count" (recipe: Recipe) {

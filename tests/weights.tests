@@ -68,6 +68,27 @@ test "a tree that has been weighed still counts each item once without weights" 
   expect tree.roll_up(Counter {}, (_, tally) => tally.count) == [7, 3, 4, 1]
 }
 
+test "if nothing weighs anything every branch is empty, but a tally still sees each item" {
+  tree = Tree.new(
+    [none, 0],
+    [(0, Sale { customer: "Ann", amount: 0 }), (1, Sale { customer: "Bo", amount: 0 })],
+  )
+
+  named = tree.labelled_weighted_values_by(
+    sale => sale.customer,
+    sale => sale.amount,
+    sale => sale.customer,
+  )
+
+  customers = named.values
+  expect customers.distinct_counts() == [0, 0]
+  expect customers.modes() == [none, none] and customers.medians() == [none, none]
+  expect customers.percentiles(0, 1) == [none, none]
+  expect List.filled_by(2, node => customers.exclusives().in_branch(node)) == [[], []]
+  expect named.top_values(5) == [[], []]
+  expect tree.roll_up(Counter {}, (_, tally) => tally.count) == [2, 1]
+}
+
 // Each item is a node, a value and a weight.
 fn weighed(parents: [Int?], items: [(Int, Int, Int)]) -> Values<Int> {
   Tree.new(parents, items.map(((node, value, weight)) => (node, (value, weight))))
@@ -80,6 +101,12 @@ test "a percentile is the least value that reaches the fraction" {
   expect fractions.flat_map(((part, whole)) => values.percentiles(part, whole))
     == [10, 10, 20, 20, 30, 40, 40]
   expect values.medians() == [Median { low: 10, high: 20 }]
+}
+
+test "an item under another root stops a value from being exclusive, unless it weighs 0" {
+  (weight, sevens) = each((0, [7].list()), (1, List<Int>()))
+  exclusives = weighed([none, none, 0], [(2, 7, 3), (1, 7, weight), (1, 8, 1)]).exclusives()
+  expect List.filled_by(3, node => exclusives.in_branch(node)) == [sevens, [8], sevens]
 }
 
 const half = 1 << 62
