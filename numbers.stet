@@ -31,6 +31,14 @@ pub const narrow_limit = (1 << 32) - 1
 
 pub type Numbers = narrow(List<u32>) | wide(List<Int>)
 
+// They're wide if there are at least `least_wide`, which only tests set any lower.
+pub fn Numbers.zeros(count: Size, least_wide: Int) -> Numbers {
+  require least_wide <= narrow_limit
+  claim result.ints().size == count and result.can_be_counted()
+
+  if count < least_wide { :narrow(zeros(count)) } else { :wide(zeros(count)) }
+}
+
 pub fn Numbers.size(self) -> Int {
   match self {
     :narrow(numbers) => numbers.size
@@ -42,6 +50,23 @@ pub fn Numbers.get(self, at: Int) -> Int {
   match self {
     :narrow(numbers) => numbers[at]
     :wide(numbers) => numbers[at]
+  }
+}
+
+// Stores a position in this list, or in one that's no longer.
+internal inline fn Numbers.set(edit self, at: Int, position: Int) {
+  spec was = (old self).ints()
+
+  proved require @can_be_counted(), 0 <= at < @ints().size, 0 <= position < @ints().size
+  claim never panics
+  claim @can_be_counted() and @ints().size == was.size
+  claim every other, number in @ints() {
+    number == if other == at { position } else { was[other] }
+  }
+
+  match edit self {
+    :narrow(numbers) => numbers[at] = u32(position)
+    :wide(numbers) => numbers[at] = position
   }
 }
 
