@@ -477,7 +477,7 @@ pub type LabelledValues<V: Owned + Copy + Ordered> {
   pub readonly values: Values<V>,
   labels: Labels,
 }
-  claim @labels.ranks.ints().size == @values.plan.place_count
+  claim @labels.numbers().size == @values.plan.place_count
 
 // Whether an item in a node's branch has this value and this label, and weighs something.
 pub spec fn LabelledValues.has(self, node: Int, value: V, label: Text) -> Bool {
@@ -491,7 +491,7 @@ spec fn LabelledValues.has_at(self, place: Int, value: V, label: Text) -> Bool {
   require 0 <= place < @values.plan.place_count
 
   @values.ranking.distinct[@values.ranking.ranks.ints()[place]] == value
-    and @labels.texts[@labels.ranks.ints()[place]].value == label
+    and @labels.text(@labels.numbers()[place]).value == label
 }
 
 // Whether this is the least label that isn't empty, of those that the branch's items give the
@@ -627,7 +627,7 @@ pub fn LabelledValues.top_values(self, k: Int) -> List<List<LabelledMode<V>>> fa
   if_large.map(@values.plan.step_of, step => {
     tops[step].map(top => LabelledMode {
       value: @values.ranking.distinct[top.lead.rank],
-      label: @labels.texts[top.label],
+      label: @labels.text(top.label),
       count: top.lead.count,
     })
   })

@@ -290,7 +290,7 @@ proof fn LabelledValues.labels_are_least(self, tops: [List<LabelledLead>]) {
     every top in answer {
       is_least_in(
         plan.held_at(at, @values.ranking.ranks.ints()),
-        plan.held_at(at, @labels.ranks.ints()),
+        plan.held_at(at, @labels.numbers()),
         top,
       )
     }
@@ -299,8 +299,8 @@ proof fn LabelledValues.labels_are_least(self, tops: [List<LabelledLead>]) {
   claim every node, step in plan.step_of {
     every top in tops[step] {
       0 <= top.lead.rank < distinct.size
-        and 0 <= top.label < @labels.texts.size
-        and @is_least(node, distinct[top.lead.rank], @labels.texts[top.label].value)
+        and @labels.numbers().has(top.label)
+        and @is_least(node, distinct[top.lead.rank], @labels.text(top.label).value)
     }
   }
 }

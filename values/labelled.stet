@@ -13,8 +13,8 @@ part proofs/labelled
 pub data Labelled { weighed: Weighed, label: Int }
 pub data LabelledLead { lead: Lead, label: Int }
 
-// Any label takes the place of this one.
-const no_label = Int.max_value()
+// The number for no label, or an empty one. Any other takes its place.
+pub const no_label = Int.max_value()
 
 pub type LabelledPodium {
   podium: Podium,

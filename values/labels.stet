@@ -1,74 +1,50 @@
-// Numbers the items' labels in the order that they're chosen, so that a tally compares small
-// integers, and a text that many items have is kept once.
-import ../numbers { Numbers, Width }
+// Numbers the items' labels, so that a tally compares small integers, and a text that many items
+// have is kept once. A name is a label that isn't empty. Its number is its rank, and an item that
+// has no name gets `no_label`, so the least number always belongs to the label that's shown.
+import ../numbers { Numbers }
+import ./labelled { no_label }
 import ./ranking { rank_texts }
 
 pub type Labels {
-  // Each label once, least first, except that the empty one is last. A label's position here is its
-  // rank.
-  pub readonly texts: List<Frozen<Text>>,
-  // The rank of each label that was given.
-  pub readonly ranks: Numbers,
+  // Each label once, least first. The first may be empty though no item has it, since `rank_texts`
+  // ranks an empty text in place of a repeat.
+  texts: List<Frozen<Text>>,
+  // Each item's position in `texts`.
+  ranks: Numbers,
+  // Where the names begin in `texts`.
+  first_name: Int,
 }
   claim every rank in @ranks.ints() { 0 <= rank < @texts.size }
+  claim every at, text in @texts { (text.value == "") == (at < @first_name) }
   claim every later in 0..@texts.size {
-    every at in 0..later { is_preferred(@texts[at].value, @texts[later].value) }
+    every at in 0..later { @texts[at].value < @texts[later].value }
   }
-
-spec fn is_preferred(label: Text, other: Text) -> Bool {
-  label != "" and (other == "" or label < other)
-}
 
 // `label_of` is called once for each item, on this thread.
 pub fn Labels.new<T>(items: [T], label_of: fn(T) -> Text) -> Labels {
-  claim result.ranks.ints().size == items.size
-  claim every at, rank in result.ranks.ints() { result.texts[rank].value == label_of(items[at]) }
+  claim result.numbers().size == items.size
+  claim every at, number in result.numbers() { result.text(number).value == label_of(items[at]) }
 
   (distinct, ranks) = rank_texts(items, label_of)
+  first_name = Int(not distinct.is_empty() and distinct[0].is_empty())
   var texts = List<Frozen<Text>>()
   texts.reserve_exact(distinct.size)
   for text in take distinct { texts.push(Frozen.of(text)) }
-  Labels.with_empty_last(texts, ranks)
+  Labels { texts, ranks, first_name }
 }
 
-// The texts are least first, so only the first can be empty.
-fn Labels.with_empty_last(take texts: List<Frozen<Text>>, take ranks: Numbers) -> Labels {
-  spec sorted = old texts
-  spec given = (old ranks).ints()
+pub fn Labels.size(self) -> Int { @ranks.size() }
 
-  proved require ranks.can_be_counted(), texts.size <= ranks.size()
-  proved require every rank in ranks.ints() { 0 <= rank < texts.size }
-  proved require every later in 0..texts.size {
-    every at in 0..later { texts[at].value < texts[later].value }
-  }
+// Each item's number.
+pub spec fn Labels.numbers(self) -> [Int] { @ranks.ints().map(rank => @number_of(rank)) }
 
-  claim never panics
-  claim result.ranks.ints().size == given.size
-  claim every at, rank in result.ranks.ints() {
-    result.texts[rank].value == sorted[given[at]].value
-  }
+pub inline fn Labels.number(self, item: Int) -> Int { @number_of(@ranks.get(item)) }
 
-  if not texts.is_empty() and texts[0].is_empty() {
-    empty = texts.remove(0)
-    texts.push(empty)
-    match edit ranks {
-      :narrow(numbers) => move_first_to(texts.size - 1, edit numbers)
-      :wide(numbers) => move_first_to(texts.size - 1, edit numbers)
-    }
-  }
-
-  Labels { texts, ranks }
+inline fn Labels.number_of(self, rank: Int) -> Int {
+  if rank < @first_name { no_label } else { rank }
 }
 
-fn move_first_to<N: Width>(last: Int, edit ranks: [N]) {
-  proved require 0 <= last <= N.most(), every rank in ranks { rank.int() >= 0 }
-  claim never panics
-  claim ranks.size == old ranks.size
-  claim every at, rank in old ranks {
-    ranks[at].int() == if rank.int() == 0 { last } else { rank.int() - 1 }
-  }
-
-  for edit rank in ranks {
-    rank = N.of_int(if rank.int() == 0 { last } else { rank.int() - 1 })
-  }
+// The label that has this number, which has to be some item's.
+pub inline fn Labels.text(self, number: Int) -> Frozen<Text> {
+  @texts[if number == no_label { 0 } else { number }]
 }

@@ -65,14 +65,14 @@ pub fn find_labelled_tops(
   labels: Labels,
   k: Natural,
 ) -> List<List<LabelledLead>> {
-  require row.entries.size == plan.place_count, labels.ranks.size() == plan.place_count
+  require row.entries.size == plan.place_count, labels.size() == plan.place_count
   claim result.size == plan.steps.size
   claim every at, answer in result {
     are_leads(spelled_out(plan.held_at(at, row.entries)), k, answer.map(top => top.lead))
       and every top in answer {
         is_least_in(
           plan.held_at(at, row.entries).map(entry => entry.rank),
-          plan.held_at(at, labels.ranks.ints()),
+          plan.held_at(at, labels.numbers()),
           top,
         )
       }
@@ -80,7 +80,7 @@ pub fn find_labelled_tops(
 
   entries = List.filled_by(row.entries.size, at => Labelled {
     weighed: row.entries[at],
-    label: labels.ranks.get(at),
+    label: labels.number(at),
   })
 
   prove entries.map(entry => entry.weighed) == row.entries
@@ -91,7 +91,7 @@ pub fn find_labelled_tops(
       and every top in answer {
         is_least_in(
           plan.held_at(at, row.entries).map(entry => entry.rank),
-          plan.held_at(at, labels.ranks.ints()),
+          plan.held_at(at, labels.numbers()),
           top,
         )
       }
@@ -99,7 +99,7 @@ pub fn find_labelled_tops(
     rows_agree(
       plan.held_at(at, entries),
       plan.held_at(at, row.entries),
-      plan.held_at(at, labels.ranks.ints()),
+      plan.held_at(at, labels.numbers()),
       k,
       answer,
     )

@@ -3,6 +3,9 @@
 // A Ranker holds a whole batch of values, and a run for each chunk, so it would keep many copies of
 // such a text. Here it's given each long text once, and an empty one for each repeat. Finding the
 // repeats takes a hash table, which is slower than the Ranker, so short texts skip that.
+//
+// Repeats aren't simply left out, since a batch would then have more long texts in it, and take
+// more memory. The empty text is the cheapest to put in their place.
 part of ranking
 
 // Returns different texts, least first, and the position there of each item's. The empty text may
