@@ -326,10 +326,10 @@ pub fn ask_of_records(parents: [Int?], items: [(Int, Release)]) fails TreeError 
 }
 
 // std sorts by a key that's costly to copy, as this is, in another way.
-pub data Label { kilos: F64, words: List<Text> }
-Label is Ordered
+pub data Shipment { kilos: F64, words: List<Text> }
+Shipment is Ordered
 
-pub fn ask_of_labels(parents: [Int?], items: [(Int, Label)]) fails TreeError | Unordered {
+pub fn ask_of_shipments(parents: [Int?], items: [(Int, Shipment)]) fails TreeError | Unordered {
   ask_everything(parents, items)
 }
 
@@ -347,14 +347,14 @@ pub fn weigh_each_type(
   floats: Tree<(F64, Int)>,
   pairs: Tree<((Text, Int), Int)>,
   records: Tree<(Release, Int)>,
-  labels: Tree<(Label, Int)>,
+  shipments: Tree<(Shipment, Int)>,
 ) fails WeightError | Unordered {
   weigh(ints)
   weigh(texts)
   weigh(floats)
   weigh(pairs)
   weigh(records)
-  weigh(labels)
+  weigh(shipments)
 }
 
 fn ask_with_labels<V: Owned + Copy + Ordered>(tree: Tree<(V, Int, Text)>)
@@ -372,13 +372,13 @@ pub fn label_each_type(
   floats: Tree<(F64, Int, Text)>,
   pairs: Tree<((Text, Int), Int, Text)>,
   records: Tree<(Release, Int, Text)>,
-  labels: Tree<(Label, Int, Text)>,
+  shipments: Tree<(Shipment, Int, Text)>,
 ) fails WeightError | Unordered {
   ask_with_labels(texts)
   ask_with_labels(floats)
   ask_with_labels(pairs)
   ask_with_labels(records)
-  ask_with_labels(labels)
+  ask_with_labels(shipments)
 }
 
 // A closure that edits something may give one item a different value each time.

@@ -20,10 +20,10 @@ import ./values/answers {
   is_mode, is_percentile, medians_agree, modes_agree, occurrences, percentiles_agree, repeated,
   tops_agree,
 }
-import ./values/halves { Middle, is_middle }
+import ./values/halves { RankPair, is_middle }
 import ./values/homes { Homes }
-import ./values/labelled { LabelledLead, is_least_in }
-import ./values/labels { Labels }
+import ./values/labelled_podium { LabelledLead, is_least_in }
+import ./values/label_numbers { Labels }
 import ./values/leader { Lead, is_lead }
 import ./values/podium { are_leads }
 import ./values/pyramid { Fraction, is_on_target }
@@ -31,7 +31,7 @@ import ./values/ranking { Ranking }
 import ./values/runs { is_rising }
 import ./values/summary
 import ./values/tallies {
-  count_distinct, find_labelled_tops, find_leads, find_middles, find_targets, find_tops,
+  count_distinct, find_labelled_top_ranks, find_leads, find_middles, find_targets, find_top_ranks,
   find_weighed_leads,
 }
 import ./values/weighed {
@@ -464,7 +464,7 @@ pub fn Values.top_values(self, k: Int) -> List<List<Mode<V>>> fails NegativeK {
 
   if k < 0 { fail NegativeK { k } }
 
-  tops = find_tops(@plan, @weighed_row(), k)
+  tops = find_top_ranks(@plan, @weighed_row(), k)
   proof @leads_are_tops(k, tops)
   if_large.map(@plan.step_of, step => {
     tops[step].map(lead => Mode { value: @ranking.distinct[lead.rank], count: lead.count })
@@ -621,7 +621,7 @@ pub fn LabelledValues.top_values(self, k: Int) -> List<List<LabelledMode<V>>> fa
 
   if k < 0 { fail NegativeK { k } }
 
-  tops = find_labelled_tops(@values.plan, @values.weighed_row(), @labels, k)
+  tops = find_labelled_top_ranks(@values.plan, @values.weighed_row(), @labels, k)
   proof @leads_are_tops(k, tops)
   proof @labels_are_least(tops)
   if_large.map(@values.plan.step_of, step => {
@@ -713,8 +713,8 @@ pub fn Values.percentiles(self, numerator: Int, denominator: Int) -> List<V?> fa
   found = find_targets(@plan, @weighed_row(), :percentile(share))
   proof @targets_are_percentiles(share, found)
   if_large.map(@plan.step_of, step => {
-    middle = try found[step]
-    some(@ranking.distinct[middle.low])
+    pair = try found[step]
+    some(@ranking.distinct[pair.low])
   })
 }
 

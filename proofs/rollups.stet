@@ -26,7 +26,7 @@ proof fn Values.leads_are_modes(self, leads: [Lead]) {
   }
 }
 
-proof fn Values.middles_are_medians(self, middles: [Middle?]) {
+proof fn Values.middles_are_medians(self, middles: [RankPair?]) {
   require middles.size == @plan.steps.size
   require every node, step in @plan.step_of { is_middle(@branch_ranks(node), middles[step]) }
 
@@ -76,20 +76,20 @@ proof fn Values.leads_are_tops(self, k: Int, tops: [List<Lead>]) {
   }
 }
 
-proof fn Values.targets_are_percentiles(self, share: Fraction, found: [Middle?]) {
+proof fn Values.targets_are_percentiles(self, share: Fraction, found: [RankPair?]) {
   require found.size == @plan.steps.size
   require every node, step in @plan.step_of {
     is_on_target(:percentile(share), @branch_ranks(node), found[step])
   }
 
   claim every node, step in @plan.step_of {
-    if found[step] is some(middle) {
-      0 <= middle.low < @ranking.distinct.size
+    if found[step] is some(ranks) {
+      0 <= ranks.low < @ranking.distinct.size
         and is_percentile(
           @branch(node),
           share.numerator,
           share.denominator,
-          @ranking.distinct[middle.low],
+          @ranking.distinct[ranks.low],
         )
     }
   } by {

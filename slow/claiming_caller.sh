@@ -12,8 +12,8 @@ stet add "$package" acme/rollups > /dev/null
 cat > src/main.stet << 'END'
 import acme/rollups { Tally, Tree }
 
-data Label { kilos: F64, words: List<Text> }
-Label is Ordered
+data Shipment { kilos: F64, words: List<Text> }
+Shipment is Ordered
 
 data Newest<T: Owned + Copy> { items: List<T> = [] }
 
@@ -87,15 +87,15 @@ fn main() {
   Console.print("{sizes<Int>([none, 0], [(1, 7)])}")
   Console.print("{sizes<Text>([none, 0], [(1, "Ann")])}")
   Console.print("{sizes<F64>([none, 0], [(1, 0.5)])}")
-  Console.print("{sizes<Label>([none, 0], [(1, Label { kilos: 0.5, words: ["fragile"] })])}")
+  Console.print("{sizes<Shipment>([none, 0], [(1, Shipment { kilos: 0.5, words: ["fragile"] })])}")
   Console.print("{weighted_sizes<Int>([none, 0], [(1, (7, 3))])}")
   Console.print("{weighted_sizes<Text>([none, 0], [(1, ("Ann", 3))])}")
   Console.print("{weighted_sizes<F64>([none, 0], [(1, (0.5, 3))])}")
-  Console.print("{weighted_sizes<Label>([none, 0], [(1, (Label { kilos: 0.5, words: [] }, 3))])}")
+  Console.print("{weighted_sizes<Shipment>([none, 0], [(1, (Shipment { kilos: 0.5, words: [] }, 3))])}")
   Console.print("{labelled_sizes<Int>([none, 0], [(1, (7, 3, "Ann"))])}")
   Console.print("{labelled_sizes<Text>([none, 0], [(1, ("ann", 3, "Ann"))])}")
   Console.print("{labelled_sizes<F64>([none, 0], [(1, (0.5, 3, "Ann"))])}")
-  Console.print("{labelled_sizes<Label>([none, 0], [(1, (Label { kilos: 0.5, words: [] }, 3, "Ann"))])}")
+  Console.print("{labelled_sizes<Shipment>([none, 0], [(1, (Shipment { kilos: 0.5, words: [] }, 3, "Ann"))])}")
   var calls = 0
   Console.print("{counts_with_effects([none, 0], [(0, 7), (1, 8)], edit calls)}")
 }

@@ -14,8 +14,8 @@ import acme/rollups { Tally, Tree }
 
 shared type Parcel { grams: Int }
 
-data Label { kilos: F64, words: List<Text> }
-Label is Ordered
+data Shipment { kilos: F64, words: List<Text> }
+Shipment is Ordered
 
 data Scale { grams: Int = 0 }
 
@@ -27,17 +27,17 @@ Scale is Tally {
 fn main() {
   tree = Tree.new([none, 0], [(0, Parcel { grams: 500 }), (1, Parcel { grams: 250 })])
   var printed = 0
-  labels = tree.values_by(parcel => {
+  shipments = tree.values_by(parcel => {
     printed += 1
-    Label { kilos: F64(parcel.grams) / 1000.0, words: ["fragile"] }
+    Shipment { kilos: F64(parcel.grams) / 1000.0, words: ["fragile"] }
   })
 
-  Console.print("{printed} {labels.distinct_counts()} {labels.modes()[0]?.value.kilos else 0.0}")
-  Console.print("{labels.medians()[0]?.high.kilos else 0.0} {labels.exclusives().in_branch(1).size}")
+  Console.print("{printed} {shipments.distinct_counts()} {shipments.modes()[0]?.value.kilos else 0.0}")
+  Console.print("{shipments.medians()[0]?.high.kilos else 0.0} {shipments.exclusives().in_branch(1).size}")
   Console.print("{tree.roll_up(Scale {}, (_, scale) => scale.grams)}")
 
   heavy = tree.weighted_values_by(
-    parcel => Label { kilos: F64(parcel.grams), words: [] },
+    parcel => Shipment { kilos: F64(parcel.grams), words: [] },
     parcel => parcel.grams,
   )
 
@@ -45,7 +45,7 @@ fn main() {
 
   named = tree.labelled_values_by(parcel => F64(parcel.grams), parcel => "{parcel.grams}g")
   heavy_named = tree.labelled_weighted_values_by(
-    parcel => Label { kilos: F64(parcel.grams), words: [] },
+    parcel => Shipment { kilos: F64(parcel.grams), words: [] },
     parcel => parcel.grams,
     parcel => "{parcel.grams}g",
   )

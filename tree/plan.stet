@@ -87,7 +87,7 @@ pub spec fn climbs_with(place: Int, climbs: [Climb], steps: [Step]) -> Int {
 }
 
 // How many turns ahead a jump in memory is prefetched.
-const lead = 8
+const prefetch_distance = 8
 
 pub fn Plan.new(layout: Layout) -> Plan {
   claim terminates
@@ -98,14 +98,14 @@ pub fn Plan.new(layout: Layout) -> Plan {
   claim result.item_count == layout.place_count
   claim every node, span in layout.spans { result.span(node) == span }
 
-  tops = find_tops(layout)
+  tops = find_climb_ends(layout)
   var steps = List<Step>(), climbs = List<Climb>()
   steps.reserve_exact(layout.spans.size)
   climbs.reserve_exact(tops.size)
   for climb, (start, top) in tops {
     invariant climbs.size == climb and climb_to(layout, tops, climbs, steps)
 
-    if tops.get(climb + lead) is some((_, soon)) {
+    if tops.get(climb + prefetch_distance) is some((_, soon)) {
       layout.spans.prefetch(soon)
       layout.largest.prefetch(soon)
     }
@@ -160,8 +160,8 @@ pub fn Plan.keeping(self, kept: Selection) -> Plan {
 }
 
 // Returns each climb's start and the node that it ends at, in order of their starts.
-fn find_tops(layout: Layout) -> List<(Int, Int)> {
-  claim are_tops(layout, result)
+fn find_climb_ends(layout: Layout) -> List<(Int, Int)> {
+  claim are_climb_ends(layout, result)
 
   var tops = List<(Int, Int)>()
   for node, link in layout.shape.parents {

@@ -169,7 +169,7 @@ inline fn invert_part<N: Width>(places: [N], start: Int, edit part: [N]) {
 }
 
 // How many turns ahead a jump in memory is prefetched.
-const lead = 12
+const prefetch_distance = 12
 
 // Copies the items in the order of the row, so that what they own is side by side in memory too.
 internal fn gather<T: Copy>(items: [(Int, T)], row: [any Width]) -> List<T> {
@@ -178,7 +178,7 @@ internal fn gather<T: Copy>(items: [(Int, T)], row: [any Width]) -> List<T> {
     and every place, item in row { identical(result[place], items[item.int()].1) }
 
   List.filled_by(row.size, place => {
-    if row.get(place + lead) is some(soon) { items.prefetch(soon.int()) }
+    if row.get(place + prefetch_distance) is some(soon) { items.prefetch(soon.int()) }
     items[row[place].int()].1
   })
 }

@@ -5,7 +5,8 @@ import ./leader { are_counts, clear_counts }
 import ./rank_set { RankSet }
 import ./summary { Summary, Unasked, can_count }
 
-pub data Middle { low: Int, high: Int }
+// The ranks at two positions of the sorted order, which may be the same.
+pub data RankPair { low: Int, high: Int }
 
 pub type Halves<N: Width> {
   counts: List<N>,
@@ -20,26 +21,26 @@ pub type Halves<N: Width> {
   claim 0 <= @cursor <= @present.greatest and @present.greatest == max(@counts.size - 1, 0)
   claim @below == count_below(@present.members, @cursor)
 
-pub spec fn is_middle(ranks: [Int], found: Middle?) -> Bool {
+pub spec fn is_middle(ranks: [Int], found: RankPair?) -> Bool {
   if found is some(middle) { is_median(ranks, middle.low, middle.high) } else { ranks.is_empty() }
 }
 
 pub Halves<N> is Summary {
-  spec fn ranks_in(ranks: [N]) -> [Int] { ints(ranks) }
+  spec fn held_for(ranks: [N]) -> [Int] { ints(ranks) }
   spec fn can_add(ranks: [N], count: Int, held: Int) -> Bool { can_count(ranks, count, held) }
   spec fn held(self) -> [Int] { @present.members }
   spec fn rank_count(self) -> Int { @counts.size }
   spec fn question(self) -> Unasked { Unasked {} }
-  spec fn is_right(_: Unasked, ranks: [Int], answer: Middle?) -> Bool { is_middle(ranks, answer) }
+  spec fn is_right(_: Unasked, ranks: [Int], answer: RankPair?) -> Bool { is_middle(ranks, answer) }
 
   fn empty(rank_count: Size, _: Unasked) -> Halves<N> {
     Halves { counts: zeros(rank_count), present: RankSet.new(rank_count) }
   }
 
-  fn blank() -> Middle? { none }
+  fn blank() -> RankPair? { none }
 
   // The cursor passes one more rank at most for each that's added.
-  fn add(edit self, ranks: [N]) -> Middle? {
+  fn add(edit self, ranks: [N]) -> RankPair? {
     var cursor = @cursor, below = @below
     spec var all = @held()
     for done, rank in ranks {
@@ -89,7 +90,7 @@ pub Halves<N> is Summary {
     prove @present.members == all and sorts_to(all, cursor, middle)
     prove all.has(high) and occurrences(all, high) > 0
     prove sorts_to(all, high, @size / 2)
-    Middle { low: cursor, high }
+    RankPair { low: cursor, high }
   }
 
   fn clear(edit self, held: [N]) {

@@ -23,7 +23,7 @@ pub spec fn is_lead(ranks: [Int], lead: Lead) -> Bool {
 }
 
 pub Leader<N> is Summary {
-  spec fn ranks_in(ranks: [N]) -> [Int] { ints(ranks) }
+  spec fn held_for(ranks: [N]) -> [Int] { ints(ranks) }
   spec fn can_add(ranks: [N], count: Int, held: Int) -> Bool { can_count(ranks, count, held) }
   spec fn held(self) -> [Int] { @added }
   spec fn rank_count(self) -> Int { @counts.size }

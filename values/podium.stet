@@ -33,7 +33,7 @@ pub spec fn are_leads(ranks: [Int], k: Int, leads: [Lead]) -> Bool {
 }
 
 pub Podium is Summary {
-  spec fn ranks_in(entries: [Weighed]) -> [Int] { spelled_out(entries) }
+  spec fn held_for(entries: [Weighed]) -> [Int] { spelled_out(entries) }
 
   spec fn can_add(entries: [Weighed], count: Int, held: Int) -> Bool {
     can_weigh(entries, count, held)

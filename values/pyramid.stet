@@ -3,7 +3,7 @@
 // `Halves` moves a cursor one rank at a time, which won't do with weights: a heavy item can send it
 // across all of a branch's values, and the next one can send it back.
 import ./answers { is_percentile, sorts_to }
-import ./halves { Middle, is_middle }
+import ./halves { RankPair, is_middle }
 import ./summary { Summary }
 import ./weighed { Weighed, can_weigh, one_more_entry, spelled_out }
 
@@ -12,7 +12,7 @@ part proofs/pyramid
 pub data Fraction { numerator: Int, denominator: Int }
   where 0 <= numerator <= denominator and denominator >= 1
 
-// A percentile is one rank, which is given as both `low` and `high`.
+// Which positions to find. A percentile has just one, whose rank is both `low` and `high`.
 pub type Target = middle | percentile(Fraction)
 
 // The first level has each rank's weight. Each level after it has the weight of each block of 16 in
@@ -32,11 +32,11 @@ pub type Pyramid {
     is_level(weights, level, max(@rank_count - 1, 0), @added)
   }
 
-pub spec fn is_on_target(target: Target, ranks: [Int], found: Middle?) -> Bool {
+pub spec fn is_on_target(target: Target, ranks: [Int], found: RankPair?) -> Bool {
   match target {
     :middle => is_middle(ranks, found)
-    :percentile(share) => if found is some(middle) {
-      is_percentile(ranks, share.numerator, share.denominator, middle.low)
+    :percentile(share) => if found is some(pair) {
+      is_percentile(ranks, share.numerator, share.denominator, pair.low)
     } else {
       ranks.is_empty()
     }
@@ -44,7 +44,7 @@ pub spec fn is_on_target(target: Target, ranks: [Int], found: Middle?) -> Bool {
 }
 
 pub Pyramid is Summary {
-  spec fn ranks_in(entries: [Weighed]) -> [Int] { spelled_out(entries) }
+  spec fn held_for(entries: [Weighed]) -> [Int] { spelled_out(entries) }
 
   spec fn can_add(entries: [Weighed], count: Int, held: Int) -> Bool {
     can_weigh(entries, count, held)
@@ -54,7 +54,7 @@ pub Pyramid is Summary {
   spec fn rank_count(self) -> Int { @rank_count }
   spec fn question(self) -> Target { @target }
 
-  spec fn is_right(target: Target, ranks: [Int], answer: Middle?) -> Bool {
+  spec fn is_right(target: Target, ranks: [Int], answer: RankPair?) -> Bool {
     is_on_target(target, ranks, answer)
   }
 
@@ -73,9 +73,9 @@ pub Pyramid is Summary {
     Pyramid { target, levels, rank_count: proof_only(rank_count) }
   }
 
-  fn blank() -> Middle? { none }
+  fn blank() -> RankPair? { none }
 
-  fn add(edit self, entries: [Weighed]) -> Middle? {
+  fn add(edit self, entries: [Weighed]) -> RankPair? {
     spec greatest = @greatest()
     spec all = @added + spelled_out(entries)
     for level in 0..@levels.size {
@@ -97,12 +97,12 @@ pub Pyramid is Summary {
     if @total == 0 { return none }
 
     match @target {
-      :middle => Middle { low: @rank_at((@total - 1) / 2), high: @rank_at(@total / 2) }
+      :middle => RankPair { low: @rank_at((@total - 1) / 2), high: @rank_at(@total / 2) }
       :percentile(share) => {
         needed = share.part_of(@total)
         rank = @rank_at(max(needed, 1) - 1)
         proof position_is_percentile(@added, share, needed, rank)
-        Middle { low: rank, high: rank }
+        RankPair { low: rank, high: rank }
       }
     }
   }

@@ -10,24 +10,24 @@ internal trait Summary {
   // What the tally is given for one item, which is its rank and perhaps its weight and its label.
   type Entry: Plain
 
-  // What a proof knows of each rank that's held. Unless it has a label, that's just the rank.
+  // What a proof knows of each rank that's held. That's the rank, or with a label the whole entry.
   type Held: Plain = Int
 
   // What a caller chooses, such as how many values to list.
   type Question: Plain
   type Answer: Owned + Copy
 
-  // The ranks that these entries stand for.
-  spec ranks_in(entries: [Self.Entry]) -> [Self.Held]
+  // What a tally holds for these entries, which is a `Held` for each unit of their weight.
+  spec held_for(entries: [Self.Entry]) -> [Self.Held]
 
   // Whether these can be counted, on top of this many ranks that are held already.
   spec can_add(entries: [Self.Entry], rank_count: Int, held_count: Int) -> Bool
 
-  // The ranks that have been added since it was last empty.
+  // What has been added since it was last empty.
   spec held(self) -> [Self.Held]
   spec rank_count(self) -> Int
   spec question(self) -> Self.Question
-  spec is_right(question: Self.Question, ranks: [Self.Held], answer: Self.Answer) -> Bool
+  spec is_right(question: Self.Question, held: [Self.Held], answer: Self.Answer) -> Bool
 
   // An empty tally, for the ranks below `rank_count`.
   empty(rank_count: Size, question: Self.Question) -> Self
@@ -40,13 +40,13 @@ internal trait Summary {
   // Adds these entries, and returns the answer for all that it then holds.
   add(edit self, entries: [Self.Entry]) -> Self.Answer
     proved require Self.can_add(entries, @rank_count(), @held().size)
-    claim @held() == (old self).held() + Self.ranks_in(entries)
+    claim @held() == (old self).held() + Self.held_for(entries)
     claim @rank_count() == (old self).rank_count() and @question() == (old self).question()
     claim Self.is_right(@question(), @held(), result)
 
   // `held` has every entry that was added since the tally was last empty.
   clear(edit self, held: [Self.Entry])
-    proved require Self.ranks_in(held) == @held(), Self.can_add(held, @rank_count(), 0)
+    proved require Self.held_for(held) == @held(), Self.can_add(held, @rank_count(), 0)
     claim @held().is_empty()
     claim @rank_count() == (old self).rank_count() and @question() == (old self).question()
 }
@@ -144,7 +144,7 @@ internal spec fn are_right<S: Summary>(
     and every at in first..first + count {
       step = plan.steps[at]
       held = row[plan.climbs[step.climb].start..step.end]
-      S.is_right(question, S.ranks_in(held), answers[at - first])
+      S.is_right(question, S.held_for(held), answers[at - first])
     }
 }
 
@@ -208,7 +208,7 @@ inline fn run_climb<S: Summary>(
   proved require summary.held().is_empty()
   claim answers.size == old answers.size
     and are_right<S>(plan, row, summary.question(), its.first_step, answers, answers.size)
-  claim summary.held() == S.ranks_in(row[its.start..top_end]) and is_set_up_as(summary, old summary)
+  claim summary.held() == S.held_for(row[its.start..top_end]) and is_set_up_as(summary, old summary)
   claim every place in 0..row.size {
     times_poured(place, poured) == times_poured(place, old poured) + Int(its.has(place, plan.steps))
   }
@@ -216,7 +216,7 @@ inline fn run_climb<S: Summary>(
   var end = plan.climbs[climb].start
   for done, step in plan.steps_in(plan.climbs[climb]) {
     invariant end == if done == 0 { its.start } else { plan.steps[its.first_step + done - 1].end }
-    invariant summary.held() == S.ranks_in(row[its.start..end])
+    invariant summary.held() == S.held_for(row[its.start..end])
       and is_set_up_as(summary, old summary)
     invariant are_right<S>(plan, row, summary.question(), its.first_step, answers, done)
     invariant every place in 0..row.size {
@@ -239,7 +239,7 @@ inline fn pour<S: Summary>(
 ) -> S.Answer {
   proved require 0 <= start <= end <= row.size
   proved require S.can_add(row[start..end], summary.rank_count(), summary.held().size)
-  claim summary.held() == (old summary).held() + S.ranks_in(row[start..end])
+  claim summary.held() == (old summary).held() + S.held_for(row[start..end])
   claim is_set_up_as(summary, old summary)
     and S.is_right(summary.question(), summary.held(), result)
   claim poured == old poured + [Span { start, end }]

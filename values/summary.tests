@@ -2,7 +2,7 @@ import ../tree/layout { Layout }
 import ../tree/samples { Form, Recipe }
 import ../tree/shape { Shape }
 import ./halves { Halves }
-import ./labelled { Labelled, LabelledPodium }
+import ./labelled_podium { Labelled, LabelledPodium }
 import ./leader { Leader }
 import ./podium { Podium }
 import ./pyramid { Pyramid }
@@ -55,7 +55,7 @@ data Meter { adds: List<Int>, most: Int = 0, added: ProofOnly<List<Int>> = proof
 data Reading { first: Int = 0, size: Int = 0, most: Int = 0 }
 
 Meter is Summary {
-  spec fn ranks_in(ranks: [Int]) -> [Int] { ranks }
+  spec fn held_for(ranks: [Int]) -> [Int] { ranks }
   spec fn can_add(ranks: [Int], count: Int, held: Int) -> Bool { can_count(ranks, count, held) }
   spec fn held(self) -> [Int] { @added }
   spec fn rank_count(self) -> Int { @adds.size }

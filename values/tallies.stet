@@ -1,11 +1,11 @@
 // Runs each built-in tally on a row of ranks. The answers are in the order of the steps.
 import ../tree/plan { Plan }
 import ./answers { distinct_count, mode_comes_first }
-import ./halves { Halves, Middle, is_middle }
-import ./labelled {
+import ./halves { Halves, RankPair, is_middle }
+import ./labelled_podium {
   Labelled, LabelledLead, LabelledPodium, copies_are_alike, is_least_in, rows_agree,
 }
-import ./labels { Labels }
+import ./label_numbers { Labels }
 import ./leader { Lead, Leader, is_lead }
 import ./podium { Natural, Podium, are_leads }
 import ./pyramid { Pyramid, Target, is_on_target }
@@ -38,7 +38,7 @@ pub fn find_leads<V: Owned + Copy + Ordered>(plan: Plan, ranking: Ranking<V>) ->
   }
 }
 
-pub fn find_middles<V: Owned + Copy + Ordered>(plan: Plan, ranking: Ranking<V>) -> List<Middle?> {
+pub fn find_middles<V: Owned + Copy + Ordered>(plan: Plan, ranking: Ranking<V>) -> List<RankPair?> {
   require ranking.ranks.size() == plan.place_count
   claim result.size == plan.steps.size
   claim every at, answer in result { is_middle(plan.held_at(at, ranking.ranks.ints()), answer) }
@@ -49,7 +49,7 @@ pub fn find_middles<V: Owned + Copy + Ordered>(plan: Plan, ranking: Ranking<V>) 
   }
 }
 
-pub fn find_tops(plan: Plan, row: WeighedRow, k: Natural) -> List<List<Lead>> {
+pub fn find_top_ranks(plan: Plan, row: WeighedRow, k: Natural) -> List<List<Lead>> {
   require row.entries.size == plan.place_count
   claim result.size == plan.steps.size
   claim every at, answer in result {
@@ -59,7 +59,7 @@ pub fn find_tops(plan: Plan, row: WeighedRow, k: Natural) -> List<List<Lead>> {
   summarize<Podium>(plan, row.entries, row.rank_count, k)
 }
 
-pub fn find_labelled_tops(
+pub fn find_labelled_top_ranks(
   plan: Plan,
   row: WeighedRow,
   labels: Labels,
@@ -108,7 +108,7 @@ pub fn find_labelled_tops(
   tops
 }
 
-pub fn find_targets(plan: Plan, row: WeighedRow, target: Target) -> List<Middle?> {
+pub fn find_targets(plan: Plan, row: WeighedRow, target: Target) -> List<RankPair?> {
   require row.entries.size == plan.place_count
   claim result.size == plan.steps.size
   claim every at, answer in result {
@@ -123,7 +123,7 @@ pub fn find_weighed_leads(plan: Plan, row: WeighedRow) -> List<Lead> {
   claim result.size == plan.steps.size
   claim every at, answer in result { is_lead(spelled_out(plan.held_at(at, row.entries)), answer) }
 
-  tops = find_tops(plan, row, 1)
+  tops = find_top_ranks(plan, row, 1)
   prove every at, top in tops {
     is_lead(spelled_out(plan.held_at(at, row.entries)), first_lead(top))
   } by {

@@ -20,7 +20,7 @@ spec fn are_marks<N: Width>(marks: [N], current: Int, ranks: [Int]) -> Bool {
 }
 
 pub Variety<N> is Summary {
-  spec fn ranks_in(ranks: [N]) -> [Int] { ints(ranks) }
+  spec fn held_for(ranks: [N]) -> [Int] { ints(ranks) }
   spec fn can_add(ranks: [N], count: Int, held: Int) -> Bool { can_count(ranks, count, held) }
   spec fn held(self) -> [Int] { @added }
   spec fn rank_count(self) -> Int { @marks.size }

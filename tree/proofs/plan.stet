@@ -2,7 +2,7 @@
 part of plan
 
 // Each top is there once, with its start, and in order of those.
-spec fn are_tops(layout: Layout, tops: [(Int, Int)]) -> Bool {
+spec fn are_climb_ends(layout: Layout, tops: [(Int, Int)]) -> Bool {
   (every top in tops { layout.is_top(top.1) and top.0 == layout.spans[top.1].start })
     and tops.all_distinct(top => top.1)
     and tops.sorted((a, b) => a.0 < b.0)
@@ -85,7 +85,9 @@ spec fn climb_to(layout: Layout, tops: [(Int, Int)], climbs: [Climb], steps: [St
 }
 
 spec fn is_planned(layout: Layout, tops: [(Int, Int)], climbs: [Climb], steps: [Step]) -> Bool {
-  are_tops(layout, tops) and climb_to(layout, tops, climbs, steps) and climbs.size == tops.size
+  are_climb_ends(layout, tops)
+    and climb_to(layout, tops, climbs, steps)
+    and climbs.size == tops.size
 }
 
 proof fn a_climb_reaches(

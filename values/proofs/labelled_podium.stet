@@ -1,5 +1,5 @@
 // How labelled entries relate to the plain ones that the Podium is given.
-part of labelled
+part of labelled_podium
 
 // Each rank has the least label that it has been given, if any.
 spec fn are_least(labels: [Int], entries: [Labelled]) -> Bool {
@@ -37,7 +37,7 @@ pub proof fn rows_agree(
     entry.weighed == row[at] and entry.label == labels[at] and entry.weighed.weight > 0
   }
 
-  require LabelledPodium.is_right(k, LabelledPodium.ranks_in(entries), answer)
+  require LabelledPodium.is_right(k, LabelledPodium.held_for(entries), answer)
   claim are_leads(spelled_out(row), k, answer.map(top => top.lead))
   claim every top in answer { is_least_in(row.map(entry => entry.rank), labels, top) }
 

@@ -8,7 +8,7 @@ import ./podium { Natural, Podium, are_leads }
 import ./summary { Summary }
 import ./weighed { Weighed, spelled_out }
 
-part proofs/labelled
+part proofs/labelled_podium
 
 pub data Labelled { weighed: Weighed, label: Int }
 pub data LabelledLead { lead: Lead, label: Int }
@@ -44,7 +44,7 @@ pub spec fn is_least_in(ranks: [Int], labels: [Int], top: LabelledLead) -> Bool 
 pub LabelledPodium is Summary {
   Held = Labelled
 
-  spec fn ranks_in(entries: [Labelled]) -> [Labelled] { copies_of(entries) }
+  spec fn held_for(entries: [Labelled]) -> [Labelled] { copies_of(entries) }
 
   spec fn can_add(entries: [Labelled], count: Int, held: Int) -> Bool {
     held + copies_of(entries).size <= Int.max_value()

@@ -2,7 +2,7 @@
 // have is kept once. A name is a label that isn't empty. Its number is its rank, and an item that
 // has no name gets `no_label`, so the least number always belongs to the label that's shown.
 import ../numbers { Numbers }
-import ./labelled { no_label }
+import ./labelled_podium { no_label }
 import ./ranking { rank_texts }
 
 pub type Labels {
