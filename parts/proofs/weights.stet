@@ -1,110 +1,5 @@
-// Why the answers about a plan's steps and ranks are those about the caller's nodes and values.
+// Why a row of weighed ranks stands for the caller's items, each repeated as often as it weighs.
 part of rollups
-
-// Whether the adds so far are those of the climbs from `first` on, and the places `start..end`.
-spec fn Tree.has_added(self, first: Int, start: Int, end: Int) -> Bool {
-  0 <= first <= @plan.climbs.size and every place in 0..@items.size {
-    times_added(place)
-      == climbs_with(place, @plan.climbs[first..], @plan.steps) + Int(start <= place < end)
-  }
-}
-
-proof fn Values.leads_are_modes(self, leads: [Lead]) {
-  require leads.size == @plan.steps.size
-  require every node, step in @plan.step_of { is_lead(@branch_ranks(node), leads[step]) }
-  claim every node, step in @plan.step_of {
-    lead = leads[step]
-    if lead.count != 0 {
-      0 <= lead.rank < @ranking.distinct.size
-        and is_mode(@branch(node), @ranking.distinct[lead.rank], lead.count)
-    }
-  } by {
-    found = leads[step]
-    if found.count != 0 {
-      modes_agree(@branch_ranks(node), @ranking.distinct, @branch(node), found.rank, found.count)
-    }
-  }
-}
-
-proof fn Values.middles_are_medians(self, middles: [RankPair?]) {
-  require middles.size == @plan.steps.size
-  require every node, step in @plan.step_of { is_middle(@branch_ranks(node), middles[step]) }
-
-  claim every node, step in @plan.step_of {
-    if middles[step] is some(middle) {
-      0 <= middle.low < @ranking.distinct.size
-        and 0 <= middle.high < @ranking.distinct.size
-        and is_median(@branch(node), @ranking.distinct[middle.low], @ranking.distinct[middle.high])
-    }
-  } by {
-    if middles[step] is some(pair) {
-      medians_agree(@branch_ranks(node), @ranking.distinct, @branch(node), pair.low, pair.high)
-    }
-  }
-}
-
-proof fn Values.homes_list_exclusives(self, homes: Homes) {
-  require homes.fit(@plan, @ranking.distinct.size)
-  require every step in 0..@plan.steps.size {
-    homes.are_right_at(@plan, step, @ranking.ranks.ints(), @ranking.distinct.size)
-  }
-
-  claim every node, step in @plan.step_of {
-    listed = homes.listed_at(@plan, step).map(rank => @ranking.distinct[rank])
-    listed.all_distinct(value => value) and every value: V {
-      listed.has(value) == (@branch(node).has(value) and not @outside(node).has(value))
-    }
-  } by {
-    ranks = homes.listed_at(@plan, step)
-    @has_same_ranks_unweighed(node)
-    exclusives_agree(ranks, @branch_ranks(node), @outside_ranks(node), @ranking.distinct)
-  }
-}
-
-proof fn Values.leads_are_tops(self, k: Int, tops: [List<Lead>]) {
-  require tops.size == @plan.steps.size
-  require every node, step in @plan.step_of { are_leads(@branch_ranks(node), k, tops[step]) }
-  claim every node, step in @plan.step_of {
-    (every lead in tops[step] {
-      0 <= lead.rank < @ranking.distinct.size
-        and lead.count == occurrences(@branch(node), @ranking.distinct[lead.rank])
-    }) and are_top(@branch(node), k, tops[step].map(lead => @ranking.distinct[lead.rank]))
-  } by {
-    top = tops[step].map(lead => lead.rank)
-    top_values = tops[step].map(lead => @ranking.distinct[lead.rank])
-    tops_agree(@branch_ranks(node), @ranking.distinct, @branch(node), k, top, top_values)
-  }
-}
-
-proof fn Values.targets_are_percentiles(self, share: Fraction, found: [RankPair?]) {
-  require found.size == @plan.steps.size
-  require every node, step in @plan.step_of {
-    is_on_target(:percentile(share), @branch_ranks(node), found[step])
-  }
-
-  claim every node, step in @plan.step_of {
-    if found[step] is some(ranks) {
-      0 <= ranks.low < @ranking.distinct.size
-        and is_percentile(
-          @branch(node),
-          share.numerator,
-          share.denominator,
-          @ranking.distinct[ranks.low],
-        )
-    }
-  } by {
-    if found[step] is some(pair) {
-      percentiles_agree(
-        @branch_ranks(node),
-        @ranking.distinct,
-        @branch(node),
-        share.numerator,
-        share.denominator,
-        pair.low,
-      )
-    }
-  }
-}
 
 // The queries that only ask which values occur can go by the ranks alone.
 proof fn Values.has_same_ranks_unweighed(self, node: Int) {
@@ -259,48 +154,4 @@ spec fn Tree.is_kept_as<T: Owned + Copy, V: Owned + Copy + Ordered>(
         values.plan.span(node).has(at) == @plan.span(node).has(place)
       }
     }
-}
-
-proof fn LabelledValues.leads_are_tops(self, k: Int, tops: [List<LabelledLead>]) {
-  spec distinct = @values.ranking.distinct
-
-  require tops.size == @values.plan.steps.size
-  require every node, step in @values.plan.step_of {
-    are_leads(@values.branch_ranks(node), k, tops[step].map(top => top.lead))
-  }
-
-  claim every node, step in @values.plan.step_of {
-    (every top in tops[step] {
-      0 <= top.lead.rank < distinct.size
-        and top.lead.count == occurrences(@values.branch(node), distinct[top.lead.rank])
-    }) and are_top(@values.branch(node), k, tops[step].map(top => distinct[top.lead.rank]))
-  } by {
-    ranks = tops[step].map(top => top.lead).map(lead => lead.rank)
-    top_values = tops[step].map(top => distinct[top.lead.rank])
-    tops_agree(@values.branch_ranks(node), distinct, @values.branch(node), k, ranks, top_values)
-  }
-}
-
-proof fn LabelledValues.labels_are_least(self, tops: [List<LabelledLead>]) {
-  spec plan = @values.plan
-  spec distinct = @values.ranking.distinct
-
-  require tops.size == plan.steps.size
-  require every at, answer in tops {
-    every top in answer {
-      is_least_in(
-        plan.held_at(at, @values.ranking.ranks.ints()),
-        plan.held_at(at, @labels.numbers()),
-        top,
-      )
-    }
-  }
-
-  claim every node, step in plan.step_of {
-    every top in tops[step] {
-      0 <= top.lead.rank < distinct.size
-        and @labels.numbers().has(top.label)
-        and @is_least(node, distinct[top.lead.rank], @labels.text(top.label).value)
-    }
-  }
 }
