@@ -35,21 +35,18 @@ pub fn Tree.weighted_values_by<T: Owned + Copy, V: Owned + Copy + Ordered>(
     }
   }
 
-  @weigh(value_of, weight_of).0
+  (values, _kept) = @weigh(value_of, weight_of)
+  proof @branches_are_repeated(value_of, weight_of, _kept.counts, values)
+  values
 }
 
-// Returns the weighted values, and the places of the items that they belong to.
-fn Tree.weigh<T: Owned + Copy, V: Owned + Copy + Ordered>(
+// Returns the weighted values, and the places of the items that they belong to. It's inline so that
+// `weighted_values_by` can prove its claims from these lines.
+inline fn Tree.weigh<T: Owned + Copy, V: Owned + Copy + Ordered>(
   self,
   value_of: fn(T) -> V,
   weight_of: fn(T) -> Int,
 ) -> (Values<V>, Selection) fails WeightError | Unordered {
-  claim (fails WeightError)
-    == (@items.any(item => weight_of(item) < 0) or @items.sum(weight_of) > Int.max_value())
-  claim fails WeightError
-    or fails == any item in @items { weight_of(item) > 0 and value_of(item) != value_of(item) }
-
-  claim if succeeds { @is_weighed_as(result.0, value_of, weight_of) }
   claim if succeeds { @is_kept_as(result.0, result.1, value_of, weight_of) }
 
   weights = @items.map(weight_of)
@@ -61,9 +58,7 @@ fn Tree.weigh<T: Owned + Copy, V: Owned + Copy + Ordered>(
 
   proof kept.total_is_kept(weights, weights.size)
   row = WeighedRow.new(ranking, kept.places.map(place => weights[place]))
-  values = Values { plan: Frozen.of(@plan.keeping(kept)), ranking, weighed: Frozen.of(row) }
-  proof @branches_are_repeated(value_of, weight_of, kept.counts, values)
-  (values, kept)
+  (Values { plan: Frozen.of(@plan.keeping(kept)), ranking, weighed: Frozen.of(row) }, kept)
 }
 
 // `row` has the position of each weight's item in the caller's list.

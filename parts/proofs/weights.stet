@@ -119,21 +119,6 @@ proof fn Tree.branches_are_repeated<T: Owned + Copy, V: Owned + Copy + Ordered>(
   }
 }
 
-// Whether each branch has its items' values, as often as they weigh.
-spec fn Tree.is_weighed_as<T: Owned + Copy, V: Owned + Copy + Ordered>(
-  self,
-  values: Values<V>,
-  value_of: fn(T) -> V,
-  weight_of: fn(T) -> Int,
-) -> Bool {
-  values.plan.item_count == @items.size
-    and values.node_count() == @node_count()
-    and every node in 0..@node_count() {
-      are_values_of(values.branch(node), repeated(@branch(node), weight_of), value_of)
-        and are_values_of(values.outside(node), repeated(@outside(node), weight_of), value_of)
-    }
-}
-
 // Whether the values are those of the items that weigh something, at the places that `kept` gives.
 spec fn Tree.is_kept_as<T: Owned + Copy, V: Owned + Copy + Ordered>(
   self,
