@@ -7,7 +7,7 @@ pub type LabelledValues<V: Owned + Copy + Ordered> {
   pub readonly values: Values<V>,
   labels: Labels,
 }
-  claim @labels.numbers().size == @values.plan.place_count
+  claim @labels.ranks.ints().size == @values.plan.place_count
 
 // Whether an item in a node's branch has this value and this label, and weighs something.
 pub spec fn LabelledValues.has(self, node: Int, value: V, label: Text) -> Bool {
@@ -21,7 +21,7 @@ spec fn LabelledValues.has_at(self, place: Int, value: V, label: Text) -> Bool {
   require 0 <= place < @values.plan.place_count
 
   @values.ranking.distinct[@values.ranking.ranks.ints()[place]] == value
-    and @labels.text(@labels.numbers()[place]).value == label
+    and @labels.texts[@labels.ranks.ints()[place]].value == label
 }
 
 // Whether this is the least label that isn't empty, of those that the branch's items give the
@@ -89,38 +89,7 @@ pub fn Tree.labelled_weighted_values_by<T: Owned + Copy, V: Owned + Copy + Order
   (values, kept) = @weigh(value_of, weight_of)
   labels = Labels.new(kept.places, place => label_of(@items[place]))
   labelled = LabelledValues { values, labels }
-
-  // These can't go in a lemma, where a `label_of` that builds its text isn't known to return.
-  prove every at, place in kept.places {
-    labelled.has_at(at, value_of(@items[place]), label_of(@items[place]))
-  }
-
-  prove every node in 0..@node_count() {
-    every item in @branch(node) {
-      if weight_of(item) > 0 { labelled.has(node, value_of(item), label_of(item)) }
-    }
-  } by {
-    prove every at, place in kept.places {
-      if @plan.span(node).has(place) {
-        labelled.has(node, value_of(@items[place]), label_of(@items[place]))
-      }
-    }
-  }
-
-  prove every node in 0..@node_count() {
-    span = labelled.values.plan.span(node)
-    every at in span.start..span.end {
-      any item in @branch(node) {
-        weight_of(item) > 0 and labelled.has_at(at, value_of(item), label_of(item))
-      }
-    }
-  } by {
-    short = labelled.values.plan.span(node)
-    prove every at in short.start..short.end {
-      identical(@branch(node)[kept.places[at] - @plan.span(node).start], @items[kept.places[at]])
-    }
-  }
-
+  proof @kept_items_are_labelled(labelled, kept, value_of, weight_of, label_of)
   labelled
 }
 
@@ -152,7 +121,7 @@ pub fn LabelledValues.top_values(self, k: Int) -> List<List<LabelledMode<V>>> fa
   if k < 0 { fail NegativeK { k } }
 
   tops = find_labelled_top_ranks(@values.plan, @values.weighed_row(), @labels, k)
-  proof @leads_are_tops(k, tops)
+  proof @values.leads_are_tops(k, tops, top => top.lead)
   proof @labels_are_least(tops)
   if_large.map(@values.plan.step_of, step => {
     tops[step].map(top => LabelledMode {

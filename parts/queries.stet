@@ -79,7 +79,7 @@ pub fn Values.top_values(self, k: Int) -> List<List<Mode<V>>> fails NegativeK {
   if k < 0 { fail NegativeK { k } }
 
   tops = find_top_ranks(@plan, @weighed_row(), k)
-  proof @leads_are_tops(k, tops)
+  proof @leads_are_tops(k, tops, lead => lead)
   if_large.map(@plan.step_of, step => {
     tops[step].map(lead => Mode { value: @ranking.distinct[lead.rank], count: lead.count })
   })

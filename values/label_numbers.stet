@@ -8,9 +8,9 @@ import ./ranking { rank_texts }
 pub type Labels {
   // Each label once, least first. The first may be empty though no item has it, since `rank_texts`
   // ranks an empty text in place of a repeat.
-  texts: List<Frozen<Text>>,
+  pub readonly texts: List<Frozen<Text>>,
   // Each item's position in `texts`.
-  ranks: Numbers,
+  pub readonly ranks: Numbers,
   // Where the names begin in `texts`.
   first_name: Int,
 }
@@ -22,8 +22,8 @@ pub type Labels {
 
 // `label_of` is called once for each item, on this thread.
 pub fn Labels.new<T>(items: [T], label_of: fn(T) -> Text) -> Labels {
-  claim result.numbers().size == items.size
-  claim every at, number in result.numbers() { result.text(number).value == label_of(items[at]) }
+  claim result.ranks.ints().size == items.size
+  claim every at, rank in result.ranks.ints() { result.texts[rank].value == label_of(items[at]) }
 
   (distinct, ranks) = rank_texts(items, label_of)
   first_name = Int(not distinct.is_empty() and distinct[0].is_empty())
@@ -32,8 +32,6 @@ pub fn Labels.new<T>(items: [T], label_of: fn(T) -> Text) -> Labels {
   for text in take distinct { texts.push(Frozen.of(text)) }
   Labels { texts, ranks, first_name }
 }
-
-pub fn Labels.size(self) -> Int { @ranks.size() }
 
 // Each item's number.
 pub spec fn Labels.numbers(self) -> [Int] { @ranks.ints().map(rank => @number_of(rank)) }
@@ -44,7 +42,11 @@ inline fn Labels.number_of(self, rank: Int) -> Int {
   if rank < @first_name { no_label } else { rank }
 }
 
-// The label that has this number, which has to be some item's.
+// The label that has this number. If any is empty, it's the first.
 pub inline fn Labels.text(self, number: Int) -> Frozen<Text> {
   @texts[if number == no_label { 0 } else { number }]
+}
+
+pub spec fn Labels.has_text(self, number: Int) -> Bool {
+  if number == no_label { @texts.size > 0 } else { 0 <= number < @texts.size }
 }

@@ -65,7 +65,7 @@ pub fn find_labelled_top_ranks(
   labels: Labels,
   k: Natural,
 ) -> List<List<LabelledLead>> {
-  require row.entries.size == plan.place_count, labels.size() == plan.place_count
+  require row.entries.size == plan.place_count, labels.ranks.size() == plan.place_count
   claim result.size == plan.steps.size
   claim every at, answer in result {
     are_leads(spelled_out(plan.held_at(at, row.entries)), k, answer.map(top => top.lead))

@@ -18,18 +18,29 @@ proof fn Values.leads_are_modes(self, leads: [Lead]) {
   }
 }
 
-proof fn Values.leads_are_tops(self, k: Int, tops: [List<Lead>]) {
+// `lead_of` leaves out the label, if a top value has one.
+proof fn Values.leads_are_tops<V: Owned + Copy + Ordered, X: Owned>(
+  self,
+  k: Int,
+  tops: [List<X>],
+  lead_of: fn(X) -> Lead,
+) {
+  spec distinct = @ranking.distinct
+
   require tops.size == @plan.steps.size
-  require every node, step in @plan.step_of { are_leads(@branch_ranks(node), k, tops[step]) }
+  require every node, step in @plan.step_of {
+    are_leads(@branch_ranks(node), k, tops[step].map(lead_of))
+  }
+
   claim every node, step in @plan.step_of {
-    (every lead in tops[step] {
-      0 <= lead.rank < @ranking.distinct.size
-        and lead.count == occurrences(@branch(node), @ranking.distinct[lead.rank])
-    }) and are_top(@branch(node), k, tops[step].map(lead => @ranking.distinct[lead.rank]))
+    (every top in tops[step] {
+      0 <= lead_of(top).rank < distinct.size
+        and lead_of(top).count == occurrences(@branch(node), distinct[lead_of(top).rank])
+    }) and are_top(@branch(node), k, tops[step].map(top => distinct[lead_of(top).rank]))
   } by {
-    top = tops[step].map(lead => lead.rank)
-    top_values = tops[step].map(lead => @ranking.distinct[lead.rank])
-    tops_agree(@branch_ranks(node), @ranking.distinct, @branch(node), k, top, top_values)
+    ranks = tops[step].map(lead_of).map(lead => lead.rank)
+    top_values = tops[step].map(top => distinct[lead_of(top).rank])
+    tops_agree(@branch_ranks(node), distinct, @branch(node), k, ranks, top_values)
   }
 }
 
