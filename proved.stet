@@ -1,5 +1,7 @@
-// Generic code is proved only for the types that it's given, so this gives it some more. It also
-// has the claims about several calls. Users can't import it.
+// Claims about a caller's whole job, which takes several calls. They're about plain values, then
+// weights, then labels, and last a tally of the caller's own. Users can't import this file.
+//
+// proofs/types.stet lists the types and closures that the generic calls are proved for.
 import ./rollups {
   LabelledMode, LabelledValues, Median, Mode, Tally, Tree, TreeError, Unordered, Values,
   WeightError,
@@ -13,6 +15,8 @@ import ./values/answers {
   order_is_ignored, order_is_ignored_by_percentiles, order_is_ignored_by_tops, repeated_values,
   repeating_ignores_order,
 }
+
+part proofs/types
 
 pub data Query { k: Natural, share: Fraction }
 
@@ -243,20 +247,6 @@ pub fn top_both_ways(
   (shown, plain)
 }
 
-data Stack<T: Owned + Copy> { items: List<T> = [] }
-
-Stack<T> is Tally {
-  fn add(edit self, item: T) { @items.push(item) }
-  fn remove(edit self, _item: T) { _ = @items.pop() }
-}
-
-pub fn branch_items(tree: Tree<Int>) -> List<List<Int>> {
-  claim terminates
-  claim never panics
-
-  tree.roll_up(Stack<Int> {}, (_, stack) => stack.items)
-}
-
 type Call = added(Int) | removed(Int)
 data Diary { calls: List<Call> = [] }
 
@@ -284,109 +274,4 @@ pub fn calls_are_passed_on(
   expected.push(:added(items[first]))
   expected.push(:removed(items[second]))
   tally.ask(node, (asked, diary) => asked == node and diary.calls == expected)
-}
-
-pub data Crowded { node: Int }
-
-pub fn newest_names(tree: Tree<Text>, most: Int) -> List<Text?> fails Crowded {
-  tree.roll_up(Stack<Text> {}, (node, stack) => {
-    if stack.items.size > most { fail Crowded { node } }
-    stack.items.last()
-  })
-}
-
-fn ask_everything<V: Owned + Copy + Ordered>(parents: [Int?], items: [(Int, V)])
-    fails TreeError | Unordered {
-  claim terminates
-  claim never panics
-
-  values = Tree.new(parents, items).values_by(value => value)
-  _ = (values.distinct_counts(), values.modes(), values.medians(), values.exclusives().counts())
-  if not parents.is_empty() { _ = values.exclusives().in_branch(0) }
-  _ = (values.top_values(5) catch _ { [] }, values.percentiles(99, 100) catch _ { [] })
-}
-
-pub fn ask_of_texts(parents: [Int?], items: [(Int, Text)]) fails TreeError | Unordered {
-  ask_everything(parents, items)
-}
-
-pub fn ask_of_floats(parents: [Int?], items: [(Int, F64)]) fails TreeError | Unordered {
-  ask_everything(parents, items)
-}
-
-pub fn ask_of_pairs(parents: [Int?], items: [(Int, (Text, Int))]) fails TreeError | Unordered {
-  ask_everything(parents, items)
-}
-
-pub data Release { major: Int, weight: F64 }
-Release is Ordered
-
-pub fn ask_of_records(parents: [Int?], items: [(Int, Release)]) fails TreeError | Unordered {
-  ask_everything(parents, items)
-}
-
-// std sorts by a key that's costly to copy, as this is, in another way.
-pub data Shipment { kilos: F64, words: List<Text> }
-Shipment is Ordered
-
-pub fn ask_of_shipments(parents: [Int?], items: [(Int, Shipment)]) fails TreeError | Unordered {
-  ask_everything(parents, items)
-}
-
-// The queries are proved for any Values, so only the making of one is left.
-fn weigh<V: Owned + Copy + Ordered>(tree: Tree<(V, Int)>) fails WeightError | Unordered {
-  claim terminates
-  claim never panics
-
-  _ = tree.weighted_values_by(item => item.0, item => item.1)
-}
-
-pub fn weigh_each_type(
-  ints: Tree<(Int, Int)>,
-  texts: Tree<(Text, Int)>,
-  floats: Tree<(F64, Int)>,
-  pairs: Tree<((Text, Int), Int)>,
-  records: Tree<(Release, Int)>,
-  shipments: Tree<(Shipment, Int)>,
-) fails WeightError | Unordered {
-  weigh(ints)
-  weigh(texts)
-  weigh(floats)
-  weigh(pairs)
-  weigh(records)
-  weigh(shipments)
-}
-
-fn ask_with_labels<V: Owned + Copy + Ordered>(tree: Tree<(V, Int, Text)>)
-    fails WeightError | Unordered {
-  claim terminates
-  claim never panics
-
-  even = tree.labelled_values_by(item => item.0, item => item.2)
-  weighted = tree.labelled_weighted_values_by(item => item.0, item => item.1, item => item.2)
-  _ = (even.top_values(5) catch _ { [] }, weighted.top_values(5) catch _ { [] })
-}
-
-pub fn label_each_type(
-  texts: Tree<(Text, Int, Text)>,
-  floats: Tree<(F64, Int, Text)>,
-  pairs: Tree<((Text, Int), Int, Text)>,
-  records: Tree<(Release, Int, Text)>,
-  shipments: Tree<(Shipment, Int, Text)>,
-) fails WeightError | Unordered {
-  ask_with_labels(texts)
-  ask_with_labels(floats)
-  ask_with_labels(pairs)
-  ask_with_labels(records)
-  ask_with_labels(shipments)
-}
-
-// A closure that edits something may give one item a different value each time.
-pub fn count_calls(tree: Tree<Int>, edit calls: Int) -> List<Int> fails Unordered {
-  tree
-    .values_by(item => {
-      calls +%= 1
-      item ^ calls
-    })
-    .distinct_counts()
 }
