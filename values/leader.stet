@@ -58,12 +58,16 @@ pub Leader<N> is Summary {
   }
 }
 
+// Filling a list zeroes roughly this many counts in the time that it takes to jump to one. It only
+// affects the speed, and any constant keeps the cost of clearing in proportion to what's held.
+const counts_per_jump = 8
+
 // Zeroes a count for each rank, given those that may not be 0.
 internal fn clear_counts<N: Width>(edit counts: [N], held: [N]) {
   proved require are_counts(counts, ints(held))
   claim counts.size == old counts.size and every count in counts { count.int() == 0 }
 
-  if held.size > counts.size / 8 {
+  if held.size > counts.size / counts_per_jump {
     counts.fill(N.of_int(0))
   } else {
     for done, rank in held {

@@ -15,6 +15,13 @@ pub data Fraction { numerator: Int, denominator: Int }
 // Which positions to find. A percentile has just one, whose rank is both `low` and `high`.
 pub type Target = middle | percentile(Fraction)
 
+// The number of ranks is a Size, and this is the largest.
+const most_ranks = 1 << 56
+
+// Each level drops 4 more of a rank's bits, so 14 are enough for any rank. The proofs only need a
+// shift by 4 bits a level to fit an Int, and this is the most for which it does.
+const most_levels = 15
+
 // The first level has each rank's weight. Each level after it has the weight of each block of 16 in
 // the one before, and the last has 16 at most.
 pub type Pyramid {
@@ -25,9 +32,9 @@ pub type Pyramid {
   added: ProofOnly<List<Int>> = proof_only([]),
 }
   claim @total == @added.size and every rank in @added { 0 <= rank < @rank_count }
-  claim @levels.size <= 15
+  claim @levels.size <= most_levels
     and block_at(@levels.size, max(@rank_count - 1, 0)) == 0
-    and @rank_count <= 1 << 56
+    and @rank_count <= most_ranks
   claim every level, weights in @levels {
     is_level(weights, level, max(@rank_count - 1, 0), @added)
   }
@@ -62,7 +69,7 @@ pub Pyramid is Summary {
     var levels = List<List<Int>>(), last = max(rank_count - 1, 0)
     spec greatest = last
     while last > 0 {
-      invariant levels.size <= 15 and last == block_at(levels.size, greatest)
+      invariant levels.size <= most_levels and last == block_at(levels.size, greatest)
       decreases last
 
       proof shift_is_block_at(levels.size, greatest)
@@ -129,7 +136,7 @@ inline fn add_to_level(
   greatest: ProofOnly<Int>,
   held: ProofOnly<List<Int>>,
 ) {
-  proved require 0 <= level < 15, is_level(weights, level, greatest, held)
+  proved require 0 <= level < most_levels, is_level(weights, level, greatest, held)
   proved require can_weigh(entries, greatest + 1, held.size)
   claim never panics
   claim is_level(weights, level, greatest, held + spelled_out(entries))
@@ -143,7 +150,7 @@ inline fn add_to_level(
 }
 
 inline fn clear_level(edit weights: [Int], level: Int, held: [Weighed], greatest: ProofOnly<Int>) {
-  proved require 0 <= level < 15, is_level(weights, level, greatest, spelled_out(held))
+  proved require 0 <= level < most_levels, is_level(weights, level, greatest, spelled_out(held))
   proved require can_weigh(held, greatest + 1, 0)
   claim never panics
   claim is_level(weights, level, greatest, [])

@@ -86,13 +86,17 @@ inline fn mark(
   }
 }
 
+// Filling the list zeroes roughly this many words in the time that it takes to clear one member,
+// which is a jump in each level. As in `clear_counts`, it only affects the speed.
+const words_per_member = 16
+
 // Empties the set, given all of its members.
 internal fn RankSet.clear(edit self, members: [any Width]) {
   proved require ints(members) == @members
   claim never panics
   claim @members.is_empty() and @greatest == old @greatest
 
-  if members.size > @words.size / 16 {
+  if members.size > @words.size / words_per_member {
     @words.fill(0)
   } else {
     for level, start in @level_starts {

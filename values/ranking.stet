@@ -284,10 +284,15 @@ fn identify<V: Owned + Copy + Ordered, N: Width>(
 
 fn Ranker.is_searchable(self) -> Bool { @known.size <= @tuning.most_searched }
 
+// A sample of this size costs little beside a chunk. It isn't 64, since a full chunk would then be
+// sampled at every 256th value, which could keep step with a pattern in the items. This gives every
+// 269th, which is a prime.
+const sample_size = 61
+
 // Whether three quarters of a sample of the values are known.
 fn has_most_of<V: Owned + Ordered>(known: [V], values: [V]) -> Bool {
   var tried = 0, found = 0
-  for at in 0..values.size by values.size.ceil_div(61) {
+  for at in 0..values.size by values.size.ceil_div(sample_size) {
     tried += 1
     found += Int(is_at(known, known.partition_point(value => value < values[at]), values[at]))
   }

@@ -29,7 +29,7 @@ proof fn blocks_are_in_order(level: Int, low: Int, high: Int) {
 }
 
 proof fn shift_is_block_at(level: Int, rank: Int) {
-  require 0 <= level <= 15, 0 <= rank < 1 << 63
+  require 0 <= level <= most_levels, 0 <= rank < 1 << 63
   claim rank >> (4 * level) == block_at(level, rank)
 
   if level > 0 { shift_is_block_at(level - 1, rank) }
