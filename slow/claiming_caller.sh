@@ -3,14 +3,9 @@
 # those again, as an importer, and that can fail where the package's own `stet prove` passes.
 # Run it from the project's top. With no cache it takes about a quarter of an hour.
 set -eu
-package=$PWD
-program=$(mktemp -d)
-trap 'rm -rf "$program"' EXIT
-cd "$program"
-stet new . tool empty > /dev/null
-stet add "$package" acme/rollups > /dev/null
+. test/helpers/scratch_program.sh
 cat > src/main.stet << 'END'
-import acme/rollups { Tally, Tree }
+import acme/rollups { LabelledMode, Tally, Tree }
 
 data Shipment { kilos: F64, words: List<Text> }
 Shipment is Ordered
@@ -72,6 +67,15 @@ fn labelled_sizes<V: Owned + Copy + Ordered>(
   [even.top_values(5).size, weighted.top_values(5).size]
 }
 
+// A closure that builds its label may run out of room, so a proof can't take it to return.
+fn built_labels(parents: [Int?], items: [(Int, Int)]) -> List<List<LabelledMode<Int>>> {
+  claim if succeeds { result.size == parents.size }
+
+  Tree.new(parents, items)
+    .labelled_weighted_values_by(item => item / 10, item => item % 3, item => "c{item}")
+    .top_values(5)
+}
+
 fn counts_with_effects(parents: [Int?], items: [(Int, Int)], edit calls: Int) -> List<Int> {
   claim if succeeds { result.size == parents.size }
 
@@ -96,6 +100,7 @@ fn main() {
   Console.print("{labelled_sizes<Text>([none, 0], [(1, ("ann", 3, "Ann"))])}")
   Console.print("{labelled_sizes<F64>([none, 0], [(1, (0.5, 3, "Ann"))])}")
   Console.print("{labelled_sizes<Shipment>([none, 0], [(1, (Shipment { kilos: 0.5, words: [] }, 3, "Ann"))])}")
+  Console.print("{built_labels([none, 0], [(0, 7), (1, 80)]).map(top => top.size)}")
   var calls = 0
   Console.print("{counts_with_effects([none, 0], [(0, 7), (1, 8)], edit calls)}")
 }

@@ -3,12 +3,7 @@
 # A `proved require` on a `pub` function would make each caller's release prove the package again
 # for those types, which takes minutes and may fail. So such a function has to be `internal`.
 set -eu
-package=$PWD
-program=$(mktemp -d)
-trap 'rm -rf "$program"' EXIT
-cd "$program"
-stet new . tool empty > /dev/null
-stet add "$package" acme/rollups > /dev/null
+. test/helpers/scratch_program.sh
 cat > src/main.stet << 'END'
 import acme/rollups { Tally, Tree }
 

@@ -1,12 +1,7 @@
 #!/bin/sh
 # Checks that README.md's examples run as shown, and that its sum of floats is right.
 set -eu
-package=$PWD
-program=$(mktemp -d)
-trap 'rm -rf "$program"' EXIT
-cd "$program"
-stet new . tool empty > /dev/null
-stet add "$package" acme/rollups > /dev/null
+. test/helpers/scratch_program.sh
 awk '/^```$/ { file = "" } file { print > file } /^```stet$/ { file = "example" ++count ".txt" }' \
   "$package/README.md"
 
