@@ -1,4 +1,5 @@
-import ./tree/samples { Form, Recipe }
+import ./test/helpers/forms { Form, own_numbers }
+import ./tree/samples { Recipe }
 import ./values/ranking { Tuning }
 
 // Keeps the items themselves, and checks that they're removed newest first.
@@ -98,21 +99,21 @@ AddCounter is Tally {
   fn remove(edit self, _item: Int) {}
 }
 
-fn most_adds(parents: [Int?], holders: [Int]) -> Int {
-  tree = Tree.new(parents, List.filled_by(holders.size, item => (holders[item], Int(item))))
-  counter = AddCounter { adds: List.filled(holders.size, 0) }
-  tree.roll_up(counter, (_, tally) => tally.most).max() else 0
+// Each item has to be its own position.
+fn most_adds(parents: [Int?], items: [(Int, Int)]) -> Int {
+  counter = AddCounter { adds: List.filled(items.size, 0) }
+  Tree.new(parents, items).roll_up(counter, (_, tally) => tally.most).max() else 0
 }
 
 test "no item is added more than log2(n) + 1 times" (recipe: Recipe) {
   sample = recipe.sample()
-  most = most_adds(sample.parents, sample.items.map(item => item.0))
+  most = most_adds(sample.parents, sample.positions())
   expect most == 0 or 1 << (most - 1) <= recipe.items
 }
 
 test "a chain adds an item once, a star or a comb twice, and a balanced tree once a level" {
   (form, expected) = each((Form.chain, 1), (Form.star, 2), (Form.comb, 2), (Form.binary, 10))
-  expect most_adds(form.parents(1023), List.filled_by(1023, node => Int(node))) == expected
+  expect most_adds(form.parents(1023), own_numbers(1023)) == expected
 }
 
 test "a very deep tree needs no stack, whichever end is listed first" {
@@ -166,7 +167,7 @@ fn ask_everything(form: Form, nodes: Int) {
 // Also for test/growth.sh. Every other node holds a light value, and the rest hold heavy ones at
 // each end in turn, which swing a median across all of the light ones. A few weigh 0.
 fn ask_by_weight(form: Form, nodes: Int, scale: Int) {
-  tree = Tree.new(form.parents(nodes), List.filled_by(nodes, node => (Int(node), Int(node))))
+  tree = Tree.new(form.parents(nodes), own_numbers(nodes))
   values = tree.weighted_values_by(
     node => if node % 2 == 0 { node } else if node % 4 == 1 { -1 } else { nodes },
     node => scale
@@ -194,7 +195,7 @@ fn ask_for_tops(form: Form, nodes: Int) {
 // Labelled top values. One value is everywhere, with a different label each time. The last node has
 // the least of those, which is as long as the tree is large, and is listed at each node above it.
 fn ask_for_labels(form: Form, nodes: Int) {
-  tree = Tree.new(form.parents(nodes), List.filled_by(nodes, node => (Int(node), Int(node))))
+  tree = Tree.new(form.parents(nodes), own_numbers(nodes))
   _ = tree.labelled_values_by(node => node * 7919 % nodes, node => "c{node}").top_values(5)
   _ = tree
     .labelled_weighted_values_by(

@@ -2,22 +2,10 @@
 // branches with a fresh count. An argument sets the number of nodes, which each hold one item.
 import random
 import rollups { LabelledMode, Median, Mode, Tally, Tree }
-
-type Form = chain | comb | star | binary | bushy
+import ./helpers/counts { occurrences }
+import ./helpers/forms { Form, own_numbers }
 
 data WrongAnswer { form: Form, query: Text, node: Int }
-
-// A parent's number is always less than its child's.
-fn Form.parent_of(self, node: Int, edit rng: random.Rng) -> Int? {
-  if node == 0 { return none }
-  match self {
-    :chain => node - 1
-    :comb => (node - 1) / 2 * 2
-    :star => 0
-    :binary => (node - 1) / 2
-    :bushy => rng.below(node)
-  }
-}
 
 data Total { sum: Int = 0, adds: Int = 0 }
 
@@ -30,6 +18,7 @@ Total is Tally {
   fn remove(edit self, item: Int) { @sum -= item }
 }
 
+// Each parent has to come before its children.
 fn sorted_values_under(top: Int, parents: [Int?], items: [(Int, Int)]) -> List<Int> {
   var is_inside = List<Bool>()
   for node, link in parents {
@@ -37,12 +26,6 @@ fn sorted_values_under(top: Int, parents: [Int?], items: [(Int, Int)]) -> List<I
   }
 
   items.filter(item => is_inside[item.0]).map(item => item.1).sorted()
-}
-
-fn occurrences(values: [Int]) -> Map<Int, Int> {
-  var counts = Map<Int, Int>()
-  for value in values { counts.increment(value) }
-  counts
 }
 
 fn rows(top: [LabelledMode<Int>]) -> List<(Int, Text, Int)> {
@@ -58,7 +41,7 @@ fn timed<R: Owned, E>(label: Str, work: fn() -> R fails E) -> R fails E {
 
 fn try_form(form: Form, nodes: Int) {
   var rng = random.new(1)
-  parents = List.filled_by(nodes, node => form.parent_of(node, edit rng))
+  parents = form.parents(nodes)
   items = List.filled_by(nodes, node => (Int(node), Int(rng.below(nodes))))
 
   Console.print("{form.name} of {nodes.with_commas()} nodes")
@@ -113,10 +96,8 @@ fn try_form(form: Form, nodes: Int) {
 
 // In a chain of a million nodes, node i holds the value i with the weight 1,000,000 - i.
 fn try_weights() {
-  var rng = random.new(1)
   nodes = 1_000_000
-  parents = List.filled_by(nodes, node => Form.chain.parent_of(node, edit rng))
-  tree = Tree.new(parents, List.filled_by(nodes, node => (Int(node), Int(node))))
+  tree = Tree.new(Form.chain.parents(nodes), own_numbers(nodes))
 
   Console.print("weighted chain of {nodes.with_commas()} nodes")
   values = timed("values", () => tree.weighted_values_by(item => item, item => nodes - item))
@@ -144,10 +125,8 @@ fn try_weights() {
 
 // In the same chain, each node has a value and a label of its own, and then all have the same.
 fn try_labels() {
-  var rng = random.new(1)
   nodes = 1_000_000
-  parents = List.filled_by(nodes, node => Form.chain.parent_of(node, edit rng))
-  tree = Tree.new(parents, List.filled_by(nodes, node => (Int(node), Int(node))))
+  tree = Tree.new(Form.chain.parents(nodes), own_numbers(nodes))
 
   Console.print("labelled chain of {nodes.with_commas()} nodes")
   different = timed("different values", () => {

@@ -5,6 +5,7 @@ import rollups { Median, Mode, Tree }
 import ../bench/sales {
   BestSellers, Sale, best_seller_cents, company, lopsided, sales_at_leaves, two_sales_each,
 }
+import ./helpers/counts { occurrences }
 
 data WrongAnswer { query: Text, node: Int }
 
@@ -33,12 +34,6 @@ fn PlainTree.branch(self, top: Int) -> List<Sale> {
   }
 
   inside
-}
-
-fn occurrences<V: Key + Copy + Owned>(values: [V]) -> Map<V, Int> {
-  var counts = Map<V, Int>()
-  for value in values { counts.increment(value) }
-  counts
 }
 
 fn plain_mode<V: Key + Copy + Owned + Ordered>(counts: Map<V, Int>) -> Mode<V>? {

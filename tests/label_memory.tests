@@ -1,13 +1,8 @@
 // Calls with long labels, whose memory test/label_memory.sh measures. Each checks its answers too.
 import rollups { LabelledValues, Tree }
+import ../test/helpers/forms { Form, own_numbers }
 
-// Node i holds the whole number i.
-fn chain(nodes: Int) -> Tree<Int> {
-  Tree.new(
-    List<Int?>.filled_by(nodes, node => if node == 0 { none } else { node - 1 }),
-    List.filled_by(nodes, node => (Int(node), Int(node))),
-  )
-}
+fn chain(nodes: Int) -> Tree<Int> { Tree.new(Form.chain.parents(nodes), own_numbers(nodes)) }
 
 // One node holds the whole numbers below `items`.
 fn heap(items: Int) -> Tree<Int> {

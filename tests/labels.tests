@@ -1,7 +1,8 @@
 // Checks which label each top value gets, and that labels change nothing else.
 import random
 import rollups { LabelledMode, LabelledValues, Mode, NegativeK, Tree, Unordered }
-import ../tree/samples { Form, Recipe, Sample }
+import ../test/helpers/forms { Form }
+import ../tree/samples { Recipe, Renumbering, Sample }
 
 data Sale { account: Int, name: Text, amount: Int }
 
@@ -281,21 +282,17 @@ test "large trees give a fresh count's labels" (form: Form, seed: u32) {
 test "the order in which nodes and items are listed changes no label" (recipe: Recipe, seed: u32) {
   sample = recipe.sample()
   items = named(sample, odd_names, seed)
-  var rng = random.new(~seed), numbers = List.filled_by(recipe.nodes, node => Int(node))
-  rng.shuffle(edit numbers)
-  var parents = copy sample.parents, relisted = items.map(((node, sale)) => (numbers[node], sale))
-  rng.shuffle(edit relisted)
-  for node, link in sample.parents { parents[numbers[node]] = link.map(parent => numbers[parent]) }
-
-  (tree, other) = (Tree.new(sample.parents, items), Tree.new(parents, relisted))
-  (tops, weighted) = (by_sales(other).top_values(3), by_amount(other).top_values(3))
-  expect numbers.map(node => tops[node]) == by_sales(tree).top_values(3)
-  expect numbers.map(node => weighted[node]) == by_amount(tree).top_values(3)
+  var rng = random.new(~seed)
+  renumbering = Renumbering.new(recipe.nodes, edit rng)
+  tree = Tree.new(sample.parents, items)
+  other = Tree.new(renumbering.parents(sample.parents), renumbering.items(items, edit rng))
+  expect renumbering.undo(by_sales(other).top_values(3)) == by_sales(tree).top_values(3)
+  expect renumbering.undo(by_amount(other).top_values(3)) == by_amount(tree).top_values(3)
 }
 
 test "each label is asked for once, however many queries follow" (recipe: Recipe) {
   sample = recipe.sample()
-  tree = Tree.new(sample.parents, List.filled_by(recipe.items, at => (sample.items[at].0, Int(at))))
+  tree = Tree.new(sample.parents, sample.positions())
   var asked = List<Int>()
   values = tree.labelled_values_by(
     item => item % 5,
@@ -313,7 +310,7 @@ test "with weights, an item's value and label are asked for once unless it weigh
   recipe: Recipe,
 ) {
   sample = recipe.sample()
-  tree = Tree.new(sample.parents, List.filled_by(recipe.items, at => (sample.items[at].0, Int(at))))
+  tree = Tree.new(sample.parents, sample.positions())
   var valued = List<Int>(), weighed = List<Int>(), labelled = List<Int>()
   values = tree.labelled_weighted_values_by(
     item => {

@@ -2,7 +2,8 @@
 // large enough to be worked on in chunks and jobs.
 import random
 import rollups { Median, Mode, Tree, Unordered, Values }
-import ../tree/samples { Form, Recipe, Sample }
+import ../test/helpers/forms { Form }
+import ../tree/samples { Recipe, Renumbering, Sample }
 
 // All that the queries say of one branch.
 data Report<V> {
@@ -159,20 +160,14 @@ test "a NaN in a caller's own type is refused, at an item that has one" (recipe:
 
 test "the order in which nodes and items are listed changes no answer" (recipe: Recipe, seed: u32) {
   sample = recipe.sample()
-  var rng = random.new(seed), numbers = List.filled_by(recipe.nodes, node => Int(node))
-  rng.shuffle(edit numbers)
-  var relisted = Sample {
-    parents: sample.parents,
-    items: sample.items.map(((node, item)) => (numbers[node], item)),
+  var rng = random.new(seed)
+  renumbering = Renumbering.new(recipe.nodes, edit rng)
+  relisted = Sample {
+    parents: renumbering.parents(sample.parents),
+    items: renumbering.items(sample.items, edit rng),
   }
 
-  rng.shuffle(edit relisted.items)
-  for node, link in sample.parents {
-    relisted.parents[numbers[node]] = link.map(parent => numbers[parent])
-  }
-
-  answers = reports(relisted, pair_of)
-  expect numbers.map(node => answers[node]) == reports(sample, pair_of)
+  expect renumbering.undo(reports(relisted, pair_of)) == reports(sample, pair_of)
 }
 
 // Some values are common, and others only occur near one node, so that they're exclusive.

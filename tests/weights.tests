@@ -205,7 +205,7 @@ test "a NaN that weighs something is refused, at its position in the caller's li
 
 test "each weight is asked for once, and each value once unless it weighs 0" (recipe: Recipe) {
   sample = recipe.sample()
-  tree = Tree.new(sample.parents, List.filled_by(recipe.items, at => (sample.items[at].0, Int(at))))
+  tree = Tree.new(sample.parents, sample.positions())
   var valued = List<Int>(), asked = List<Int>()
   _ = tree.weighted_values_by(
     item => {

@@ -1,5 +1,6 @@
+import ../test/helpers/forms { Form }
 import ../tree/layout { Layout }
-import ../tree/samples { Form, Recipe }
+import ../tree/samples { Recipe }
 import ../tree/shape { Shape }
 import ./halves { Halves }
 import ./labelled_podium { Labelled, LabelledPodium }
