@@ -1,6 +1,9 @@
 // Compares each query, as a user calls it, with a fresh count of each branch.
+import random
 import rollups { BadFraction, Median, Mode, NegativeK, Tree, Unordered, Values }
-import ../tree/samples { Recipe, Sample }
+import ../tree/samples { Recipe, Renumbering, Sample }
+import ./odd_values { pair_of }
+import ./reports { reports }
 
 fn values_of(sample: Sample) -> Values<Int> {
   Tree.new(sample.parents, sample.items).values_by(value => value)
@@ -171,6 +174,18 @@ test "exclusive values equal a fresh search" (recipe: Recipe) {
   fresh = List.filled_by(recipe.nodes, node => fresh_exclusives(sample, node))
   expect List.filled_by(recipe.nodes, node => exclusives.in_branch(node)) == fresh
   expect exclusives.counts() == fresh.map(values => Int(values.size))
+}
+
+test "the order in which nodes and items are listed changes no answer" (recipe: Recipe, seed: u32) {
+  sample = recipe.sample()
+  var rng = random.new(seed)
+  renumbering = Renumbering.new(recipe.nodes, edit rng)
+  relisted = Sample {
+    parents: renumbering.parents(sample.parents),
+    items: renumbering.items(sample.items, edit rng),
+  }
+
+  expect renumbering.undo(reports(relisted, pair_of)) == reports(sample, pair_of)
 }
 
 test "a tree with no nodes has no answers" {

@@ -2,6 +2,8 @@
 import random
 import rollups { Median, Mode, Tally, Tree, Unordered, Values, WeightError }
 import ../tree/samples { Recipe, Sample }
+import ./odd_values { pair_of, release_of }
+import ./reports { fresh_reports, repeated, small_weights, weighted_reports }
 
 data Sale { customer: Text, amount: Int }
 
@@ -107,6 +109,14 @@ test "an item under another root stops a value from being exclusive, unless it w
   (weight, sevens) = each((0, [7].list()), (1, List<Int>()))
   exclusives = weighed([none, none, 0], [(2, 7, 3), (1, 7, weight), (1, 8, 1)]).exclusives()
   expect List.filled_by(3, node => exclusives.in_branch(node)) == [sevens, [8], sevens]
+}
+
+test "weights give a fresh count of the items repeated" (recipe: Recipe, seed: u32) {
+  (sample, weights) = (recipe.sample(), small_weights(recipe.items, seed))
+  plain = repeated(sample, weights)
+  expect weighted_reports(sample, weights, item => item) == fresh_reports(plain, item => item)
+  expect weighted_reports(sample, weights, pair_of) == fresh_reports(plain, pair_of)
+  expect weighted_reports(sample, weights, release_of) == fresh_reports(plain, release_of)
 }
 
 const half = 1 << 62
