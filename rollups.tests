@@ -1,17 +1,7 @@
 import ./test/helpers/forms { Form, own_numbers }
+import ./tests/stack { Stack }
 import ./tree/samples { Recipe }
 import ./values/ranking { Tuning }
-
-// Keeps the items themselves, and checks that they're removed newest first.
-data Stack { items: List<Int> = [] }
-
-Stack is Tally {
-  fn add(edit self, item: Int) { @items.push(item) }
-
-  fn remove(edit self, item: Int) {
-    if @items.pop() != item { panic("{item} isn't the newest item") }
-  }
-}
 
 test "a tally holds just its branch's items" (recipe: Recipe) {
   sample = recipe.sample()
@@ -149,59 +139,4 @@ test "the 64-bit ranks of a tree with billions of items give the same answers" (
   expect wide.percentiles(1, 3) == narrow.percentiles(1, 3)
   node = recipe.seed % recipe.nodes
   expect wide.exclusives().in_branch(node) == narrow.exclusives().in_branch(node)
-}
-
-// For test/growth.sh, which measures this. Each node holds one item, and most values differ.
-fn ask_everything(form: Form, nodes: Int) {
-  items = List.filled_by(nodes, node => (Int(node), node * 7919 % (nodes - nodes / 8)))
-  tree = Tree.new(form.parents(nodes), items)
-  values = tree.values_by(value => value)
-  exclusives = values.exclusives()
-  _ = (values.distinct_counts(), values.modes(), values.medians(), exclusives.counts())
-  _ = tree.roll_up(Stack {}, (_, stack) => stack.items.size)
-  for node, count in exclusives.counts() {
-    if count < 10 { _ = exclusives.in_branch(node) }
-  }
-}
-
-// Also for test/growth.sh. Every other node holds a light value, and the rest hold heavy ones at
-// each end in turn, which swing a median across all of the light ones. A few weigh 0.
-fn ask_by_weight(form: Form, nodes: Int, scale: Int) {
-  tree = Tree.new(form.parents(nodes), own_numbers(nodes))
-  values = tree.weighted_values_by(
-    node => if node % 2 == 0 { node } else if node % 4 == 1 { -1 } else { nodes },
-    node => scale
-      * if node == nodes - 1 {
-        nodes
-      } else if node % 2 == 1 {
-        2 * nodes
-      } else {
-        Int(node % 10 != 0)
-      },
-  )
-
-  _ = (values.distinct_counts(), values.modes(), values.medians(), values.exclusives().counts())
-  _ = (values.top_values(5), values.percentiles(1, 2), values.percentiles(99, 100))
-  if form is :star { _ = values.top_values(Int.max_value()) }
-}
-
-// The same queries, with no weights.
-fn ask_for_tops(form: Form, nodes: Int) {
-  items = List.filled_by(nodes, node => (Int(node), node * 7919 % (nodes - nodes / 8)))
-  values = Tree.new(form.parents(nodes), items).values_by(value => value)
-  _ = (values.top_values(5), values.percentiles(99, 100))
-}
-
-// Labelled top values. One value is everywhere, with a different label each time. The last node has
-// the least of those, which is as long as the tree is large, and is listed at each node above it.
-fn ask_for_labels(form: Form, nodes: Int) {
-  tree = Tree.new(form.parents(nodes), own_numbers(nodes))
-  _ = tree.labelled_values_by(node => node * 7919 % nodes, node => "c{node}").top_values(5)
-  _ = tree
-    .labelled_weighted_values_by(
-      node => if node % 2 == 1 { -1 } else { node },
-      node => node % 10,
-      node => if node == nodes - 1 { "a".repeat(nodes) } else { "c{node}" },
-    )
-    .top_values(5)
 }

@@ -6,7 +6,7 @@ set -eu
 
 # Prints a call's units of work, and its most bytes of heap.
 cost() {
-  stet eval rollups.stet --cost "$1" |
+  stet eval tests/growth.tests --cost "$1" |
     sed -n 's/.* \([0-9][0-9]*\) units of work, and \([0-9][0-9]*\) bytes.*/\1 \2/p'
 }
 
@@ -19,7 +19,7 @@ grows_slowly() {
 }
 
 for form in bushy stringy forest chain star binary comb; do
-  grows_slowly "ask_everything(:$form, N)"
+  grows_slowly "ask_for_counts(:$form, N)"
   grows_slowly "ask_for_tops(:$form, N)"
   grows_slowly "ask_by_weight(:$form, N, 1)"
   grows_slowly "ask_for_labels(:$form, N)"
