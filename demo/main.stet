@@ -61,7 +61,7 @@ fn main() {
     Console.print("Three quarters of all sales are for ${dollars} or less")
   }
 
-  // Here names that differ only in case are one customer, who is shown as a sale spells it.
+  // Here a customer's value is a key in lower case, and their label is the name to show for it.
   named = company.labelled_values_by(sale => sale.customer.lower_ascii(), sale => sale.customer)
   frequent = named.top_values(2)[0].map(mode => "{mode.label} ({mode.count})")
   Console.print("Most frequent customers: {frequent.join(", ")}")
