@@ -47,13 +47,15 @@ pub fn Numbers.size(self) -> Int {
 }
 
 pub fn Numbers.get(self, at: Int) -> Int {
+  require 0 <= at < @size()
+
   match self {
     :narrow(numbers) => numbers[at]
     :wide(numbers) => numbers[at]
   }
 }
 
-// Stores a position in this list, or in one that's no longer.
+// The position is less than this list's size, so it fits the list's width.
 internal inline fn Numbers.set(edit self, at: Int, position: Int) {
   spec was = (old self).ints()
 

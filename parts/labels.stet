@@ -87,7 +87,12 @@ pub fn Tree.labelled_weighted_values_by<T: Owned + Copy, V: Owned + Copy + Order
   }
 
   (values, kept) = @weigh(value_of, weight_of)
-  labels = Labels.new(kept.places, place => label_of(@items[place]))
+  labels = Labels.new(kept.places, place => {
+    // An importer's proof needs this, as it does those in `weigh`.
+    prove 0 <= place < @items.size
+    label_of(@items[place])
+  })
+
   labelled = LabelledValues { values, labels }
   proof @kept_items_are_labelled(labelled, kept, value_of, weight_of, label_of)
   labelled

@@ -40,9 +40,8 @@ pub fn Tree.weighted_values_by<T: Owned + Copy, V: Owned + Copy + Ordered>(
   values
 }
 
-// Returns the weighted values, and the places of the items that they belong to. It's inline so that
-// `weighted_values_by` can prove its claims from these lines.
-inline fn Tree.weigh<T: Owned + Copy, V: Owned + Copy + Ordered>(
+// Returns the weighted values, and the places of the items that they belong to.
+fn Tree.weigh<T: Owned + Copy, V: Owned + Copy + Ordered>(
   self,
   value_of: fn(T) -> V,
   weight_of: fn(T) -> Int,
@@ -52,12 +51,22 @@ inline fn Tree.weigh<T: Owned + Copy, V: Owned + Copy + Ordered>(
   weights = @items.map(weight_of)
   check_weights(weights, @row)
   kept = Selection.new(weights)
-  ranking = Ranking<V>.new(kept.places, place => value_of(@items[place])) catch e {
+  ranking = Ranking<V>.new(kept.places, place => {
+    // Without this, an importer has to prove the index, and may fail (slow/claiming_caller.sh).
+    prove 0 <= place < @items.size
+    value_of(@items[place])
+  }) catch e {
     fail Unordered { item: @row.get(kept.places[e.at]) }
   }
 
   proof kept.total_is_kept(weights, weights.size)
-  row = WeighedRow.new(ranking, kept.places.map(place => weights[place]))
+  kept_weights = kept.places.map(place => {
+    // The same goes for this one.
+    prove 0 <= place < weights.size
+    weights[place]
+  })
+
+  row = WeighedRow.new(ranking, kept_weights)
   (Values { plan: Frozen.of(@plan.keeping(kept)), ranking, weighed: Frozen.of(row) }, kept)
 }
 

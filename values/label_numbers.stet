@@ -29,16 +29,24 @@ pub fn Labels.new<T>(items: [T], label_of: fn(T) -> Text) -> Labels {
   first_name = Int(not distinct.is_empty() and distinct[0].is_empty())
   var texts = List<Frozen<Text>>()
   texts.reserve_exact(distinct.size)
-  for text in take distinct { texts.push(Frozen.of(text)) }
+  spec sorted = distinct
+  for at, text in take distinct {
+    // Without this, an importer's proof only just succeeds.
+    invariant texts.size == at and every done in 0..at { texts[done].value == sorted[done] }
+
+    texts.push(Frozen.of(text))
+  }
+
   Labels { texts, ranks, first_name }
 }
 
 // Each item's number.
-pub spec fn Labels.numbers(self) -> [Int] { @ranks.ints().map(rank => @number_of(rank)) }
+pub spec fn Labels.numbers(self) -> [Int] {
+  @ranks.ints().map(rank => if rank < @first_name { no_label } else { rank })
+}
 
-pub inline fn Labels.number(self, item: Int) -> Int { @number_of(@ranks.get(item)) }
-
-inline fn Labels.number_of(self, rank: Int) -> Int {
+pub inline fn Labels.number(self, item: Int) -> Int {
+  rank = @ranks.get(item)
   if rank < @first_name { no_label } else { rank }
 }
 

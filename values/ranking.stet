@@ -9,7 +9,7 @@ import ../numbers { Numbers, Width, narrow_limit }
 import ./runs { has_at, has_each, has_no_nan, is_rising, make_run, total_size, unite }
 import ./search { count_below_each }
 
-part intake, texts, proofs/ranking
+part batches, texts, proofs/ranking
 
 pub type Ranking<V: Owned + Copy + Ordered> {
   // Each value once, least first. A value's position here is its rank.
@@ -52,95 +52,39 @@ pub fn Ranking.new<V: Owned + Copy + Ordered, T>(
       and every at, rank in result.ranks.ints() { result.distinct[rank] == value_of(items[at]) }
   }
 
-  var intake = Direct<V> {}
-  (distinct, ranks) = rank_through(edit intake, items, value_of, tuning)
+  var batches = Batches<V>.new(items.size, tuning), batch = List<V>()
+  while batches.done < items.size {
+    invariant batches.is_sound() and batches.count == items.size
+    invariant every at, value in batches.seen() {
+      identical(value, value_of(items[at])) and value == value
+    }
+
+    decreases items.size - batches.done
+
+    refill(edit batch, items[batches.done..batches.next_end()], value_of)
+    batches.add(batch)
+  }
+
+  (distinct, ranks) = batches.finish()
   Ranking { distinct: Frozen.of(distinct), ranks }
 }
 
-// Returns a run of the values that the intake passes on, and the position there of each.
-fn rank_through<T, V: Owned + Copy + Ordered, I: Intake of V>(
-  edit intake: I,
-  items: [T],
-  value_of: fn(T) -> V,
-  tuning: Tuning,
-) -> (List<V>, Numbers) fails Unranked {
-  proved require intake.passed().is_empty(), items.size <= intake.capacity()
-  claim fails == any item in items { value_of(item) != value_of(item) }
-  claim if fails Unranked(problem) { 0 <= problem.at < items.size }
-  claim intake.capacity() == (old intake).capacity()
-  claim if succeeds {
-    has_taken(intake, items, value_of)
-      and is_rising(result.0)
-      and result.0.size <= items.size
-      and result.1.can_be_counted()
-      and result.1.ints().size == items.size
-      and every at, rank in result.1.ints() { has_at(result.0, rank, intake.passed()[at]) }
-  }
+// The old values are replaced one by one, so that each new one can reuse memory that's in the
+// cache.
+fn refill<T, V: Owned>(edit batch: List<V>, items: [T], value_of: fn(T) -> V) {
+  claim batch.size == items.size
+  claim every at, value in batch { identical(value, value_of(items[at])) }
 
-  var ranks = Numbers.zeros(items.size, tuning.least_wide)
-  distinct = match edit ranks {
-    :narrow(numbers) => rank_all(edit intake, items, value_of, tuning, edit numbers)
-    :wide(numbers) => rank_all(edit intake, items, value_of, tuning, edit numbers)
-  }
-
-  (distinct, ranks)
-}
-
-fn rank_all<T, V: Owned + Copy + Ordered, I: Intake of V, N: Width>(
-  edit intake: I,
-  items: [T],
-  value_of: fn(T) -> V,
-  tuning: Tuning,
-  edit ranks: [N],
-) -> List<V> fails Unranked {
-  proved require intake.passed().is_empty(), items.size <= intake.capacity()
-  proved require ranks.size == items.size <= N.most()
-  claim fails == any item in items { value_of(item) != value_of(item) }
-  claim if fails Unranked(problem) { 0 <= problem.at < items.size }
-  claim ranks.size == items.size and intake.capacity() == (old intake).capacity()
-  claim if succeeds { has_taken(intake, items, value_of) }
-  claim if succeeds {
-    is_rising(result) and result.size <= items.size and has_each(result, ranks, intake.passed())
-  }
-
-  var batch = List<V>()
-  if items.size <= tuning.chunk {
-    intake.refill(edit batch, items, value_of)
-    refuse_nan(batch, 0)
-    return identify([], false, batch, edit ranks)
-  }
-
-  var ranker = Ranker<V, N> { tuning }
-  batch_size = tuning.chunk * tuning.chunks_per_batch
-  var start = 0
-  while start < items.size {
-    invariant ranker.explains(ranks) and ranker.seen.values.size == start
-    invariant if start == items.size {
-      ranker.settled() == start
-    } else {
-      ranker.has_whole_chunks()
-    }
-
-    invariant identical(ranker.seen.values, intake.passed())
-    invariant intake.capacity() == (old intake).capacity()
-    invariant every at in 0..start {
-      identical(intake.given()[at], value_of(items[at]))
-        and value_of(items[at]) == value_of(items[at])
-    }
-
-    end = min(start + batch_size, items.size)
-    intake.refill(edit batch, items[start..end], value_of)
-    ranker.add(batch, start, edit ranks)
-    if end == items.size or ranker.has_enough_runs() { ranker.end_round(edit ranks, end) }
-    start = end
-  }
-
-  ranker.update_earlier_rounds(edit ranks)
-  take ranker.known
+  batch.truncate(items.size)
+  for at, edit value in batch { value = value_of(items[at]) }
+  batch.reserve_exact(items.size - batch.size)
+  for item in items[batch.size..] { batch.push(value_of(item)) }
 }
 
 // The first of these values belongs to the item at `start`.
 fn refuse_nan<V: Owned + Ordered>(values: [V], start: Int) fails Unranked {
+  proved require 0 <= start <= Size.max_items()
+  claim never panics
   claim succeeds == has_no_nan(values)
   claim if fails Unranked(problem) { start <= problem.at < start + values.size }
 

@@ -26,10 +26,18 @@ pub fn rank_texts<T>(
     sources: Numbers.zeros(items.size, tuning.least_wide),
   }
 
-  (distinct, ranks) = rank_through(edit sieve, items, text_of, tuning) catch _ {
-    panic("a text has no NaN")
+  var batches = Batches<Text>.new(items.size, tuning), batch = List<Text>()
+  while batches.done < items.size {
+    invariant batches.is_sound() and batches.count == items.size == sieve.capacity()
+    invariant identical(batches.seen(), sieve.passed.values)
+    invariant every at in 0..batches.done { sieve.text_at(at) == text_of(items[at]) }
+    decreases items.size - batches.done
+
+    sieve.refill(edit batch, items[batches.done..batches.next_end()], text_of)
+    batches.add(batch) catch _ { panic("a text has no NaN") }
   }
 
+  (distinct, ranks) = batches.finish()
   (distinct, sieve.into_ranks(ranks))
 }
 
@@ -42,40 +50,42 @@ type Sieve {
   // itself. The rest is room for the items to come.
   sources: Numbers,
   count: Int = 0,
-  let_through: ProofOnly<Kept<Text>> = proof_only(Kept { values: [] }),
+  // What was put in a batch for each.
+  passed: ProofOnly<Kept<Text>> = proof_only(Kept { values: [] }),
 }
-  claim @let_through.values.size == @count <= @sources.ints().size and @sources.can_be_counted()
+  claim @passed.values.size == @count <= @sources.ints().size and @sources.can_be_counted()
   claim every at in 0..@count { 0 <= @sources.ints()[at] < @count }
-  claim every text, first in @firsts { has_at(@let_through.values, first, text) }
+  claim every text, first in @firsts { has_at(@passed.values, first, text) }
 
 // The text that was given for this item.
 spec fn Sieve.text_at(self, at: Int) -> Text {
   require 0 <= at < @count
 
-  @let_through.values[@sources.ints()[at]]
+  @passed.values[@sources.ints()[at]]
 }
 
-Sieve is Intake {
-  Value = Text
+spec fn Sieve.capacity(self) -> Int { @sources.ints().size }
 
-  spec fn passed(self) -> [Text] { @let_through.values }
-  spec fn given(self) -> [Text] { range_list(0, @count).map(at => @text_at(at)) }
-  spec fn capacity(self) -> Int { @sources.ints().size }
+// Puts the next items' texts in the batch. They're copied into the old ones' memory, since a text
+// that was cut from a long one may still own all of that.
+fn Sieve.refill<T>(edit self, edit batch: List<Text>, items: [T], text_of: fn(T) -> Text) {
+  spec was = old self
 
-  // The texts are copied into the old ones' memory, since a text that was cut from a long one may
-  // still own all of that.
-  fn refill<T>(edit self, edit batch: List<Text>, items: [T], text_of: fn(T) -> Text) {
-    spec was = old self
+  proved require @count + items.size <= @capacity()
+  claim batch.size == items.size and identical(@passed.values, was.passed.values + batch)
+  claim @capacity() == was.capacity()
+  claim every at in 0..was.count { @text_at(at) == was.text_at(at) }
+  claim every at, item in items { @text_at(was.count + at) == text_of(item) }
 
-    batch.truncate(items.size)
-    batch.grow_to(items.size, "")
-    for at, edit slot in batch {
-      invariant identical(@passed(), was.passed() + batch[..at]) and @capacity() == was.capacity()
-      invariant every earlier in 0..was.count { @text_at(earlier) == was.text_at(earlier) }
-      invariant every done in 0..at { @text_at(was.count + done) == text_of(items[done]) }
+  batch.truncate(items.size)
+  batch.grow_to(items.size, "")
+  for at, edit slot in batch {
+    invariant identical(@passed.values, was.passed.values + batch[..at])
+    invariant @capacity() == was.capacity()
+    invariant every earlier in 0..was.count { @text_at(earlier) == was.text_at(earlier) }
+    invariant every done in 0..at { @text_at(was.count + done) == text_of(items[done]) }
 
-      @pass(text_of(items[at]), edit slot)
-    }
+    @pass(text_of(items[at]), edit slot)
   }
 }
 
@@ -84,7 +94,7 @@ fn Sieve.pass(edit self, text: Str, edit slot: Text) {
 
   proved require @count < @capacity()
   claim never panics
-  claim identical(@passed(), was.passed() + [slot]) and @capacity() == was.capacity()
+  claim identical(@passed.values, was.passed.values + [slot]) and @capacity() == was.capacity()
   claim every at in 0..was.count { @text_at(at) == was.text_at(at) }
   claim @text_at(was.count) == text
 
@@ -94,7 +104,7 @@ fn Sieve.pass(edit self, text: Str, edit slot: Text) {
   slot.clear()
   if source == item { slot.add(text) }
   @count += 1
-  @let_through = proof_only(Kept { values: @let_through.values + [slot] })
+  @passed = proof_only(Kept { values: @passed.values + [slot] })
 }
 
 // Returns each item's rank, given the ranks of what was put in the batches.

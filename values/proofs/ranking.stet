@@ -88,3 +88,37 @@ proof fn ids_are_appended<V: Exact + Equal, N: Width>(
   require are_ids(known, more_runs, chunk, more_ids, more_values)
   claim are_ids(known, runs + more_runs, chunk, ids + more_ids, values + more_values)
 }
+
+// Either it can take another batch, or it has had them all and each item has its rank.
+spec fn Ranker.is_between_batches(self, ranks: [N]) -> Bool {
+  if @seen.values.size == ranks.size {
+    is_rising(@known) and @known.size <= ranks.size and has_each(@known, ranks, @seen.values)
+  } else {
+    @explains(ranks) and @has_whole_chunks()
+  }
+}
+
+// Each item's value so far.
+spec fn Batches.seen(self) -> [V] {
+  match @work {
+    :narrow(ranker, _) => ranker.seen.values
+    :wide(ranker, _) => ranker.seen.values
+  }
+}
+
+spec fn Batches.is_sound(self) -> Bool {
+  @done == @seen().size <= @count and @batch_size > 0 and match @work {
+    :narrow(ranker, ranks) => @fits(ranker, ranks) and @count <= narrow_limit
+    :wide(ranker, ranks) => @fits(ranker, ranks)
+  }
+}
+
+spec fn Batches.fits<V: Owned + Copy + Ordered, N: Width>(
+  self,
+  ranker: Ranker<V, N>,
+  ranks: [N],
+) -> Bool {
+  ranks.size == @count
+    and @batch_size == ranker.tuning.chunk * ranker.tuning.chunks_per_batch
+    and ranker.is_between_batches(ranks)
+}
