@@ -87,15 +87,24 @@ pub fn Tree.labelled_weighted_values_by<T: Owned + Copy, V: Owned + Copy + Order
   }
 
   (values, kept) = @weigh(value_of, weight_of)
-  labels = Labels.new(kept.places, place => {
-    // An importer's proof needs this, as it does those in `weigh`.
+  labelled = LabelledValues { values, labels: @label_kept(kept, label_of) }
+  proof @kept_items_are_labelled(labelled, kept, value_of, weight_of, label_of)
+  labelled
+}
+
+// This is a function of its own for the same reason as `rank_kept`.
+fn Tree.label_kept(self, kept: Selection, label_of: fn(T) -> Text) -> Labels {
+  require kept.counts.size == @items.size + 1
+  claim result.ranks.ints().size == kept.places.size
+  claim every at, rank in result.ranks.ints() {
+    result.texts[rank].value == label_of(@items[kept.places[at]])
+  }
+
+  Labels.new(kept.places, place => {
+    // This spares an importer from proving it.
     prove 0 <= place < @items.size
     label_of(@items[place])
   })
-
-  labelled = LabelledValues { values, labels }
-  proof @kept_items_are_labelled(labelled, kept, value_of, weight_of, label_of)
-  labelled
 }
 
 // One of a branch's top values, with a label. That's shared and not copied, since a deep tree may

@@ -51,23 +51,34 @@ fn Tree.weigh<T: Owned + Copy, V: Owned + Copy + Ordered>(
   weights = @items.map(weight_of)
   check_weights(weights, @row)
   kept = Selection.new(weights)
-  ranking = Ranking<V>.new(kept.places, place => {
-    // Without this, an importer has to prove the index, and may fail (slow/claiming_caller.sh).
+  ranking = @rank_kept(kept, value_of)
+  row = WeighedRow.new(ranking, kept.pick(weights))
+  (Values { plan: Frozen.of(@plan.keeping(kept)), ranking, weighed: Frozen.of(row) }, kept)
+}
+
+// The index in this closure can only be proved by following the closure into `Ranking.new`. That's
+// done here, where there's little else to search, since in a larger function or an importer's own
+// it may fail (slow/claiming_caller.sh).
+fn Tree.rank_kept<T: Owned + Copy, V: Owned + Copy + Ordered>(
+  self,
+  kept: Selection,
+  value_of: fn(T) -> V,
+) -> Ranking<V> fails Unordered {
+  require kept.counts.size == @items.size + 1
+  claim fails == any place in kept.places { value_of(@items[place]) != value_of(@items[place]) }
+  claim if succeeds {
+    result.ranks.ints().size == kept.places.size and every at, rank in result.ranks.ints() {
+      result.distinct[rank] == value_of(@items[kept.places[at]])
+    }
+  }
+
+  Ranking<V>.new(kept.places, place => {
+    // This spares an importer from proving it.
     prove 0 <= place < @items.size
     value_of(@items[place])
   }) catch e {
     fail Unordered { item: @row.get(kept.places[e.at]) }
   }
-
-  proof kept.total_is_kept(weights, weights.size)
-  kept_weights = kept.places.map(place => {
-    // The same goes for this one.
-    prove 0 <= place < weights.size
-    weights[place]
-  })
-
-  row = WeighedRow.new(ranking, kept_weights)
-  (Values { plan: Frozen.of(@plan.keeping(kept)), ranking, weighed: Frozen.of(row) }, kept)
 }
 
 // `row` has the position of each weight's item in the caller's list.

@@ -39,7 +39,21 @@ pub fn Selection.new(weights: [Int]) -> Selection {
   Selection { places, counts }
 }
 
-pub proof fn Selection.total_is_kept(self, weights: [Int], end: Int) {
+// Returns the weights of the places that are kept, given those that it was made from.
+pub fn Selection.pick(self, weights: [Int]) -> List<Int> {
+  require @counts.size == weights.size + 1
+  claim never panics
+  claim result == @places.map(place => weights[place])
+  claim if @is_for(weights) and weights.all(weight => weight >= 0) {
+    result.sum() == weights.sum()
+  } by {
+    @total_is_kept(weights, weights.size)
+  }
+
+  @places.map(place => weights[place])
+}
+
+proof fn Selection.total_is_kept(self, weights: [Int], end: Int) {
   require @is_for(weights), 0 <= end <= weights.size, every weight in weights { weight >= 0 }
   decreases end
   claim @places[..@counts[end]].map(place => weights[place]).sum() == weights[..end].sum()

@@ -4,6 +4,7 @@
 import ../numbers { Numbers }
 import ./labelled_podium { no_label }
 import ./ranking { rank_texts }
+import ./runs { is_rising }
 
 pub type Labels {
   // Each label once, least first. The first may be empty though no item has it, since `rank_texts`
@@ -26,17 +27,22 @@ pub fn Labels.new<T>(items: [T], label_of: fn(T) -> Text) -> Labels {
   claim every at, rank in result.ranks.ints() { result.texts[rank].value == label_of(items[at]) }
 
   (distinct, ranks) = rank_texts(items, label_of)
+  Labels.of_ranked(distinct, ranks)
+}
+
+// An importer's proof may have to look inside `Labels.new`, but can go by this function's claims.
+fn Labels.of_ranked(take distinct: List<Text>, take ranks: Numbers) -> Labels {
+  spec sorted = old distinct
+
+  proved require is_rising(distinct), every rank in ranks.ints() { 0 <= rank < distinct.size }
+  claim never panics
+  claim result.ranks.ints() == (old ranks).ints() and result.texts.size == sorted.size
+  claim every rank, text in result.texts { text.value == sorted[rank] }
+
   first_name = Int(not distinct.is_empty() and distinct[0].is_empty())
   var texts = List<Frozen<Text>>()
   texts.reserve_exact(distinct.size)
-  spec sorted = distinct
-  for at, text in take distinct {
-    // Without this, an importer's proof only just succeeds.
-    invariant texts.size == at and every done in 0..at { texts[done].value == sorted[done] }
-
-    texts.push(Frozen.of(text))
-  }
-
+  for text in take distinct { texts.push(Frozen.of(text)) }
   Labels { texts, ranks, first_name }
 }
 
