@@ -58,11 +58,6 @@ pub fn Tree.roll_up<T: Owned + Copy, S: Tally of T, A: Owned, E>(
       tally.remove(@items, place)
     }
 
-    prove every place in 0..@items.size {
-      times_added(place) + Int(climb.has(place, @plan.steps))
-        <= climbs_with(place, @plan.climbs, @plan.steps)
-    }
-
     var end = climb.start
     for at in climb.first_step..climb.end_step {
       invariant end == if at == climb.first_step { climb.start } else { @plan.steps[at - 1].end }

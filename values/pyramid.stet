@@ -205,7 +205,6 @@ fn Pyramid.rank_at(self, position: Int) -> Int {
       decreases weights.size - block
 
       proof block_exists(@added, level, block + 1, @greatest())
-      proof block_is_passed(@added, level, block + 1)
       below += weights[block]
       block += 1
     }

@@ -54,6 +54,7 @@ pub fn Ranking.new<V: Owned + Copy + Ordered, T>(
 
   var batches = Batches<V>.new(items.size, tuning), batch = List<V>()
   while batches.done < items.size {
+    // The batches have had just the values of the items so far, and none was a NaN.
     invariant batches.is_sound() and batches.count == items.size
     invariant every at, value in batches.seen() {
       identical(value, value_of(items[at])) and value == value

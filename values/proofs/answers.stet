@@ -232,7 +232,6 @@ proof fn tops_begin_alike(values: [Int], k: Int, a: [Int], b: [Int], count: Int)
   if count == 0 { return }
   at = count - 1
   tops_begin_alike(values, k, a, b, at)
-  prove not is_ahead(values, a[at], b[at])
 }
 
 // A list of top values is only empty if it has to be, and begins with the mode.

@@ -35,12 +35,6 @@ proof fn shift_is_block_at(level: Int, rank: Int) {
   if level > 0 { shift_is_block_at(level - 1, rank) }
 }
 
-// Passing a block passes its ranks, and no others.
-proof fn block_is_passed(ranks: [Int], level: Int, block: Int) {
-  claim count_before(ranks, level, block + 1)
-    == count_before(ranks, level, block) + count_in(ranks, level, block)
-}
-
 proof fn block_begins_with_its_first(ranks: [Int], level: Int, block: Int) {
   require level >= 0, every rank in ranks { rank >= 0 }
   claim count_before(ranks, level, 16 * block) == count_before(ranks, level + 1, block)
